@@ -1,0 +1,126 @@
+// Tracks which HTML elements are open, to say what language the text at each point is in, and
+// whether it may be changed. Sellers' tags are often unclosed or badly nested, so an element lasts
+// until its own end tag or the end of the block that it's in.
+import html
+import html/appearance
+import ./letters { Language }
+
+// A block's text is on lines of its own.
+pub table is_block(name: Str) -> Bool {
+  "p" or "div" or "center" or "blockquote" or "pre" or "address" or "hr" => true
+  "h1" or "h2" or "h3" or "h4" or "h5" or "h6" => true
+  "ul" or "ol" or "menu" or "li" or "dl" or "dt" or "dd" or "option" => true
+  "table" or "caption" or "thead" or "tbody" or "tfoot" or "tr" or "td" or "th" => true
+  "html" or "body" or "main" or "section" or "article" or "aside" or "nav" => true
+  "header" or "footer" or "figure" or "figcaption" or "details" or "summary" => true
+  "form" or "fieldset" or "legend"             => true
+  else                                         => false
+}
+
+// Whether a block's start tag ends the innermost open block, whose end tag HTML lets one leave out.
+table ends_open_block(starting: Str, open: Str) -> Bool {
+  _                          | "p" or "option"      => true
+  "li"                       | "li"                 => true
+  "dt" or "dd"               | "dt" or "dd"         => true
+  "td" or "th"               | "td" or "th"         => true
+  "tr" or "tbody" or "tfoot" | "td" or "th" or "tr" => true
+  "tbody" or "tfoot"         | "thead" or "tbody"   => true
+  _                          | _                    => false
+}
+
+// Whether an element holds something other than prose that a buyer reads.
+table is_never_prose(name: Str) -> Bool {
+  "script" or "style" or "title" or "template" or "noscript" or "textarea" => true
+  "iframe" or "noembed" or "noframes" or "xmp" or "plaintext" => true
+  "svg" or "math" or "address" => true
+  else                         => false
+}
+
+fn is_hidden(tag: html.Tag) -> Bool {
+  style = appearance.read_style(tag.get("style") else "", tag.get("hidden"))
+  style.is_displayed == false or style.is_invisible
+}
+
+// Azerbaijani has the same two pairs of I as Turkish.
+fn marked_language(tag: html.Tag) -> Language? {
+  code = (try (tag.get("lang") else tag.get("xml:lang"))).trim().lower_ascii()
+  match code.cut_in(subtag_separators).0 {
+    "" => none
+    "tr" | "tur" | "az" | "aze" => :turkish
+    else => :foreign
+  }
+}
+
+const subtag_separators = ascii_set("-_")
+
+type Element { name: Text, is_open: Bool }
+
+// An inline element that ends out of order stays in `stack`, closed, until its block ends. The
+// other fields hold positions in `stack`, innermost last, so that no tag needs a search. The last
+// position in each list is always that of an open element.
+pub type OpenElements {
+  stack: List<Element> = [],
+  by_name: Map<Text, List<Size>> = Map(),
+  blocks: List<Size> = [],
+  marks: List<(Size, Language)> = [],
+  non_prose: List<Size> = [],
+}
+
+pub fn OpenElements.new() -> OpenElements { OpenElements {} }
+
+// The language of the innermost mark. Text outside any mark is Turkish.
+pub fn OpenElements.language(self) -> Language {
+  (_, language) = @marks.last() else return :turkish
+  language
+}
+
+pub fn OpenElements.is_prose(self) -> Bool { @non_prose.is_empty() }
+
+// Inside a paragraph or the like, a newline only wraps the source. Elsewhere the seller meant it.
+pub fn OpenElements.keeps_newlines(self) -> Bool {
+  block = @blocks.last() else return true
+  @stack[block].name == "pre"
+}
+
+pub fn OpenElements.start(edit self, tag: html.Tag) {
+  while is_block(tag.name)
+      and @blocks.last() is some(block)
+      and ends_open_block(tag.name, @stack[block].name) {
+    @close_from(block)
+  }
+
+  can_close_itself = tag.foreign or tag.name == "svg" or tag.name == "math"
+  if html.is_void(tag.name) or (can_close_itself and tag.is_self_closing) { return }
+
+  position = @stack.size
+  @stack.push(Element { name: tag.name, is_open: true })
+  @by_name.get_or_insert(tag.name, []).push(position)
+  if is_block(tag.name) { @blocks.push(position) }
+  if marked_language(tag) is some(language) { @marks.push((position, language)) }
+  if is_never_prose(tag.name) or is_hidden(tag) { @non_prose.push(position) }
+}
+
+// An end tag that matches nothing is ignored.
+pub fn OpenElements.end(edit self, name: Str) {
+  position = @by_name.get(name)?.last() else return
+  if is_block(name) { @close_from(position) } else { @close(position) }
+}
+
+// Closes the element at `position`, and everything that was opened inside it.
+fn OpenElements.close_from(edit self, position: Size) {
+  for inner in reverse position..@stack.size {
+    if @stack[inner].is_open { @close(inner) }
+  }
+
+  @stack.truncate(position)
+}
+
+// The element has to be the innermost open one of its name.
+fn OpenElements.close(edit self, position: Size) {
+  @stack[position].is_open = false
+  edit namesakes = @by_name.get(@stack[position].name) else panic("an open element is listed")
+  _ = namesakes.pop()
+  while @blocks.last() is some(at) and not @stack[at].is_open { _ = @blocks.pop() }
+  while @marks.last() is some((at, _)) and not @stack[at].is_open { _ = @marks.pop() }
+  while @non_prose.last() is some(at) and not @stack[at].is_open { _ = @non_prose.pop() }
+}

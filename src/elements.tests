@@ -1,0 +1,69 @@
+// Returns a letter for each run of text: t for Turkish, f for foreign, or - if it isn't prose.
+fn contexts(source: Str) -> Text {
+  var open = OpenElements(), found = ""
+  for token in html.tokens(source) {
+    match token {
+      :start(tag) => open.start(tag)
+      :end(name) => open.end(name)
+      :text(_) => found.add(if open.is_prose() { open.language().name.first_chars(1) } else { "-" })
+      :comment(_) => {}
+    }
+  }
+
+  found
+}
+
+test "the innermost mark decides" {
+  expect contexts(`.<i lang=en>.<b>.<i LANG="TR-tr">.</i>.</b>.</i>.`) == "tfftfft"
+  expect contexts(`<p xml:lang=de>.<i lang=az>.</i><i lang="">.</i><i lang=tr_TR>.`) == "ftft"
+}
+
+test "a mark lasts until its end tag or the end of its block" {
+  expect contexts("<b><i lang=en>.</b>.</i>.") == "fft"
+  expect contexts("<i lang=en><b lang=tr>.</i>.</b>.") == "ttt"
+  expect contexts("<p><span lang=en>.</p>.</span>.") == "ftt"
+  expect contexts("<span lang=en><p>.</p>.</u>.</span>.") == "ffft"
+  expect contexts("<img lang=en>.<br lang=en>.") == "tt"
+}
+
+test "end tags that HTML lets one leave out are implied" {
+  expect contexts("<p lang=en>.<p>.") == "ft"
+  expect contexts("<ul><li lang=en>.<ul><li>.</ul><p>.<li>.</ul>") == "ffft"
+  expect contexts("<table><tr lang=en><td lang=tr>.<td>.<tr><td>.</table>") == "tft"
+}
+
+test "scripts, hidden text and postal addresses aren't prose" {
+  expect contexts("<style>.</style>.<script/>.</script>.<address><b>.</address>.") == "-t-t-t"
+  expect contexts(`<p hidden>.<p>.<i style="DISPLAY: none">.</i>.<svg/>.`) == "-t-tt"
+}
+
+type Name = b | i | div
+type Step = start(Name, Language?) | end(Name)
+
+test "matches a plain list of the open elements" (steps: List<Step>) {
+  var source = "", expected = "", open = List<(Name, Language?)>()
+  for step in steps {
+    match step {
+      :start(name, mark) => {
+        attribute = match mark {
+          none => ""
+          some(:turkish) => "lang=tr"
+          some(:foreign) => "lang=en"
+        }
+
+        source.add("<{name.name} {attribute}>.")
+        open.push((name, mark))
+      }
+      :end(name) => {
+        source.add("</{name.name}>.")
+        if open.find_last_where(element => element.0 == name) is some(at) {
+          if name == :div { open.truncate(at) } else { _ = open.remove(at) }
+        }
+      }
+    }
+
+    expected.add(if open.filter_map(element => element.1).last() == :foreign { "f" } else { "t" })
+  }
+
+  expect contexts(source) == expected
+}
