@@ -1,7 +1,7 @@
 // casefix [FILE]
 import cli
 import io
-import ./letters
+import ./draft { Draft }
 
 // Calms an all-capital product description into sentence case.
 data Options { file: cli.FileOrDash? }
@@ -15,7 +15,10 @@ fn main() -> u8 {
   }
 
   source = input.utf8() else return io.report(2, "casefix: the description isn't UTF-8")
-  output = letters.text_of(source.char_list().map(c => letters.in_case(c, :lower, :turkish)))
+  var lowered = Draft(source)
+  for at in 0..lowered.glyphs.size { lowered.set_case(at, :lower, lowered.glyphs[at].language) }
+  _ = lowered.undo_new_markup()
+  output = lowered.write()
   io.write_stdout(output) catch e { return io.report(3, "casefix: output was lost: {e}") }
   0
 }

@@ -1,0 +1,31 @@
+fn all_in(case: Case, source: Str) -> Text {
+  var draft = Draft(source)
+  for at in 0..draft.glyphs.size { draft.set_case(at, case, draft.glyphs[at].language) }
+  _ = draft.undo_new_markup()
+  draft.write()
+}
+
+test "tags, comments and hidden text stay exact" {
+  expect all_in(:lower, "<P Class='A'>KI<B>Ş</B>\r\n<!-- X --><I hidden>Y</I><BR/>&AMP;<A")
+    == "<P Class='A'>kı<B>ş</B>\r\n<!-- X --><I hidden>Y</I><BR/>&AMP;<A"
+}
+
+test "each letter of a word follows its own mark" {
+  expect all_in(:lower, "I<i lang=en>I<b lang=tr>I</b>I</i>I")
+    == "ı<i lang=en>i<b lang=tr>ı</b>i</i>ı"
+}
+
+test "a letter keeps the way it's spelled" {
+  expect all_in(:lower, "&Uuml;&Ccedil &#350;&#x11E;&Idot;&#73")
+    == "&uuml;&ccedil &#351;&#x11f;&#105;&#305;"
+  expect all_in(:upper, "&uuml;&scedil;&nbsp;&szlig;") == "&Uuml;&Scedil;&nbsp;&szlig;"
+  expect all_in(:lower, "I\u{307}S\u{327}I\u{302}") == "is\u{327}i\u{302}"
+}
+
+test "text never turns into a tag or a reference" {
+  expect all_in(:lower, "<İMG SRC=X>") == "<İmg src=x>"
+  expect all_in(:upper, "<ımg>") == "<ıMG>"
+  expect all_in(:lower, "KART&PARA KALEM&NOT; &NBSP; &notİN;")
+    == "kart&Para kalem&NOt; &Nbsp; &notİn;"
+  expect all_in(:lower, "AL&SAT <ÇOK> &lt;İYİ &<b>NOT") == "al&sat <çok> &lt;iyi &<b>not"
+}
