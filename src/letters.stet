@@ -49,10 +49,22 @@ pub fn key(c: Char) -> Char {
   }
 }
 
-pub fn keys_of(text: Str) -> List<Char> { text.char_list().map(c => key(c)) }
+pub fn key_of(chars: [Char]) -> Text { text_of(chars.map(c => key(c))) }
+
+// Returns the keys of some words, which are separated by spaces.
+pub fn key_set(words: Str) -> Set<Text> {
+  Set.of(words.words().map(word => key_of(word.char_list())))
+}
 
 pub fn text_of(chars: [Char]) -> Text {
   var text = ""
   for c in chars { text.push_char(c) }
   text
 }
+
+// Unicode counts the emoji ℹ as a letter.
+pub fn is_letter(c: Char) -> Bool {
+  c != 'ℹ' and (unicode.is_letter(c) or unicode.category(c) == :nonspacing_mark)
+}
+
+pub fn is_word_char(c: Char) -> Bool { c.is_digit() or is_letter(c) }

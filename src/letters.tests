@@ -27,4 +27,4 @@ test "no change of case changes a key" {
   }
 }
 
-expect text_of(keys_of("IİıiŞ’")) == "iiiiş'"
+expect key_of("IİıiŞ’".char_list()) == "iiiiş'"
