@@ -1,0 +1,75 @@
+// Looks up listed terms in the visible text, whatever their case.
+import unicode
+import ./letters { key }
+import ./scanning { is_gap, is_inside_word, run_end }
+import ./vocabulary { terms_in }
+
+pub type Role = name | abbreviation | leading_abbreviation | unit
+
+type Term { role: Role, without_spaces: List<Char> }
+
+// `form` has the proper form of each character that was matched.
+pub data Match { role: Role, form: List<Char> }
+
+// A trie over the terms' keys. Its nodes are numbered, and the root is 0.
+pub type Lexicon { edges: Map<(Int, Char), Int> = Map(), terms: Map<Int, Term> = Map() }
+
+// The built-in names and abbreviations.
+pub fn Lexicon.built_in() -> Lexicon {
+  var lexicon = Lexicon {}
+  for term in terms_in(vocabulary.names) { lexicon.add(term, :name) }
+  for term in terms_in(vocabulary.abbreviations) { lexicon.add(term, :abbreviation) }
+  for term in terms_in(vocabulary.leading_abbreviations) {
+    lexicon.add(term, :leading_abbreviation)
+  }
+
+  lexicon
+}
+
+pub fn Lexicon.of_units() -> Lexicon {
+  var lexicon = Lexicon {}
+  for term in terms_in(vocabulary.units) { lexicon.add(term, :unit) }
+  lexicon
+}
+
+// Adds a user's list, which has a name on each line. A line that starts with # is a comment.
+pub fn Lexicon.add_names(edit self, list: Str) {
+  for line in list.trim_prefix("\u{feff}").lines() {
+    name = unicode.trim(line)
+    if not name.is_empty() and not name.starts_with("#") { @add(unicode.nfc(name), :name) }
+  }
+}
+
+// A term replaces any earlier one that differs only in case.
+fn Lexicon.add(edit self, term: Str, role: Role) {
+  chars = unicode.words(term).join(" ").char_list()
+  var node = 0
+  for c in chars {
+    unused = @edges.size + 1
+    node = @edges.get_or_insert((node, key(c)), unused)
+  }
+
+  @terms[node] = Term { role, without_spaces: chars.filter(c => c != ' ') }
+}
+
+// Returns the longest term that begins at `start` and doesn't end inside a word. A space in a term
+// matches any gap within a line.
+pub fn Lexicon.match_at(self, chars: [Char], start: Size) -> Match? {
+  var node = 0, end = start, longest: (Int, Size)? = none
+  while chars.get(end) is some(c) {
+    node = @edges.get((node, if is_gap(c) { ' ' } else { key(c) })) else break
+    end = if is_gap(c) { run_end(chars, end, is_gap) } else { end + 1 }
+    if @terms.has(node) and not is_inside_word(chars, end) { longest = (node, end) }
+  }
+
+  (last_node, match_end) = try longest
+  term = @terms.get(last_node) else panic("a term ends at this node")
+  var form = copy chars[start..match_end], next = 0
+  for edit c in form {
+    if is_gap(c) { continue }
+    c = term.without_spaces[next]
+    next += 1
+  }
+
+  Match { role: term.role, form }
+}
