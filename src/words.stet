@@ -1,0 +1,54 @@
+// Guesses what a run of letters is from its shape, since there's no dictionary to look it up in.
+import ./letters { Language, is_letter, key, key_of, key_set }
+
+// Words of up to three letters are too short to tell from acronyms by their shape.
+const max_short_size = 3
+
+const short_words = key_set("""
+  ad ait al alt ana ant ara art arz aşk ay az bel bez bin bir biz bol boy bu cam cep çap çay çok da
+  dar de dış diz dua düz ek el en eni ev gaz göz gri güç gün hem her hız hiç ırk ısı iç iki ile ilk
+  ise iş iyi kan kap kat kez ki kış kız kod kol mat mi mor mu mü ne net no on ölç ön ört pil raf saç
+  saf ses set siz sol sağ son su şal şık şu tam taş tek tel tip ton top toz tuz uç üç üst var ve ya
+  yağ yan yaş yaz yer yıl yok yük yün yüz and at by for in of or the to up
+  """)
+
+fn is_vowel(c: Char) -> Bool {
+  key(c) is 'a' | 'e' | 'i' | 'o' | 'ö' | 'u' | 'ü' | 'â' | 'î' | 'û'
+}
+
+// A letter of another alphabet is neither a vowel nor a consonant.
+fn is_consonant(c: Char) -> Bool { key(c) is 'a'..='z' | 'ç' | 'ğ' | 'ş' and not is_vowel(c) }
+
+pub fn looks_like_word(part: [Char]) -> Bool {
+  if part.size <= max_short_size { return short_words.has(key_of(part)) }
+  part.all(is_letter) and not part.all(is_consonant)
+}
+
+pub fn looks_like_long_word(part: [Char]) -> Bool {
+  part.size > max_short_size and looks_like_word(part)
+}
+
+// Whether it's a word with a letter that no maker would put in a code.
+pub fn looks_turkish(part: [Char]) -> Bool {
+  looks_like_word(part) and part.any(c => c is 'İ' | 'ı' or key(c) is 'ç' | 'ğ' | 'ö' | 'ş' | 'ü')
+}
+
+// Whether it may be the first half of a code that has a space in it, as in GSB 180.
+pub fn may_be_series(word: [Char]) -> Bool {
+  word.size <= max_short_size and not looks_like_word(word)
+}
+
+// An acronym has no vowel, or is short and doesn't alternate vowels and consonants as Turkish does.
+pub fn looks_like_acronym(word: [Char], language: Language) -> Bool {
+  if language == :foreign { return word.all(c => is_consonant(c) and key(c) != 'y') }
+  if word.all(is_consonant) { return true }
+  may_be_series(word) and (has_two_in_a_row(word, is_vowel) or has_two_in_a_row(word, is_consonant))
+}
+
+fn has_two_in_a_row(word: [Char], passes: fn(Char) -> Bool) -> Bool {
+  for at in 1..word.size {
+    if passes(word[at - 1]) and passes(word[at]) { return true }
+  }
+
+  false
+}
