@@ -1,0 +1,67 @@
+// Reads a number with its unit, or several that are joined, as in 1,5 LT, 10-15CM and 30 X 40 CM.
+import unicode
+import ./letters { is_letter, is_word_char, key, key_of, key_set }
+import ./lexicon { Lexicon }
+import ./scanning { is_at, is_gap, is_inside_word, run_end }
+import ./words { looks_turkish }
+
+// `form` has the proper form of each character that was read.
+pub data Quantity { form: List<Char>, is_doubtful: Bool }
+
+// Sellers run these into the number before them, as in 2ADET and 6LI.
+const counted_words = key_set("""
+  adet ay beden derece gram kat litre metre numara paket pamuk tane volt watt yıl li lu lü lik luk lük
+  """)
+
+pub fn starts_counted_word(chars: [Char], at: Size) -> Bool {
+  if not is_inside_word(chars, at) { return false }
+  word = chars[at..run_end(chars, at, is_word_char)]
+  counted_words.has(key_of(word)) or looks_turkish(word)
+}
+
+pub fn quantity_at(chars: [Char], start: Size, units: Lexicon) -> Quantity? {
+  var form = List<Char>(), whole_size = 0, is_doubtful = false
+  while is_at(chars, start + form.size, c => c.is_digit()) {
+    is_first = form.is_empty()
+    number_end = run_end(chars, start + form.size, c => c.is_digit())
+    unit_start = run_end(chars, number_end, is_gap)
+    form.extend(chars[start + form.size..number_end])
+    if unit_at(chars, unit_start, units) is some(unit) {
+      // 5600G and 920M may be chips, and 38 M a size, but 1,5M and 2X3 M can only be lengths.
+      is_attached = unit_start == number_end
+      may_be_code = is_first and is_attached and key_of(unit) is "g" | "m"
+      may_be_label = is_first and not is_attached and key_of(unit) is "m" | "m2" | "m3"
+      is_doubtful = is_doubtful or may_be_code or may_be_label
+      form.extend(chars[number_end..unit_start])
+      form.extend(if may_be_code { chars[unit_start..unit_start + unit.size] } else { unit[..] })
+    }
+
+    end = start + form.size
+    if not is_inside_word(chars, end) or starts_counted_word(chars, end) { whole_size = form.size }
+    form.append(separator_at(chars, end) else break)
+  }
+
+  if whole_size == 0 { return none }
+  form.truncate(whole_size)
+  Quantity { form, is_doubtful }
+}
+
+fn unit_at(chars: [Char], start: Size, units: Lexicon) -> List<Char>? {
+  // In 30CMX40CM, the first unit ends at the X.
+  letters_end = run_end(chars, start, is_letter)
+  ends_at_times =
+    key(chars[letters_end - 1]) == 'x' and is_at(chars, letters_end, c => c.is_digit())
+  unit = try units.match_at(if ends_at_times { chars[..letters_end - 1] } else { chars }, start)
+
+  // Case tells bits from bytes, so a seller who took the trouble to type Gb is believed.
+  typed = chars[start..start + unit.form.size]
+  if typed.any(c => key(c) == 'b') and typed.any(unicode.is_lower) { copy typed } else { unit.form }
+}
+
+fn separator_at(chars: [Char], start: Size) -> List<Char>? {
+  if is_at(chars, start, c => c is '.' | ',' | '-' | '/' | '*') { return [chars[start]] }
+
+  sign = run_end(chars, start, is_gap)
+  if not is_at(chars, sign, c => c is 'x' | 'X' | '×') { return none }
+  chars[start..run_end(chars, sign + 1, is_gap)].map(c => c.lower_ascii())
+}
