@@ -1,0 +1,168 @@
+// Splits the visible text into words, and the things that aren't recased as words are.
+import ./addresses { find_addresses }
+import ./codes
+import ./doubts { Doubt }
+import ./glyphs { Glyph }
+import ./letters { Language, is_letter, is_word_char, key, key_of, key_set }
+import ./lexicon { Lexicon, Match, Role }
+import ./quantities { quantity_at, starts_counted_word }
+import ./scanning { is_at, is_gap, run_end }
+import ./words
+
+pub type Kind =
+  | word
+  | suffix  // what follows an apostrophe, along with it
+  | listed(Role, form: List<Char>)
+  | quantity(form: List<Char>)
+  | code  // a model code, an acronym or a letter that stands alone
+  | address
+  | symbol
+  | line_break
+  | block_break
+
+// The glyphs at `start..end`. The gaps between tokens are white space.
+pub data Token { kind: Kind, start: Size, end: Size, doubt: Doubt? = none } where start < end
+
+pub fn Token.is_punctuation(self) -> Bool { @kind is :symbol | :line_break | :block_break }
+
+// These are units even with no number before them, as in BOY (CM).
+const bare_units = key_set("mm cm km gr kg ml lt mah hz mhz ghz kw kwh mb gb tb tl")
+
+pub fn tokenize(visible: [Glyph], terms: Lexicon) -> List<Token> {
+  chars = visible.map(glyph => glyph.char)
+  units = Lexicon.of_units()
+  var tokens = List<Token>(), done: Size = 0
+  for address in find_addresses(chars) {
+    Prose { chars: chars[..address.start], visible, terms, units }.add_tokens(edit tokens, done)
+    doubt = doubt_if(not address.is_certain, :address)
+    tokens.push(Token { kind: :address, start: address.start, end: address.end, doubt })
+    done = address.end
+  }
+
+  Prose { chars, visible, terms, units }.add_tokens(edit tokens, done)
+  tokens
+}
+
+fn doubt_if(is_doubtful: Bool, doubt: Doubt) -> Doubt? {
+  if is_doubtful { doubt } else { none }
+}
+
+// The text up to the next address, so that no other token can reach into one.
+type Prose { chars: [Char], visible: [Glyph], terms: read Lexicon, units: read Lexicon }
+
+fn Prose.add_tokens(self, edit tokens: List<Token>, from: Size) {
+  // Remembering `joined_end` saves reading a long hyphenated chain again from each of its words.
+  var start = run_end(@chars, from, is_gap), joined_end: Size = 0
+  while start < @chars.size {
+    var code_end: Size? = none
+    if start >= joined_end and is_word_char(@chars[start]) {
+      joined_end = codes.joined_end(@chars, start)
+      if codes.is_code(@chars[start..joined_end]) { code_end = joined_end }
+    }
+
+    follows_word = tokens.last() is some(last) and last.end == start and not last.is_punctuation()
+    token = if is_word_char(@chars[start]) {
+      @term_at(start, code_end)
+    } else {
+      @mark_at(start, follows_word)
+    }
+
+    start = run_end(@chars, token.end, is_gap)
+    tokens.push(token)
+  }
+}
+
+fn Prose.mark_at(self, start: Size, follows_word: Bool) -> Token {
+  mark = @chars[start]
+  if follows_word and key(mark) == '\'' and is_at(@chars, start + 1, is_letter) {
+    return Token { kind: :suffix, start, end: run_end(@chars, start + 1, is_letter) }
+  }
+
+  kind: Kind = if mark == glyphs.line_break {
+    :line_break
+  } else if mark == glyphs.block_break {
+    :block_break
+  } else {
+    :symbol
+  }
+
+  Token { kind, start, end: start + 1 }
+}
+
+// The longest reading wins. In a tie, a listed term beats a quantity, which beats a code.
+fn Prose.term_at(self, start: Size, code_end: Size?) -> Token {
+  var readings = List<Token>()
+  if @terms.match_at(@chars, start) is some(term) { readings.push(listed_token(term, start)) }
+
+  var is_counted = false
+  if quantity_at(@chars, start, @units) is some(quantity) {
+    end = start + quantity.form.size
+    is_counted = starts_counted_word(@chars, end)
+    readings.push(Token {
+      kind: :quantity(quantity.form),
+      start,
+      end,
+      doubt: doubt_if(quantity.is_doubtful, :unit),
+    })
+  }
+
+  if code_end is some(end) and not is_counted {
+    readings.push(Token {
+      kind: :code,
+      start,
+      end,
+      doubt: doubt_if(codes.holds_word(@chars[start..end]), :code),
+    })
+  }
+
+  readings.min_by(reading => -reading.end) else @word_at(start)
+}
+
+fn listed_token(term: Match, start: Size) -> Token {
+  Token { kind: :listed(term.role, term.form), start, end: start + term.form.size }
+}
+
+fn Prose.word_at(self, start: Size) -> Token {
+  end = run_end(@chars, start, is_word_char)
+  word = @chars[start..end]
+  language = @visible[start].language
+  if not word.all(is_letter) { return Token { kind: :code, start, end } }
+  if word.size == 1 { return @letter_at(start, language) }
+
+  is_series = words.may_be_series(word) and @is_model_number(run_end(@chars, end, is_gap))
+  if not is_series
+      and bare_units.has(key_of(word))
+      and @units.match_at(@chars, start) is some(unit) {
+    return listed_token(unit, start)
+  }
+
+  if is_series or words.looks_like_acronym(word, language) {
+    return Token { kind: :code, start, end, doubt: :acronym }
+  }
+
+  Token { kind: :word, start, end }
+}
+
+// A model's number has at least three digits, and no unit.
+fn Prose.is_model_number(self, start: Size) -> Bool {
+  end = run_end(@chars, start, c => c.is_digit())
+  end - start >= 3 and @units.match_at(@chars, run_end(@chars, end, is_gap)) is none
+}
+
+// A letter by itself is usually a label, as in V YAKA and C VİTAMİNİ, or an initial, as in T.C.
+fn Prose.letter_at(self, start: Size, language: Language) -> Token {
+  var initials_end = start
+  while is_at(@chars, initials_end, is_letter) and @chars.get(initials_end + 1) == '.' {
+    initials_end += 2
+  }
+
+  if initials_end > start + 2 { return Token { kind: :code, start, end: initials_end } }
+
+  end = start + 1
+  match (key(@chars[start]), language) {
+    ('o', :turkish) => Token { kind: :word, start, end }
+    ('e', _) if @chars.get(end) == '-' => Token { kind: :word, start, end }
+    ('a', :foreign) => Token { kind: :word, start, end, doubt: :acronym }
+    else => Token { kind: :code, start, end }
+  }
+}
