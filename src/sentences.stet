@@ -1,0 +1,158 @@
+// Finds where sentences start. It never looks at case, since shouting has none to go by.
+import unicode
+import ./codes { is_small_number }
+import ./letters { is_letter, key_of, key_set, text_of }
+import ./tokens { Token }
+
+// Where a token is in its sentence.
+pub table Place | is_start: Bool | is_certain: Bool {
+  start         | true           | true
+  likely_start  | true           | false
+  likely_inside | false          | false
+  inside        | false          | true
+}
+
+// Turkish writes an ordinal with a dot. These are the words that usually follow one, as in 2. EL.
+const ranked_words =
+  key_set("ay baskı cilt derece el gün hamur kalite kat kademe nesil sezon sınıf yıl yüzyıl")
+
+// Pictures, arrows, shapes, circled numbers and keycaps start an item wherever they are. Word's own
+// bullets are private characters.
+fn is_bullet(c: Char) -> Bool {
+  if c is '®' | '™' | '©' | '°' | '℃' | '℉' | '№' | '⌀' | '\u{fffd}' { return false }
+  c is '•' | '·' | '‣' | '⁃' | '∙' | '|' | 'ℹ' | '←'..='⇿' | '①'..='⑳' | '■'..='◿' | '❶'..='➓'
+      | '\u{20e3}'
+    or unicode.category(c) is :other_symbol | :private_use
+}
+
+// These have other uses too, so it depends on where they stand.
+fn may_be_bullet(c: Char) -> Bool { c is '-' | '–' | '—' | '*' | '+' | '>' | '=' | '~' | '#' }
+
+// Returns the place of each token. Punctuation is always inside.
+pub fn find_places(chars: [Char], all_tokens: [Token]) -> List<Place> {
+  claim result.size == all_tokens.size
+
+  var reader = Reader { chars, tokens: all_tokens }, places = List<Place>()
+  for at in 0..all_tokens.size { places.push(reader.read(at)) }
+  places
+}
+
+type Reader {
+  chars: [Char],
+  tokens: [Token],
+  next_place: Place = :start,  // that of the next word
+  may_open_list: Bool = true,  // no word has come since a break or a colon
+  bullet: Char? = none,        // the mark that opened a list on this line
+  item_number: Int? = none,    // that of the latest numbered item
+}
+
+fn Reader.read(edit self, at: Size) -> Place {
+  match @tokens[at].kind {
+    :symbol => @read_symbol(at)
+    :line_break => @start_line(if @symbol(at - 1) == ',' { :likely_inside } else { :start })
+    :block_break => @start_line(:start)
+    else => return @read_word(at)
+  }
+
+  :inside
+}
+
+fn Reader.start_line(edit self, place: Place) {
+  @next_place = place
+  @may_open_list = true
+  @bullet = none
+}
+
+fn Reader.read_word(edit self, at: Size) -> Place {
+  is_label = @is_label(at)
+  @may_open_list = false
+  if is_label {
+    @item_number = text_of(@text(at)).to_int() else @item_number
+    @next_place = :start
+    return :start
+  }
+
+  may_end = @text(at).last() == '.' and @tokens[at].kind is not :listed(:leading_abbreviation, _)
+  replace(edit @next_place, if may_end { :likely_inside } else { :inside })
+}
+
+// Whether the token labels an item of a list, as the 1 of "1-" and the A of "A)" do.
+fn Reader.is_label(self, at: Size) -> Bool {
+  text = @text(at)
+  closer = @symbol(at + 1) else return false
+  if text.size == 1 and is_letter(text[0]) {
+    return @next_place == :start and (closer == ')' or (closer == '-' and not @is_attached(at + 2)))
+  }
+
+  if not is_small_number(text) or closer is not ')' | '.' | '-' | '–' { return false }
+  if closer == '.' and @is_ranked_word(at + 2) { return false }
+  @next_place == :start or (@may_open_list and text == ['1']) or @is_next_item(at)
+}
+
+fn Reader.is_next_item(self, at: Size) -> Bool {
+  @item_number is some(number) and text_of(@text(at)).to_int() == number + 1
+}
+
+fn Reader.read_symbol(edit self, at: Size) {
+  mark = @text(at)[0]
+  if is_bullet(mark) {
+    @next_place = :start
+  } else if mark is '!' | '?' | '…' {
+    @next_place = if @closes_quote(at + 1) { :likely_start } else { :start }
+  } else if mark == '.' and @next_place != :start {
+    @next_place = @place_after_dot(at)
+  } else if mark is ',' | ';' | ':' {
+    if not @next_place.is_certain { @next_place = :inside }
+    @may_open_list = mark == ':'
+  } else if may_be_bullet(mark) {
+    @read_possible_bullet(at, mark)
+  }
+}
+
+fn Reader.closes_quote(self, at: Size) -> Bool {
+  @is_attached(at) and @symbol(at) is some(mark) and mark is '"' | '”' | '»' | ')'
+}
+
+fn Reader.place_after_dot(self, dot: Size) -> Place {
+  if not @is_attached(dot) or @tokens[dot - 1].kind is not :quantity(_) { return :start }
+
+  quantity = @text(dot - 1)
+  if quantity.last() is some(last) and is_letter(last) { return :likely_start }  // as in 50 CM.
+  if not is_small_number(quantity) { return :start }
+  if not @is_ranked_word(dot + 1) {
+    return if quantity.size == 1 { :likely_inside } else { :likely_start }
+  }
+
+  // In a numbered list, 2. EL may be "second hand", or a second item that starts with "hand".
+  if @is_next_item(dot - 1) { :likely_start } else { :inside }
+}
+
+fn Reader.read_possible_bullet(edit self, at: Size, mark: Char) {
+  if @may_open_list { @bullet = @bullet else mark }
+
+  stands_alone = not @is_attached(at) and not @is_attached(at + 1)
+  is_repeated = @bullet == mark and not @is_attached(at)
+  is_arrow =
+    mark == '>' and @is_attached(at) and @symbol(at - 1) is some('-') | some('=') | some('>')
+  if @may_open_list or is_repeated or is_arrow or (mark == '*' and stands_alone) {
+    @next_place = :start
+  } else if mark is '-' | '–' | '—' | '*' and not @is_attached(at) and @next_place == :inside {
+    @next_place = :likely_inside
+  }
+}
+
+fn Reader.text(self, at: Size) -> [Char] { @chars[@tokens[at].start..@tokens[at].end] }
+
+fn Reader.symbol(self, at: Int) -> Char? {
+  token = try @tokens.get(at)
+  if token.kind is :symbol { @chars[token.start] } else { none }
+}
+
+// Whether there's a token at `at` that touches the one before it.
+fn Reader.is_attached(self, at: Size) -> Bool {
+  0 < at < @tokens.size and @tokens[at - 1].end == @tokens[at].start
+}
+
+fn Reader.is_ranked_word(self, at: Size) -> Bool {
+  at < @tokens.size and ranked_words.has(key_of(@text(at)))
+}

@@ -1,0 +1,57 @@
+import ./glyphs
+import ./lexicon { Lexicon }
+
+table sign_of(place: Place) -> Str {
+  :start         => "^"
+  :likely_start  => "^¿"
+  :likely_inside => "¿"
+  :inside        => ""
+}
+
+// A case has ^ before each word that starts a sentence, and ¿ before each whose place is a guess.
+fn check(case: Str) {
+  source = case.replace("^", "").replace("¿", "")
+  visible = glyphs.read_glyphs(source)
+  all_tokens = tokens.tokenize(visible, Lexicon.built_in())
+  places = find_places(visible.map(glyph => glyph.char), all_tokens)
+  var signed = copy source
+  for at, token in reverse all_tokens {
+    signed.insert(visible[token.start].start, sign_of(places[at]))
+  }
+
+  expect signed == case
+}
+
+test "punctuation ends a sentence, with or without a space" {
+  check(`^YENİ ÜRÜN.^HEMEN ALIN! "^NEDEN Mİ?"  ^¿UCUZ... (^ÇOK UCUZ)`)
+  check("^RENK: SİYAH; 1.250,50 TL, EXAMPLE.COM. %^100 PAMUK")
+}
+
+test "starts are found through tags" {
+  check("<b><i>^B</i>İR.</b> <u>^İKİ</u> ÜÇ<br>^DÖRT<ul><li>^BEŞ\nALTI<li>^YEDİ</ul>^SEKİZ")
+}
+
+test "a line starts a sentence, unless the one before ends with a comma" {
+  check("^BİR\n^İKİ,\n¿ÜÇ,\n- ^DÖRT,\n\n^BEŞ")
+}
+
+test "an abbreviation's dot doesn't end a sentence" {
+  check("^ÖRN. KALEM VB. ¿ÜRÜNLER VS., SİLGİ V<b>B</b>.\n^T.C. ¿VATANDAŞI")
+  check("^500 GR. ¿PAKET, BOY 50 CM. ^¿RENK")
+}
+
+test "an ordinal's dot doesn't end a sentence" {
+  check("^1. SINIF KUMAŞ, 12.NESİL, 3. ¿RAFTA, BEDEN 38. ^¿STOK 500. ^ALIN")
+}
+
+test "bullets start an item" {
+  check("✔️^HAFİF • ^SAĞLAM * ^UCUZ -> ^YENİ | ^ŞIK <img> ^İNCE ① ^DAR 2️⃣ ^BOL")
+  check("-^HAFİF -^SİYAH-BEYAZ\n^RENK - ¿MAVİ\n^ARTILARI: + ^ŞIK + ^UCUZ")
+  check("^LYCRA® KUMAŞ 40° SUDA, KILIF + CAM")
+}
+
+test "labels start an item" {
+  check("^1-^SU GEÇİRMEZ\n^2. ^HAFİF\n^A) ^ŞIK\n^B- ^UCUZ\n^V-YAKA")
+  check("^ARTILARI: ^1) ^ŞIK ^2) ^UCUZ (BOY 5) VE İNCE")
+  check("^1. ^PAMUKLU\n^2. ^¿EL YAPIMI")
+}
