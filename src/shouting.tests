@@ -1,0 +1,49 @@
+import ./glyphs
+import ./lexicon { Lexicon }
+
+// A case has each shouting stretch in brackets.
+fn check(case: Str) {
+  source = case.replace("[", "").replace("]", "")
+  visible = glyphs.read_glyphs(source)
+  chars = visible.map(glyph => glyph.char)
+  all_tokens = tokens.tokenize(visible, Lexicon.built_in())
+  places = sentences.find_places(chars, all_tokens)
+  is_shouting = find_shouting(chars, all_tokens, places)
+  var bracketed = copy source
+  for at, token in reverse all_tokens {
+    if not is_shouting[at] { continue }
+    if is_shouting.get(at + 1) != true or places[at + 1].is_start {
+      bracketed.insert(visible[token.end - 1].end, "]")
+    }
+
+    if is_shouting.get(at - 1) != true or places[at].is_start {
+      bracketed.insert(visible[token.start].start, "[")
+    }
+  }
+
+  expect bracketed == case
+}
+
+test "each sentence is judged by itself" {
+  check("[DİKKAT!] Elde yıkayın. [ÜTÜ <b>YAPMAYIN</b>.] Pamuklu Kumaş")
+  check("[SAMSUNG GALAXY S21.] [500 ML!] 500 Ml! SM-G991B")
+  check("")
+}
+
+test "small letters in units, addresses and connectives don't make a sentence ordinary" {
+  check("[AĞIRLIK: 500 gr!] [ADRES: example.com!] [SİYAH ve BEYAZ!] [YENİ iPhone KILIFI]")
+  check("[GüZEL üRüN.] Üç çığ.")
+}
+
+test "a word or two of emphasis isn't shouting" {
+  check("Bu ürün ÜCRETSİZ KARGO ile gelir. RENK: Siyah. Marka: PIERRE CARDIN. Galaxy ULTRA")
+}
+
+test "a list of names or acronyms isn't shouting" {
+  check("Ürün SAMSUNG, APPLE ve XIAOMI ile uyumludur. İçinde PET, POM ve SAN var.")
+}
+
+test "a longer stretch or a heading shouts inside a mixed sentence" {
+  check("Bu ürün [ÇOK KALİTELİ 2 LED LAMBA] içerir.")
+  check("[ÜRÜN ÖZELLİKLERİ]: Pamuklu ve ÇOK hafif")
+}
