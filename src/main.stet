@@ -1,7 +1,8 @@
 // casefix [FILE]
 import cli
 import io
-import ./draft { Draft }
+import ./fixer { fix }
+import ./lexicon { Lexicon }
 
 // Calms an all-capital product description into sentence case.
 data Options { file: cli.FileOrDash? }
@@ -15,10 +16,7 @@ fn main() -> u8 {
   }
 
   source = input.utf8() else return io.report(2, "casefix: the description isn't UTF-8")
-  var lowered = Draft(source)
-  for at in 0..lowered.glyphs.size { lowered.set_case(at, :lower, lowered.glyphs[at].language) }
-  _ = lowered.undo_new_markup()
-  output = lowered.write()
+  output = fix(source, Lexicon.built_in()).description
   io.write_stdout(output) catch e { return io.report(3, "casefix: output was lost: {e}") }
   0
 }

@@ -7,8 +7,8 @@ fn with_tool(scene: fn()) {
 
 test "the description comes from a file or from standard input" with scenarios {
   with_tool(() => {
-    expect run_command("in") == CommandResult { stdout: "ışıklı silgi\n" }
-    expect run_command("", input: "İPEK ŞAL") == CommandResult { stdout: "ipek şal" }
+    expect run_command("in") == CommandResult { stdout: "Işıklı silgi\n" }
+    expect run_command("", input: "İPEK ŞAL") == CommandResult { stdout: "İpek şal" }
     expect run_command("-", input: "") == CommandResult {}
   })
 }

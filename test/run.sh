@@ -19,7 +19,7 @@ expect_text() {
 }
 
 printf 'IŞIKLI SİLGİ\n' > in
-printf 'ışıklı silgi\n' > expected
+printf 'Işıklı silgi\n' > expected
 expect_exit 0 "$PROGRAM" in
 diff expected out
 

@@ -1,0 +1,45 @@
+fn fixed(source: Str, names: Str = "") -> Text {
+  var terms = Lexicon.built_in()
+  terms.add_names(names)
+  fix(source, terms).description
+}
+
+test "shouting becomes Turkish sentence case" {
+  expect fixed("IŞIKLI SİLGİ. İNCE VE ŞIK! 2 ADET PİL DAHİL")
+    == "Işıklı silgi. İnce ve şık! 2 adet pil dahil"
+  expect fixed("ÖRN. KALEM VB. ÜRÜNLER\n-çOK GüZEL") == "Örn. kalem vb. ürünler\n-Çok güzel"
+  expect fixed("") == ""
+}
+
+test "formatting may come in the middle of a word" {
+  expect fixed(`<P><B>K</B>ALİ<FONT COLOR="RED">TELİ.</FONT> &Uuml;R&Uuml;N</P>`)
+    == `<P><B>K</B>ali<FONT COLOR="RED">teli.</FONT> &Uuml;r&uuml;n</P>`
+}
+
+test "each letter follows its innermost mark" {
+  expect fixed("ŞIK <i lang=en>SLIM <b lang=tr>KIŞLIK</b> FİT</i>'LERI")
+    == "Şık <i lang=en>slim <b lang=tr>kışlık</b> fit</i>'lerı"
+  expect fixed("<i lang=en>GAMING</i>CILIK") == "<i lang=en>Gaming</i>cılık"
+}
+
+test "a name takes its listed form, and its suffix is Turkish" {
+  expect fixed("IPHONE'LARI VE PHİLİPS'İ TÜRKİYE'YE") == "iPhone'ları ve Philips'i Türkiye'ye"
+  expect fixed("<i lang=en>BIG PINAR MILK</i>", names: "Pınar") == "<i lang=en>Big Pınar milk</i>"
+  expect fixed("YENİ intel VE izmir ÜRÜNÜ") == "Yeni Intel ve İzmir ürünü"
+}
+
+test "a misspelled name isn't respelled" {
+  expect fixed("ISTANBUL'DAN İNTEL") == "Istanbul'dan İntel"
+}
+
+test "codes and addresses stay, and units take their form" {
+  expect fixed("SM-G991B'NİN 4000MAH PİLİ, 128 GB, V YAKA 2XL, 6LI, BOY (CM)")
+    == "SM-G991B'nin 4000mAh pili, 128 GB, V yaka 2XL, 6lı, boy (cm)"
+  expect fixed("BİLGİ: INFO@EXAMPLE.COM VE WWW.<b>EXAMPLE</b>.COM/Ilan?ID=I ADRESİ")
+    == "Bilgi: INFO@EXAMPLE.COM ve WWW.<b>EXAMPLE</b>.COM/Ilan?ID=I adresi"
+}
+
+test "ordinary sentences are left alone, even beside shouting" {
+  expect fixed("DİKKAT! bu iphone 500 ML ve ÇOK Güzel. HEMEN ALIN")
+    == "Dikkat! bu iphone 500 ML ve ÇOK Güzel. Hemen alın"
+}
