@@ -2,11 +2,12 @@
 import ./draft { Draft }
 import ./lexicon { Lexicon }
 import ./recasing { recase }
+import ./review { Uncertain, list_uncertain }
 import ./sentences { find_places }
 import ./shouting { find_shouting }
 import ./tokens { tokenize }
 
-pub data Fixed { description: Text }
+pub data Fixed { description: Text, uncertain: List<Uncertain> }
 
 pub fn fix(source: Str, terms: Lexicon) -> Fixed {
   var text = Draft(source)
@@ -16,6 +17,7 @@ pub fn fix(source: Str, terms: Lexicon) -> Fixed {
   is_shouting = find_shouting(typed, all_tokens, places)
 
   recase(edit text, all_tokens, places, is_shouting)
-  _ = text.undo_new_markup()
-  Fixed { description: text.write() }
+  undone = Set.of(text.undo_new_markup())
+  uncertain = list_uncertain(text, all_tokens, places, is_shouting, undone)
+  Fixed { description: text.write(), uncertain }
 }

@@ -19,6 +19,10 @@ fn is_vowel(c: Char) -> Bool {
 // A letter of another alphabet is neither a vowel nor a consonant.
 fn is_consonant(c: Char) -> Bool { key(c) is 'a'..='z' | 'ç' | 'ğ' | 'ş' and not is_vowel(c) }
 
+pub fn is_turkish_letter(c: Char) -> Bool {
+  c is 'İ' | 'ı' or key(c) is 'ç' | 'ğ' | 'ö' | 'ş' | 'ü'
+}
+
 pub fn looks_like_word(part: [Char]) -> Bool {
   if part.size <= max_short_size { return short_words.has(key_of(part)) }
   part.all(is_letter) and not part.all(is_consonant)
@@ -29,9 +33,7 @@ pub fn looks_like_long_word(part: [Char]) -> Bool {
 }
 
 // Whether it's a word with a letter that no maker would put in a code.
-pub fn looks_turkish(part: [Char]) -> Bool {
-  looks_like_word(part) and part.any(c => c is 'İ' | 'ı' or key(c) is 'ç' | 'ğ' | 'ö' | 'ş' | 'ü')
-}
+pub fn looks_turkish(part: [Char]) -> Bool { looks_like_word(part) and part.any(is_turkish_letter) }
 
 // Whether it may be the first half of a code that has a space in it, as in GSB 180.
 pub fn may_be_series(word: [Char]) -> Bool {
@@ -51,4 +53,29 @@ fn has_two_in_a_row(word: [Char], passes: fn(Char) -> Bool) -> Bool {
   }
 
   false
+}
+
+// Loanwords whose shape would allow a dotless ı.
+const dotted_loanwords = key_set("disk film fit kit klasik link midi mini pink plastik")
+
+// Whether a word has been given a dotless ı that Turkish is unlikely to have there.
+pub fn has_unlikely_dotless_i(word: [Char]) -> Bool {
+  spelling = key_of(word)
+  is_foreign = dotted_loanwords.has(spelling)
+    or ["q", "w", "x", "ch", "ck", "gh", "ph", "sh", "th"].any(part => spelling.contains(part))
+    or ["b", "c", "d", "g"].any(ending => spelling.ends_with(ending))
+
+  for at, c in word {
+    if c == 'ı' and (is_foreign or not suits_dotless_i(word[..at], word[at + 1..])) { return true }
+  }
+
+  false
+}
+
+// By vowel harmony, ı follows only a or ı. It doesn't touch a vowel, or follow a word's first two
+// consonants.
+fn suits_dotless_i(before: [Char], after: [Char]) -> Bool {
+  if before.last_items(1).any(is_vowel) or after.first_items(1).any(is_vowel) { return false }
+  if before.last_where(is_vowel) is some(vowel) { return vowel is 'a' | 'A' | 'â' | 'ı' | 'I' }
+  before.count(is_consonant) < 2 and (after.first_where(is_vowel) else 'ı') is 'a' | 'ı' | 'o'
 }

@@ -1,0 +1,87 @@
+// Lists the words whose case was a guess, for a person to check.
+import unicode
+import ./doubts { Doubt }
+import ./draft { Draft }
+import ./letters { key, text_of }
+import ./sentences { Place }
+import ./shouting { is_capital_word }
+import ./tokens { Token }
+import ./words { has_unlikely_dotless_i, is_turkish_letter }
+
+// `line` and `column` count from 1, in the characters of the source as it was given.
+pub data Uncertain { typed: Text, fixed: Text, line: Int, column: Int, reasons: List<Doubt> }
+
+// `undone` has the glyphs where a letter was put back, so that it wouldn't become markup.
+pub fn list_uncertain(
+  text: Draft,
+  all_tokens: [Token],
+  places: [Place],
+  is_shouting: [Bool],
+  undone: Set<Size>,
+) -> List<Uncertain> {
+  has_turkish_keyboard = text.glyphs.any(glyph => is_turkish_letter(glyph.char))
+  var listed = List<Uncertain>(), position = Position {}
+  for index, token in all_tokens {
+    typed = text.glyphs[token.start..token.end].map(glyph => glyph.char)
+    fixed = text.chars[token.start..token.end]
+    var reasons = List<Doubt>()
+    if not is_shouting[index] {
+      if is_capital_word(token, typed) { reasons.push(:emphasis) }
+    } else if fixed != typed or typed.any(unicode.is_upper) {
+      if token.doubt is some(doubt) { reasons.push(doubt) }
+      if doubt_about_dots(token, typed, fixed, has_turkish_keyboard) is some(doubt) {
+        reasons.push(doubt)
+      }
+
+      if token.kind is :word and not places[index].is_certain { reasons.push(:sentence_start) }
+    }
+
+    if undone.has(token.start) { reasons.push(:markup) }
+    if reasons.is_empty() { continue }
+
+    position.advance(text.source, text.glyphs[token.start].start)
+    listed.push(Uncertain {
+      typed: text_of(typed),
+      fixed: text_of(fixed),
+      line: position.line,
+      column: position.column,
+      reasons,
+    })
+  }
+
+  listed
+}
+
+// A seller who typed no Turkish letter at all may have had only I for both ı and i.
+fn doubt_about_dots(
+  token: Token,
+  typed: [Char],
+  fixed: [Char],
+  has_turkish_keyboard: Bool,
+) -> Doubt? {
+  match token.kind {
+    :listed(:name, form) => for at, proper in form {
+      if key(proper) == 'i' and fixed[at] != proper { return :name_spelling }
+    }
+    :word | :suffix => {
+      has_new_dotless_i = fixed.count(c => c == 'ı') > typed.count(c => c == 'ı')
+      if has_new_dotless_i and (has_unlikely_dotless_i(fixed) or not has_turkish_keyboard) {
+        return :dotless_i
+      }
+    }
+    else => {}
+  }
+
+  none
+}
+
+type Position { offset: Size = 0, line: Int = 1, column: Int = 1 }
+
+fn Position.advance(edit self, source: Str, offset: Size) {
+  for c in source[@offset..offset].chars {
+    if c == '\n' { @line += 1 }
+    @column = if c == '\n' { 1 } else { @column + 1 }
+  }
+
+  @offset = offset
+}
