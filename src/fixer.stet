@@ -1,4 +1,5 @@
 // The whole job, from a description's source to the fixed one.
+import json { Json }
 import ./draft { Draft }
 import ./lexicon { Lexicon }
 import ./recasing { recase }
@@ -7,7 +8,7 @@ import ./sentences { find_places }
 import ./shouting { find_shouting }
 import ./tokens { tokenize }
 
-pub data Fixed { description: Text, uncertain: List<Uncertain> }
+pub data Fixed is Json { description: Text, uncertain: List<Uncertain> }
 
 pub fn fix(source: Str, terms: Lexicon) -> Fixed {
   var text = Draft(source)

@@ -1,22 +1,51 @@
-// casefix [FILE]
+// casefix [FILE] [--names FILE]... [--json]
 import cli
 import io
-import ./fixer { fix }
+import json
+import ./fixer { Fixed, fix }
 import ./lexicon { Lexicon }
+import ./review { Uncertain }
 
-// Calms an all-capital product description into sentence case.
-data Options { file: cli.FileOrDash? }
+// Calms an all-capital product description, in text or HTML, into Turkish sentence case. It prints
+// the description, and lists the uncertain words on standard error.
+data Options {
+  file: cli.FileOrDash?,  // the description, or else standard input
+  names: List<cli.File>,  // a list of protected names, one on each line in its proper form
+  json: Bool,             // print the description and the uncertain words as one JSON object
+}
 
-Options is cli.Cli { file as "FILE" }
+Options is cli.Cli { file as "FILE", names as "-n --names FILE" }
+
+type NotUtf8 {}
+
+fn read_and_fix(options: Options) -> Fixed {
+  var terms = Lexicon.built_in()
+  for list in options.names { terms.add_names(io.read_text(list.path())) }
+  input = io.reader_or_stdin(options.file?.path()).read_all()
+  fix(input.utf8() else fail NotUtf8 {}, terms)
+}
+
+fn describe(word: Uncertain) -> Text {
+  outcome = if word.fixed == word.typed { "kept" } else { "-> {word.fixed}" }
+  reasons = word.reasons.map(reason => reason.explanation).join("; ")
+  "{word.line}:{word.column}: {word.typed} {outcome}: {reasons}"
+}
+
+fn print(fixed: Fixed, as_json: Bool) {
+  if as_json { return io.write_stdout(json.encode(fixed) + "\n") }
+  io.write_stdout(fixed.description)
+  for word in fixed.uncertain { io.print_error(describe(word)) }
+}
 
 fn main() -> u8 {
   options = cli.read<Options>("casefix") catch e { return cli.report(e) }
-  input = io.reader_or_stdin(options.file?.path()).read_all() catch e {
-    return io.report(2, "casefix: {e}")
+  fixed = read_and_fix(options) catch e {
+    return match e {
+      NotUtf8(_) => io.report(2, "casefix: the description isn't UTF-8")
+      io.Error(reason) => io.report(2, "casefix: {reason}")
+    }
   }
 
-  source = input.utf8() else return io.report(2, "casefix: the description isn't UTF-8")
-  output = fix(source, Lexicon.built_in()).description
-  io.write_stdout(output) catch e { return io.report(3, "casefix: output was lost: {e}") }
+  print(fixed, options.json) catch e { return io.report(3, "casefix: output was lost: {e}") }
   0
 }

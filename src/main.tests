@@ -22,3 +22,38 @@ test "a description that can't be read is refused" with scenarios {
       == CommandResult { exit_code: 2, stderr: "casefix: the description isn't UTF-8\n" }
   })
 }
+
+test "uncertain words go to standard error" with scenarios {
+  with_tool(() => {
+    expect run_command("", input: "ŞIK SLIM\nDSLR\n") == CommandResult {
+      stdout: "Şık slım\nDSLR\n",
+      stderr: "1:5: SLIM -> slım: its I became ı, but it may be foreign or typed without dots\n",
+    }
+
+    expect run_command("", input: "DSLR ÇANTASI").stderr
+      == "1:1: DSLR kept: it may be an acronym or part of a model code\n"
+  })
+}
+
+test "--json prints both in one object" with scenarios {
+  with_tool(() => {
+    expect run_command("in --json")
+      == CommandResult { stdout: `{"description":"Işıklı silgi\n","uncertain":[]}` + "\n" }
+    expect run_command("--json", input: "ŞIK SLIM") == CommandResult {
+      stdout: `{"description":"Şık slım","uncertain":[`
+        + `{"typed":"SLIM","fixed":"slım","line":1,"column":5,"reasons":["dotless_i"]}]}`
+        + "\n",
+    }
+  })
+}
+
+test "--names adds each list of names" with scenarios {
+  with_tool(() => {
+    write_file("brands", "LC Waikiki\n")
+    write_file("places", "Iğdır\n")
+    expect run_command("--names brands -n places", input: "YENİ LC WAIKIKI IĞDIR'DA")
+      == CommandResult { stdout: "Yeni LC Waikiki Iğdır'da" }
+    expect run_command("in --names x")
+      == CommandResult { exit_code: 2, stderr: "casefix: \"x\": no such file or folder\n" }
+  })
+}
