@@ -43,3 +43,9 @@ test "ordinary sentences are left alone, even beside shouting" {
   expect fixed("DİKKAT! bu iphone 500 ML ve ÇOK Güzel. HEMEN ALIN")
     == "Dikkat! bu iphone 500 ML ve ÇOK Güzel. Hemen alın"
 }
+
+test "a code may have spaces in it, or no digits" {
+  expect fixed("ARÇELİK 9103 YE İLE EOS 250D VE AF-S LENS")
+    == "Arçelik 9103 YE ile EOS 250D ve AF-S lens"
+  expect fixed("100 LÜ PAKET, SON 100 ADET KOT-KETEN") == "100 lü paket, son 100 adet kot-keten"
+}

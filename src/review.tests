@@ -14,6 +14,7 @@ test "each kind of guess is listed" {
   expect doubts_in("ŞIK WIRELESS <i lang=en>WIRELESS</i>") == "wıreless: dotless_i"
   expect doubts_in("DSLR BEDEN-38 500G TAZE.NET")
     == "DSLR: acronym, BEDEN-38: code, 500G: unit, TAZE.NET: address"
+  expect doubts_in("YENİ 2027 ECAM 22.110.B") == "ecam: acronym"
   expect doubts_in("HDMİ VE ISTANBUL") == "HDMİ: name_spelling, Istanbul: name_spelling"
   expect doubts_in("SİLGİ VB. PREMIUM ÜRÜN") == "premıum: dotless_i sentence_start"
   expect doubts_in("Bu ürün ÇOK güzel") == "ÇOK: emphasis"

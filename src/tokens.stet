@@ -6,7 +6,7 @@ import ./glyphs { Glyph }
 import ./letters { Language, is_letter, is_word_char, key, key_of, key_set }
 import ./lexicon { Lexicon, Match, Role }
 import ./quantities { quantity_at, starts_counted_word }
-import ./scanning { is_at, is_gap, run_end }
+import ./scanning { is_at, is_gap, run_end, run_start }
 import ./words
 
 pub type Kind =
@@ -129,24 +129,47 @@ fn Prose.word_at(self, start: Size) -> Token {
   if not word.all(is_letter) { return Token { kind: :code, start, end } }
   if word.size == 1 { return @letter_at(start, language) }
 
-  is_series = words.may_be_series(word) and @is_model_number(run_end(@chars, end, is_gap))
-  if not is_series
+  precedes_model = @is_model_number(run_end(@chars, end, is_gap))
+  if not precedes_model
       and bare_units.has(key_of(word))
       and @units.match_at(@chars, start) is some(unit) {
     return listed_token(unit, start)
   }
 
-  if is_series or words.looks_like_acronym(word, language) {
+  is_in_code = words.may_be_code_part(word)
+    and (precedes_model or @follows_model_number(start) or @is_joined_to_acronym(start, end))
+  if is_in_code or words.looks_like_acronym(word, language) {
     return Token { kind: :code, start, end, doubt: :acronym }
   }
 
-  Token { kind: :word, start, end }
+  may_be_series = precedes_model and words.may_be_series(word)
+  Token { kind: :word, start, end, doubt: doubt_if(may_be_series, :acronym) }
 }
 
-// A model's number has at least three digits, and no unit.
+fn Prose.follows_model_number(self, start: Size) -> Bool {
+  @is_model_number(run_start(@chars, run_start(@chars, start, is_gap), c => c.is_digit()))
+}
+
+// Whether a hyphen joins the word to an acronym or a consonant, as in AF-S.
+fn Prose.is_joined_to_acronym(self, start: Size, end: Size) -> Bool {
+  var parts = List<[Char]>()
+  if @chars.get(start - 1) == '-' {
+    parts.push(@chars[run_start(@chars, start - 1, is_letter)..start - 1])
+  }
+
+  if @chars.get(end) == '-' {
+    parts.push(@chars[end + 1..run_end(@chars, end + 1, is_letter)])
+  }
+
+  parts.any(part => not part.is_empty() and words.looks_like_acronym(part, :turkish))
+}
+
+// A model's number has at least three digits, which may have a dot among them, and no unit.
 fn Prose.is_model_number(self, start: Size) -> Bool {
-  end = run_end(@chars, start, c => c.is_digit())
-  end - start >= 3 and @units.match_at(@chars, run_end(@chars, end, is_gap)) is none
+  var end = run_end(@chars, start, c => c.is_digit())
+  if end > start and @chars.get(end) == '.' { end = run_end(@chars, end + 1, c => c.is_digit()) }
+  @chars[start..end].count(c => c.is_digit()) >= 3
+    and @units.match_at(@chars, run_end(@chars, end, is_gap)) is none
 }
 
 // A letter by itself is usually a label, as in V YAKA and C VİTAMİNİ, or an initial, as in T.C.

@@ -33,9 +33,9 @@ test "the longest reading wins" {
     == "quantity(3-6) AY abbreviation(vb.) break address(SAMSUNG.COM)"
 }
 
-test "a short word before a model's number may be part of its code" {
-  expect shown("NOX 180 BOY 180 KOT 180 CM")
-    == "code(NOX)? quantity(180) BOY quantity(180) KOT quantity(180 cm)"
+test "a short word beside a model's number may be part of its code" {
+  expect shown("KOT 180 CM NOX 180 BOY 180 YE")
+    == "KOT quantity(180 cm) code(NOX)? quantity(180) BOY quantity(180) code(YE)?"
   expect shown("ML 2160 (ML)") == "code(ML)? quantity(2160) ( unit(ml) )"
 }
 

@@ -4,12 +4,15 @@ import ./letters { Language, is_letter, key, key_of, key_set }
 // Words of up to three letters are too short to tell from acronyms by their shape.
 const max_short_size = 3
 
+// These are common Turkish words, then suffixes that sellers write apart, then English words.
 const short_words = key_set("""
   ad ait al alt ana ant ara art arz aşk ay az bel bez bin bir biz bol boy bu cam cep çap çay çok da
   dar de dış diz dua düz ek el en eni ev gaz göz gri güç gün hem her hız hiç ırk ısı iç iki ile ilk
   ise iş iyi kan kap kat kez ki kış kız kod kol mat mi mor mu mü ne net no on ölç ön ört pil raf saç
   saf ses set siz sol sağ son su şal şık şu tam taş tek tel tip ton top toz tuz uç üç üst var ve ya
-  yağ yan yaş yaz yer yıl yok yük yün yüz and at by for in of or the to up
+  yağ yan yaş yaz yer yıl yok yük yün yüz
+  dan den dir li lik lu luk lü lük ta tan te ten
+  and at by for in of or the to up
   """)
 
 fn is_vowel(c: Char) -> Bool {
@@ -35,16 +38,22 @@ pub fn looks_like_long_word(part: [Char]) -> Bool {
 // Whether it's a word with a letter that no maker would put in a code.
 pub fn looks_turkish(part: [Char]) -> Bool { looks_like_word(part) and part.any(is_turkish_letter) }
 
-// Whether it may be the first half of a code that has a space in it, as in GSB 180.
-pub fn may_be_series(word: [Char]) -> Bool {
+// Whether it's short and unknown, and so may belong to a code beside it, as in EOS 250 or 9103 YE.
+pub fn may_be_code_part(word: [Char]) -> Bool {
   word.size <= max_short_size and not looks_like_word(word)
+}
+
+// With one more letter, as in ECAM 350, it's likelier to be a word, but may still name a series.
+pub fn may_be_series(word: [Char]) -> Bool {
+  word.size == max_short_size + 1 and not looks_turkish(word)
 }
 
 // An acronym has no vowel, or is short and doesn't alternate vowels and consonants as Turkish does.
 pub fn looks_like_acronym(word: [Char], language: Language) -> Bool {
   if language == :foreign { return word.all(c => is_consonant(c) and key(c) != 'y') }
   if word.all(is_consonant) { return true }
-  may_be_series(word) and (has_two_in_a_row(word, is_vowel) or has_two_in_a_row(word, is_consonant))
+  may_be_code_part(word)
+    and (has_two_in_a_row(word, is_vowel) or has_two_in_a_row(word, is_consonant))
 }
 
 fn has_two_in_a_row(word: [Char], passes: fn(Char) -> Bool) -> Bool {
