@@ -16,6 +16,9 @@ pub table Place | is_start: Bool | is_certain: Bool {
 const ranked_words =
   key_set("ay baskı cilt derece el gün hamur kalite kat kademe nesil sezon sınıf yıl yüzyıl")
 
+// Sellers put these suffixes after a unit's dot, as in 50 CM.DİR.
+const unit_suffixes = key_set("dir dur dür tir lik luk lük li lu lü dan den da de ya ye")
+
 // Pictures, arrows, shapes, circled numbers and keycaps start an item wherever they are. Word's own
 // bullets are private characters.
 fn is_bullet(c: Char) -> Bool {
@@ -72,6 +75,8 @@ fn Reader.read_word(edit self, at: Size) -> Place {
     return :start
   }
 
+  if not @next_place.is_certain and unit_suffixes.has(key_of(@text(at))) { @next_place = :inside }
+
   may_end = @text(at).last() == '.' and @tokens[at].kind is not :listed(:leading_abbreviation, _)
   replace(edit @next_place, if may_end { :likely_inside } else { :inside })
 }
@@ -80,7 +85,7 @@ fn Reader.read_word(edit self, at: Size) -> Place {
 fn Reader.is_label(self, at: Size) -> Bool {
   text = @text(at)
   closer = @symbol(at + 1) else return false
-  if text.size == 1 and is_letter(text[0]) {
+  if @is_lone_letter(at) {
     return @next_place == :start and (closer == ')' or (closer == '-' and not @is_attached(at + 2)))
   }
 
@@ -114,7 +119,9 @@ fn Reader.closes_quote(self, at: Size) -> Bool {
 }
 
 fn Reader.place_after_dot(self, dot: Size) -> Place {
-  if not @is_attached(dot) or @tokens[dot - 1].kind is not :quantity(_) { return :start }
+  if not @is_attached(dot) { return :start }
+  if @is_lone_letter(dot - 1) { return :likely_start }  // It may be an initial.
+  if @tokens[dot - 1].kind is not :quantity(_) { return :start }
 
   quantity = @text(dot - 1)
   if quantity.last() is some(last) and is_letter(last) { return :likely_start }  // as in 50 CM.
@@ -152,6 +159,8 @@ fn Reader.symbol(self, at: Int) -> Char? {
 fn Reader.is_attached(self, at: Size) -> Bool {
   0 < at < @tokens.size and @tokens[at - 1].end == @tokens[at].start
 }
+
+fn Reader.is_lone_letter(self, at: Size) -> Bool { @text(at) is [only] and is_letter(only) }
 
 fn Reader.is_ranked_word(self, at: Size) -> Bool {
   at < @tokens.size and ranked_words.has(key_of(@text(at)))

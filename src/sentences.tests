@@ -38,6 +38,7 @@ test "a line starts a sentence, unless the one before ends with a comma" {
 test "an abbreviation's dot doesn't end a sentence" {
   check("^ÖRN. KALEM VB. ¿ÜRÜNLER VS., SİLGİ V<b>B</b>.\n^T.C. ¿VATANDAŞI")
   check("^500 GR. ¿PAKET, BOY 50 CM. ^¿RENK")
+  check("^BOY 50 CM.DİR. ^5 KG. LIK C. ^¿KUTU")
 }
 
 test "an ordinal's dot doesn't end a sentence" {

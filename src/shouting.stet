@@ -55,12 +55,13 @@ fn voice_of(token: Token, text: [Char]) -> Voice {
   }
 }
 
-// Returns whether each token is in a shouting stretch.
+// Returns whether each token is in a shouting stretch. Only a certain start parts two sentences
+// here, so that a wrong guess can't cut a capital word out of an ordinary sentence.
 pub fn find_shouting(chars: [Char], all_tokens: [Token], places: [Place]) -> List<Bool> {
   voices = all_tokens.map(token => voice_of(token, chars[token.start..token.end]))
   var is_shouting = List.filled(voices.size, false), start = 0
   for end in 1..=voices.size {
-    if end < voices.size and not places[end].is_start { continue }
+    if end < voices.size and places[end] != :start { continue }
     mark_sentence(voices[start..end], edit is_shouting[start..end])
     start = end
   }

@@ -47,3 +47,7 @@ test "a longer stretch or a heading shouts inside a mixed sentence" {
   check("Bu ürün [ÇOK KALİTELİ 2 LED LAMBA] içerir.")
   check("[ÜRÜN ÖZELLİKLERİ]: Pamuklu ve ÇOK hafif")
 }
+
+test "a doubtful full stop doesn't cut an ordinary sentence in two" {
+  check("Bunu tasarlayan M. ALİ. Boyu 50 cm. CİVARI")
+}
