@@ -5,10 +5,11 @@ import ./scanning { is_at, run_end, run_start }
 
 pub data Address { start: Size, end: Size, is_certain: Bool = true }
 
-const domain_endings = key_set("com org edu gov info io co tr uk eu fr nl ru cn jp xyz")
+const domain_endings = key_set("com org edu gov info io co xyz")
 
 // These may instead begin a sentence that has no space before it, as in TAZEDİR.NET 500 GR.
-const doubtful_domain_endings = key_set("net biz de me tv app shop store site online")
+const doubtful_domain_endings =
+  key_set("net biz tr uk eu de fr nl ru cn jp me tv app shop store site online")
 
 // The addresses are in order, and don't overlap.
 pub fn find_addresses(chars: [Char]) -> List<Address> {

@@ -27,6 +27,7 @@ test "e-mail addresses and handles" {
 
 test "what may be two sentences is doubtful" {
   expect found("TAZEDİR.NET 500 GR, KISA.LY/3XK") == "?TAZEDİR.NET ?KISA.LY/3XK"
+  expect found("KARGODA.TR GARANTİLİ") == "?KARGODA.TR"
 }
 
 test "ordinary dots and slashes aren't addresses" {
