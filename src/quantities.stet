@@ -1,6 +1,6 @@
 // Reads a number with its unit, or several that are joined, as in 1,5 LT, 10-15CM and 30 X 40 CM.
 import unicode
-import ./letters { is_letter, is_word_char, key, key_of, key_set }
+import ./letters { is_letter, key, key_of, key_set }
 import ./lexicon { Lexicon }
 import ./scanning { is_at, is_gap, is_inside_word, run_end }
 import ./words { looks_turkish }
@@ -15,8 +15,9 @@ const counted_words = key_set("""
 
 pub fn starts_counted_word(chars: [Char], at: Size) -> Bool {
   if not is_inside_word(chars, at) { return false }
-  word = chars[at..run_end(chars, at, is_word_char)]
-  counted_words.has(key_of(word)) or looks_turkish(word)
+  end = run_end(chars, at, is_letter)
+  word = chars[at..end]
+  not is_inside_word(chars, end) and (counted_words.has(key_of(word)) or looks_turkish(word))
 }
 
 pub fn quantity_at(chars: [Char], start: Size, units: Lexicon) -> Quantity? {
@@ -63,5 +64,8 @@ fn separator_at(chars: [Char], start: Size) -> List<Char>? {
 
   sign = run_end(chars, start, is_gap)
   if not is_at(chars, sign, c => c is 'x' | 'X' | '×') { return none }
-  chars[start..run_end(chars, sign + 1, is_gap)].map(c => c.lower_ascii())
+
+  // A space may follow the sign only if one comes before it, since 2X by itself is a code.
+  end = if sign == start { sign + 1 } else { run_end(chars, sign + 1, is_gap) }
+  chars[start..end].map(c => c.lower_ascii())
 }

@@ -34,5 +34,5 @@ test "a unit that may be a code or a size is doubtful" {
 
 test "a number ends inside a word only before a counted word" {
   expect proper(each("2ADET", "2Lİ", "2KİŞİLİK", "2 MAVİ", "2.")) == "2"
-  expect proper(each("2XL", "1000XM4", "1234ABCD", "CM")) is none
+  expect proper(each("2XL", "2X 5", "1000XM4", "1234ABCD", "CM")) is none
 }

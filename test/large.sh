@@ -1,0 +1,17 @@
+#!/bin/sh
+# Runs large and repetitive descriptions through the built program, $PROGRAM. Any step that took
+# quadratic time would take many minutes on these.
+set -eu
+
+repeat() { yes "$1" | head -n "$2" | tr -d '\n'; }
+
+repeat '<p>IŞIKLI <b>SİL</b>Gİ, 5 GR. <i lang=en>SLIM</i> SM-A52!</p>' 50000 > in
+repeat '<p>Işıklı <b>sil</b>gi, 5 gr. <i lang=en>slim</i> SM-A52!</p>' 50000 > expected
+timeout 60 "$PROGRAM" in > out 2> err
+cmp expected out
+
+for piece in 'I' 'AB-' 'A.' '1,' '1X' '1X ' '3LU-' '&' 'A@' ' ' 'SLIM ' '<b>A</i>' '<div><i lang=en>'
+do
+  repeat "$piece" 300000 > in
+  timeout 60 "$PROGRAM" --json in > out || { echo "failed on many of '$piece'"; exit 1; }
+done
