@@ -33,8 +33,10 @@ fn describe(word: Uncertain) -> Text {
 
 fn print(fixed: Fixed, as_json: Bool) {
   if as_json { return io.write_stdout(json.encode(fixed) + "\n") }
-  io.write_stdout(fixed.description)
+
+  // The list comes first, or on a terminal it would run into a description with no final newline.
   for word in fixed.uncertain { io.print_error(describe(word)) }
+  io.write_stdout(fixed.description)
 }
 
 fn main() -> u8 {

@@ -28,3 +28,11 @@ expect_text err 'no such file or folder'
 
 expect_exit 0 "$PROGRAM" --help
 expect_text out usage
+
+printf 'ŞIK SLIM' | "$PROGRAM" > both 2>&1
+[ "$(tail -n 1 both)" = 'Şık slım' ]
+
+if [ -w /dev/full ]; then
+  expect_exit 3 sh -c '"$PROGRAM" in > /dev/full'
+  expect_text err 'output was lost'
+fi
