@@ -13,3 +13,30 @@
 5. An ordinary mixed-case sentence is left alone.
 6. Formatting in the middle of a word or a sentence makes no difference to its case.
 7. Fixing a description a second time changes nothing.
+
+## Other rules
+**Shouting**
+- Each sentence is judged by itself. Small letters in its units, codes and addresses don't make it mixed-case.
+- In a mixed-case sentence, names, codes and acronyms don't count toward the three capital words, and one of the three must have at least four letters.
+- Two capital words are enough in a heading before a colon, or in a sentence whose only small words are names, abbreviations or connectives such as "ve".
+- A word such as GüZEL, where only Turkish letters are small, counts as capitals.
+- Units and names are corrected only inside a shouting stretch.
+
+**Sentences**
+- A colon doesn't start a sentence. If a sentence starts with a number, a code or a name, the next word gets no capital.
+- A newline starts a sentence, unless the line before ends with a comma, or it's inside an HTML block other than `<pre>`.
+- Emoji, pictures, arrows, `|` and a lone `*` are bullets anywhere. A dash or the like is one at the start of a line, after a colon, and where that line repeats it.
+- A capital word after a doubtful full stop, as in "M. ALİ", is judged with the sentence before it.
+
+**Words**
+- A mark only chooses between the two pairs of I. Azerbaijani counts as Turkish, and `lang=""` isn't a mark. An unclosed mark ends with its block.
+- A listed name has its listed form in any mark, even at the start of a sentence. A suffix after its apostrophe follows the mark.
+- A name is recognized with any I, but a capital never gains or loses a dot: ISTANBUL becomes Istanbul.
+- A letter by itself stays as typed, as in "V yaka", except for the Turkish O, the E of E-POSTA and a foreign A.
+- A unit of bits or bytes that has a small letter, such as Gb, stays as typed.
+- An @handle is an address.
+
+**Markup**
+- Input is read as a browser reads it. So `<KIRMIZI>` is a tag, and so is everything after a `<B` that has no `>`.
+- Scripts, styles, SVG, and elements hidden by their own `hidden` or `style` attribute aren't changed. Style sheets aren't applied.
+- A letter that's written as a reference stays one: `&Uuml;` becomes `&uuml;`.
