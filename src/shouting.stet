@@ -49,6 +49,7 @@ fn voice_of(token: Token, text: [Char]) -> Voice {
       :ordinary_word
     }
     :suffix | :listed(_, _) | :quantity(_) if is_in_capitals(text) => :capital_term
+    :listed(:unit, _) => :silent
     :suffix | :listed(_, _) if has_small_letters => :small_term
     :symbol if text == [':'] => :colon
     else => :silent

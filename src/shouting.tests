@@ -32,6 +32,7 @@ test "each sentence is judged by itself" {
 
 test "small letters in units, addresses and connectives don't make a sentence ordinary" {
   check("[AĞIRLIK: 500 gr!] [ADRES: example.com!] [SİYAH ve BEYAZ!] [YENİ iPhone KILIFI]")
+  check("[UZUNLUK (cm)]")
   check("[GüZEL üRüN.] Üç çığ.")
 }
 
