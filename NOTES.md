@@ -1,9 +1,7 @@
 # Notes
 
 ## Open questions
-- **Which tags, and what marks a foreign phrase?** The spec doesn't say. Tags are taken to be HTML, and a mark is a `lang` attribute. BBCode, such as `[B]`, is read as text.
-- **Does "addresses" include postal ones?** It's taken to mean web and e-mail addresses. A postal address stays exact only inside `<address>`.
-- **When is part of a mixed-case sentence shouting?** Three capital words in a row are taken as shouting, and one or two as emphasis.
+None.
 
 ## Rules that must always hold
 1. Only the case of visible letters changes. Nothing that a buyer reads is added, lost or respelled.
@@ -17,7 +15,7 @@
 ## Other rules
 **Shouting**
 - Each sentence is judged by itself. Small letters in its units, codes and addresses don't make it mixed-case.
-- In a mixed-case sentence, names, codes and acronyms don't count toward the three capital words, and one of the three must have at least four letters.
+- In a mixed-case sentence, three capital words in a row are shouting, and one or two are emphasis. Names, codes and acronyms don't count toward the three, and one of the three must have at least four letters.
 - Two capital words are enough in a heading before a colon, or in a sentence whose only small words are names, abbreviations or connectives such as "ve".
 - A word such as GüZEL, where only Turkish letters are small, counts as capitals.
 - Units and names are corrected only inside a shouting stretch.
@@ -34,9 +32,10 @@
 - A name is recognized with any I, but a capital never gains or loses a dot: ISTANBUL becomes Istanbul.
 - A letter by itself stays as typed, as in "V yaka", except for the Turkish O, the E of E-POSTA and a foreign A.
 - A unit of bits or bytes that has a small letter, such as Gb, stays as typed.
-- An @handle is an address.
+- Addresses are web and e-mail ones, and @handles. A postal address stays exact only inside `<address>`.
 
 **Markup**
+- Tags are HTML, and a mark is a `lang` attribute. BBCode, such as `[B]`, is read as text.
 - Input is read as a browser reads it. So `<KIRMIZI>` is a tag, and so is everything after a `<B` that has no `>`.
 - Scripts, styles, SVG, and elements hidden by their own `hidden` or `style` attribute aren't changed. Style sheets aren't applied.
 - A letter that's written as a reference stays one: `&Uuml;` becomes `&uuml;`.
