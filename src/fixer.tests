@@ -49,3 +49,17 @@ test "a code may have spaces in it, or no digits" {
     == "Arçelik 9103 YE ile EOS 250D ve AF-S lens"
   expect fixed("100 LÜ PAKET, SON 100 ADET KOT-KETEN") == "100 lü paket, son 100 adet kot-keten"
 }
+
+test "ip is a word when it's typed with a dot, and a name when it isn't" {
+  expect fixed("SİYAH İP ASKILI ELBİSE") == "Siyah ip askılı elbise"
+  expect fixed("ÖRGÜ İÇİN PAMUK ip") == "Örgü için pamuk ip"
+  expect fixed("İP ASKILI BLUZ. PAMUK <b>İ</b>P 3 MM") == "İp askılı bluz. Pamuk <b>i</b>p 3 mm"
+  expect fixed("DIŞ MEKAN IP KAMERA, İP68, İP-67") == "Dış mekan IP kamera, İP68, İP-67"
+  expect fixed("İP KAMERA") == "İp kamera"
+}
+
+test "a user who lists IP gets the name with any I" {
+  expect fixed("YENİ İP KAMERA", names: "IP") == "Yeni İP kamera"
+  expect fixed("YENİ ip KAMERA", names: "IP") == "Yeni IP kamera"
+  expect fixed("4-İP KAMERA", names: "IP") == "4-İP kamera"
+}
