@@ -1,0 +1,46 @@
+// Checks that everyday Turkish isn't taken for a name, a code or a unit, however it's formatted.
+import ./fixer { fix }
+import ./letters { in_case, text_of }
+import ./lexicon { Lexicon }
+
+const terms = Lexicon.built_in()
+
+// Returns the fixed description, with each listed word's reasons after it. It also expects that
+// tags make no difference, and that a second fix changes nothing.
+fn outcome(source: Str) -> Text {
+  plain = fix(source, terms)
+  formatted = fix(source.char_list().map(c => "<b>{c}</b>").join(""), terms)
+  expect formatted.description.replace("<b>", "").replace("</b>", "") == plain.description
+  expect formatted.uncertain.map(word => word.reasons) == plain.uncertain.map(word => word.reasons)
+  expect fix(plain.description, terms).description == plain.description
+
+  plain.description + plain.uncertain.map(word => " ({word.fixed}: {word.reasons})").join("")
+}
+
+// Words of listings that are short enough to be spelled like a name or an acronym.
+const listing_words = """
+  ağ altı arı askı bal bez bit cam çit dik dil diş fiş iç iğne ilk inci ip ipek ipi iri iş iz jel
+  jüt kil kir kot lif mum nar ot pil pim pul sap sim sis su süt şık şiş tığ tül un yün zar zil
+  """
+
+test "an everyday word is recased and listed as a word" {
+  for word in listing_words.words() {
+    shouted = text_of(word.char_list().map(c => in_case(c, :upper, :turkish)))
+    capitalized = text_of(shouted.char_list()[..1] + word.char_list()[1..])
+    expect outcome("SİYAH {shouted} ASKILI") == "Siyah {word} askılı"
+    expect outcome("{shouted} ÇEŞİTLERİ") == "{capitalized} çeşitleri"
+    expect outcome("Bu {shouted} çok iyi") == "Bu {shouted} çok iyi ({shouted}: [emphasis])"
+    for typed in [word, capitalized[..]] {
+      expect outcome("ÖRGÜ İÇİN PAMUK {typed}") == "Örgü için pamuk {typed}"
+    }
+  }
+}
+
+test "ip with a dot comes out as another common word does, whatever is beside it" {
+  before = each("", "1-", "PAMUK 250 ", "Bu ", "ÇOK İYİ ", "SİLGİ VB. ", "USB-")
+  after = each(" ÇEŞİDİ", " 100 METRE ÖRGÜ", "'Lİ ÖRGÜ", ": güzel")
+  for (typed, other) in [("İP", "İŞ"), ("İp", "İş"), ("ip", "iş")] {
+    expected = outcome(before + other + after).replace("İŞ", "İP").replace("İş", "İp")
+    expect outcome(before + typed + after) == expected.replace("iş", "ip")
+  }
+}
