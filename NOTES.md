@@ -30,6 +30,7 @@ None.
 - A mark only chooses between the two pairs of I. Azerbaijani counts as Turkish, and `lang=""` isn't a mark. An unclosed mark ends with its block.
 - A listed name has its listed form in any mark, even at the start of a sentence. A suffix after its apostrophe follows the mark.
 - A name is recognized with any I, but a capital never gains or loses a dot: ISTANBUL becomes Istanbul.
+- İP, İp and ip are a common word, even beside a model's number. A code such as İP68 or İP-68 stays as typed.
 - A letter by itself stays as typed, as in "V yaka", except for the Turkish O, the E of E-POSTA and a foreign A.
 - A unit of bits or bytes that has a small letter, such as Gb, stays as typed.
 - Addresses are web and e-mail ones, and @handles. A postal address stays exact only inside `<address>`.

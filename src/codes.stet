@@ -1,15 +1,18 @@
 // Finds model codes, which have both letters and digits, and may be in several joined parts.
 import ./letters { is_letter, is_word_char }
+import ./lexicon { Lexicon }
 import ./scanning { run_end }
 import ./words { looks_like_long_word, looks_like_word, looks_turkish }
 
 // Returns the end of the joined parts that begin at `start`, which `is_code` can then judge.
-pub fn joined_end(chars: [Char], start: Size) -> Size {
+pub fn joined_end(chars: [Char], start: Size, terms: Lexicon) -> Size {
   var part_start = start, end = run_end(chars, start, is_word_char)
   while chars.get(end) is some(joiner) {
     part = chars[part_start..end]
     next = chars[end + 1..run_end(chars, end + 1, is_word_char)]
-    is_list_item = part_start == start and is_small_number(part) and looks_like_word(next)
+    is_list_item = part_start == start
+      and is_small_number(part)
+      and (looks_like_word(next) or terms.is_dotted_word(next))
     if next.is_empty() or is_list_item or not joins(part, joiner, next) { break }
 
     part_start = end + 1

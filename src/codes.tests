@@ -1,6 +1,6 @@
 fn first_code(text: Str) -> Text? {
   chars = text.char_list()
-  joined = chars[..joined_end(chars, 0)]
+  joined = chars[..joined_end(chars, 0, Lexicon.built_in())]
   if is_code(joined) { letters.text_of(joined) } else { none }
 }
 

@@ -1,6 +1,6 @@
 // Looks up listed terms in the visible text, whatever their case.
 import unicode
-import ./letters { key }
+import ./letters { key, key_of, key_set }
 import ./scanning { is_gap, is_inside_word, run_end }
 import ./vocabulary { terms_in }
 
@@ -12,7 +12,11 @@ type Term { role: Role, without_spaces: List<Char> }
 pub data Match { role: Role, form: List<Char> }
 
 // A trie over the terms' keys. Its nodes are numbered, and the root is 0.
-pub type Lexicon { edges: Map<(Int, Char), Int> = Map(), terms: Map<Int, Term> = Map() }
+pub type Lexicon {
+  edges: Map<(Int, Char), Int> = Map(),
+  terms: Map<Int, Term> = Map(),
+  dotted_words: Set<Text> = Set(),  // the keys of terms that don't match with a dotted i
+}
 
 // The built-in names and abbreviations.
 pub fn Lexicon.built_in() -> Lexicon {
@@ -23,6 +27,7 @@ pub fn Lexicon.built_in() -> Lexicon {
     lexicon.add(term, :leading_abbreviation)
   }
 
+  lexicon.dotted_words = key_set(vocabulary.dotted_words)
   lexicon
 }
 
@@ -40,7 +45,7 @@ pub fn Lexicon.add_names(edit self, list: Str) {
   }
 }
 
-// A term replaces any earlier one that differs only in case.
+// A term replaces any earlier one that differs only in case, and is matched with any I.
 fn Lexicon.add(edit self, term: Str, role: Role) {
   chars = unicode.words(term).join(" ").char_list()
   var node = 0
@@ -50,6 +55,12 @@ fn Lexicon.add(edit self, term: Str, role: Role) {
   }
 
   @terms[node] = Term { role, without_spaces: chars.filter(c => c != ' ') }
+  @dotted_words.swap_remove(key_of(chars))
+}
+
+// Whether its dot shows that it's an everyday word and not a name, as that of İP does.
+pub fn Lexicon.is_dotted_word(self, word: [Char]) -> Bool {
+  word.any(c => c is 'İ' | 'i') and @dotted_words.has(key_of(word))
 }
 
 // Returns the longest term that begins at `start` and doesn't end inside a word. A space in a term
@@ -59,7 +70,8 @@ pub fn Lexicon.match_at(self, chars: [Char], start: Size) -> Match? {
   while chars.get(end) is some(c) {
     node = @edges.get((node, if is_gap(c) { ' ' } else { key(c) })) else break
     end = if is_gap(c) { run_end(chars, end, is_gap) } else { end + 1 }
-    if @terms.has(node) and not is_inside_word(chars, end) { longest = (node, end) }
+    ends_term = @terms.has(node) and not is_inside_word(chars, end)
+    if ends_term and not @is_dotted_word(chars[start..end]) { longest = (node, end) }
   }
 
   (last_node, match_end) = try longest

@@ -56,7 +56,7 @@ fn Prose.add_tokens(self, edit tokens: List<Token>, from: Size) {
   while start < @chars.size {
     var code_end: Size? = none
     if start >= joined_end and is_word_char(@chars[start]) {
-      joined_end = codes.joined_end(@chars, start)
+      joined_end = codes.joined_end(@chars, start, @terms)
       if codes.is_code(@chars[start..joined_end]) { code_end = joined_end }
     }
 
@@ -137,6 +137,7 @@ fn Prose.word_at(self, start: Size) -> Token {
   }
 
   is_in_code = words.may_be_code_part(word)
+    and not @terms.is_dotted_word(word)
     and (precedes_model or @follows_model_number(start) or @is_joined_to_acronym(start, end))
   if is_in_code or words.looks_like_acronym(word, language) {
     return Token { kind: :code, start, end, doubt: :acronym }

@@ -20,6 +20,9 @@ pub const names = """
   II, III, IV, VI, VII, VIII, IX, XI, XII,
   """
 
+// With a dotted i these are everyday words, and not the names above that they look like.
+pub const dotted_words = "ip"
+
 // These lead up to another word, so their dot never ends a sentence.
 pub const leading_abbreviations = """
   Av., bkz., Cad., Doç., Dr., Mah., maks., No., ort., örn., Prof., San., Tic., yakl.,
