@@ -63,3 +63,17 @@ test "a user who lists IP gets the name with any I" {
   expect fixed("YENİ ip KAMERA", names: "IP") == "Yeni IP kamera"
   expect fixed("4-İP KAMERA", names: "IP") == "4-İP kamera"
 }
+
+test "a percentage or a count isn't a model's number" {
+  expect fixed("%100 BAL. SÜZME BAL 100% DOĞAL") == "%100 bal. Süzme bal 100% doğal"
+  expect fixed("KOKULU MUM <b>100</b> ADET") == "Kokulu mum <b>100</b> adet"
+  expect fixed("%100 JÜT, %100 PVC, %100 PLA") == "%100 jüt, %100 PVC, %100 PLA"
+}
+
+test "a model's number stays one near a percentage or a count" {
+  expect fixed("ARÇELİK 9103 YE 100 ADET") == "Arçelik 9103 YE 100 adet"
+  expect fixed("YENİ EOS 250 %100 ORİJİNAL") == "Yeni EOS 250 %100 orijinal"
+  expect fixed("YENİ EOS 250 - 2 ADET") == "Yeni EOS 250 - 2 adet"
+  expect fixed("YENİ EOS 250, ADET: 2") == "Yeni EOS 250, adet: 2"
+  expect fixed("YENİ EOS 250\nADET: 2") == "Yeni EOS 250\nAdet: 2"
+}
