@@ -44,3 +44,28 @@ test "ip with a dot comes out as another common word does, whatever is beside it
     expect outcome(before + typed + after) == expected.replace("iş", "ip")
   }
 }
+
+// The ways to write a percentage or a count. N stands for its number.
+const amounts = ["%N", "N%", "N ADET", "N adet", "NADET", "N\u{a0} Adet'Lİ"]
+
+// Words that are short, known, of four letters, a unit, a name and an acronym by its shape.
+const neighbors = ["BAL", "YE", "BOY", "KUTU", "ML", "PVC", "PLA"]
+
+test "more digits in a percentage or a count change nothing beside it" (digits: u32) {
+  number = "{100 + Int(digits)}"
+  for amount in amounts {
+    for long in [number[..], "1.250.000", "99.99", "0,125", "{number},5", "100-150", "95–100"] {
+      for word in neighbors {
+        source = "SÜZME {word} {amount} {word} ÇEŞİDİ"
+        expected = outcome(source.replace("N", "95")).replace("95", long)
+        expect outcome(source.replace("N", long)) == expected
+      }
+    }
+  }
+}
+
+test "a word that a dash joins to a percentage is no code, however many digits that has" {
+  source = each("%N-PAMUK", "KUMAŞI %N-YÜN", "%N-KOL", "%N - BAL", "%N – BAL")
+  expect outcome(source.replace("%N", "%100"))
+    == outcome(source.replace("%N", "%95")).replace("95", "100")
+}
