@@ -1,7 +1,7 @@
 # Notes
 
 ## Open questions
-None.
+- **Is a word beside a percentage if a full stop or a bracket parts them?** It's taken not to be. `%95.` and `%95)` may be read as an ordinal or a list's label, and `%100.` and `%100)` never are, so `%100. EL YAPIMI` starts a new sentence and `%95. EL YAPIMI` doesn't.
 
 ## Rules that must always hold
 1. Only the case of visible letters changes. Nothing that a buyer reads is added, lost or respelled.
@@ -11,6 +11,7 @@ None.
 5. An ordinary mixed-case sentence is left alone.
 6. Formatting in the middle of a word or a sentence makes no difference to its case.
 7. Fixing a description a second time changes nothing.
+8. A percentage or a count never changes the case of the word beside it by having more digits.
 
 ## Other rules
 **Shouting**
@@ -31,6 +32,8 @@ None.
 - A listed name has its listed form in any mark, even at the start of a sentence. A suffix after its apostrophe follows the mark.
 - A name is recognized with any I, but a capital never gains or loses a dot: ISTANBUL becomes Istanbul.
 - İP, İp and ip are a common word, even beside a model's number. A code such as İP68 or İP-68 stays as typed.
+- A short unknown word beside a number of three or more digits is kept as part of a model code, as in 9103 YE, unless the number has a unit or is a percentage or a count.
+- A percentage has a % touching it on either side. A count has the word ADET next, in any case, with nothing but spaces between. Either may have dots or commas, or be a range such as 100-150.
 - A letter by itself stays as typed, as in "V yaka", except for the Turkish O, the E of E-POSTA and a foreign A.
 - A unit of bits or bytes that has a small letter, such as Gb, stays as typed.
 - Addresses are web and e-mail ones, and @handles. A postal address stays exact only inside `<address>`.

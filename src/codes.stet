@@ -11,7 +11,7 @@ pub fn joined_end(chars: [Char], start: Size, terms: Lexicon) -> Size {
     part = chars[part_start..end]
     next = chars[end + 1..run_end(chars, end + 1, is_word_char)]
     is_list_item = part_start == start
-      and is_small_number(part)
+      and (is_small_number(part) or is_whole_percentage(chars, start, end))
       and (looks_like_word(next) or terms.is_dotted_word(next))
     if next.is_empty() or is_list_item or not joins(part, joiner, next) { break }
 
@@ -33,6 +33,12 @@ fn joins(left: [Char], joiner: Char, right: [Char]) -> Bool {
 
 // Whether it could be the number of an item in a list.
 pub fn is_small_number(part: [Char]) -> Bool { part.size <= 2 and part.all(c => c.is_digit()) }
+
+// Whether `start..end` is the 100 of %100, or the like. Before a dash, it's read as a small
+// number is, so that %100-PAMUK comes out as %95-PAMUK does.
+pub fn is_whole_percentage(chars: [Char], start: Size, end: Size) -> Bool {
+  chars.get(start - 1) == '%' and chars[start..end].all(c => c.is_digit())
+}
 
 pub fn is_code(joined: [Char]) -> Bool { joined.any(is_letter) and joined.any(c => c.is_digit()) }
 

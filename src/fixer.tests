@@ -74,6 +74,8 @@ test "a model's number stays one near a percentage or a count" {
   expect fixed("ARÇELİK 9103 YE 100 ADET") == "Arçelik 9103 YE 100 adet"
   expect fixed("YENİ EOS 250 %100 ORİJİNAL") == "Yeni EOS 250 %100 orijinal"
   expect fixed("YENİ EOS 250 - 2 ADET") == "Yeni EOS 250 - 2 adet"
+  expect fixed("YENİ EOS 250-2 ADET") == "Yeni EOS 250-2 adet"
+  expect fixed("YENİ EOS 250...2 ADET") == "Yeni EOS 250...2 adet"
   expect fixed("YENİ EOS 250, ADET: 2") == "Yeni EOS 250, adet: 2"
   expect fixed("YENİ EOS 250\nADET: 2") == "Yeni EOS 250\nAdet: 2"
 }

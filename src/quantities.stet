@@ -1,6 +1,6 @@
 // Reads a number with its unit, or several that are joined, as in 1,5 LT, 10-15CM and 30 X 40 CM.
 import unicode
-import ./letters { is_letter, key, key_of, key_set }
+import ./letters { is_letter, is_word_char, key, key_of, key_set }
 import ./lexicon { Lexicon }
 import ./scanning { is_at, is_gap, is_inside_word, run_end }
 import ./words { looks_turkish }
@@ -69,3 +69,42 @@ fn separator_at(chars: [Char], start: Size) -> List<Char>? {
   end = if sign == start { sign + 1 } else { run_end(chars, sign + 1, is_gap) }
   chars[start..end].map(c => c.lower_ascii())
 }
+
+// Whether the digit at `at` is in a percentage or a count, such as %99.99 or 100-150 ADET.
+pub fn is_percentage_or_count(chars: [Char], at: Size) -> Bool {
+  var start = start_of_number(chars, at), end = end_of_number(chars, at)
+  if is_at(chars, start - 1, is_dash) and is_digit_at(chars, start - 2) {
+    start = start_of_number(chars, start - 2)
+  } else if is_at(chars, end, is_dash) and is_digit_at(chars, end + 1) {
+    // A range doesn't lose digits, so EOS 250-2 ADET is a model and then a count.
+    range_end = end_of_number(chars, end + 1)
+    if digits_in(chars[end..range_end]) >= digits_in(chars[start..end]) { end = range_end }
+  }
+
+  next = run_end(chars, end, is_gap)
+  chars.get(start - 1) == '%'
+    or chars.get(end) == '%'
+    or key_of(chars[next..run_end(chars, next, is_word_char)]) == "adet"
+}
+
+fn start_of_number(chars: [Char], digit: Size) -> Size {
+  var start = digit
+  while is_in_number(chars, start - 1) { start -= 1 }
+  start
+}
+
+fn end_of_number(chars: [Char], digit: Size) -> Size {
+  var end = digit
+  while is_in_number(chars, end) { end += 1 }
+  end
+}
+
+// A number may have a dot or a comma between two of its digits.
+fn is_in_number(chars: [Char], at: Int) -> Bool {
+  if not is_at(chars, at, c => c is '.' | ',') { return is_digit_at(chars, at) }
+  is_digit_at(chars, at - 1) and is_digit_at(chars, at + 1)
+}
+
+fn digits_in(chars: [Char]) -> Int { chars.count(c => c.is_digit()) }
+fn is_digit_at(chars: [Char], at: Int) -> Bool { is_at(chars, at, c => c.is_digit()) }
+fn is_dash(c: Char) -> Bool { c is '-' | '\u{2011}' | '–' }

@@ -1,6 +1,6 @@
 // Finds where sentences start. It never looks at case, since shouting has none to go by.
 import unicode
-import ./codes { is_small_number }
+import ./codes { is_small_number, is_whole_percentage }
 import ./letters { is_letter, key_of, key_set, text_of }
 import ./tokens { Token }
 
@@ -89,7 +89,9 @@ fn Reader.is_label(self, at: Size) -> Bool {
     return @next_place == :start and (closer == ')' or (closer == '-' and not @is_attached(at + 2)))
   }
 
-  if not is_small_number(text) or closer is not ')' | '.' | '-' | '–' { return false }
+  may_number_item = is_small_number(text)
+    or (closer is '-' | '–' and is_whole_percentage(@chars, @tokens[at].start, @tokens[at].end))
+  if not may_number_item or closer is not ')' | '.' | '-' | '–' { return false }
   if closer == '.' and @is_ranked_word(at + 2) { return false }
   @next_place == :start or (@may_open_list and text == ['1']) or @is_next_item(at)
 }

@@ -5,7 +5,7 @@ import ./doubts { Doubt }
 import ./glyphs { Glyph }
 import ./letters { Language, is_letter, is_word_char, key, key_of, key_set }
 import ./lexicon { Lexicon, Match, Role }
-import ./quantities { quantity_at, starts_counted_word }
+import ./quantities { is_percentage_or_count, quantity_at, starts_counted_word }
 import ./scanning { is_at, is_gap, run_end, run_start }
 import ./words
 
@@ -166,11 +166,13 @@ fn Prose.is_joined_to_acronym(self, start: Size, end: Size) -> Bool {
 }
 
 // A model's number has at least three digits, which may have a dot among them, and no unit.
+// It's never a percentage or a count.
 fn Prose.is_model_number(self, start: Size) -> Bool {
   var end = run_end(@chars, start, c => c.is_digit())
   if end > start and @chars.get(end) == '.' { end = run_end(@chars, end + 1, c => c.is_digit()) }
   @chars[start..end].count(c => c.is_digit()) >= 3
     and @units.match_at(@chars, run_end(@chars, end, is_gap)) is none
+    and not is_percentage_or_count(@chars, start)
 }
 
 // A letter by itself is usually a label, as in V YAKA and C VİTAMİNİ, or an initial, as in T.C.
