@@ -79,3 +79,10 @@ test "a model's number stays one near a percentage or a count" {
   expect fixed("YENİ EOS 250, ADET: 2") == "Yeni EOS 250, adet: 2"
   expect fixed("YENİ EOS 250\nADET: 2") == "Yeni EOS 250\nAdet: 2"
 }
+
+test "M beside BEDEN is a size, and any other is metres" {
+  expect fixed("MANKEN 38 M BEDEN GİYİYOR") == "Manken 38 M beden giyiyor"
+  expect fixed("BEDEN: 38-40 <b>M</b>") == "Beden: 38-40 <b>M</b>"
+  expect fixed("ÜRÜN 40 M BEDENDİR") == "Ürün 40 M bedendir"
+  expect fixed("KABLO BOYU 38 M\nBEDEN TABLOSU") == "Kablo boyu 38 m\nBeden tablosu"
+}
