@@ -69,3 +69,63 @@ test "a word that a dash joins to a percentage is no code, however many digits t
   expect outcome(source.replace("%N", "%100"))
     == outcome(source.replace("%N", "%95")).replace("95", "100")
 }
+
+// What may stand before a number and its M, and whether it makes the M a size.
+table Before   | text: Str       | names_size: Bool {
+  other_word   | "MANKEN "       | false
+  label        | "BEDEN "        | true
+  colon        | "BEDEN: "       | true
+  tight_colon  | "BEDEN:"        | true
+  spaced_colon | "BEDEN\u{a0}: " | true
+  suffixed     | "BEDENİ "       | true
+  apostrophe   | "BEDEN'İ: "     | true
+  small        | "beden "        | true
+  two_colons   | "BEDEN:: "      | false
+  comma        | "BEDEN, "       | false
+  dash         | "BEDEN - "      | false
+  earlier_line | "BEDEN:\n"      | false
+  earlier_word | "BEDEN BOYU "   | false
+  word_ending  | "TEKBEDEN "     | false
+}
+
+table After  | text: Str    | names_size: Bool {
+  other_word | " OLAN"      | false
+  label      | " BEDEN"     | true
+  suffixed   | "  BEDENDİR" | true
+  small      | " Beden"     | true
+  colon      | ": BEDEN"    | false
+  bracket    | " (BEDEN)"   | false
+  later_line | "\nBEDEN"    | false
+  later_word | " TEK BEDEN" | false
+  short_word | " BEDE"      | false
+}
+
+test "M stays as typed and unlisted just where BEDEN makes it a size" {
+  before = each(Before.all)
+  after = each(After.all)
+  is_size = before.names_size or after.names_size
+  for number in ["38", "38-40", "38 – 40", "38/40", "38,5", "104"] {
+    for letter in ["M", "m"] {
+      // The words on both sides keep it shouting when one BEDEN is in small letters.
+      source = "ÇOK GÜZEL ÜRÜN {before.text}{number} {letter}{after.text} ÇOK GÜZEL ÜRÜN"
+      result = outcome(source)
+      expect result.contains("{number} {if is_size { letter } else { "m" }}")
+      if is_size { expect not result.contains("unit") }
+      if not is_size and number == "38" and letter == "M" {
+        expect result.contains("(38 m: [unit])")
+      }
+    }
+  }
+}
+
+test "other units keep their form beside BEDEN" {
+  expect outcome("BEDEN: 38 CM, 40 MM BEDEN") == "Beden: 38 cm, 40 mm beden"
+  expect outcome("BEDEN 2 M2") == "Beden 2 m2 (2 m2: [unit])"
+  expect outcome("BEDEN 2 M²") == "Beden 2 m² (2 m: [unit])"
+  expect outcome("BEDEN 2X3 M") == "Beden 2x3 m"
+  expect outcome("BEDEN 38M") == "Beden 38M (38M: [unit])"
+}
+
+test "a size may be followed by another" {
+  expect outcome("BEDEN: 38 M/S VE 2 M/S RÜZGAR") == "Beden: 38 M/S ve 2 m/s rüzgar"
+}
