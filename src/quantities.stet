@@ -2,7 +2,7 @@
 import unicode
 import ./letters { is_letter, is_word_char, key, key_of, key_set }
 import ./lexicon { Lexicon }
-import ./scanning { is_at, is_gap, is_inside_word, run_end }
+import ./scanning { is_at, is_gap, is_inside_word, run_end, run_start }
 import ./words { looks_turkish }
 
 // `form` has the proper form of each character that was read.
@@ -27,7 +27,9 @@ pub fn quantity_at(chars: [Char], start: Size, units: Lexicon) -> Quantity? {
     number_end = run_end(chars, start + form.size, c => c.is_digit())
     unit_start = run_end(chars, number_end, is_gap)
     form.extend(chars[start + form.size..number_end])
-    if unit_at(chars, unit_start, units) is some(unit) {
+    if unit_start > number_end and is_size(chars, unit_start) {
+      form.extend(chars[number_end..unit_start + 1])
+    } else if unit_at(chars, unit_start, units) is some(unit) {
       // 5600G and 920M may be chips, and 38 M a size, but 1,5M and 2X3 M can only be lengths.
       is_attached = unit_start == number_end
       may_be_code = is_first and is_attached and key_of(unit) is "g" | "m"
@@ -46,6 +48,43 @@ pub fn quantity_at(chars: [Char], start: Size, units: Lexicon) -> Quantity? {
   form.truncate(whole_size)
   Quantity { form, is_doubtful }
 }
+
+// Whether the letter after a number is a size, as in 38 M BEDEN and BEDEN: 38-40 M.
+fn is_size(chars: [Char], letter: Size) -> Bool {
+  is_lone_m = is_at(chars, letter, c => c is 'M' | 'm')
+    and not is_at(chars, letter + 1, c => is_word_char(c) or c is '²' | '³')
+  is_lone_m
+    and (begins_with_beden(chars[run_end(chars, letter + 1, is_gap)..])
+      or ends_with_size_label(chars[..start_of_sizes(chars, letter)]))
+}
+
+// Returns the start of the number or range before a letter. Sellers write 38 - 40 and 38/40 too.
+fn start_of_sizes(chars: [Char], letter: Size) -> Size {
+  var start = start_of_number(chars, run_start(chars, letter, is_gap))
+  loop {
+    mark = run_start(chars, start, is_gap) - 1
+    if not is_at(chars, mark, c => is_dash(c) or c == '/') { return start }
+    earlier_end = run_start(chars, mark, is_gap)
+    if not is_digit_at(chars, earlier_end - 1) { return start }
+    start = start_of_number(chars, earlier_end)
+  }
+}
+
+// Whether the last word begins with BEDEN, and is followed by a colon at most.
+fn ends_with_size_label(chars: [Char]) -> Bool {
+  var end = run_start(chars, chars.size, is_gap)
+  if chars.get(end - 1) == ':' { end = run_start(chars, end - 1, is_gap) }
+
+  var start = run_start(chars, end, is_letter)
+  is_suffix = start < end and is_at(chars, start - 1, c => key(c) == '\'')
+  if is_suffix and is_at(chars, start - 2, is_letter) {
+    start = run_start(chars, start - 1, is_letter)
+  }
+
+  begins_with_beden(chars[start..end])
+}
+
+fn begins_with_beden(chars: [Char]) -> Bool { key_of(chars.first_items("beden".size)) == "beden" }
 
 fn unit_at(chars: [Char], start: Size, units: Lexicon) -> List<Char>? {
   // In 30CMX40CM, the first unit ends at the X.
@@ -87,14 +126,14 @@ pub fn is_percentage_or_count(chars: [Char], at: Size) -> Bool {
     or key_of(chars[next..run_end(chars, next, is_word_char)]) == "adet"
 }
 
-fn start_of_number(chars: [Char], digit: Size) -> Size {
-  var start = digit
+fn start_of_number(chars: [Char], at: Size) -> Size {
+  var start = at
   while is_in_number(chars, start - 1) { start -= 1 }
   start
 }
 
-fn end_of_number(chars: [Char], digit: Size) -> Size {
-  var end = digit
+fn end_of_number(chars: [Char], at: Size) -> Size {
+  var end = at
   while is_in_number(chars, end) { end += 1 }
   end
 }

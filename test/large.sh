@@ -10,7 +10,8 @@ repeat '<p>Işıklı <b>sil</b>gi, 5 gr. <i lang=en>slim</i> SM-A52!</p>' 50000 
 timeout 60 "$PROGRAM" in > out 2> err
 cmp expected out
 
-for piece in 'I' 'AB-' 'A.' '1,' '1X' '1X ' '3LU-' '&' 'A@' ' ' 'SLIM ' '<b>A</i>' '<div><i lang=en>'
+for piece in 'I' 'AB-' 'A.' '1,' '1X' '1X ' '3LU-' '&' 'A@' ' ' 'SLIM ' '<b>A</i>' '<div><i lang=en>' \
+  '1 M ' '1 M-' '1 - ' 'BAL 100,' '%100-'
 do
   repeat "$piece" 300000 > in
   timeout 60 "$PROGRAM" --json in > out || { echo "failed on many of '$piece'"; exit 1; }
