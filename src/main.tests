@@ -57,3 +57,26 @@ test "--names adds each list of names" with scenarios {
       == CommandResult { exit_code: 2, stderr: "casefix: \"x\": no such file or folder\n" }
   })
 }
+
+test "everyday phrases come out right, with nothing listed" with scenarios {
+  with_tool(() => {
+    for (typed, fixed) in [
+      ("SİYAH İP ASKILI ELBİSE", "Siyah ip askılı elbise"),
+      ("%100 BAL. KOKULU MUM <b>100</b> ADET", "%100 bal. Kokulu mum <b>100</b> adet"),
+      ("%100 JÜT, %100 PVC. SÜZME BAL 100% DOĞAL", "%100 jüt, %100 PVC. Süzme bal 100% doğal"),
+      ("ÜRÜN 40 M BEDENDİR\nBEDEN: 38-40 <b>M</b>", "Ürün 40 M bedendir\nBeden: 38-40 <b>M</b>"),
+    ] {
+      expect run_command("", input: typed) == CommandResult { stdout: fixed }
+    }
+  })
+}
+
+test "a length in metres is listed, even with BEDEN on the next line" with scenarios {
+  with_tool(() => {
+    expect run_command("--json", input: "KABLO BOYU 38 M\nBEDEN TABLOSU") == CommandResult {
+      stdout: `{"description":"Kablo boyu 38 m\nBeden tablosu","uncertain":[`
+        + `{"typed":"38 M","fixed":"38 m","line":1,"column":12,"reasons":["unit"]}]}`
+        + "\n",
+    }
+  })
+}
