@@ -3,12 +3,14 @@ import html
 import unicode
 import ./fixer { fix }
 import ./lexicon { Lexicon }
+import ./scraps { all_scraps, jumble, text_scraps }
 
 const terms = Lexicon.built_in()
 
 fn fixed(source: Str) -> Text { fix(source, terms).description }
 
 // Each word as it's shouted, and as it should come out, written by hand.
+// None has more than one word that counts as capitals.
 table Word    | shouted: Str     | first: Str       | turkish: Str     | foreign: Str {
   dotless     | "IŞIKLI"         | "Işıklı"         | "ışıklı"         | "işikli"
   dotted      | "İNCE"           | "İnce"           | "ince"           | "ince"
@@ -19,6 +21,11 @@ table Word    | shouted: Str     | first: Str       | turkish: Str     | foreign
   unit        | "5000 MAH'LIK"   | "5000 mAh'lık"   | "5000 mAh'lık"   | "5000 mAh'lik"
   abbreviated | "ÖRN. KALEM"     | "Örn. kalem"     | "örn. kalem"     | "örn. kalem"
   address     | "EXAMPLE.COM/Ii" | "EXAMPLE.COM/Ii" | "EXAMPLE.COM/Ii" | "EXAMPLE.COM/Ii"
+  string      | "İP"             | "İp"             | "ip"             | "ip"
+  protocol    | "IP"             | "IP"             | "IP"             | "IP"
+  percentage  | "BAL %100"       | "Bal %100"       | "bal %100"       | "bal %100"
+  count       | "100 ADET"       | "100 adet"       | "100 adet"       | "100 adet"
+  size        | "BEDEN: 38 M"    | "Beden: 38 M"    | "beden: 38 M"    | "beden: 38 M"
 }
 
 table Mark      | open: Str                | close: Str | is_foreign: Bool {
@@ -66,21 +73,6 @@ test "an ordinary sentence is left alone between two that shout" (parts: List<(W
   expect fixed("YENİ GELDİ! {ordinary}. HEMEN ALIN") == "Yeni geldi! {ordinary}. Hemen alın"
 }
 
-fn scraps_in(list: Str) -> List<Text> { list.split('|').map(scrap => copy scrap) }
-
-// Scraps that make awkward descriptions when they're joined in any order.
-const text_scraps = scraps_in(
-  " | | |. |\n|IŞIK |ÜRÜN |güzel |İ|I|ı|i|O|A|E|X|ü|VE|NOT|IPHONE|VB|CM|GB"
-) + scraps_in("M|WWW|COM|EL|1|2|500|.|,|:|!|-|/|'|)|@|•|;|://")
-
-const all_scraps = text_scraps
-  + scraps_in(`<|>|&|"|<b>|</b>|<p>|</p>|<br>|<i lang=en>|</i>|<A HREF=|</>|<!--|-->|<svg>`)
-  + scraps_in("&Uuml;|&Ccedil|&#304|&not|İN;|&shy;|\u{307}|<script>|</script>|<![CDATA[")
-
-fn jumble(scraps: [Text], choices: [u16]) -> Text {
-  choices.map(choice => scraps[Int(choice) % scraps.size]).join("")
-}
-
 // What a browser reads: the exact markup, and the text apart from its case.
 fn apart_from_case(source: Str) -> Text {
   var tokenizer = html.tokenizer(source), start = 0, seen = ""
@@ -112,4 +104,38 @@ test "a tag around every character makes no difference" (choices: List<u16>) {
   plain = jumble(text_scraps, choices)
   formatted = plain.char_list().map(c => "<b>{c}</b>").join("")
   expect fixed(formatted).replace("<b>", "").replace("</b>", "") == fixed(plain)
+}
+
+test "a tag between any two scraps makes no difference" (pieces: List<(u16, Bool)>) {
+  var plain = "", formatted = ""
+  for (choice, is_bold) in pieces {
+    scrap = jumble(text_scraps, [choice])
+    plain.add(scrap)
+    formatted.add(if is_bold { "<b>{scrap}</b>" } else { scrap })
+  }
+
+  expect fixed(formatted).replace("<b>", "").replace("</b>", "") == fixed(plain)
+}
+
+test "codes and addresses stay exact, whatever is around them" (
+  before: List<u16>,
+  after: List<u16>,
+) {
+  for kept in ["SM-I991B", "İP-68", "EXAMPLE.COM/ILAN", "ALI@EXAMPLE.COM", "@MAGAZAIZMIR"] {
+    source = "{jumble(text_scraps, before)} {kept} {jumble(text_scraps, after)}"
+    expect fixed(source).contains(" {kept} ")
+  }
+}
+
+// A word stands between the scraps and the amount, since a dash, a full stop or a bracket beside a
+// number has rules of its own (NOTES.md).
+test "an amount's digits change nothing, whatever is around it" (
+  before: List<u16>,
+  after: List<u16>,
+) {
+  for amount in ["%#", "#%", "# ADET"] {
+    source = "{jumble(text_scraps, before)} BAL {amount} YE {jumble(text_scraps, after)}"
+    expect fixed(source.replace("#", "795"))
+      == fixed(source.replace("#", "95")).replace("95", "795")
+  }
 }
