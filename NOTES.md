@@ -38,6 +38,7 @@
 - A letter by itself stays as typed, as in "V yaka", except for the Turkish O, the E of E-POSTA and a foreign A.
 - A unit of bits or bytes that has a small letter, such as Gb, stays as typed.
 - Addresses are web and e-mail ones, and @handles. A postal address stays exact only inside `<address>`.
+- An uncertain word's line is counted by LF, so a lone CR doesn't add one. Its column counts code points, including those of tags.
 
 **Markup**
 - Tags are HTML, and a mark is a `lang` attribute. BBCode, such as `[B]`, is read as text.

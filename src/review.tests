@@ -1,8 +1,12 @@
 import ./fixer { fix }
+import ./glyphs { read_glyphs }
 import ./lexicon { Lexicon }
+import ./scraps { all_scraps, jumble, scraps_in }
+
+const terms = Lexicon.built_in()
 
 fn doubts_in(source: Str) -> Text {
-  listed = fix(source, Lexicon.built_in()).uncertain
+  listed = fix(source, terms).uncertain
   listed.map(word => "{word.fixed}: {word.reasons.map(reason => reason.name).join(" ")}").join(", ")
 }
 
@@ -27,8 +31,104 @@ test "with no Turkish letter in a description, every I is a guess" {
 }
 
 test "a word is given without its tags, and located in the source" {
-  expect fix("ŞIK\r\nÜRÜN <b>SL</b>IM FIT", Lexicon.built_in()).uncertain == [
+  expect fix("ŞIK\r\nÜRÜN <b>SL</b>IM FIT", terms).uncertain == [
     Uncertain { typed: "SLIM", fixed: "slım", line: 2, column: 9, reasons: [:dotless_i] },
     Uncertain { typed: "FIT", fixed: "fıt", line: 2, column: 18, reasons: [:dotless_i] },
   ]
+}
+
+// Returns how many bytes come before a line and a column.
+fn offset_of(source: Str, line: Int, column: Int) -> Int {
+  lines = source.split('\n').list()
+  lines[..line - 1].sum(text => text.size + 1)
+    + text_of(lines[line - 1].char_list()[..column - 1]).size
+}
+
+fn visible(source: Str) -> List<Char> { read_glyphs(source).map(glyph => glyph.char) }
+
+fn is_accent(c: Char) -> Bool { unicode.category(c) == :nonspacing_mark }
+
+// Returns what follows the first `count` characters. Accents aren't counted, since a stray one may
+// join a recased letter: ı and a dot become I and a dot, which is İ.
+fn after(count: Int, chars: [Char]) -> Text {
+  var skipped = 0
+  for at, c in chars {
+    if is_accent(c) { continue }
+    if skipped == count { return unicode.nfd(text_of(chars[at..])) }
+    skipped += 1
+  }
+
+  ""
+}
+
+// There's one for each reason, and some that take more bytes than columns.
+const doubtful_scraps = all_scraps
+  + scraps_in("SLIM |W<b>I</b>RE |DSLR |BEDEN-38 |500G |TAZE.NET |ISTANBUL |VB. |<İMG |KALEM&NOT ")
+  + scraps_in("\r\n|\t|😀|S\u{327}IK |&#87;IRE ")
+
+test "each uncertain word is where it's said to be, and is printed as it's listed" (
+  choices: List<u16>,
+) {
+  source = jumble(doubtful_scraps, choices)
+  result = fix(source, terms)
+  typed = visible(source)
+  printed = visible(result.description)
+  var done = 0
+  for word in result.uncertain {
+    offset = offset_of(source, word.line, word.column)
+    start = read_glyphs(source).find_where(glyph => glyph.start == offset)
+      else panic("no letter starts there")
+    expect start >= done
+    done = start + word.typed.char_count()
+    expect text_of(typed[start..done]) == word.typed
+    expect word.fixed.char_count() == word.typed.char_count()
+    expect after(typed[..start].count(c => not is_accent(c)), printed)
+      .starts_with(after(0, word.fixed.char_list()))
+    expect not word.reasons.is_empty() and Set.of(word.reasons).size == word.reasons.size
+  }
+}
+
+table Guess     | typed: Str | fixed: Str | reason: Doubt? {
+  certain       | "KALEM"    | "kalem"    | none
+  dotless_i     | "WIRE"     | "wıre"     | :dotless_i
+  acronym       | "DSLR"     | "DSLR"     | :acronym
+  code          | "BEDEN-38" | "BEDEN-38" | :code
+  unit          | "38 M"     | "38 m"     | :unit
+  address       | "TAZE.NET" | "TAZE.NET" | :address
+  name_spelling | "ISTANBUL" | "Istanbul" | :name_spelling
+}
+
+// What comes before a word: how many lines it ends, and how many columns follow the last of them.
+table Lead  | text: Str         | lines: Int | columns: Int {
+  comma     | ", ÇOK "          | 0          | 6
+  tag       | `, <b title="Ş">` | 0          | 15
+  reference | ",&nbsp;"         | 0          | 7
+  accent    | ", C\u{327}OK "   | 0          | 7
+  emoji     | " 😀ÇOK "         | 0          | 6
+  newline   | "\r\n\nÇOK\t"     | 2          | 4
+  comment   | ", <!--\n-->"     | 1          | 3
+}
+
+test "every guess is listed, at the line and column that were counted by hand" (
+  parts: List<(Lead, Guess)>,
+) {
+  var source = "ŞIK", line = 1, column = 4, expected = List<Uncertain>()
+  for (lead, guess) in parts {
+    source.add(lead.text + guess.typed)
+    line += lead.lines
+    column = (if lead.lines > 0 { 1 } else { column }) + lead.columns
+    if guess.reason is some(reason) {
+      expected.push(Uncertain {
+        typed: guess.typed,
+        fixed: guess.fixed,
+        line,
+        column,
+        reasons: [reason],
+      })
+    }
+
+    column += guess.typed.char_count()
+  }
+
+  expect fix(source, terms).uncertain == expected
 }
