@@ -139,3 +139,33 @@ test "an amount's digits change nothing, whatever is around it" (
       == fixed(source.replace("#", "95")).replace("95", "795")
   }
 }
+
+// Each name is a few of the description's own scraps, so that it's likely to be found there.
+fn names_from(scraps: [Text], choices: [u16], names: [(u8, u8)]) -> Lexicon {
+  var lexicon = copy terms
+  for (start, size) in names {
+    name = jumble(scraps, choices[Int(start) % (choices.size + 1)..].first_items(1 + Int(size) % 3))
+    lexicon.add_names(if size % 2 == 0 { name } else { unicode.lower(name) })
+  }
+
+  lexicon
+}
+
+test "with any list of names, only the case changes, and only once" (
+  choices: List<u16>,
+  names: List<(u8, u8)>,
+) {
+  source = jumble(all_scraps, choices)
+  lexicon = names_from(all_scraps, choices, names)
+  once = fix(source, lexicon).description
+  expect apart_from_case(once) == apart_from_case(source)
+  expect fix(once, lexicon).description == once
+}
+
+test "with any list of names, tags make no difference" (choices: List<u16>, names: List<(u8, u8)>) {
+  plain = jumble(text_scraps, choices)
+  lexicon = names_from(text_scraps, choices, names)
+  formatted = plain.char_list().map(c => "<b>{c}</b>").join("")
+  expect fix(formatted, lexicon).description.replace("<b>", "").replace("</b>", "")
+    == fix(plain, lexicon).description
+}

@@ -2,11 +2,12 @@
 pub fn scraps_in(list: Str) -> List<Text> { list.split('|').map(scrap => copy scrap) }
 
 // Some are whole phrases, since chance would seldom line up BEDEN, a number and an M.
-pub const text_scraps =
-  scraps_in(" | | |. |\n|IŞIK |ÜRÜN |güzel |İ|I|ı|i|O|A|E|X|ü|VE|NOT|IPHONE|VB|CM|GB")
-    + scraps_in("M|WWW|COM|EL|1|2|500|.|,|:|!|-|/|'|)|@|•|;|://")
-    + scraps_in("%|%100 |100% |ADET|100 ADET |100-150 adet|YE |BAL ")
-    + scraps_in("BEDEN|BEDEN: 38 |38 M| 38-40 m |M BEDEN|İP|İP |ip|IP")
+pub const text_scraps = scraps_in(
+  " | | |. |\n|IŞIK |ÜRÜN |güzel |İ|I|ı|i|O|A|E|X|ü|VE|NOT|IPHONE|VB|CM|GB"
+)
+  + scraps_in("M|WWW|COM|EL|1|2|500|.|,|:|!|-|/|'|)|@|•|;|://")
+  + scraps_in("%|%100 |100% |ADET|100 ADET |100-150 adet|YE |BAL ")
+  + scraps_in("BEDEN|BEDEN: 38 |38 M| 38-40 m |M BEDEN|İP|İP |ip|IP")
 
 pub const all_scraps = text_scraps
   + scraps_in(`<|>|&|"|<b>|</b>|<p>|</p>|<br>|<i lang=en>|</i>|<A HREF=|</>|<!--|-->|<svg>`)

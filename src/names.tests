@@ -1,0 +1,87 @@
+// Tries generated --names lists.
+import unicode
+import ./fixer { fix }
+import ./lexicon { Lexicon }
+import ./scraps { all_scraps, jumble }
+
+const built_in = Lexicon.built_in()
+
+fn with_names(list: Str) -> Lexicon {
+  var terms = copy built_in
+  terms.add_names(list)
+  terms
+}
+
+// What a name is made of, with each part as a seller shouts it, written by hand. Parts that are
+// shouted alike make names that override each other.
+table Part      | listed: Str | shouted: Str {
+  capital       | "Ko"        | "KO"
+  small         | "ko"        | "KO"
+  inner_capital | "zA"        | "ZA"
+  turkish       | "Işı"       | "IŞI"
+  dotted        | "İzi"       | "İZİ"
+  foreign       | "Wik"       | "WIK"
+  accented      | "e\u{301}"  | "É"
+  digit         | "q7"        | "Q7"
+}
+
+table Link   | listed: Str | shouted: Str {
+  attached   | ""          | ""
+  space      | " "         | " "
+  spaces     | " \t "      | " "
+  hyphen     | "-"         | "-"
+  ampersand  | " & "       | " & "
+  apostrophe | "'"         | "'"
+}
+
+type Links = List<(Link, Part)> where it.size <= 2
+data Name { first: Part, rest: Links }
+
+fn Name.listed(self) -> Text {
+  @first.listed + @rest.map(((link, part)) => link.listed + part.listed).join("")
+}
+
+fn Name.shouted(self) -> Text {
+  @first.shouted + @rest.map(((link, part)) => link.shouted + part.shouted).join("")
+}
+
+fn Name.proper(self) -> Text { unicode.nfc(@listed().words().list().join(" ")) }
+
+table Mark      | open: Str                | close: Str | suffix: Str {
+  unmarked      | ""                       | ""         | "'lı"
+  english       | "<i lang=en>"            | "</i>"     | "'li"
+  turkish_again | "<i lang=en><i lang=tr>" | "</i></i>" | "'lı"
+}
+
+table Ending | text: Str {
+  lf         | "\n"
+  crlf       | "\r\n"
+  blank_line | "  \n\n "
+  comment    | "\n# KO\n"
+}
+
+type Lines = List<(Name, Ending, Mark)> where it.size <= 6
+
+test "each listed name has the form that was listed last, in any mark" (lines: Lines) {
+  terms = with_names(lines.map(((name, ending, _)) => name.listed() + ending.text).join(""))
+  for (name, _, mark) in lines {
+    (last, _, _) = lines.last_where(((other, _, _)) => other.shouted() == name.shouted())
+      else panic("it's listed")
+    typed = mark.open + name.shouted()
+    proper = mark.open + last.proper()
+    expect fix("{typed}{mark.close} ÜRÜNÜ, {typed}'LI{mark.close} KILIF", terms).description
+      == "{proper}{mark.close} ürünü, {proper}{mark.suffix}{mark.close} kılıf"
+
+    ordinary = "Bu {typed}{mark.close} çok iyi"
+    expect fix(ordinary, terms).description == ordinary
+  }
+}
+
+test "names that a description doesn't have make no difference" (
+  names: List<Name>,
+  choices: List<u16>,
+) {
+  source = jumble(all_scraps, choices)
+  list = names.map(name => name.listed() + "x").join("\n")
+  expect fix(source, with_names(list)) == fix(source, built_in)
+}
