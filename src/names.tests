@@ -34,15 +34,23 @@ table Link   | listed: Str | shouted: Str {
   apostrophe | "'"         | "'"
 }
 
+table Opening | text: Str {
+  bare        | ""
+  dot         | "."
+  ampersand   | "& "
+  apostrophe  | "'"
+  exclamation | "!"
+}
+
 type Links = List<(Link, Part)> where it.size <= 2
-data Name { first: Part, rest: Links }
+data Name { opening: Opening, first: Part, rest: Links }
 
 fn Name.listed(self) -> Text {
-  @first.listed + @rest.map(((link, part)) => link.listed + part.listed).join("")
+  @opening.text + @first.listed + @rest.map(((link, part)) => link.listed + part.listed).join("")
 }
 
 fn Name.shouted(self) -> Text {
-  @first.shouted + @rest.map(((link, part)) => link.shouted + part.shouted).join("")
+  @opening.text + @first.shouted + @rest.map(((link, part)) => link.shouted + part.shouted).join("")
 }
 
 fn Name.proper(self) -> Text { unicode.nfc(@listed().words().list().join(" ")) }
@@ -84,4 +92,18 @@ test "names that a description doesn't have make no difference" (
   source = jumble(all_scraps, choices)
   list = names.map(name => name.listed() + "x").join("\n")
   expect fix(source, with_names(list)) == fix(source, built_in)
+}
+
+test "a name may start with punctuation" {
+  terms = with_names("& Other Stories\n.NET\n!Solid")
+  expect fix("YENİ & OTHER STORIES ÜRÜNÜ .NET İLE", terms).description
+    == "Yeni & Other Stories ürünü .NET ile"
+
+  // Right after a word, the punctuation belongs to the sentence.
+  expect fix("HARİKA!SOLID, !SOLID", terms).description == "Harika!Solıd, !Solid"
+}
+
+test "a line of nothing but punctuation isn't a name" {
+  expect fix("ŞIK . YENİ * UCUZ --- İNCE", with_names(".\n*\n---")).description
+    == "Şık . Yeni * Ucuz --- ince"
 }

@@ -78,6 +78,13 @@ fn Prose.mark_at(self, start: Size, follows_word: Bool) -> Token {
     return Token { kind: :suffix, start, end: run_end(@chars, start + 1, is_letter) }
   }
 
+  // A listed name may start with punctuation, as .NET does, but a row of dashes isn't a name.
+  if not follows_word
+      and @terms.match_at(@chars, start) is some(term)
+      and term.form.any(is_letter) {
+    return listed_token(term, start)
+  }
+
   kind: Kind = if mark == glyphs.line_break {
     :line_break
   } else if mark == glyphs.block_break {
