@@ -31,6 +31,7 @@
 - A mark only chooses between the two pairs of I. Azerbaijani counts as Turkish, and `lang=""` isn't a mark. An unclosed mark ends with its block.
 - A listed name has its listed form in any mark, even at the start of a sentence. A suffix after its apostrophe follows the mark.
 - A listed name may start with punctuation, as .NET does, but isn't found where that touches the word before.
+- Invisible characters, such as a soft hyphen, are passed over in a list of names and in a description.
 - A name is recognized with any I, but a capital never gains or loses a dot: ISTANBUL becomes Istanbul.
 - İP, İp and ip are a common word, even beside a model's number. A code such as İP68 or İP-68 stays as typed.
 - A short unknown word beside a number of three or more digits is kept as part of a model code, as in 9103 YE, unless the number has a unit or is a percentage or a count.

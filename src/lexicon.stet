@@ -1,6 +1,6 @@
 // Looks up listed terms in the visible text, whatever their case.
 import unicode
-import ./letters { key, key_of, key_set }
+import ./letters { key, key_of, key_set, text_of }
 import ./scanning { is_gap, is_inside_word, run_end }
 import ./vocabulary { terms_in }
 
@@ -39,8 +39,10 @@ pub fn Lexicon.of_units() -> Lexicon {
 
 // Adds a user's list, which has a name on each line. A line that starts with # is a comment.
 pub fn Lexicon.add_names(edit self, list: Str) {
-  for line in list.trim_prefix("\u{feff}").lines() {
-    name = unicode.trim(line)
+  for line in list.lines() {
+    // A description is read without its invisible characters, so a name with one could never match.
+    visible = text_of(line.char_list().filter(c => not unicode.is_default_ignorable(c)))
+    name = unicode.trim(visible)
     if not name.is_empty() and not name.starts_with("#") { @add(unicode.nfc(name), :name) }
   }
 }

@@ -25,13 +25,14 @@ table Part      | listed: Str | shouted: Str {
   digit         | "q7"        | "Q7"
 }
 
-table Link   | listed: Str | shouted: Str {
-  attached   | ""          | ""
-  space      | " "         | " "
-  spaces     | " \t "      | " "
-  hyphen     | "-"         | "-"
-  ampersand  | " & "       | " & "
-  apostrophe | "'"         | "'"
+table Link    | listed: Str | shouted: Str {
+  attached    | ""          | ""
+  space       | " "         | " "
+  spaces      | " \t "      | " "
+  hyphen      | "-"         | "-"
+  soft_hyphen | "\u{ad}"    | ""
+  ampersand   | " & "       | " & "
+  apostrophe  | "'"         | "'"
 }
 
 table Opening | text: Str {
@@ -53,7 +54,9 @@ fn Name.shouted(self) -> Text {
   @opening.text + @first.shouted + @rest.map(((link, part)) => link.shouted + part.shouted).join("")
 }
 
-fn Name.proper(self) -> Text { unicode.nfc(@listed().words().list().join(" ")) }
+fn Name.proper(self) -> Text {
+  unicode.nfc(@listed().replace("\u{ad}", "").words().list().join(" "))
+}
 
 table Mark      | open: Str                | close: Str | suffix: Str {
   unmarked      | ""                       | ""         | "'lı"
@@ -64,6 +67,7 @@ table Mark      | open: Str                | close: Str | suffix: Str {
 table Ending | text: Str {
   lf         | "\n"
   crlf       | "\r\n"
+  pasted     | "\u{200e}\n"
   blank_line | "  \n\n "
   comment    | "\n# KO\n"
 }
@@ -106,4 +110,9 @@ test "a name may start with punctuation" {
 test "a line of nothing but punctuation isn't a name" {
   expect fix("ŞIK . YENİ * UCUZ --- İNCE", with_names(".\n*\n---")).description
     == "Şık . Yeni * Ucuz --- ince"
+}
+
+test "invisible characters in a list are passed over, as they are in a description" {
+  terms = with_names("\u{feff}Ko\u{ad}ton\u{200b}\n\u{feff}# Kazak\n\u{200e} Mavi\n\u{200b}")
+  expect fix("YENİ KOTON VE MA&shy;Vİ KAZAK", terms).description == "Yeni Koton ve Ma&shy;vi kazak"
 }
