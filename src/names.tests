@@ -116,3 +116,9 @@ test "invisible characters in a list are passed over, as they are in a descripti
   terms = with_names("\u{feff}Ko\u{ad}ton\u{200b}\n\u{feff}# Kazak\n\u{200e} Mavi\n\u{200b}")
   expect fix("YENİ KOTON VE MA&shy;Vİ KAZAK", terms).description == "Yeni Koton ve Ma&shy;vi kazak"
 }
+
+test "a name that can't take its form without becoming markup is listed" {
+  result = fix("YENİ KALEM&NOT ÜRÜNÜ", with_names("Kalem&not"))
+  expect result.description == "Yeni Kalem&Not ürünü"
+  expect result.uncertain.map(word => (word.fixed, word.reasons)) == [("Kalem&Not", [:markup])]
+}

@@ -36,7 +36,8 @@ pub fn list_uncertain(
       if token.kind is :word and not places[index].is_certain { reasons.push(:sentence_start) }
     }
 
-    if undone.has(token.start) { reasons.push(:markup) }
+    // A listed name may have an & in the middle.
+    if has_any_in(undone, token) { reasons.push(:markup) }
     if reasons.is_empty() { continue }
 
     position.advance(text.source, text.glyphs[token.start].start)
@@ -50,6 +51,14 @@ pub fn list_uncertain(
   }
 
   listed
+}
+
+fn has_any_in(positions: Set<Size>, token: Token) -> Bool {
+  for at in token.start..token.end {
+    if positions.has(at) { return true }
+  }
+
+  false
 }
 
 // A seller who typed no Turkish letter at all may have had only I for both ı and i.
