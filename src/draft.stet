@@ -2,7 +2,7 @@
 // can change is the case of a visible letter.
 import html
 import unicode
-import ./glyphs { Glyph, first_char, read_glyphs }
+import ./glyphs { Glyph, are_in_order, are_in_text, first_char, may_stand_in, read_glyphs }
 import ./letters { Case, Language, in_case, is_same_letter }
 
 // No name of a character reference is longer than this.
@@ -16,9 +16,16 @@ pub type Draft {
 }
   claim @chars.size == @glyphs.size
   claim every at in 0..@chars.size { is_same_letter(@glyphs[at].char, @chars[at]) }
+  claim are_in_order(@glyphs, @source.size) and are_in_text(@glyphs, @source)
+
+  // What stands for a tag never changes, so every glyph that does is in the text.
+  claim every at in 0..@chars.size {
+    if may_stand_in(@glyphs[at].char) { @chars[at] == @glyphs[at].char }
+  }
 
 pub fn Draft.new(source: Str) -> Draft {
   claim result.source == source and result.is_untouched()
+  claim result.glyphs == read_glyphs(source)
 
   visible = read_glyphs(source)
   chars = visible.map(glyph => glyph.char)
@@ -79,6 +86,8 @@ fn Draft.written(self, at: Size) -> Str { @source[@glyphs[at].start..@glyphs[at]
 
 // Spells a glyph as it is now, in the way that the seller's editor spelled it.
 fn Draft.spelling(self, at: Size) -> Text {
+  claim @is_spelled_by(at, result)
+
   written = @written(at)
   char = @chars[at]
   if char == @glyphs[at].char { return written }
@@ -87,6 +96,8 @@ fn Draft.spelling(self, at: Size) -> Text {
 }
 
 fn reference_like(written: Str, char: Char) -> Text {
+  claim spells(result, char)
+
   if written.lower_ascii().starts_with("&#x") { return "&#x{Int(char).hex(1)};" }
 
   for named in [written.lower_ascii(), written[..2].upper_ascii() + written[2..]] {
@@ -98,15 +109,73 @@ fn reference_like(written: Str, char: Char) -> Text {
 
 // Returns the source, with just the changed letters replaced.
 pub fn Draft.write(self) -> Text {
+  claim @is_written_as(result)
   claim if @is_untouched() { result == @source }
 
   var output = "", copied = 0
+  spec var spellings = List<List<u8>>()
   for at, glyph in @glyphs {
-    if @chars[at] == glyph.char { continue }
+    invariant spellings.size == at and 0 <= copied <= @end_of_first(at) <= @source.size
+    invariant every done in 0..at { @is_spelled_by(done, spellings[done]) }
+    invariant output.bytes + @source.bytes[copied..@end_of_first(at)] == @spliced(spellings)
+    invariant if @is_untouched() { copied == 0 and output == "" }
+
+    if @chars[at] == glyph.char {
+      spec spellings = spellings + [@source.bytes[glyph.start..glyph.end]]
+      continue
+    }
+
+    spelling = @spelling(at)
+    spec spellings = spellings + [spelling.bytes]
     output.add(@source[copied..glyph.start])
-    output.add(@spelling(at))
+    output.add(spelling)
     copied = glyph.end
   }
 
   output + @source[copied..]
+}
+
+// Whether `output` is the source with each changed glyph spelled anew, and every other byte as it
+// was.
+pub spec fn Draft.is_written_as(self, output: [u8]) -> Bool {
+  any spellings: List<List<u8>> {
+    spellings.size == @glyphs.size
+      and (every at in 0..@glyphs.size { @is_spelled_by(at, spellings[at]) })
+      and output == @spliced(spellings) + @source.bytes[@end_of_first(@glyphs.size)..]
+  }
+}
+
+// The source as far as the last of `spellings`, with each of them in place of its glyph.
+spec fn Draft.spliced(self, spellings: [List<u8>]) -> [u8] {
+  require spellings.size <= @glyphs.size
+
+  last = spellings.last() else return []
+  at = spellings.size - 1
+  @spliced(spellings[..at]) + @source.bytes[@end_of_first(at)..@glyphs[at].start] + last
+}
+
+spec fn Draft.end_of_first(self, count: Int) -> Int {
+  require 0 <= count <= @glyphs.size
+
+  if count == 0 { 0 } else { @glyphs[count - 1].end }
+}
+
+spec fn Draft.is_spelled_by(self, at: Int, bytes: [u8]) -> Bool {
+  require 0 <= at < @glyphs.size
+
+  glyph = @glyphs[at]
+  if @chars[at] == glyph.char {
+    bytes == @source.bytes[glyph.start..glyph.end]
+  } else {
+    spells(bytes, @chars[at])
+  }
+}
+
+// Whether `bytes` are the character itself, its letter and accents, or a reference to it.
+spec fn spells(bytes: [u8], c: Char) -> Bool {
+  bytes == "{c}"
+    or bytes == unicode.nfd("{c}")
+    or bytes == "&#{Int(c)};"
+    or bytes == "&#x{Int(c).hex(1)};"
+    or (bytes.utf8() is some(name) and html.unescape(name) == "{c}")
 }

@@ -29,3 +29,22 @@ test "text never turns into a tag or a reference" {
     == "kart&Para kalem&NOt; &Nbsp; &notİn;"
   expect all_in(:lower, "AL&SAT <ÇOK> &lt;İYİ &<b>NOT") == "al&sat <çok> &lt;iyi &<b>not"
 }
+
+test "every letter that has a case is read back as it was written, however it's spelled" {
+  for code in 0..0x20000 {
+    c = Char.of(u32(code)) else continue
+    if not unicode.is_upper(c) and not unicode.is_lower(c) { continue }
+
+    var spellings: List<Text> = ["{c}", "&#{code};", "&#{code}", "&#X{code.hex(1)};"]
+    if first_char(unicode.nfd("{c}")) == (c, unicode.nfd("{c}").size) {
+      spellings.push(unicode.nfd("{c}"))
+    }
+
+    for spelling in spellings {
+      for case in Case.all {
+        written = all_in(case, spelling)
+        expect first_char(written) == (in_case(c, case, :turkish), written.size)
+      }
+    }
+  }
+}
