@@ -50,53 +50,96 @@ pub fn Draft.set_case(edit self, at: Size, case: Case, language: Language) {
 pub fn Draft.undo_new_markup(edit self) -> List<Size> {
   claim @source == old @source and @glyphs == old @glyphs
   claim every at in 0..@chars.size {
-    @chars[at] == (old @chars)[at] or @chars[at] == @glyphs[at].char
+    @chars[at] == (old @chars)[at]
+      or (@chars[at] == @glyphs[at].char and may_join_markup(@source, @glyphs, at))
   }
+
+  // No changed letter is left where it would open a tag.
+  claim every at in 1..@chars.size { not @opens_new_tag(at) }
 
   var undone = List<Size>()
   for opener in 0..@glyphs.size {
-    if not @opens_new_markup(opener) { continue }
+    invariant every at in 1..min(opener + 1, @chars.size) { not @opens_new_tag(at) }
+
+    invariant every at in 0..@chars.size {
+      @chars[at] == (old @chars)[at]
+        or (@chars[at] == @glyphs[at].char and may_join_markup(@source, @glyphs, at))
+    }
+
+    if not @is_opener(opener) { continue }
+
+    end = @joined_end(opener)
+    if not @opens_new_markup(opener, end) { continue }
 
     undone.push(opener + 1)
-    for at in opener + 1..@glyphs.size {
+    spec before = @chars
+    prove every at in opener + 1..end { may_join_markup(@source, @glyphs, at) }
+    for at in opener + 1..end {
+      invariant every other in 0..@chars.size {
+        @chars[other] == before[other]
+          or (@chars[other] == @glyphs[other].char and opener < other < end)
+      }
+
+      invariant if at > opener + 1 { @chars[opener + 1] == @glyphs[opener + 1].char }
+
       @chars[at] = @glyphs[at].char
-      if not @opens_new_markup(opener) { break }
+      if not @opens_new_markup(opener, end) { break }
     }
   }
 
   undone
 }
 
-fn Draft.opens_new_markup(self, opener: Size) -> Bool {
-  written = @written(opener)
-  if written != "<" and not written.starts_with("&") { return false }
+// Whether it's a <, an & or a reference with no semicolon, which letters could turn into markup.
+fn Draft.is_opener(self, at: Size) -> Bool {
+  written = @written(at)
+  written == "<" or (written.starts_with("&") and not written.ends_with(";"))
+}
 
-  var following = ""
-  for at in opener + 1..min(opener + 1 + max_reference_size, @glyphs.size) {
-    if @glyphs[at].start != @glyphs[at - 1].end { break }
-    following.add(@spelling(at))
+// Returns the end of what could be markup along with the opener. A space or a tag ends it.
+fn Draft.joined_end(self, opener: Size) -> Size {
+  limit = min(opener + 1 + max_reference_size, @glyphs.size)
+  for at in opener + 1..limit {
+    if @glyphs[at].start != @glyphs[at - 1].end or @glyphs[at].char is ' ' | '\n' { return at }
   }
 
-  if written == "<" { return following.get(0) is some(next) and next.is_letter() }
+  limit
+}
+
+fn Draft.opens_new_markup(self, opener: Size, end: Size) -> Bool {
+  if @written(opener) == "<" {
+    return opener + 1 < end and starts_tag_name(@spelling(opener + 1))
+  }
+
+  var following = ""
+  for at in opener + 1..end { following.add(@spelling(at)) }
   own = @spelling(opener)
   first_char(own + following).1 != own.size
 }
 
+fn starts_tag_name(text: Str) -> Bool { text.get(0) is some(first) and first.is_letter() }
+
 fn Draft.written(self, at: Size) -> Str { @source[@glyphs[at].start..@glyphs[at].end] }
 
-// Spells a glyph as it is now, in the way that the seller's editor spelled it.
+// Spells a glyph as it is now.
 fn Draft.spelling(self, at: Size) -> Text {
   claim @is_spelled_by(at, result)
 
-  written = @written(at)
-  char = @chars[at]
-  if char == @glyphs[at].char { return written }
-  if written.starts_with("&") { return reference_like(written, char) }
-  if written.char_count() > 1 { unicode.nfd("{char}") } else { "{char}" }
+  if @chars[at] == @glyphs[at].char { @written(at) } else { respelling(@written(at), @chars[at]) }
 }
 
-fn reference_like(written: Str, char: Char) -> Text {
+// Spells `char` in the way that the seller's editor spelled what's `written`.
+fn respelling(written: Str, char: Char) -> Text {
   claim spells(result, char)
+
+  if written.starts_with("&") { return reference_like(written, char) }
+  if written.char_count() > 1 { decomposed(char) } else { "{char}" }
+}
+
+fn decomposed(char: Char) -> Text { unicode.nfd("{char}") }
+
+fn reference_like(written: Str, char: Char) -> Text {
+  claim refers_to(result, char)
 
   if written.lower_ascii().starts_with("&#x") { return "&#x{Int(char).hex(1)};" }
 
@@ -167,15 +210,54 @@ spec fn Draft.is_spelled_by(self, at: Int, bytes: [u8]) -> Bool {
   if @chars[at] == glyph.char {
     bytes == @source.bytes[glyph.start..glyph.end]
   } else {
-    spells(bytes, @chars[at])
+    spells(bytes, @chars[at]) and @is_respelled_as(at, bytes)
   }
 }
 
 // Whether `bytes` are the character itself, its letter and accents, or a reference to it.
 spec fn spells(bytes: [u8], c: Char) -> Bool {
-  bytes == "{c}"
-    or bytes == unicode.nfd("{c}")
-    or bytes == "&#{Int(c)};"
+  bytes == "{c}" or bytes == decomposed(c) or refers_to(bytes, c)
+}
+
+spec fn refers_to(bytes: [u8], c: Char) -> Bool {
+  opaque
+  bytes == "&#{Int(c)};"
     or bytes == "&#x{Int(c).hex(1)};"
     or (bytes.utf8() is some(name) and html.unescape(name) == "{c}")
+}
+
+// Whether nothing but other characters of the same word parts a glyph from a < or an open & before
+// it.
+pub spec fn may_join_markup(source: [u8], glyphs: [Glyph], at: Int) -> Bool {
+  0 <= at < glyphs.size and any opener in 0..at {
+    glyphs[opener].end <= source.size
+      and is_opener(source[glyphs[opener].start..glyphs[opener].end])
+      and every next in opener + 1..=at {
+        glyphs[next].start == glyphs[next - 1].end and glyphs[next].char is not ' ' | '\n'
+      }
+  }
+}
+
+spec fn is_opener(written: [u8]) -> Bool {
+  written == "<" or (written.starts_with("&") and not written.ends_with(";"))
+}
+
+spec fn Draft.is_respelled_as(self, at: Int, bytes: [u8]) -> Bool {
+  require 0 <= at < @glyphs.size
+
+  @source.slice(@glyphs[at].start, @glyphs[at].end) is some(written)
+    and bytes == respelling(written, @chars[at])
+}
+
+// Whether a changed glyph is written as an ASCII letter, right after a <.
+pub spec fn Draft.opens_new_tag(self, at: Int) -> Bool {
+  require 0 < at < @glyphs.size
+
+  before = @glyphs[at - 1]
+  glyph = @glyphs[at]
+  @source.bytes[before.start..before.end] == "<"
+    and before.end == glyph.start
+    and @chars[at] != glyph.char
+    and @source.slice(glyph.start, glyph.end) is some(written)
+    and respelling(written, @chars[at]).get(0) is some('A'..='Z') | some('a'..='z')
 }
