@@ -11,10 +11,16 @@ const domain_endings = key_set("com org edu gov info io co xyz")
 const doubtful_domain_endings =
   key_set("net biz tr uk eu de fr nl ru cn jp me tv app shop store site online")
 
-// The addresses are in order, and don't overlap.
 pub fn find_addresses(chars: [Char]) -> List<Address> {
+  // The addresses are in order, and don't overlap.
+  claim every address in result { address.end <= chars.size }
+  claim every at in 1..result.size { result[at - 1].end <= result[at].start }
+
   var found = List<Address>(), at: Size = 0
   while at < chars.size {
+    invariant every address in found { address.end <= at and address.end <= chars.size }
+    invariant every index in 1..found.size { found[index - 1].end <= found[index].start }
+
     if not (is_word_char(chars[at]) or chars[at] == '@') {
       at += 1
       continue
@@ -46,6 +52,8 @@ fn candidate_end(chars: [Char], start: Size) -> Size {
 
 // Returns the address that begins in the candidate `start..end`. Its path may run on past `end`.
 fn address_in(chars: [Char], start: Size, end: Size) -> Address? {
+  claim if result is some(address) { start <= address.start and address.end <= chars.size }
+
   candidate = chars[start..end]
   if chars[end..].first_items(3) == [':', '/', '/'] {
     scheme_start = start + run_start(candidate, candidate.size, is_word_char)

@@ -68,6 +68,8 @@ pub fn Lexicon.is_dotted_word(self, word: [Char]) -> Bool {
 // Returns the longest term that begins at `start` and doesn't end inside a word. A space in a term
 // matches any gap within a line.
 pub fn Lexicon.match_at(self, chars: [Char], start: Size) -> Match? {
+  claim if result is some(found) { start + found.form.size <= chars.size }
+
   var node = 0, end = start, longest: (Int, Size)? = none
   while chars.get(end) is some(c) {
     node = @edges.get((node, if is_gap(c) { ' ' } else { key(c) })) else break

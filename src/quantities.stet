@@ -21,6 +21,8 @@ pub fn starts_counted_word(chars: [Char], at: Size) -> Bool {
 }
 
 pub fn quantity_at(chars: [Char], start: Size, units: Lexicon) -> Quantity? {
+  claim if result is some(quantity) { start + quantity.form.size <= chars.size }
+
   var form = List<Char>(), whole_size = 0, is_doubtful = false
   while is_at(chars, start + form.size, c => c.is_digit()) {
     is_first = form.is_empty()

@@ -28,11 +28,24 @@ pub fn Token.is_punctuation(self) -> Bool { @kind is :symbol | :line_break | :bl
 // These are units even with no number before them, as in BOY (CM).
 const bare_units = key_set("mm cm km gr kg ml lt mah hz mhz ghz kw kwh mb gb tb tl")
 
+// Whether the tokens follow each other without overlapping, and all end by `limit`.
+pub spec fn are_apart(tokens: [Token], limit: Int) -> Bool {
+  (every token in tokens { token.end <= limit }) and every later in 0..tokens.size {
+    every earlier in 0..later { tokens[earlier].end <= tokens[later].start }
+  }
+}
+
 pub fn tokenize(visible: [Glyph], terms: Lexicon) -> List<Token> {
+  claim are_apart(result, visible.size)
+
   chars = visible.map(glyph => glyph.char)
   units = Lexicon.of_units()
   var tokens = List<Token>(), done: Size = 0
-  for address in find_addresses(chars) {
+  found = find_addresses(chars)
+  for index, address in found {
+    invariant done == if index == 0 { 0 } else { found[index - 1].end }
+    invariant are_apart(tokens, done)
+
     Prose { chars: chars[..address.start], visible, terms, units }.add_tokens(edit tokens, done)
     doubt = doubt_if(not address.is_certain, :address)
     tokens.push(Token { kind: :address, start: address.start, end: address.end, doubt })
@@ -51,9 +64,14 @@ fn doubt_if(is_doubtful: Bool, doubt: Doubt) -> Doubt? {
 type Prose { chars: [Char], visible: [Glyph], terms: read Lexicon, units: read Lexicon }
 
 fn Prose.add_tokens(self, edit tokens: List<Token>, from: Size) {
+  proved require are_apart(tokens, from) and from <= @chars.size
+  claim are_apart(tokens, @chars.size)
+
   // Remembering `joined_end` saves reading a long hyphenated chain again from each of its words.
   var start = run_end(@chars, from, is_gap), joined_end: Size = 0
   while start < @chars.size {
+    invariant are_apart(tokens, start) and start <= @chars.size
+
     var code_end: Size? = none
     if start >= joined_end and is_word_char(@chars[start]) {
       joined_end = codes.joined_end(@chars, start, @terms)
@@ -73,6 +91,8 @@ fn Prose.add_tokens(self, edit tokens: List<Token>, from: Size) {
 }
 
 fn Prose.mark_at(self, start: Size, follows_word: Bool) -> Token {
+  claim result.start == start and result.end <= @chars.size
+
   mark = @chars[start]
   if follows_word and key(mark) == '\'' and is_at(@chars, start + 1, is_letter) {
     return Token { kind: :suffix, start, end: run_end(@chars, start + 1, is_letter) }
@@ -98,6 +118,8 @@ fn Prose.mark_at(self, start: Size, follows_word: Bool) -> Token {
 
 // The longest reading wins. In a tie, a listed term beats a quantity, which beats a code.
 fn Prose.term_at(self, start: Size, code_end: Size?) -> Token {
+  claim result.start == start and result.end <= @chars.size
+
   var readings = List<Token>()
   if @terms.match_at(@chars, start) is some(term) { readings.push(listed_token(term, start)) }
 
@@ -130,6 +152,8 @@ fn listed_token(term: Match, start: Size) -> Token {
 }
 
 fn Prose.word_at(self, start: Size) -> Token {
+  claim result.start == start and result.end <= @chars.size
+
   end = run_end(@chars, start, is_word_char)
   word = @chars[start..end]
   language = @visible[start].language
