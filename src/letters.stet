@@ -27,6 +27,11 @@ pub fn in_case(c: Char, case: Case, language: Language) -> Char {
   claim if c == 'İ' and case == :lower { result == 'i' }
   claim if c == 'ı' and case == :upper { result == 'I' }
 
+  // Every other letter has the case that Unicode gives it, in any language.
+  claim if unicode.is_letter(c) and c is not 'I' | 'İ' | 'ı' | 'i' {
+    result == if case == :lower { unicode.lower_char(c) } else { unicode.upper_char(c) }
+  }
+
   match (c, case, language) {
     ('I', :lower, :turkish) => 'ı'
     ('i', :upper, :turkish) => 'İ'

@@ -122,3 +122,16 @@ test "a name that can't take its form without becoming markup is listed" {
   expect result.description == "Yeni Kalem&Not ürünü"
   expect result.uncertain.map(word => (word.fixed, word.reasons)) == [("Kalem&Not", [:markup])]
 }
+
+// The claim about a name's letters applies where a change of case can give the listed one.
+test "each letter of the alphabet takes its listed case, in either mark" {
+  capitals = "ABCÇDEFGĞHIIİJKLMNOÖPQRSŞTUÜVWXYZÂÎÛ".char_list()
+  small = "abcçdefgğhıiijklmnoöpqrsştuüvwxyzâîû".char_list()
+  mark = each("", "<i lang=en>")
+  for at, capital in capitals {
+    for (typed, listed) in [(capital, small[at]), (small[at], capital)] {
+      expect fix("{mark}YENİ GÜZEL Z{typed}Z", with_names("Z{listed}z")).description
+        == "{mark}Yeni güzel Z{listed}z"
+    }
+  }
+}
