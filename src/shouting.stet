@@ -1,8 +1,10 @@
 // Decides which stretches of a description are shouting.
+part proofs/shouting
+
 import unicode
 import ./letters { key_of, key_set }
 import ./sentences { Place }
-import ./tokens { Token }
+import ./tokens { Token, are_apart }
 import ./words { looks_like_long_word }
 
 // In a mixed-case sentence, fewer capital words in a row than this are taken as emphasis.
@@ -27,6 +29,8 @@ table Voice          | is_capital_word: Bool | has_small_letters: Bool {
 
 // Software that only knows ASCII leaves some letters small, as in GüZEL.
 pub fn is_in_capitals(text: [Char]) -> Bool {
+  claim result == (has_capital(text) and not looks_small(text))
+
   if not text.any(unicode.is_lower) { return text.any(unicode.is_upper) }
   text[1..].any(unicode.is_upper)
     and text.all(c => not unicode.is_lower(c) or c is 'ç' | 'ğ' | 'ı' | 'ö' | 'ş' | 'ü' | 'ß')
@@ -36,18 +40,18 @@ pub fn is_capital_word(token: Token, text: [Char]) -> Bool {
   token.kind is :word and text.size > 1 and is_in_capitals(text)
 }
 
+fn is_connective(text: [Char]) -> Bool { connectives.has(key_of(text)) }
+
 fn voice_of(token: Token, text: [Char]) -> Voice {
+  claim is_voice_of(result, token, text)
+
   if is_capital_word(token, text) {
     return if looks_like_long_word(text) { :long_capital_word } else { :short_capital_word }
   }
 
   has_small_letters = text.any(unicode.is_lower)
   match token.kind {
-    :word if has_small_letters => if connectives.has(key_of(text)) {
-      :small_term
-    } else {
-      :ordinary_word
-    }
+    :word if has_small_letters => if is_connective(text) { :small_term } else { :ordinary_word }
     :suffix | :listed(_, _) | :quantity(_) if is_in_capitals(text) => :capital_term
     :listed(:unit, _) => :silent
     :suffix | :listed(_, _) if has_small_letters => :small_term
@@ -59,11 +63,46 @@ fn voice_of(token: Token, text: [Char]) -> Voice {
 // Returns whether each token is in a shouting stretch. Only a certain start parts two sentences
 // here, so that a wrong guess can't cut a capital word out of an ordinary sentence.
 pub fn find_shouting(chars: [Char], all_tokens: [Token], places: [Place]) -> List<Bool> {
+  proved require places.size == all_tokens.size and are_apart(all_tokens, chars.size)
+  claim result.size == all_tokens.size
+
+  // An ordinary word never shouts, whatever is around it.
+  claim every at, token in all_tokens {
+    if is_ordinary_word(token, typed(token, chars)) { not result[at] }
+  }
+
+  claim every end in 0..=all_tokens.size {
+    every start in 0..end {
+      if is_sentence(places, start, end) {
+        is_judged(chars, all_tokens[start..end], result[start..end])
+      }
+    }
+  }
+
   voices = all_tokens.map(token => voice_of(token, chars[token.start..token.end]))
+  prove are_voices_of(voices, chars, all_tokens)
   var is_shouting = List.filled(voices.size, false), start = 0
   for end in 1..=voices.size {
+    invariant is_shouting.size == voices.size and 0 <= start < end
+    invariant start == 0 or start == voices.size or places[start] == :start
+    invariant every at in start + 1..min(end, voices.size) { places[at] != :start }
+    invariant every at in start..voices.size { not is_shouting[at] }
+    invariant every at in 0..voices.size {
+      if voices[at] == :ordinary_word { not is_shouting[at] }
+    }
+
+    invariant every last in 0..=start {
+      every first in 0..last {
+        if is_sentence(places, first, last) {
+          is_judged(chars, all_tokens[first..last], is_shouting[first..last])
+        }
+      }
+    }
+
     if end < voices.size and places[end] != :start { continue }
     mark_sentence(voices[start..end], edit is_shouting[start..end])
+    proof rules_agree(chars, all_tokens[start..end], voices[start..end])
+    prove is_judged(chars, all_tokens[start..end], is_shouting[start..end])
     start = end
   }
 
@@ -78,6 +117,12 @@ fn mark_sentence(voices: [Voice], edit is_shouting: [Bool]) {
     is_shouting == old is_shouting
   }
 
+  // Nor is any part of a longer one, in which the capital words are only emphasis.
+  claim if sounds_ordinary(voices) { is_shouting == old is_shouting }
+  claim every at in 0..voices.size {
+    if voices[at] == :ordinary_word { is_shouting[at] == (old is_shouting)[at] }
+  }
+
   // A sentence with a word in capitals and no small letters is shouting from end to end.
   claim if capital_words(voices) > 0 and not voices.any(voice => voice.has_small_letters) {
     every flag in is_shouting { flag }
@@ -90,6 +135,14 @@ fn mark_sentence(voices: [Voice], edit is_shouting: [Bool]) {
 
   var start = 0
   for end in 0..=voices.size {
+    invariant start <= end
+      and every at in start..min(end, voices.size) { voices[at] != :ordinary_word }
+    invariant every at in 0..voices.size {
+      if voices[at] == :ordinary_word { is_shouting[at] == (old is_shouting)[at] }
+    }
+
+    invariant if sounds_ordinary(voices) { is_shouting == old is_shouting }
+
     if end < voices.size and voices[end] != :ordinary_word { continue }
     if is_loud_stretch(voices[start..end]) { mark(edit is_shouting[start..end]) }
     start = end + 1
@@ -114,4 +167,77 @@ fn capital_words(voices: [Voice]) -> Int { voices.count(voice => voice.is_capita
 
 fn mark(edit is_shouting: [Bool]) {
   for edit flag in is_shouting { flag = true }
+}
+
+// The claims give the rules in terms of the letters that were typed, and spell out their numbers.
+pub spec fn typed(token: Token, chars: [Char]) -> [Char] {
+  if token.end <= chars.size { chars[token.start..token.end] } else { [] }
+}
+
+spec fn has_capital(text: [Char]) -> Bool {
+  any c in text { unicode.is_upper(c) }
+}
+
+spec fn has_small(text: [Char]) -> Bool {
+  any c in text { unicode.is_lower(c) }
+}
+
+// Güzel, güzel and McQueen do, and GüZEL doesn't.
+spec fn looks_small(text: [Char]) -> Bool {
+  (has_small(text) and not has_capital(text[1..])) or any c in text {
+    unicode.is_lower(c) and c is not 'ç' | 'ğ' | 'ı' | 'ö' | 'ş' | 'ü' | 'ß'
+  }
+}
+
+pub spec fn is_ordinary_word(token: Token, text: [Char]) -> Bool {
+  token.kind is :word and looks_small(text) and not is_connective(text)
+}
+
+spec fn is_loud_word(token: Token, text: [Char]) -> Bool {
+  token.kind is :word and text.size > 1 and has_capital(text) and not looks_small(text)
+}
+
+// A word, a suffix, a name or an abbreviation with a small letter.
+spec fn is_small_word(token: Token, text: [Char]) -> Bool {
+  token.kind is :word | :suffix | :listed(_, _)
+    and token.kind is not :listed(:unit, _)
+    and has_small(text)
+}
+
+// Whether `start..end` runs from one certain start of a sentence to the next.
+pub spec fn is_sentence(places: [Place], start: Int, end: Int) -> Bool {
+  0 <= start < end <= places.size
+    and (start == 0 or places[start] == :start)
+    and (end == places.size or places[end] == :start)
+    and every at in start + 1..end { places[at] != :start }
+}
+
+spec fn has_ordinary_word(chars: [Char], stretch: [Token]) -> Bool {
+  any token in stretch { is_ordinary_word(token, typed(token, chars)) }
+}
+
+spec fn loud_words(chars: [Char], stretch: [Token]) -> Int {
+  stretch.count(token => is_loud_word(token, typed(token, chars)))
+}
+
+// It has an ordinary word, never three capital words in a row, and no heading of two.
+pub spec fn is_ordinary_sentence(chars: [Char], sentence: [Token]) -> Bool {
+  has_ordinary_word(chars, sentence) and every end in 0..=sentence.size {
+    every start in 0..=end {
+      is_heading = start == 0 and end < sentence.size and typed(sentence[end], chars) == [':']
+      has_ordinary_word(chars, sentence[start..end])
+        or loud_words(chars, sentence[start..end]) < if is_heading { 2 } else { 3 }
+    }
+  }
+}
+
+pub spec fn is_capital_sentence(chars: [Char], sentence: [Token]) -> Bool {
+  (any token in sentence { is_loud_word(token, typed(token, chars)) })
+    and not any token in sentence { is_small_word(token, typed(token, chars)) }
+}
+
+// No part of an ordinary sentence shouts, and all of one in capitals does.
+pub spec fn is_judged(chars: [Char], sentence: [Token], is_shouting: [Bool]) -> Bool {
+  (not is_ordinary_sentence(chars, sentence) or not is_shouting.has(true))
+    and (not is_capital_sentence(chars, sentence) or not is_shouting.has(false))
 }
