@@ -1,24 +1,122 @@
 // The whole job, from a description's source to the fixed one.
 import json { Json }
-import ./draft { Draft }
+import ./draft { Draft, may_join_markup }
+import ./glyphs { read_glyphs }
 import ./lexicon { Lexicon }
-import ./recasing { recase }
+import ./recasing { covers, is_due, may_change, recase }
 import ./review { Uncertain, list_uncertain }
-import ./sentences { find_places }
-import ./shouting { find_shouting }
-import ./tokens { tokenize }
+import ./sentences { Place, find_places }
+import ./shouting {
+  find_shouting, is_capital_sentence, is_ordinary_sentence, is_ordinary_word, is_sentence, typed,
+}
+import ./tokens { Token, tokenize }
 
 pub data Fixed is Json { description: Text, uncertain: List<Uncertain> }
 
 pub fn fix(source: Str, terms: Lexicon) -> Fixed {
+  // So all that `calm` and Draft claim of the letters is true of the description.
+  claim calm(source, terms).text.is_written_as(result.description)
+
+  calmed = calm(source, terms)
+  uncertain =
+    list_uncertain(calmed.text, calmed.tokens, calmed.places, calmed.is_shouting, calmed.undone)
+  Fixed { description: calmed.text.write(), uncertain }
+}
+
+// The recased text, and what was found in it. `places` and `is_shouting` have an item for each
+// token.
+data Calmed {
+  text: Draft,
+  tokens: List<Token>,
+  places: List<Place>,
+  is_shouting: List<Bool>,
+  undone: Set<Size>,
+} where places.size == tokens.size, is_shouting.size == tokens.size
+
+fn calm(source: Str, terms: Lexicon) -> Calmed {
+  claim result.text.source == source and result.text.glyphs == read_glyphs(source)
+  claim result.tokens == tokenize(result.text.glyphs, terms)
+  claim result.places == find_places(result.typed(), result.tokens)
+
+  // Addresses, model codes and whatever isn't shouting stay as typed.
+  claim every index, token in result.tokens {
+    if not may_change(token) or not result.is_shouting[index] { result.keeps(token) }
+  }
+
+  // An ordinary word is left alone, and so is all of an ordinary sentence.
+  claim every token in result.tokens {
+    if is_ordinary_word(token, typed(token, result.typed())) { result.keeps(token) }
+  }
+
+  claim every end in 0..=result.tokens.size {
+    every start in 0..end {
+      if is_sentence(result.places, start, end)
+          and is_ordinary_sentence(result.typed(), result.tokens[start..end]) {
+        every index in start..end { result.keeps(result.tokens[index]) }
+      }
+    }
+  }
+
+  // Whatever is shouting is recased, and that includes all of a sentence in capitals.
+  claim every index in 0..result.tokens.size {
+    if result.is_shouting[index] { result.recases(index) }
+  }
+
+  claim every end in 0..=result.tokens.size {
+    every start in 0..end {
+      if is_sentence(result.places, start, end)
+          and is_capital_sentence(result.typed(), result.tokens[start..end]) {
+        every index in start..end { result.recases(index) }
+      }
+    }
+  }
+
+  // Nothing changes between the tokens.
+  claim every at in 0..result.text.chars.size {
+    result.text.chars[at] == result.text.glyphs[at].char
+      or any token in result.tokens { covers(token, at) }
+  }
+
+  // Turkish never gets an i for an I, and a foreign word never gets an ı.
+  claim every token in result.tokens {
+    if token.kind is :word | :suffix {
+      every at in token.start..token.end {
+        if result.text.glyphs[at].char == 'I' {
+          result.text.chars[at]
+            != if result.text.glyphs[at].language == :turkish { 'i' } else { 'ı' }
+        }
+      }
+    }
+  }
+
+  claim every at in 1..result.text.chars.size { not result.text.opens_new_tag(at) }
+
   var text = Draft(source)
-  typed = text.glyphs.map(glyph => glyph.char)
+  chars = text.glyphs.map(glyph => glyph.char)
   all_tokens = tokenize(text.glyphs, terms)
-  places = find_places(typed, all_tokens)
-  is_shouting = find_shouting(typed, all_tokens, places)
+  places = find_places(chars, all_tokens)
+  is_shouting = find_shouting(chars, all_tokens, places)
 
   recase(edit text, all_tokens, places, is_shouting)
   undone = Set.of(text.undo_new_markup())
-  uncertain = list_uncertain(text, all_tokens, places, is_shouting, undone)
-  Fixed { description: text.write(), uncertain }
+  Calmed { text, tokens: all_tokens, places, is_shouting, undone }
+}
+
+spec fn Calmed.typed(self) -> [Char] { @text.glyphs.map(glyph => glyph.char) }
+
+spec fn Calmed.keeps(self, token: Token) -> Bool {
+  token.end <= @text.chars.size
+    and every at in token.start..token.end { @text.chars[at] == @text.glyphs[at].char }
+}
+
+// Each character has its due case, unless it was left as typed so as not to become markup.
+spec fn Calmed.recases(self, index: Int) -> Bool {
+  require 0 <= index < @tokens.size
+
+  token = @tokens[index]
+  token.end <= @text.chars.size and every at in token.start..token.end {
+    is_due(@text.chars[at], @text.glyphs[at], token, at, @places[index].is_start)
+      or (@text.chars[at] == @text.glyphs[at].char
+        and may_join_markup(@text.source, @text.glyphs, at))
+  }
 }
