@@ -19,6 +19,15 @@ Options is cli.Cli { file as "FILE", names as "-n --names FILE" }
 type NotUtf8 {}
 
 fn read_and_fix(options: Options) -> Fixed {
+  // What's fixed is all that was read, and nothing else.
+  claim before fix(source, _) {
+    any io.Reader.read_all returned bytes { source == bytes }
+  }
+
+  claim if succeeds {
+    any fix returned fixed { result == fixed }
+  }
+
   var terms = Lexicon.built_in()
   for list in options.names { terms.add_names(io.read_text(list.path())) }
   input = io.reader_or_stdin(options.file?.path()).read_all()
@@ -32,6 +41,10 @@ fn describe(word: Uncertain) -> Text {
 }
 
 fn print(fixed: Fixed, as_json: Bool) {
+  claim if succeeds {
+    io.printed() == if as_json { json.encode(fixed) + "\n" } else { fixed.description }
+  }
+
   if as_json { return io.write_stdout(json.encode(fixed) + "\n") }
 
   // The list comes first, or on a terminal it would run into a description with no final newline.
@@ -40,6 +53,13 @@ fn print(fixed: Fixed, as_json: Bool) {
 }
 
 fn main() -> u8 {
+  // A run that reads a description and succeeds prints exactly what `fix` made of it.
+  claim if result == 0 and read_and_fix called {
+    any read_and_fix(options) returned fixed {
+      io.printed() == if options.json { json.encode(fixed) + "\n" } else { fixed.description }
+    }
+  }
+
   options = cli.read<Options>("casefix") catch e { return cli.report(e) }
   fixed = read_and_fix(options) catch e {
     return match e {
