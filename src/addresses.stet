@@ -19,7 +19,6 @@ pub fn find_addresses(chars: [Char]) -> List<Address> {
   var found = List<Address>(), at: Size = 0
   while at < chars.size {
     invariant every address in found { address.end <= at and address.end <= chars.size }
-    invariant every index in 1..found.size { found[index - 1].end <= found[index].start }
 
     if not (is_word_char(chars[at]) or chars[at] == '@') {
       at += 1

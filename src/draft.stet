@@ -61,11 +61,6 @@ pub fn Draft.undo_new_markup(edit self) -> List<Size> {
   for opener in 0..@glyphs.size {
     invariant every at in 1..min(opener + 1, @chars.size) { not @opens_new_tag(at) }
 
-    invariant every at in 0..@chars.size {
-      @chars[at] == (old @chars)[at]
-        or (@chars[at] == @glyphs[at].char and may_join_markup(@source, @glyphs, at))
-    }
-
     if not @is_opener(opener) { continue }
 
     end = @joined_end(opener)
@@ -80,6 +75,8 @@ pub fn Draft.undo_new_markup(edit self) -> List<Size> {
           or (@chars[other] == @glyphs[other].char and opener < other < end)
       }
 
+      // The letter after a < is the first to be put back, so no tag is left even if the loop runs
+      // out.
       invariant if at > opener + 1 { @chars[opener + 1] == @glyphs[opener + 1].char }
 
       @chars[at] = @glyphs[at].char
@@ -160,8 +157,9 @@ pub fn Draft.write(self) -> Text {
   for at, glyph in @glyphs {
     invariant spellings.size == at and 0 <= copied <= @end_of_first(at) <= @source.size
     invariant every done in 0..at { @is_spelled_by(done, spellings[done]) }
+
+    // What's written, with the unchanged part that's still to be copied, is all of it so far.
     invariant output.bytes + @source.bytes[copied..@end_of_first(at)] == @spliced(spellings)
-    invariant if @is_untouched() { copied == 0 and output == "" }
 
     if @chars[at] == glyph.char {
       spec spellings = spellings + [@source.bytes[glyph.start..glyph.end]]
@@ -226,8 +224,7 @@ spec fn refers_to(bytes: [u8], c: Char) -> Bool {
     or (bytes.utf8() is some(name) and html.unescape(name) == "{c}")
 }
 
-// Whether nothing but other characters of the same word parts a glyph from a < or an open & before
-// it.
+// Whether a glyph follows a <, or an & that's no complete reference, with no space or tag between.
 pub spec fn may_join_markup(source: [u8], glyphs: [Glyph], at: Int) -> Bool {
   0 <= at < glyphs.size and any opener in 0..at {
     glyphs[opener].end <= source.size

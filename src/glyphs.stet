@@ -23,12 +23,11 @@ pub fn read_glyphs(source: Str) -> List<Glyph> {
   var glyphs = List<Glyph>(), open = OpenElements(), tokenizer = html.tokenizer(source)
   spec var skipped = TokenCount { count: 0 }
   loop {
+    // The loop's tokenizer is the one that the claim describes.
     invariant skipped.count >= 0
       and tokenizer_after(source, skipped.count) is some(now)
       and identical(now, tokenizer)
     invariant are_in_text(glyphs, source)
-    invariant are_in_order(glyphs, tokenizer.position)
-    invariant tokenizer.position <= source.size
 
     start = tokenizer.position
     token = tokenizer.next() else return glyphs
@@ -84,8 +83,6 @@ fn read_text(edit glyphs: List<Glyph>, source: Str, from: Size, open: OpenElemen
   if source[end..].starts_with("<![CDATA[") { return }
 
   while end < source.size {
-    invariant are_in_order(glyphs, end) and end <= source.size
-
     start = end
     (written, size) = first_char(source[start..])
     end += size

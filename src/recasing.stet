@@ -28,17 +28,8 @@ pub fn recase(edit text: Draft, all_tokens: [Token], places: [Place], is_shoutin
   }
 
   for index, token in all_tokens {
-    invariant text.glyphs == old text.glyphs
     invariant every at in 0..text.chars.size {
       if index == 0 or at >= all_tokens[index - 1].end { text.chars[at] == text.glyphs[at].char }
-    }
-
-    invariant every done in 0..index {
-      if is_shouting[done] {
-        every at in all_tokens[done].start..all_tokens[done].end {
-          is_due(text.chars[at], text.glyphs[at], all_tokens[done], at, places[done].is_start)
-        }
-      }
     }
 
     if is_shouting[index] { recase_token(edit text, token, places[index].is_start) }

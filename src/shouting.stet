@@ -87,9 +87,6 @@ pub fn find_shouting(chars: [Char], all_tokens: [Token], places: [Place]) -> Lis
     invariant start == 0 or start == voices.size or places[start] == :start
     invariant every at in start + 1..min(end, voices.size) { places[at] != :start }
     invariant every at in start..voices.size { not is_shouting[at] }
-    invariant every at in 0..voices.size {
-      if voices[at] == :ordinary_word { not is_shouting[at] }
-    }
 
     invariant every last in 0..=start {
       every first in 0..last {

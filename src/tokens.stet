@@ -41,11 +41,7 @@ pub fn tokenize(visible: [Glyph], terms: Lexicon) -> List<Token> {
   chars = visible.map(glyph => glyph.char)
   units = Lexicon.of_units()
   var tokens = List<Token>(), done: Size = 0
-  found = find_addresses(chars)
-  for index, address in found {
-    invariant done == if index == 0 { 0 } else { found[index - 1].end }
-    invariant are_apart(tokens, done)
-
+  for address in find_addresses(chars) {
     Prose { chars: chars[..address.start], visible, terms, units }.add_tokens(edit tokens, done)
     doubt = doubt_if(not address.is_certain, :address)
     tokens.push(Token { kind: :address, start: address.start, end: address.end, doubt })

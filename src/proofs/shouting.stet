@@ -39,7 +39,6 @@ proof fn rules_agree(chars: [Char], sentence: [Token], voices: [Voice]) {
       and not voices.any(voice => voice.has_small_letters)
   }
 
-  counts_agree(chars, sentence, voices)
   prove every end in 0..=voices.size {
     every start in 0..=end {
       voices[start..end].count(voice => voice.is_capital_word)
