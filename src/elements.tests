@@ -32,6 +32,23 @@ test "end tags that HTML lets one leave out are implied" {
   expect contexts("<table><tr lang=en><td lang=tr>.<td>.<tr><td>.</table>") == "tft"
 }
 
+test "every kind of block ends an unclosed mark" {
+  for name in "h1 h2 h3 h4 h5 h6 header footer figure summary form legend section dd".words() {
+    expect contexts("<{name}><i lang=en>.</{name}>.") == "ft"
+  }
+
+  expect contexts("<dl><dt lang=en>.<dd>.<dd lang=en>.<dt>.</dl>") == "ftft"
+  expect contexts("<table><thead lang=en><tr><td>.<tbody>.</table>") == "ft"
+}
+
+test "nothing that holds code or a field's value is prose" {
+  for name in "title template noscript textarea iframe noembed noframes xmp svg math".words() {
+    expect contexts("<{name}>.</{name}>.") == "-t"
+  }
+
+  expect contexts(".<plaintext>.") == "t-"
+}
+
 test "scripts, hidden text and postal addresses aren't prose" {
   expect contexts("<style>.</style>.<script/>.</script>.<address><b>.</address>.") == "-t-t-t"
   expect contexts(`<p hidden>.<p>.<i style="DISPLAY: none">.</i>.<svg/>.`) == "-t-tt"

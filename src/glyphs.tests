@@ -26,6 +26,10 @@ test "a reference or a decomposed letter is one glyph" {
   ]
 }
 
+test "a reference to two characters is one glyph, which has no case" {
+  expect visible("A&fjlig;B") == "A\u{fffd}B"
+}
+
 test "what a browser doesn't show isn't read" {
   expect visible("A<script>B</script><i hidden>C<br></i>D<b class=\"E") == "AD"
   expect visible("<nav><svg></nav><![CDATA[A]]>") == "\u{2029}\u{2029}"

@@ -23,6 +23,13 @@ test "a description that can't be read is refused" with scenarios {
   })
 }
 
+test "a wrong option is refused" with scenarios {
+  with_tool(() => {
+    result = run_command("in --name-list x")
+    expect result.exit_code == 2 and result.stdout == "" and result.stderr.contains("--name-list")
+  })
+}
+
 test "uncertain words go to standard error" with scenarios {
   with_tool(() => {
     expect run_command("", input: "ŞIK SLIM\nDSLR\n") == CommandResult {
