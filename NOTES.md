@@ -33,6 +33,7 @@
 - A listed name may start with punctuation, as .NET does, but isn't found where that touches the word before.
 - Invisible characters, such as a soft hyphen, are passed over in a list of names and in a description.
 - A name is recognized with any I, but a capital never gains or loses a dot: ISTANBUL becomes Istanbul.
+- A letter only takes its usual other case, even in a listed name. So Σ always becomes σ, and never the final ς.
 - İP, İp and ip are a common word, even beside a model's number. A code such as İP68 or İP-68 stays as typed.
 - A short unknown word beside a number of three or more digits is kept as part of a model code, as in 9103 YE, unless the number has a unit or is a percentage or a count.
 - A percentage has a % touching it on either side. A count has the word ADET next, in any case, with nothing but spaces between. Either may have dots or commas, or be a range such as 100-150. A range never loses digits, so `EOS 250-2 ADET` keeps its code.
