@@ -86,3 +86,10 @@ test "M beside BEDEN is a size, and any other is metres" {
   expect fixed("ÜRÜN 40 M BEDENDİR") == "Ürün 40 M bedendir"
   expect fixed("KABLO BOYU 38 M\nBEDEN TABLOSU") == "Kablo boyu 38 m\nBeden tablosu"
 }
+
+test "an address stays exact when a word or another address touches it" {
+  expect fixed("BİLGİ+WWW.BUTIK.COM ADRESİNDE") == "Bilgi+WWW.BUTIK.COM adresinde"
+  expect fixed("YAZIN: ALI@BUTIK.COM+VELI@TAKI.COM") == "Yazın: ALI@BUTIK.COM+VELI@TAKI.COM"
+  expect fixed("BAKIN: BUTIK.COM-HTTPS://TAKI.COM") == "Bakın: BUTIK.COM-HTTPS://TAKI.COM"
+  expect fixed("İZLEYİN: @BUTIK-@TAKI") == "İzleyin: @BUTIK-@TAKI"
+}
