@@ -127,6 +127,32 @@ test "codes and addresses stay exact, whatever is around them" (
   }
 }
 
+table Place | address: Str {
+  host      | "BUTIK.COM"
+  www       | "WWW.BUTIK.EXAMPLE"
+  path      | "BUTIK.COM.TR/ILAN"
+  scheme    | "HTTPS://BUTIK/ILAN"
+  mailbox   | "ALI@BUTIK.COM"
+  handle    | "@BUTIK"
+}
+
+test "an address stays exact, whatever punctuation joins it to its neighbors" (
+  before: List<u16>,
+  places: List<(Place, u8)>,
+  after: List<u16>,
+) {
+  joints = `-+_%'@.,;:/|&*()"!?#=`.char_list()
+  var source = jumble(text_scraps, before), spans = List<(Int, Str)>()
+  for (place, choice) in places {
+    source.push_char(joints[Int(choice) % joints.size])
+    spans.push((source.char_count(), place.address))
+    source.add(place.address)
+  }
+
+  printed = fixed("{source}+{jumble(text_scraps, after)} ÇOK GÜZEL ÜRÜN").char_list()
+  for (start, address) in spans { expect printed[start..].starts_with(address.char_list()) }
+}
+
 // A word stands between the scraps and the amount, since a dash, a full stop or a bracket beside a
 // number has rules of its own (NOTES.md).
 test "an amount's digits change nothing, whatever is around it" (
