@@ -1,7 +1,7 @@
 // Finds web addresses, e-mail addresses and @handles in the visible text.
 import ./glyphs { picture }
 import ./letters { is_letter, is_word_char, key_of, key_set }
-import ./scanning { is_at, run_end, run_start }
+import ./scanning { is_at, is_inside_word, run_end, run_start }
 
 pub data Address { start: Size, end: Size, is_certain: Bool = true }
 
@@ -11,12 +11,17 @@ const domain_endings = key_set("com org edu gov info io co xyz")
 const doubtful_domain_endings =
   key_set("net biz tr uk eu de fr nl ru cn jp me tv app shop store site online")
 
+// These may join a word to a host's ending, as in MAGAZA.COM-HEMEN.
+const label_joiners = ascii_set("-_")
+
 pub fn find_addresses(chars: [Char]) -> List<Address> {
   // The addresses are in order, and don't overlap.
   claim every address in result { address.end <= chars.size }
   claim every at in 1..result.size { result[at - 1].end <= result[at].start }
 
-  var found = List<Address>(), at: Size = 0
+  // A candidate may hold several addresses. Remembering its end and its next @ saves reading it
+  // again for each of them.
+  var found = List<Address>(), at: Size = 0, limit: Size = 0, sign: Size = 0
   while at < chars.size {
     invariant every address in found { address.end <= at and address.end <= chars.size }
 
@@ -25,22 +30,23 @@ pub fn find_addresses(chars: [Char]) -> List<Address> {
       continue
     }
 
-    end = candidate_end(chars, at)
-    if address_in(chars, at, end) is some(address) {
+    if at >= limit { limit = candidate_end(chars, at) }
+    if at >= sign { sign = next_sign(chars[..limit], at) }
+    if address_at(chars, at, sign, limit) is some(address) {
       found.push(address)
-      at = max(end, address.end)
+      at = address.end
     } else {
-      at = end
+      at = max(at + 1, host_end(chars[..limit], at))
     }
   }
 
   found
 }
 
-// Returns the end of what could be a scheme, a host or an e-mail address. An ellipsis ends it.
+// Returns the end of what could be hosts and e-mail addresses. An ellipsis or a scheme ends it.
 fn candidate_end(chars: [Char], start: Size) -> Size {
-  for at in start..chars.size {
-    if chars[at] == '.' and chars.get(at + 1) == '.' { return at }
+  for at in start + 1..chars.size {
+    if (chars[at] == '.' and chars.get(at + 1) == '.') or starts_scheme(chars, at) { return at }
     if not (is_word_char(chars[at]) or chars[at] is '.' | '-' | '_' | '+' | '%' | '@' | '\'') {
       return at
     }
@@ -49,28 +55,41 @@ fn candidate_end(chars: [Char], start: Size) -> Size {
   chars.size
 }
 
-// Returns the address that begins in the candidate `start..end`. Its path may run on past `end`.
-fn address_in(chars: [Char], start: Size, end: Size) -> Address? {
+fn starts_scheme(chars: [Char], at: Size) -> Bool {
+  is_at(chars, at, is_word_char)
+    and not is_inside_word(chars, at)
+    and chars[run_end(chars, at, is_word_char)..].starts_with([':', '/', '/'])
+}
+
+// Returns the next @ that has a host or a handle after it, or else the end.
+fn next_sign(chars: [Char], start: Size) -> Size {
+  for at in start..chars.size {
+    if chars[at] == '@' and is_at(chars, at + 1, is_label_char) { return at }
+  }
+
+  chars.size
+}
+
+// Returns the address that begins at `start`. Only its path may run on past `limit`.
+fn address_at(chars: [Char], start: Size, sign: Size, limit: Size) -> Address? {
   claim if result is some(address) { start <= address.start and address.end <= chars.size }
 
-  candidate = chars[start..end]
-  if chars[end..].first_items(3) == [':', '/', '/'] {
-    scheme_start = start + run_start(candidate, candidate.size, is_word_char)
-    return Address { start: scheme_start, end: path_end(chars, end) }
+  if starts_scheme(chars, start) { return Address { start, end: path_end(chars, start) } }
+  if sign == limit {
+    return web_address(chars, start, host_end(chars[..limit], start))
   }
 
-  if candidate.find('@') is some(sign) and is_at(candidate, sign + 1, is_label_char) {
-    return Address { start, end: start + host_end(candidate, sign + 1) }
-  }
-
-  web_address(chars, start, start + host_end(candidate, 0))
+  // What follows the @ may have a path, as in @MAGAZA.COM/ILAN.
+  end = host_end(chars[..limit], sign + 1)
+  Address { start, end: web_address(chars, sign + 1, end)?.end else end }
 }
 
 fn is_label_char(c: Char) -> Bool { is_word_char(c) or c is '-' | '_' }
 
 // A host ends before a full stop, and before a Turkish suffix, as in MAGAZA.COM'DAN.
 fn host_end(chars: [Char], start: Size) -> Size {
-  run_start(chars, run_end(chars, start, c => is_label_char(c) or c == '.'), c => c == '.')
+  end = run_end(chars, start, c => is_label_char(c) or c == '.')
+  max(start, run_start(chars, end, c => c == '.'))
 }
 
 // A path runs to the next space, less any punctuation that belongs to the sentence.
@@ -93,7 +112,7 @@ fn web_address(chars: [Char], start: Size, end: Size) -> Address? {
   host = chars[start..end]
   last_dot = try host.find_last_where(c => c == '.')
   has_path = starts_path(chars, end)
-  labels = key_of(host).split('.').map(label => copy label.cut('-').0)
+  labels = key_of(host).split('.').map(label => copy label.cut_in(label_joiners).0)
   ending = host[last_dot + 1..]
   may_end_domain = labels[1..].any(label => doubtful_domain_endings.has(label))
 
