@@ -93,3 +93,9 @@ test "an address stays exact when a word or another address touches it" {
   expect fixed("BAKIN: BUTIK.COM-HTTPS://TAKI.COM") == "Bakın: BUTIK.COM-HTTPS://TAKI.COM"
   expect fixed("İZLEYİN: @BUTIK-@TAKI") == "İzleyin: @BUTIK-@TAKI"
 }
+
+test "a host that's a number, or that ends in .IST, is an address" {
+  expect fixed("KURULUM İÇİN 192.168.1.1/ADMIN") == "Kurulum için 192.168.1.1/ADMIN"
+  expect fixed("SİPARİŞ İÇİN BUTIK.IST VE AMAZON.IT") == "Sipariş için BUTIK.IST ve AMAZON.IT"
+  expect fixed("SİPARİŞ İÇİN BUTIK.COM?_GA=ILAN") == "Sipariş için BUTIK.COM?_GA=ILAN"
+}
