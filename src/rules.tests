@@ -153,6 +153,16 @@ test "an address stays exact, whatever punctuation joins it to its neighbors" (
   for (start, address) in spans { expect printed[start..].starts_with(address.char_list()) }
 }
 
+test "each kind of bare host stays exact, with each kind of path" (number: (u8, u8, u8, u8)) {
+  endings = "COM COM.TR NET ORG IST AE BG CA CH CN CY DE ES FR GE IR IT KZ NL PL RO RU UA UK US"
+  hosts = endings.words().map(ending => "BUTIK.{ending}")
+  for host in hosts + ["{number.0}.{number.1}.{number.2}.{number.3}"] {
+    for path in ["", "/ILAN", ":8080/ILAN", "?ID=ILAN", "?_ID=ILAN", "#ILAN"] {
+      expect fixed("SİPARİŞ İÇİN {host}{path} ADRESİ") == "Sipariş için {host}{path} adresi"
+    }
+  }
+}
+
 // A word stands between the scraps and the amount, since a dash, a full stop or a bracket beside a
 // number has rules of its own (NOTES.md).
 test "an amount's digits change nothing, whatever is around it" (
