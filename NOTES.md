@@ -41,6 +41,7 @@
 - A letter by itself stays as typed, as in "V yaka", except for the Turkish O, the E of E-POSTA and a foreign A.
 - A unit of bits or bytes that has a small letter, such as Gb, stays as typed.
 - Addresses are web and e-mail ones, and @handles. A postal address stays exact only inside `<address>`.
+- With no scheme, a host is an address if it has WWW, if its ending is in src/addresses.stet, or if it has a path and is an IP number or ends in two letters. A word that a dot, a hyphen or an underscore joins to an address is kept with it.
 - An uncertain word's line is counted by LF, so a lone CR doesn't add one. Its column counts code points, including those of tags.
 
 **Markup**

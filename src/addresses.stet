@@ -8,8 +8,10 @@ pub data Address { start: Size, end: Size, is_certain: Bool = true }
 const domain_endings = key_set("com org edu gov info io co xyz")
 
 // These may instead begin a sentence that has no space before it, as in TAZEDİR.NET 500 GR.
-const doubtful_domain_endings =
-  key_set("net biz tr uk eu de fr nl ru cn jp me tv app shop store site online")
+const doubtful_domain_endings = key_set("""
+  net biz me tv app shop store site online ist
+  tr ae bg ca ch cn cy de es eu fr ge ir it jp kz nl pl ro ru ua uk us
+  """)
 
 // These may join a word to a host's ending, as in MAGAZA.COM-HEMEN.
 const label_joiners = ascii_set("-_")
@@ -101,13 +103,14 @@ fn path_end(chars: [Char], start: Size) -> Size {
 fn starts_path(chars: [Char], at: Size) -> Bool {
   match chars.get(at) {
     some('/') => true
-    some('?') | some('#') => is_at(chars, at + 1, is_word_char)
+    some('?') | some('#') => is_at(chars, at + 1, c => is_word_char(c) or c == '_')
     some(':') => is_at(chars, at + 1, c => c.is_digit())
     else => false
   }
 }
 
-// Without a scheme, an address is known by its www, or by how its host ends.
+// Without a scheme, an address is known by its www, by how its host ends, or by a number and a
+// path.
 fn web_address(chars: [Char], start: Size, end: Size) -> Address? {
   host = chars[start..end]
   last_dot = try host.find_last_where(c => c == '.')
@@ -118,11 +121,18 @@ fn web_address(chars: [Char], start: Size, end: Size) -> Address? {
 
   is_certain = key_of(host).contains("www.")
     or labels[1..].any(label => domain_endings.has(label))
-    or (may_end_domain and has_path)
+    or ((may_end_domain or is_ip_address(host)) and has_path)
 
   // Short links use all sorts of countries' endings, as in BIT.LY/3XK.
   may_be_short_link = has_path and ending.size == 2 and ending.all(is_letter) and is_letter(host[0])
   if not (is_certain or may_end_domain or may_be_short_link) { return none }
 
   Address { start, end: if has_path { path_end(chars, end) } else { end }, is_certain }
+}
+
+// An amount such as 1.250.000.000 isn't one, since a part of an address has no leading zero.
+fn is_ip_address(host: [Char]) -> Bool {
+  parts = key_of(host).split('.').map(part => copy part)
+  parts.size == 4
+    and parts.all(part => part.to_int() is some(n) and 0 <= n <= 255 and part == "{n}")
 }

@@ -32,6 +32,7 @@ test "what may be two sentences is doubtful" {
 
 test "ordinary dots and slashes aren't addresses" {
   expect found("GELDİ.SİYAH/BEYAZ 1.EL/2.EL 1.5 LT. COM A.Ş. 5 @ 10 NET.ALIN") == ""
+  expect found("1.250.000.000/ADET 12.05.2027/SALI 1.2.3.4") == ""
 }
 
 table Piece | text: Str {
