@@ -99,3 +99,9 @@ test "a host that's a number, or that ends in .IST, is an address" {
   expect fixed("SİPARİŞ İÇİN BUTIK.IST VE AMAZON.IT") == "Sipariş için BUTIK.IST ve AMAZON.IT"
   expect fixed("SİPARİŞ İÇİN BUTIK.COM?_GA=ILAN") == "Sipariş için BUTIK.COM?_GA=ILAN"
 }
+
+test "a network or a chip keeps its letter after a slash or a decimal point" {
+  expect fixed("TELEFON 2G/3G/4G/5G UYUMLU") == "Telefon 2G/3G/4G/5G uyumlu"
+  expect fixed("2.4G KABLOSUZ FARE, 4,5G MODEM") == "2.4G kablosuz fare, 4,5G modem"
+  expect fixed("İŞLEMCİ 5600G/5700G, KART 920M/940M") == "İşlemci 5600G/5700G, kart 920M/940M"
+}
