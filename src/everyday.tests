@@ -129,3 +129,27 @@ test "other units keep their form beside BEDEN" {
 test "a size may be followed by another" {
   expect outcome("BEDEN: 38 M/S VE 2 M/S RÜZGAR") == "Beden: 38 M/S ve 2 m/s rüzgar"
 }
+
+// Sellers use all of these between the networks or the chips that a product works with.
+const list_marks = ["/", "-", ",", ", ", " / "]
+
+test "codes that look like grams or metres stay as typed, however they're listed" (
+  first: u8,
+  rest: List<(u8, u8)>,
+) {
+  codes = ["2G", "5G", "4.5G", "4,5G", "2.4G", "5600G", "920M"]
+  var list: Text = codes[Int(first) % codes.size]
+  for (mark, code) in rest {
+    list.add(list_marks[Int(mark) % list_marks.size] + codes[Int(code) % codes.size])
+  }
+
+  expect outcome("ÜRÜN {list} UYUMLU").starts_with("Ürün {list} uyumlu")
+}
+
+test "a G that follows another quantity may still be a network" {
+  for (typed, proper) in [("128GB", "128GB"), ("2.4GHZ", "2.4GHz")] {
+    for mark in list_marks {
+      expect outcome("ÜRÜN {typed}{mark}5G UYUMLU").starts_with("Ürün {proper}{mark}5G uyumlu")
+    }
+  }
+}
