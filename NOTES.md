@@ -39,6 +39,7 @@
 - A percentage has a % touching it on either side. A count has the word ADET next, in any case, with nothing but spaces between. Either may have dots or commas, or be a range such as 100-150. A range never loses digits, so `EOS 250-2 ADET` keeps its code.
 - An M after a number and a space is a size if the next word begins with BEDEN, or if the word before the number does, with or without a colon. That word may be in any case, and is on the same line with no other punctuation between. The number may be a range: 38-40, 38 - 40 or 38/40. A size stays as typed and isn't listed, even in `BEDEN: 38 M/S`.
 - A letter by itself stays as typed, as in "V yaka", except for the Turkish O, the E of E-POSTA and a foreign A.
+- A G that touches its number, as in 2.4G or 4G/5G, is kept and listed, unless it ends a range such as 10-15G or follows a times sign. So is the M of 920M or 920M/940M, but not of 1,5M.
 - A unit of bits or bytes that has a small letter, such as Gb, stays as typed.
 - Addresses are web and e-mail ones, and @handles. A postal address stays exact only inside `<address>`.
 - With no scheme, a host is an address if it has WWW, if its ending is in src/addresses.stet, or if it has a path and is an IP number or ends in two letters. A word that a dot, a hyphen or an underscore joins to an address is kept with it.

@@ -23,18 +23,20 @@ pub fn starts_counted_word(chars: [Char], at: Size) -> Bool {
 pub fn quantity_at(chars: [Char], start: Size, units: Lexicon) -> Quantity? {
   claim if result is some(quantity) { start + quantity.form.size <= chars.size }
 
-  var form = List<Char>(), whole_size = 0, is_doubtful = false
+  var form = List<Char>(), whole_size = 0, is_doubtful = false, has_code = false
   while is_at(chars, start + form.size, c => c.is_digit()) {
-    is_first = form.is_empty()
+    before = chars[start..start + form.size]
+    is_first = before.is_empty()
     number_end = run_end(chars, start + form.size, c => c.is_digit())
     unit_start = run_end(chars, number_end, is_gap)
     form.extend(chars[start + form.size..number_end])
     if unit_start > number_end and is_size(chars, unit_start) {
       form.extend(chars[number_end..unit_start + 1])
     } else if unit_at(chars, unit_start, units) is some(unit) {
-      // 5600G and 920M may be chips, and 38 M a size, but 1,5M and 2X3 M can only be lengths.
+      // 38 M may be a size, but 2X3 M can only be a length.
       is_attached = unit_start == number_end
-      may_be_code = is_first and is_attached and key_of(unit) is "g" | "m"
+      may_be_code = is_attached and may_end_code(unit, before, has_code)
+      has_code = has_code or may_be_code
       may_be_label = is_first and not is_attached and key_of(unit) is "m" | "m2" | "m3"
       is_doubtful = is_doubtful or may_be_code or may_be_label
       form.extend(chars[number_end..unit_start])
@@ -49,6 +51,20 @@ pub fn quantity_at(chars: [Char], start: Size, units: Lexicon) -> Quantity? {
   if whole_size == 0 { return none }
   form.truncate(whole_size)
   Quantity { form, is_doubtful }
+}
+
+// Whether a unit that touches its digits may instead end a code, as in 2.4G, 4G/5G and 920M/940M.
+// `before` is the part of the quantity that comes before those digits, and `has_code` says whether
+// it has such a code. 2X500G, 10-15G and 1,5M can only be measures.
+fn may_end_code(unit: [Char], before: [Char], has_code: Bool) -> Bool {
+  mark = before.last_where(c => not is_gap(c))
+  if mark is some('x') | some('X') | some('×') | some('*') { return false }
+
+  match key_of(unit) {
+    "g" => not (mark == '-' and is_digit_at(before, before.size - 2))
+    "m" => before.is_empty() or has_code
+    else => false
+  }
 }
 
 // Whether the letter after a number is a size, as in 38 M BEDEN and BEDEN: 38-40 M.

@@ -30,6 +30,10 @@ test "a unit that may be a code or a size is doubtful" {
   expect proper("38 M") == "38 m?"
   expect proper("1,5M") == "1,5m"
   expect proper("500 G") == "500 g"
+  expect proper("2.4G") == "2.4G?"
+  expect proper("10-15G") == "10-15g"
+  expect proper("2 X 500G") == "2 x 500g"
+  expect proper("50CM/2M") == "50cm/2m"
 }
 
 test "a number ends inside a word only before a counted word" {
