@@ -105,3 +105,8 @@ test "a network or a chip keeps its letter after a slash or a decimal point" {
   expect fixed("2.4G KABLOSUZ FARE, 4,5G MODEM") == "2.4G kablosuz fare, 4,5G modem"
   expect fixed("İŞLEMCİ 5600G/5700G, KART 920M/940M") == "İşlemci 5600G/5700G, kart 920M/940M"
 }
+
+test "a unit with a Greek letter isn't a word" {
+  expect fixed("DİRENÇ 1 MΩ") == "Direnç 1 MΩ"
+  expect fixed("KONDANSATÖR 10 µF") == "Kondansatör 10 µF"
+}
