@@ -153,3 +153,22 @@ test "a G that follows another quantity may still be a network" {
     }
   }
 }
+
+test "every multiple of an ohm and every micro unit stays, and the words beside it are calmed" {
+  var units = List<Text>()
+  for ohm in ["\u{3a9}", "\u{2126}"] {
+    for prefix in ["", "m", "k", "M", "G", "µ"] { units.push(prefix + ohm) }
+  }
+
+  for micro in ["\u{b5}", "\u{3bc}"] {
+    for base in ["m", "g", "s", "F", "H", "A", "V", "Ah", "mol"] { units.push(micro + base) }
+  }
+
+  for unit in units {
+    for amount in ["10 {unit}", "10{unit}", "({unit})"] {
+      expect outcome("DEĞERİ {amount} ÜRÜN").starts_with("Değeri {amount} ürün")
+    }
+  }
+}
+
+expect outcome("ŞİŞE ΦΩΤΑ") == "Şişe φωτα"
