@@ -153,7 +153,10 @@ fn Prose.word_at(self, start: Size) -> Token {
   end = run_end(@chars, start, is_word_char)
   word = @chars[start..end]
   language = @visible[start].language
-  if not word.all(is_letter) { return Token { kind: :code, start, end } }
+  if not word.all(is_letter) or words.looks_like_unit(word) {
+    return Token { kind: :code, start, end }
+  }
+
   if word.size == 1 { return @letter_at(start, language) }
 
   precedes_model = @is_model_number(run_end(@chars, end, is_gap))
