@@ -110,3 +110,7 @@ test "a unit with a Greek letter isn't a word" {
   expect fixed("DİRENÇ 1 MΩ") == "Direnç 1 MΩ"
   expect fixed("KONDANSATÖR 10 µF") == "Kondansatör 10 µF"
 }
+
+test "a percentage of any size may come before a list" {
+  expect fixed("%9223372036854775807- ÜRÜN 1) KALEM") == "%9223372036854775807- Ürün 1) kalem"
+}
