@@ -40,13 +40,16 @@ pub fn find_places(chars: [Char], all_tokens: [Token]) -> List<Place> {
   places
 }
 
+// A list's label has at most two digits.
+type ItemNumber = Int where 0 <= it <= 99
+
 type Reader {
   chars: [Char],
   tokens: [Token],
-  next_place: Place = :start,  // that of the next word
-  may_open_list: Bool = true,  // no word has come since a break or a colon
-  bullet: Char? = none,        // the mark that opened a list on this line
-  item_number: Int? = none,    // that of the latest numbered item
+  next_place: Place = :start,       // that of the next word
+  may_open_list: Bool = true,       // no word has come since a break or a colon
+  bullet: Char? = none,             // the mark that opened a list on this line
+  item_number: ItemNumber? = none,  // that of the latest numbered item
 }
 
 fn Reader.read(edit self, at: Size) -> Place {
