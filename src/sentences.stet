@@ -73,7 +73,7 @@ fn Reader.read_word(edit self, at: Size) -> Place {
   is_label = @is_label(at)
   @may_open_list = false
   if is_label {
-    @item_number = text_of(@text(at)).to_int() else @item_number
+    if text_of(@text(at)).to_int() is some(number) { @item_number = ItemNumber.of(number) }
     @next_place = :start
     return :start
   }
