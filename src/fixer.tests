@@ -114,3 +114,9 @@ test "a unit with a Greek letter isn't a word" {
 test "a percentage of any size may come before a list" {
   expect fixed("%9223372036854775807- ÜRÜN 1) KALEM") == "%9223372036854775807- Ürün 1) kalem"
 }
+
+test "a percentage is never an ordinal or a list's number" {
+  expect fixed("PAMUK ORANI %95. EL YAPIMI") == "Pamuk oranı %95. El yapımı"
+  expect fixed("ELASTAN ORANI %5. KUMAŞ ESNEKTİR") == "Elastan oranı %5. Kumaş esnektir"
+  expect fixed("İÇERİK: %1. %95) KUMAŞ") == "İçerik: %1. %95) kumaş"
+}
