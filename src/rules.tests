@@ -163,8 +163,23 @@ test "each kind of bare host stays exact, with each kind of path" (number: (u8, 
   }
 }
 
-// A word stands between the scraps and the amount, since a dash, a full stop or a bracket beside a
-// number has rules of its own (NOTES.md).
+test "a percentage's digits change nothing, whatever punctuation follows it" (before: List<u16>) {
+  for lead in ["{jumble(text_scraps, before)} "[..], "", "İÇERİK: ", "1- BAL ", "94- BAL "] {
+    for mark in [".", ". ", ") ", "-", " - ", " – ", ", ", ": "] {
+      source = "{lead}%§{mark}EL YAPIMI, %§{mark}KUMAŞ 96) ÇANTA"
+      expected = fix(source.replace("§", "795"), terms)
+      for digits in ["1", "2", "95"] {
+        result = fix(source.replace("§", digits), terms)
+        expect result.description == expected.description.replace("795", digits)
+        expect result.uncertain.map(word => word.reasons)
+          == expected.uncertain.map(word => word.reasons)
+      }
+    }
+  }
+}
+
+// A word stands between the scraps and the amount, since a number that touches it would be part of
+// it.
 test "an amount's digits change nothing, whatever is around it" (
   before: List<u16>,
   after: List<u16>,
