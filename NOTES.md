@@ -1,7 +1,7 @@
 # Notes
 
 ## Open questions
-- **Is a word beside a percentage if a full stop or a bracket parts them?** It's taken not to be. `%95.` and `%95)` may be read as an ordinal or a list's label, and `%100.` and `%100)` never are, so `%100. EL YAPIMI` starts a new sentence and `%95. EL YAPIMI` doesn't.
+None.
 
 ## Rules that must always hold
 1. Only the case of visible letters changes. Nothing that a buyer reads is added, lost or respelled.
@@ -25,6 +25,7 @@
 - A colon doesn't start a sentence. If a sentence starts with a number, a code or a name, the next word gets no capital.
 - A newline starts a sentence, unless the line before ends with a comma, or it's inside an HTML block other than `<pre>`.
 - Emoji, pictures, arrows, `|` and a lone `*` are bullets anywhere. A dash or the like is one at the start of a line, after a colon, and where that line repeats it.
+- A percentage is never an ordinal or a list's number, so a full stop after it ends the sentence. One that starts a sentence and has a dash after it is a heading: `%100 - Pamuk`.
 - A capital word after a doubtful full stop, as in "M. ALİ", is judged with the sentence before it.
 
 **Words**

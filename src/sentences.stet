@@ -73,7 +73,7 @@ fn Reader.read_word(edit self, at: Size) -> Place {
   is_label = @is_label(at)
   @may_open_list = false
   if is_label {
-    if text_of(@text(at)).to_int() is some(number) { @item_number = ItemNumber.of(number) }
+    @item_number = @as_item_number(at) else @item_number
     @next_place = :start
     return :start
   }
@@ -92,15 +92,25 @@ fn Reader.is_label(self, at: Size) -> Bool {
     return @next_place == :start and (closer == ')' or (closer == '-' and not @is_attached(at + 2)))
   }
 
-  may_number_item = is_small_number(text)
-    or (closer is '-' | '–' and is_whole_percentage(@chars, @tokens[at].start, @tokens[at].end))
-  if not may_number_item or closer is not ')' | '.' | '-' | '–' { return false }
+  // A percentage may head an item, as in %100 - PAMUK, but it doesn't number one.
+  if @is_percentage(at) { return @next_place == :start and closer is '-' | '–' }
+
+  if not is_small_number(text) or closer is not ')' | '.' | '-' | '–' { return false }
   if closer == '.' and @is_ranked_word(at + 2) { return false }
   @next_place == :start or (@may_open_list and text == ['1']) or @is_next_item(at)
 }
 
 fn Reader.is_next_item(self, at: Size) -> Bool {
-  @item_number is some(number) and text_of(@text(at)).to_int() == number + 1
+  @item_number is some(latest) and @as_item_number(at) is some(number) and number == latest + 1
+}
+
+fn Reader.as_item_number(self, at: Size) -> ItemNumber? {
+  if @is_percentage(at) { return none }
+  ItemNumber.of(try text_of(@text(at)).to_int())
+}
+
+fn Reader.is_percentage(self, at: Size) -> Bool {
+  is_whole_percentage(@chars, @tokens[at].start, @tokens[at].end)
 }
 
 fn Reader.read_symbol(edit self, at: Size) {
@@ -130,7 +140,7 @@ fn Reader.place_after_dot(self, dot: Size) -> Place {
 
   quantity = @text(dot - 1)
   if quantity.last() is some(last) and is_letter(last) { return :likely_start }  // as in 50 CM.
-  if not is_small_number(quantity) { return :start }
+  if not is_small_number(quantity) or @is_percentage(dot - 1) { return :start }
   if not @is_ranked_word(dot + 1) {
     return if quantity.size == 1 { :likely_inside } else { :likely_start }
   }
