@@ -120,3 +120,9 @@ test "a percentage is never an ordinal or a list's number" {
   expect fixed("ELASTAN ORANI %5. KUMAŞ ESNEKTİR") == "Elastan oranı %5. Kumaş esnektir"
   expect fixed("İÇERİK: %1. %95) KUMAŞ") == "İçerik: %1. %95) kumaş"
 }
+
+test "a number at the end of a bracket doesn't start an item" {
+  expect fixed("KUTU (ADET: 1) VE KILIF") == "Kutu (adet: 1) ve kılıf"
+  expect fixed("Kutu içeriği (adet: 1) SİYAH.") == "Kutu içeriği (adet: 1) SİYAH."
+  expect fixed("1- KUMAŞ (ADET 2) YUMUŞAK") == "1- Kumaş (adet 2) yumuşak"
+}
