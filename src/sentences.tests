@@ -56,3 +56,13 @@ test "labels start an item" {
   check("^ARTILARI: ^1) ^ŞIK ^2) ^UCUZ (BOY 5) VE İNCE")
   check("^1. ^PAMUKLU\n^2. ^¿EL YAPIMI")
 }
+
+test "no remark in brackets starts an item, whatever it ends with and whatever list came before" {
+  list = each("", "^1- ", "^1) ^ŞIK ^2) ", "^A) ", "^1. ^ŞIK\n")
+  remark = each("ADET ", "ADET: ", "BOY (EN) ", "(ADET) NO: ")
+  for last in ["1", "2", "3", "99", "A", "B"] { check("{list}^KUTU ({remark}{last}) VE KILIF") }
+}
+
+test "a label may have both brackets, or follow a remark" {
+  check("(^1) ^ŞIK (^2) ^UCUZ\n^1) ^İNCE (DAR) ^2) ^BOL :(\n^3) ^YENİ")
+}
