@@ -50,6 +50,7 @@ type Reader {
   may_open_list: Bool = true,       // no word has come since a break or a colon
   bullet: Char? = none,             // the mark that opened a list on this line
   item_number: ItemNumber? = none,  // that of the latest numbered item
+  open_brackets: Int = 0,           // how many are open on this line
 }
 
 fn Reader.read(edit self, at: Size) -> Place {
@@ -67,6 +68,7 @@ fn Reader.start_line(edit self, place: Place) {
   @next_place = place
   @may_open_list = true
   @bullet = none
+  @open_brackets = 0
 }
 
 fn Reader.read_word(edit self, at: Size) -> Place {
@@ -88,6 +90,9 @@ fn Reader.read_word(edit self, at: Size) -> Place {
 fn Reader.is_label(self, at: Size) -> Bool {
   text = @text(at)
   closer = @symbol(at + 1) else return false
+  ends_remark = closer == ')' and @open_brackets > 0 and @symbol(at - 1) != '('
+  if ends_remark { return false }
+
   if @is_lone_letter(at) {
     return @next_place == :start and (closer == ')' or (closer == '-' and not @is_attached(at + 2)))
   }
@@ -124,6 +129,10 @@ fn Reader.read_symbol(edit self, at: Size) {
   } else if mark is ',' | ';' | ':' {
     if not @next_place.is_certain { @next_place = :inside }
     @may_open_list = mark == ':'
+  } else if mark == '(' {
+    @open_brackets += 1
+  } else if mark == ')' {
+    if @open_brackets > 0 { @open_brackets -= 1 }
   } else if may_be_bullet(mark) {
     @read_possible_bullet(at, mark)
   }
