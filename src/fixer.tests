@@ -126,3 +126,8 @@ test "a number at the end of a bracket doesn't start an item" {
   expect fixed("Kutu içeriği (adet: 1) SİYAH.") == "Kutu içeriği (adet: 1) SİYAH."
   expect fixed("1- KUMAŞ (ADET 2) YUMUŞAK") == "1- Kumaş (adet 2) yumuşak"
 }
+
+test "‼️ and a long arrow start a sentence" {
+  expect fixed("DİKKAT‼️ÜRÜN HASSASTIR ⟶ ELDE YIKAYIN") == "Dikkat‼️Ürün hassastır ⟶ Elde yıkayın"
+  expect fixed("Çok güzel‼️ HEMEN ALIN") == "Çok güzel‼️ Hemen alın"
+}
