@@ -66,3 +66,16 @@ test "no remark in brackets starts an item, whatever it ends with and whatever l
 test "a label may have both brackets, or follow a remark" {
   check("(^1) ^ŞIK (^2) ^UCUZ\n^1) ^İNCE (DAR) ^2) ^BOL :(\n^3) ^YENİ")
 }
+
+test "every emoji and every arrow starts an item" {
+  emoji = unicode.property_ranges("Emoji") else panic("Unicode has this property")
+  arrows = [0x2190, 0x21ff, 0x27f0, 0x27ff, 0x2900, 0x297f, 0x2b00, 0x2b4f]
+  for range in (emoji + arrows).chunks(2) {
+    for code in range[0]..=range[1] {
+      c = Char.of(u32(code)) else panic("it's a character")
+
+      // Digits are emoji only in a keycap, and a trademark sign belongs to its name.
+      if code >= 0x80 and c is not '©' | '®' | '™' { check("^ŞIK{c}\u{fe0f} ^UCUZ") }
+    }
+  }
+}
