@@ -23,9 +23,15 @@ const unit_suffixes = key_set("dir dur dür tir lik luk lük li lu lü dan den d
 // bullets are private characters.
 fn is_bullet(c: Char) -> Bool {
   if c is '®' | '™' | '©' | '°' | '℃' | '℉' | '№' | '⌀' | '\u{fffd}' { return false }
-  c is '•' | '·' | '‣' | '⁃' | '∙' | '|' | 'ℹ' | '←'..='⇿' | '①'..='⑳' | '■'..='◿' | '❶'..='➓'
-      | '\u{20e3}'
-    or unicode.category(c) is :other_symbol | :private_use
+  unicode.category(c) is :other_symbol | :private_use
+    or c is '•' | '·' | '‣' | '⁃' | '∙' | '|' | '①'..='⑳' | '■'..='◿' | '❶'..='➓'
+    or c is '←'..='⇿' | '⟰'..='⟿' | '⤀'..='⥿' | '⬀'..='⭏'
+    or is_other_emoji(c)
+}
+
+// Unicode doesn't class these as symbols. The last are a keycap and the skin tones.
+fn is_other_emoji(c: Char) -> Bool {
+  c is '‼' | '⁉' | 'ℹ' | '〰' | '〽' | '\u{20e3}' | '\u{1f3fb}'..='\u{1f3ff}'
 }
 
 // These have other uses too, so it depends on where they stand.
