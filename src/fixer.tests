@@ -131,3 +131,10 @@ test "‼️ and a long arrow start a sentence" {
   expect fixed("DİKKAT‼️ÜRÜN HASSASTIR ⟶ ELDE YIKAYIN") == "Dikkat‼️Ürün hassastır ⟶ Elde yıkayın"
   expect fixed("Çok güzel‼️ HEMEN ALIN") == "Çok güzel‼️ Hemen alın"
 }
+
+test "a mark ends with its heading, cell or item, however carelessly that ends" {
+  expect fixed("<h2 lang=en>SLIM FIT</h3>IŞIKLI") == "<h2 lang=en>Slim fit</h3>Işıklı"
+  expect fixed("<table><tr><td lang=en><center>SLIM<td>IŞIKLI")
+    == "<table><tr><td lang=en><center>Slim<td>Işıklı"
+  expect fixed("<ul><li lang=en><div>SLIM<li>IŞIKLI") == "<ul><li lang=en><div>Slim<li>Işıklı"
+}
