@@ -41,6 +41,44 @@ test "every kind of block ends an unclosed mark" {
   expect contexts("<table><thead lang=en><tr><td>.<tbody>.</table>") == "ft"
 }
 
+// The ways that a browser ends a block, without that block's own end tag.
+table Ending   | start: Str        | end: Str {
+  next_cell    | "<table><tr><td"  | "<td>"
+  next_header  | "<table><tr><th"  | "<th>"
+  next_row     | "<table><tr"      | "<tr><td>"
+  next_section | "<table><thead"   | "<tbody><tr><td>"
+  next_body    | "<table><tbody"   | "<tbody><tr><td>"
+  caption      | "<table><caption" | "<tr><td>"
+  next_item    | "<ul><li"         | "<li>"
+  definition   | "<dl><dt"         | "<dd>"
+}
+
+test "a cell or an item ends at the next one, whatever is left open in it" (choices: List<u8>) {
+  for ending in Ending.all {
+    is_table = ending.start.starts_with("<table>")
+    cell = if ending is :next_row | :next_section | :next_body { "<td>" } else { "" }
+    tags = ["<div>", "<b>", "<span>", "<p>", "<div></div>", "<ul><li></ul>", "<center>", "<ul><li>"]
+    left_open = choices.map(n => tags[Int(n) % if is_table { 8 } else { 6 }]).join("")
+    expect contexts("{ending.start} lang=en>{cell}{left_open}.{ending.end}.") == "ft"
+    expect contexts("{ending.start} hidden>{cell}{left_open}.{ending.end}.") == "-t"
+  }
+}
+
+test "a cell or an item doesn't end one of an outer table or list" {
+  expect contexts("<table><tr><td lang=en><div><table><tr><td>.<tr><td>.</table>.<td>.") == "ffft"
+  expect contexts("<ul><li lang=en><div><ol><li>.<li>.</ol>.<li>.") == "ffft"
+}
+
+test "a heading ends at the end tag of any heading, or where another starts" {
+  for first in 1..=6 {
+    for second in 1..=6 {
+      expect contexts("<h{first} lang=en><b>.</h{second}>.") == "ft"
+      expect contexts("<h{first} lang=en><b>.</b><h{second}>.</h{second}>.") == "ftt"
+      expect contexts("<h{first} lang=en><b><h{second}>.</h{second}>.</h{first}>.") == "fft"
+    }
+  }
+}
+
 test "nothing that holds code or a field's value is prose" {
   for name in "title template noscript textarea iframe noembed noframes xmp svg math".words() {
     expect contexts("<{name}>.</{name}>.") == "-t"
