@@ -17,15 +17,24 @@ pub table is_block(name: Str) -> Bool {
   else                                         => false
 }
 
-// Whether a block's start tag ends the innermost open block, whose end tag HTML lets one leave out.
+// Whether a block's start tag ends an open block, whose end tag HTML lets one leave out.
 table ends_open_block(starting: Str, open: Str) -> Bool {
-  _                          | "p" or "option"      => true
-  "li"                       | "li"                 => true
-  "dt" or "dd"               | "dt" or "dd"         => true
-  "td" or "th"               | "td" or "th"         => true
-  "tr" or "tbody" or "tfoot" | "td" or "th" or "tr" => true
-  "tbody" or "tfoot"         | "thead" or "tbody"   => true
-  _                          | _                    => false
+  _                             | "p" or "option"                   => true
+  "li"                          | "li"                              => true
+  "dt" or "dd"                  | "dt" or "dd"                      => true
+  "td" or "th"                  | "td" or "th" or "caption"         => true
+  "tr"                          | "td" or "th" or "caption" or "tr" => true
+  "thead" or "tbody" or "tfoot" | "td" or "th" or "caption" or "tr" => true
+  "thead" or "tbody" or "tfoot" | "thead" or "tbody" or "tfoot"     => true
+  _                             | _                                 => false
+}
+
+const table_parts = ["table", "caption", "thead", "tbody", "tfoot", "tr", "td", "th"]
+
+// A browser lets any heading's end tag end any heading, so they all go by one name.
+table family(name: Str) -> Str {
+  "h1" or "h2" or "h3" or "h4" or "h5" or "h6" => "h1"
+  else                                         => name
 }
 
 // Whether an element holds something other than prose that a buyer reads.
@@ -55,13 +64,14 @@ const subtag_separators = ascii_set("-_")
 
 type Element { name: Text, is_open: Bool }
 
-// An inline element that ends out of order stays in `stack`, closed, until its block ends. The
+// An inline element that ends out of order stays in `stack`, closed, until those inside it end. The
 // other fields hold positions in `stack`, innermost last, so that no tag needs a search. The last
 // position in each list is always that of an open element.
 pub type OpenElements {
   stack: List<Element> = [],
   by_name: Map<Text, List<Size>> = Map(),
   blocks: List<Size> = [],
+  frames: List<Size> = [],  // the blocks that a new item can't reach past to end the one before
   marks: List<(Size, Language)> = [],
   non_prose: List<Size> = [],
 }
@@ -83,36 +93,48 @@ pub fn OpenElements.keeps_newlines(self) -> Bool {
 }
 
 pub fn OpenElements.start(edit self, tag: html.Tag) {
-  while is_block(tag.name)
-      and @blocks.last() is some(block)
-      and ends_open_block(tag.name, @stack[block].name) {
-    @close_from(block)
-  }
+  name = family(tag.name)
+  while @block_ended_by(name) is some(block) { @close_from(block) }
 
   can_close_itself = tag.foreign or tag.name == "svg" or tag.name == "math"
   if html.is_void(tag.name) or (can_close_itself and tag.is_self_closing) { return }
 
   position = @stack.size
-  @stack.push(Element { name: tag.name, is_open: true })
-  @by_name.get_or_insert(tag.name, []).push(position)
-  if is_block(tag.name) { @blocks.push(position) }
+  @stack.push(Element { name, is_open: true })
+  @by_name.get_or_insert(name, []).push(position)
+  if is_block(name) { @blocks.push(position) }
+  if is_block(name) and name is not "div" | "address" | "p" { @frames.push(position) }
   if marked_language(tag) is some(language) { @marks.push((position, language)) }
   if is_never_prose(tag.name) or is_hidden(tag) { @non_prose.push(position) }
 }
 
+// Returns the open block that a start tag ends. A cell or an item ends even with a block left open
+// inside it.
+fn OpenElements.block_ended_by(self, name: Str) -> Size? {
+  if not is_block(name) { return none }
+
+  innermost = try @blocks.last()
+  if ends_open_block(name, @stack[innermost].name) { return innermost }
+  if name == "h1" and @stack.last()?.name == "h1" { return innermost }
+
+  outer = try if table_parts.has(name) {
+    table_parts.filter_map(part => @by_name.get(part)?.last()).max()
+  } else {
+    @frames.last()
+  }
+
+  if ends_open_block(name, @stack[outer].name) { outer } else { none }
+}
+
 // An end tag that matches nothing is ignored.
 pub fn OpenElements.end(edit self, name: Str) {
-  position = @by_name.get(name)?.last() else return
+  position = @by_name.get(family(name))?.last() else return
   if is_block(name) { @close_from(position) } else { @close(position) }
 }
 
 // Closes the element at `position`, and everything that was opened inside it.
 fn OpenElements.close_from(edit self, position: Size) {
-  for inner in reverse position..@stack.size {
-    if @stack[inner].is_open { @close(inner) }
-  }
-
-  @stack.truncate(position)
+  while @stack.size > position { @close(@stack.size - 1) }
 }
 
 // The element has to be the innermost open one of its name.
@@ -121,6 +143,8 @@ fn OpenElements.close(edit self, position: Size) {
   edit namesakes = @by_name.get(@stack[position].name) else panic("an open element is listed")
   _ = namesakes.pop()
   while @blocks.last() is some(at) and not @stack[at].is_open { _ = @blocks.pop() }
+  while @frames.last() is some(at) and not @stack[at].is_open { _ = @frames.pop() }
   while @marks.last() is some((at, _)) and not @stack[at].is_open { _ = @marks.pop() }
   while @non_prose.last() is some(at) and not @stack[at].is_open { _ = @non_prose.pop() }
+  while @stack.last() is some(last) and not last.is_open { _ = @stack.pop() }
 }
