@@ -138,3 +138,9 @@ test "a mark ends with its heading, cell or item, however carelessly that ends" 
     == "<table><tr><td lang=en><center>Slim<td>Işıklı"
   expect fixed("<ul><li lang=en><div>SLIM<li>IŞIKLI") == "<ul><li lang=en><div>Slim<li>Işıklı"
 }
+
+test "a video's fallback text isn't part of the description" {
+  expect fixed("YENİ ÜRÜN <video src=A>Your browser is old</video> STOKTA")
+    == "Yeni ürün <video src=A>Your browser is old</video> stokta"
+  expect fixed("<audio>SES AÇILAMADI</audio>") == "<audio>SES AÇILAMADI</audio>"
+}
