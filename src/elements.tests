@@ -87,6 +87,14 @@ test "nothing that holds code or a field's value is prose" {
   expect contexts(".<plaintext>.") == "t-"
 }
 
+test "nothing that the HTML standard leaves unrendered is prose" {
+  hidden_by_default = "datalist noembed noframes script style template title"
+  fallbacks = "audio canvas iframe meter noscript progress video"
+  for name in "{hidden_by_default} {fallbacks}".words() {
+    expect contexts("<p lang=en>.<{name}>.</{name}>.") == "f-f"
+  }
+}
+
 test "scripts, hidden text and postal addresses aren't prose" {
   expect contexts("<style>.</style>.<script/>.</script>.<address><b>.</address>.") == "-t-t-t"
   expect contexts(`<p hidden>.<p>.<i style="DISPLAY: none">.</i>.<svg/>.`) == "-t-tt"
