@@ -49,5 +49,5 @@ None.
 **Markup**
 - Tags are HTML, and a mark is a `lang` attribute. BBCode, such as `[B]`, is read as text.
 - Input is read as a browser reads it. So `<KIRMIZI>` is a tag, and so is everything after a `<B` that has no `>`.
-- Scripts, styles, SVG, and elements hidden by their own `hidden` or `style` attribute aren't changed. Style sheets aren't applied.
+- Scripts, styles, SVG, the fallback text of a video or the like, and elements hidden by their own `hidden` or `style` attribute aren't changed. Style sheets aren't applied, and a hidden block, `<br>` or picture still starts a sentence.
 - A letter that's written as a reference stays one: `&Uuml;` becomes `&uuml;`.

@@ -41,6 +41,7 @@ table family(name: Str) -> Str {
 table is_never_prose(name: Str) -> Bool {
   "script" or "style" or "title" or "template" or "noscript" or "textarea" => true
   "iframe" or "noembed" or "noframes" or "xmp" or "plaintext" => true
+  "video" or "audio" or "canvas" or "meter" or "progress" or "datalist" => true
   "svg" or "math" or "address" => true
   else                         => false
 }
