@@ -144,3 +144,9 @@ test "a video's fallback text isn't part of the description" {
     == "Yeni ürün <video src=A>Your browser is old</video> stokta"
   expect fixed("<audio>SES AÇILAMADI</audio>") == "<audio>SES AÇILAMADI</audio>"
 }
+
+test "a measure or a price isn't a model's number" {
+  expect fixed("TÜL 300X250 CM") == "Tül 300x250 cm"
+  expect fixed("SÜZME BAL 850 GRAM") == "Süzme bal 850 gram"
+  expect fixed("KOKULU MUM 100-150 GR, MUM 1.250,50 TL") == "Kokulu mum 100-150 gr, mum 1.250,50 TL"
+}
