@@ -64,6 +64,33 @@ test "more digits in a percentage or a count change nothing beside it" (digits: 
   }
 }
 
+test "a word before a measure or a price is a word, however the amount is written" (digits: u16) {
+  n = 100 + Int(digits)
+  numbers: List<Text> = [
+    "{n}",
+    "{n},5",
+    "{n}.250,50",
+    "1.250.000",
+    "{n}-{n + 50}",
+    "{n}X25",
+    "{n} X 25 X 3",
+    "{n}*{n}",
+  ]
+  for number in numbers {
+    for unit in [
+      " CM", "CM", " gr", " TL", " GRAM", " Metre", " KİLO", " LİTRE", " WATT", "₺", " €",
+    ] {
+      expect outcome("SÜZME BAL {number}{unit} ÇOK GÜZEL ÜRÜN").starts_with("Süzme bal ")
+    }
+  }
+}
+
+test "a model's number stays one before a separate measure" {
+  for rest in ["", " 2 KG", "-2 KG", " - 200 GR", ", 200 GR", "/18 MM", "X250", " GRAMER"] {
+    expect outcome("YENİ NOX 250{rest}").starts_with("Yeni NOX 250")
+  }
+}
+
 test "a word that a dash joins to a percentage is no code, however many digits that has" {
   source = each("%N-PAMUK", "KUMAŞI %N-YÜN", "%N-KOL", "%N - BAL", "%N – BAL")
   expect outcome(source.replace("%N", "%100"))
