@@ -80,7 +80,8 @@ test "a word before a measure or a price is a word, however the amount is writte
     for unit in [
       " CM", "CM", " gr", " TL", " GRAM", " Metre", " KİLO", " LİTRE", " WATT", "₺", " €",
     ] {
-      expect outcome("SÜZME BAL {number}{unit} ÇOK GÜZEL ÜRÜN").starts_with("Süzme bal ")
+      // Three capital words are shouting even before a unit in small letters.
+      expect outcome("DOĞAL SÜZME BAL {number}{unit}").starts_with("Doğal süzme bal ")
     }
   }
 }

@@ -13,6 +13,11 @@ const counted_words = key_set("""
   adet ay beden derece gram kat litre metre numara paket pamuk tane volt watt yıl li lu lü lik luk lük
   """)
 
+// These are recased as words are.
+const spelled_units = key_set("""
+  amper derece gram kilo kilogram lira litre metre mililitre milimetre santim santimetre volt watt
+  """)
+
 pub fn starts_counted_word(chars: [Char], at: Size) -> Bool {
   if not is_inside_word(chars, at) { return false }
   end = run_end(chars, at, is_letter)
@@ -57,11 +62,10 @@ pub fn quantity_at(chars: [Char], start: Size, units: Lexicon) -> Quantity? {
 // `before` is the part of the quantity that comes before those digits, and `has_code` says whether
 // it has such a code. 2X500G, 10-15G and 1,5M can only be measures.
 fn may_end_code(unit: [Char], before: [Char], has_code: Bool) -> Bool {
-  mark = before.last_where(c => not is_gap(c))
-  if mark is some('x') | some('X') | some('×') | some('*') { return false }
+  if before.last_where(c => not is_gap(c)) is some(mark) and is_times_sign(mark) { return false }
 
   match key_of(unit) {
-    "g" => not (mark == '-' and is_digit_at(before, before.size - 2))
+    "g" => not (before.last() == '-' and is_digit_at(before, before.size - 2))
     "m" => before.is_empty() or has_code
     else => false
   }
@@ -129,19 +133,45 @@ fn separator_at(chars: [Char], start: Size) -> List<Char>? {
 
 // Whether the digit at `at` is in a percentage or a count, such as %99.99 or 100-150 ADET.
 pub fn is_percentage_or_count(chars: [Char], at: Size) -> Bool {
-  var start = start_of_number(chars, at), end = end_of_number(chars, at)
-  if is_at(chars, start - 1, is_dash) and is_digit_at(chars, start - 2) {
-    start = start_of_number(chars, start - 2)
-  } else if is_at(chars, end, is_dash) and is_digit_at(chars, end + 1) {
-    // A range doesn't lose digits, so EOS 250-2 ADET is a model and then a count.
-    range_end = end_of_number(chars, end + 1)
-    if digits_in(chars[end..range_end]) >= digits_in(chars[start..end]) { end = range_end }
+  (start, end) = range_around(chars, at)
+  chars.get(start - 1) == '%' or chars.get(end) == '%' or next_word(chars, end) == "adet"
+}
+
+// Whether the digit at `at` is in a measure or a price, such as 300X250 CM or 1.250,50 TL.
+pub fn has_unit(chars: [Char], at: Size, units: Lexicon) -> Bool {
+  var end = range_around(chars, at).1
+  while separator_at(chars, end) is some(separator)
+      and separator.any(is_times_sign)
+      and is_digit_at(chars, end + separator.size) {
+    end = end_of_number(chars, end + separator.size)
   }
 
   next = run_end(chars, end, is_gap)
-  chars.get(start - 1) == '%'
-    or chars.get(end) == '%'
-    or key_of(chars[next..run_end(chars, next, is_word_char)]) == "adet"
+  units.match_at(chars, next) is not none
+    or spelled_units.has(next_word(chars, end))
+    or is_at(chars, next, c => unicode.category(c) == :currency_symbol)
+}
+
+// Returns the start and the end of the number or the range that the digit at `at` is in.
+fn range_around(chars: [Char], at: Size) -> (Size, Size) {
+  start = start_of_number(chars, at)
+  end = end_of_number(chars, at)
+  if is_at(chars, start - 1, is_dash) and is_digit_at(chars, start - 2) {
+    return (start_of_number(chars, start - 2), end)
+  }
+
+  if not is_at(chars, end, is_dash) or not is_digit_at(chars, end + 1) { return (start, end) }
+
+  // A range doesn't lose digits, so EOS 250-2 ADET is a model and then a count.
+  range_end = end_of_number(chars, end + 1)
+  is_range = digits_in(chars[end..range_end]) >= digits_in(chars[start..end])
+  (start, if is_range { range_end } else { end })
+}
+
+// Returns the key of the word that follows any gap at `at`.
+fn next_word(chars: [Char], at: Size) -> Text {
+  start = run_end(chars, at, is_gap)
+  key_of(chars[start..run_end(chars, start, is_word_char)])
 }
 
 fn start_of_number(chars: [Char], at: Size) -> Size {
@@ -165,3 +195,4 @@ fn is_in_number(chars: [Char], at: Int) -> Bool {
 fn digits_in(chars: [Char]) -> Int { chars.count(c => c.is_digit()) }
 fn is_digit_at(chars: [Char], at: Int) -> Bool { is_at(chars, at, c => c.is_digit()) }
 fn is_dash(c: Char) -> Bool { c is '-' | '\u{2011}' | '–' }
+fn is_times_sign(c: Char) -> Bool { c is 'x' | 'X' | '×' | '*' }

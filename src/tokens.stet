@@ -5,7 +5,7 @@ import ./doubts { Doubt }
 import ./glyphs { Glyph }
 import ./letters { Language, is_letter, is_word_char, key, key_of, key_set }
 import ./lexicon { Lexicon, Match, Role }
-import ./quantities { is_percentage_or_count, quantity_at, starts_counted_word }
+import ./quantities { has_unit, is_percentage_or_count, quantity_at, starts_counted_word }
 import ./scanning { is_at, is_gap, run_end, run_start }
 import ./words
 
@@ -201,7 +201,7 @@ fn Prose.is_model_number(self, start: Size) -> Bool {
   var end = run_end(@chars, start, c => c.is_digit())
   if end > start and @chars.get(end) == '.' { end = run_end(@chars, end + 1, c => c.is_digit()) }
   @chars[start..end].count(c => c.is_digit()) >= 3
-    and @units.match_at(@chars, run_end(@chars, end, is_gap)) is none
+    and not has_unit(@chars, start, @units)
     and not is_percentage_or_count(@chars, start)
 }
 
