@@ -132,3 +132,8 @@ test "every guess is listed, at the line and column that were counted by hand" (
 
   expect fix(source, terms).uncertain == expected
 }
+
+test "a guess is listed even if it's all that its line has" {
+  expect doubts_in("ÜRÜN\nRENK-KIRMIZI-38\nKOT 501\nTAZEDİR.NET")
+    == "RENK-KIRMIZI-38: code, KOT: acronym, TAZEDİR.NET: address"
+}
