@@ -137,3 +137,10 @@ test "a guess is listed even if it's all that its line has" {
   expect doubts_in("ÜRÜN\nRENK-KIRMIZI-38\nKOT 501\nTAZEDİR.NET")
     == "RENK-KIRMIZI-38: code, KOT: acronym, TAZEDİR.NET: address"
 }
+
+test "a guess has the same reason alone as it has in a sentence" (guesses: List<Guess>) {
+  for parting in ["\n", "! ", " • ", "<br>", "</p><p>"] {
+    listed = fix(guesses.map(guess => guess.typed).join(parting), terms).uncertain
+    expect listed.map(word => word.reasons[0]) == guesses.filter_map(guess => guess.reason)
+  }
+}
