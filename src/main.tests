@@ -34,7 +34,8 @@ test "uncertain words go to standard error" with scenarios {
   with_tool(() => {
     expect run_command("", input: "ŞIK SLIM\nDSLR\n") == CommandResult {
       stdout: "Şık slım\nDSLR\n",
-      stderr: "1:5: SLIM -> slım: its I became ı, but it may be foreign or typed without dots\n",
+      stderr: "1:5: SLIM -> slım: its I became ı, but it may be foreign or typed without dots\n"
+        + "2:1: DSLR kept: it may be an acronym or part of a model code\n",
     }
 
     expect run_command("", input: "DSLR ÇANTASI").stderr

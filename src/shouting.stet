@@ -20,7 +20,7 @@ const connectives = key_set("ve ile veya ya da de")
 table Voice          | is_capital_word: Bool | has_small_letters: Bool {
   long_capital_word  | true                  | false
   short_capital_word | true                  | false
-  capital_term       | false                 | false  // a name, a unit or a suffix
+  capital_term       | false                 | false  // a name, a unit, a suffix or a doubtful code
   small_term         | false                 | true   // a name, a suffix or a connective
   ordinary_word      | false                 | true
   colon              | false                 | false
@@ -53,6 +53,8 @@ fn voice_of(token: Token, text: [Char]) -> Voice {
   match token.kind {
     :word if has_small_letters => if is_connective(text) { :small_term } else { :ordinary_word }
     :suffix | :listed(_, _) | :quantity(_) if is_in_capitals(text) => :capital_term
+    // These may really be shouted words, and only a shouting token's doubt is listed.
+    :code | :address if token.doubt is not none and is_in_capitals(text) => :capital_term
     :listed(:unit, _) => :silent
     :suffix | :listed(_, _) if has_small_letters => :small_term
     :symbol if text == [':'] => :colon
