@@ -35,4 +35,10 @@ printf 'ŞIK SLIM' | "$PROGRAM" > both 2>&1
 if [ -w /dev/full ]; then
   expect_exit 3 sh -c '"$PROGRAM" in > /dev/full'
   expect_text err 'output was lost'
+
+  # The description is still printed when its uncertain words can't be.
+  printf 'ŞIK SLIM' > doubtful
+  expect_exit 3 sh -c '"$PROGRAM" doubtful 2> /dev/full'
+  expect_text out 'Şık slım'
+  expect_exit 0 sh -c '"$PROGRAM" in 2> /dev/full'
 fi
