@@ -45,6 +45,11 @@ fn print(fixed: Fixed, as_json: Bool) {
     io.printed() == if as_json { json.encode(fixed) + "\n" } else { fixed.description }
   }
 
+  // It only succeeds if the uncertain words were written too.
+  claim if succeeds and not as_json and not fixed.uncertain.is_empty() {
+    Stderr.write returned :done
+  }
+
   if as_json { return io.write_stdout(json.encode(fixed) + "\n") }
 
   // The list comes first, or on a terminal it would run into a description with no final newline.
