@@ -2,6 +2,8 @@
 import cli
 import io
 import json
+import printf
+import system
 import ./fixer { Fixed, fix }
 import ./lexicon { Lexicon }
 import ./review { Uncertain }
@@ -17,6 +19,7 @@ data Options {
 Options is cli.Cli { file as "FILE", names as "-n --names FILE" }
 
 type NotUtf8 {}
+data ListLost { reason: system.FsError }
 
 fn read_and_fix(options: Options) -> Fixed {
   // What's fixed is all that was read, and nothing else.
@@ -34,10 +37,12 @@ fn read_and_fix(options: Options) -> Fixed {
   fix(input.utf8() else fail NotUtf8 {}, terms)
 }
 
+// A seller's address may hold a character that a terminal would act on.
 fn describe(word: Uncertain) -> Text {
   outcome = if word.fixed == word.typed { "kept" } else { "-> {word.fixed}" }
   reasons = word.reasons.map(reason => reason.explanation).join("; ")
-  "{word.line}:{word.column}: {word.typed} {outcome}: {reasons}"
+  printf.replace_control_chars("{word.line}:{word.column}: {word.typed} {outcome}: {reasons}")
+    + "\n"
 }
 
 fn print(fixed: Fixed, as_json: Bool) {
@@ -51,10 +56,12 @@ fn print(fixed: Fixed, as_json: Bool) {
   }
 
   if as_json { return io.write_stdout(json.encode(fixed) + "\n") }
+  if fixed.uncertain.is_empty() { return io.write_stdout(fixed.description) }
 
   // The list comes first, or on a terminal it would run into a description with no final newline.
-  for word in fixed.uncertain { io.print_error(describe(word)) }
+  listing = Stderr.write(fixed.uncertain.map(word => describe(word)).join(""))
   io.write_stdout(fixed.description)
+  if listing is :failed(reason) { fail ListLost { reason } }
 }
 
 fn main() -> u8 {

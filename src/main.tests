@@ -43,6 +43,13 @@ test "uncertain words go to standard error" with scenarios {
   })
 }
 
+test "a control character in an uncertain word doesn't reach the terminal" with scenarios {
+  with_tool(() => {
+    expect run_command("", input: "ŞIK KISA.LY/\u{1b}[31M").stderr
+      .starts_with("1:5: KISA.LY/\u{fffd}[31M kept: ")
+  })
+}
+
 test "--json prints both in one object" with scenarios {
   with_tool(() => {
     expect run_command("in --json")
