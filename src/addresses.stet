@@ -3,7 +3,7 @@ import ./glyphs { picture }
 import ./letters { is_letter, is_word_char, key_of, key_set }
 import ./scanning { is_at, is_inside_word, run_end, run_start }
 
-pub data Address { start: Size, end: Size, is_certain: Bool = true }
+pub data Address { start: Size, end: Size, is_certain: Bool = true } where start < end
 
 const domain_endings = key_set("com org edu gov info io co xyz")
 
