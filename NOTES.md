@@ -1,7 +1,15 @@
 # Notes
 
 ## Open questions
-None.
+- **Should a small i count as a capital, as ç and ü do?** It doesn't, so `KALiTELi SiYAH DERi CÜZDAN` is left as typed, and only CÜZDAN is listed. Counting it would calm these, but would also recase an unlisted name such as DeWiT.
+- **Which bare hosts are addresses?** Only those under "Words" below, so `BUTIK.DEV` becomes `butık.Dev`. Each further ending would leave a word in capitals where a seller typed no space after a full stop, as in `GELDİ.DEV İNDİRİM`.
+- **Should an unclosed mark end where a browser ends it?** It ends with its block, so `<b><span lang=en>SLIM</b> IŞIK` gives `işik`, unlisted, where a browser is back in Turkish. A browser also carries an unclosed `<i lang=en>` into the next paragraph, and this doesn't.
+- **Should styles decide where lines are?** Only tags do. So a newline in `<div style="white-space:pre-line">` doesn't start a sentence, and a hidden picture does.
+- **Is `5 G` with a space a network?** It's read as grams, so `4.5 G UYUMLU` gives `4.5 g uyumlu`, unlisted. Listing it would list every `500 G` too.
+- **Is an apostrophe after a number ever an inch mark?** It always starts a suffix, so `55'LED TV` gives `55'led TV`, unlisted. Looking for names there would let a listed name such as Li take over `5'Lİ`.
+- **Do lettered items run on within a line, as numbered ones do?** They don't, so `A) KIRMIZI B) SARI` gives `A) Kırmızı B) sarı`.
+- **Does Greek matter?** ΟΔΟΣ becomes `οδοσ` and not `οδος`, even in a Greek mark or a listed name. The proofs would have to allow a second small letter for Σ.
+- **Do descriptions come with lone CRs for newlines?** One starts a sentence, but every uncertain word is then reported on line 1.
 
 ## Rules that must always hold
 1. Only the case of visible letters changes. Nothing that a buyer reads is added, lost or respelled.
@@ -25,7 +33,8 @@ None.
 - A colon doesn't start a sentence. If a sentence starts with a number, a code or a name, the next word gets no capital.
 - A newline starts a sentence, unless the line before ends with a comma, or it's inside an HTML block other than `<pre>`.
 - Emoji, pictures, arrows, `|` and a lone `*` are bullets anywhere. A dash or the like is one at the start of a line, after a colon, and where that line repeats it.
-- A percentage is never an ordinal or a list's number, so a full stop after it ends the sentence. One that starts a sentence and has a dash after it is a heading: `%100 - Pamuk`.
+- A number or a letter that ends a remark in brackets, as in `(ADET: 1)`, doesn't label an item.
+- A percentage is never an ordinal or a list's number, so a full stop after it ends the sentence. A whole one that starts a sentence and has a dash after it is a heading: `%100 - Pamuk`.
 - A capital word after a doubtful full stop, as in "M. ALİ", is judged with the sentence before it.
 
 **Words**
