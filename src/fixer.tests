@@ -150,3 +150,25 @@ test "a measure or a price isn't a model's number" {
   expect fixed("SÜZME BAL 850 GRAM") == "Süzme bal 850 gram"
   expect fixed("KOKULU MUM 100-150 GR, MUM 1.250,50 TL") == "Kokulu mum 100-150 gr, mum 1.250,50 TL"
 }
+
+test "a small i among capitals is shouting too" {
+  expect fix("KALiTELi SiYAH DERi CÜZDAN", Lexicon.built_in())
+    == Fixed { description: "Kaliteli siyah deri cüzdan", uncertain: [] }
+  expect fixed("iNDiRiMLi MiNi ELBiSE. iKi YIL GARANTiLi, iADE <b>i</b>ÇiN ARAYIN")
+    == "İndirimli mini elbise. İki yıl garantili, iade <b>i</b>çin arayın"
+  expect fixed("<i lang=en>iNSiDE</i> ETiKETi VAR") == "<i lang=en>Inside</i> etiketi var"
+}
+
+test "a word with a small i is emphasis by the usual rules" {
+  result = fix("Bu elbise YENi sezon. Bu ürün ÇOK KALiTELi DERi ile kaplıdır.", Lexicon.built_in())
+  expect result.description == "Bu elbise YENi sezon. Bu ürün çok kaliteli deri ile kaplıdır."
+  expect result.uncertain
+    == [Uncertain { typed: "YENi", fixed: "YENi", line: 1, column: 11, reasons: [:emphasis] }]
+}
+
+test "names and suffixes may have a small i, and codes and addresses keep theirs" {
+  expect fixed("NiMH PiL, HIFI SES SiSTEMi, WWW.BUTiK.COM\niOS UYUMLU")
+    == "NiMH pil, HiFi ses sistemi, WWW.BUTiK.COM\niOS uyumlu"
+  expect fixed("BiLGiSAYAR i7-1165G7 iLE TÜRKiYE'DEKi DEPODAN GELiR")
+    == "Bilgisayar i7-1165G7 ile Türkiye'deki depodan gelir"
+}
