@@ -45,6 +45,47 @@ test "ip with a dot comes out as another common word does, whatever is beside it
   }
 }
 
+// Each keeps a capital after its first letter, and after its apostrophe, however its İ is typed.
+const dotted_words = """
+  KALİTELİ İKİ İYİ PİL İP İLE MİNİ GİYSİ İÇİN DİKİŞLİ GüVENLİ TÜRKİYE'DEKİ PHİLİPS'İN 2'Lİ WİFİ
+  ÇOK ŞIK VE güzel ve Bu USB iPhone
+  """
+
+test "it makes no difference which İ is typed as i" (parts: List<(u8, u8, u8)>) {
+  choices = dotted_words.words().list()
+  joints = [" ", " ", " ", ", ", ": ", ". ", "\n"]
+  var dotted = "", small = ""
+  for (word, joint, small_bits) in parts {
+    text = choices[Int(word) % choices.size] + joints[Int(joint) % joints.size]
+    dotted.add(text)
+    for at, c in text.char_list() {
+      small.push_char(if c == 'İ' and (small_bits >> (at % 8)) & 1 == 0 { 'i' } else { c })
+    }
+  }
+
+  // What isn't shouting keeps the i that it was typed with.
+  expected = fix(dotted, terms).description.char_list()
+  printed = fix(small, terms).description.char_list()
+  typed = small.char_list()
+  for at, c in printed {
+    expect c == expected[at] or (c == 'i' and typed[at] == 'i' and expected[at] == 'İ')
+  }
+
+  expect outcome(small).count("emphasis") == outcome(dotted).count("emphasis")
+}
+
+test "an everyday word is calmed with any of its Turkish letters left small" {
+  for word in listing_words.words() {
+    typed = word.char_list().map(c => c.upper_ascii()).map(c => if c == 'I' { 'i' } else { c })
+    if not typed[1..].any(c => c is 'A'..='Z') { continue }
+
+    capitalized = text_of([in_case(typed[0], :upper, :turkish)] + word.char_list()[1..])
+    shouted = text_of(typed)
+    expect outcome("{shouted} SiYAH {shouted}") == "{capitalized} siyah {word}"
+    expect outcome("Bu {shouted} çok iyi") == "Bu {shouted} çok iyi ({shouted}: [emphasis])"
+  }
+}
+
 // The ways to write a percentage or a count. N stands for its number.
 const amounts = ["%N", "N%", "N ADET", "N adet", "NADET", "N\u{a0} Adet'Lİ"]
 

@@ -36,6 +36,17 @@ pub fn is_in_capitals(text: [Char]) -> Bool {
     and text.all(c => not unicode.is_lower(c) or c is 'ç' | 'ğ' | 'ı' | 'ö' | 'ş' | 'ü' | 'ß')
 }
 
+// A word with a capital after its first letter counts the same, whether its seller typed İ or i.
+pub proof fn either_dotted_i_counts_the_same(token: Token, dotted: [Char], typed_small: [Char]) {
+  require has_capital(typed_small[min(1, typed_small.size)..])
+  require dotted.size == typed_small.size and every at in 0..dotted.size {
+    typed_small[at] == dotted[at] or (dotted[at] == 'İ' and typed_small[at] == 'i')
+  }
+
+  claim is_in_capitals(typed_small) == is_in_capitals(dotted)
+  claim is_capital_word(token, typed_small) == is_capital_word(token, dotted)
+}
+
 pub fn is_capital_word(token: Token, text: [Char]) -> Bool {
   token.kind is :word and text.size > 1 and is_in_capitals(text)
 }
