@@ -1,7 +1,7 @@
 # Notes
 
 ## Open questions
-- **Should a small i count as a capital, as ç and ü do?** It doesn't, so `KALiTELi SiYAH DERi CÜZDAN` is left as typed, and only CÜZDAN is listed. Counting it would calm these, but would also recase an unlisted name such as DeWiT.
+- **Is `SiYAH-38` a model code?** It's kept and listed as one, as `BEDEN-38` is, though `SİYAH-38` is a word and a number. No maker puts an İ in a code, but some put an i, so reading it as a word would also recase a code such as `iRULU-X1`.
 - **Which bare hosts are addresses?** Only those under "Words" below, so `BUTIK.DEV` becomes `butık.Dev`. Each further ending would leave a word in capitals where a seller typed no space after a full stop, as in `GELDİ.DEV İNDİRİM`.
 - **Should an unclosed mark end where a browser ends it?** It ends with its block, so `<b><span lang=en>SLIM</b> IŞIK` gives `işik`, unlisted, where a browser is back in Turkish. A browser also carries an unclosed `<i lang=en>` into the next paragraph, and this doesn't.
 - **Should styles decide where lines are?** Only tags do. So a newline in `<div style="white-space:pre-line">` doesn't start a sentence, and a hidden picture does.
@@ -20,13 +20,15 @@
 6. Formatting in the middle of a word or a sentence makes no difference to its case.
 7. Fixing a description a second time changes nothing.
 8. A percentage or a count never changes the case of the word beside it by having more digits.
+9. A word with a capital after its first letter counts the same toward shouting, whether its seller typed İ or i.
 
 ## Other rules
 **Shouting**
 - Each sentence is judged by itself. Small letters in its units, codes and addresses don't make it mixed-case.
 - In a mixed-case sentence, three capital words in a row are shouting, and one or two are emphasis. Names, codes and acronyms don't count toward the three, and one of the three must have at least four letters.
 - Two capital words are enough in a heading before a colon, or in a sentence whose only small words are names, abbreviations or connectives such as "ve".
-- A word such as GüZEL, where only Turkish letters are small, counts as capitals.
+- A word, a suffix or a name is in capitals if it has a capital after its first letter, and no small letters but ç, ğ, ı, i, ö, ş, ü and ß, as GüZEL, SiYAH and iOS do. At a sentence's start, its i becomes İ, or I in a foreign mark.
+- A suffix is judged apart from its word, so the `'i` of `IPHONE'i` is small, as `'ü` would be.
 - Units and names are corrected only inside a shouting stretch.
 
 **Sentences**
@@ -50,7 +52,7 @@
 - An M after a number and a space is a size if the next word begins with BEDEN, or if the word before the number does, with or without a colon. That word may be in any case, and is on the same line with no other punctuation between. The number may be a range: 38-40, 38 - 40 or 38/40. A size stays as typed and isn't listed, even in `BEDEN: 38 M/S`.
 - A letter by itself stays as typed, as in "V yaka", except for the Turkish O, the E of E-POSTA and a foreign A.
 - A G that touches its number, as in 2.4G or 4G/5G, is kept and listed, unless it ends a range such as 10-15G or follows a times sign. So is the M of 920M or 920M/940M, but not of 1,5M.
-- A unit of bits or bytes that has a small letter, such as Gb, stays as typed. So does an unlisted unit with µ or Ω, such as MΩ.
+- A unit of bits or bytes that has a small letter, such as Gb or GiB, stays as typed. So does an unlisted unit with µ or Ω, such as MΩ.
 - Addresses are web and e-mail ones, and @handles. A postal address stays exact only inside `<address>`.
 - With no scheme, a host is an address if it has WWW, if its ending is in src/addresses.stet, or if it has a path and is an IP number or ends in two letters. A word that a dot, a hyphen or an underscore joins to an address is kept with it.
 - An uncertain word's line is counted by LF, so a lone CR doesn't add one. Its column counts code points, including those of tags.

@@ -240,4 +240,10 @@ test "every multiple of an ohm and every micro unit stays, and the words beside 
   }
 }
 
+test "a unit of bytes with a small i isn't a word in capitals" {
+  unit = each("KiB", "MiB", "GiB", "TiB", "MiB/s")
+  amount = each("8 {unit}", "512 {unit}", "8{unit}", "({unit})")
+  expect outcome("BELLEK {amount} GiBi") == "Bellek {amount} gibi"
+}
+
 expect outcome("ŞİŞE ΦΩΤΑ") == "Şişe φωτα"

@@ -27,13 +27,13 @@ table Voice          | is_capital_word: Bool | has_small_letters: Bool {
   silent             | false                 | false
 }
 
-// Software that only knows ASCII leaves some letters small, as in GüZEL.
+// Software that only knows ASCII leaves some letters small, as in GüZEL, and sellers type i for İ.
 pub fn is_in_capitals(text: [Char]) -> Bool {
   claim result == (has_capital(text) and not looks_small(text))
 
   if not text.any(unicode.is_lower) { return text.any(unicode.is_upper) }
   text[1..].any(unicode.is_upper)
-    and text.all(c => not unicode.is_lower(c) or c is 'ç' | 'ğ' | 'ı' | 'ö' | 'ş' | 'ü' | 'ß')
+    and text.all(c => not unicode.is_lower(c) or c is 'ç' | 'ğ' | 'ı' | 'i' | 'ö' | 'ş' | 'ü' | 'ß')
 }
 
 // A word with a capital after its first letter counts the same, whether its seller typed İ or i.
@@ -192,10 +192,10 @@ spec fn has_small(text: [Char]) -> Bool {
   any c in text { unicode.is_lower(c) }
 }
 
-// Güzel, güzel and McQueen do, and GüZEL doesn't.
+// Güzel, güzel and McQueen do, and GüZEL and SiYAH don't.
 spec fn looks_small(text: [Char]) -> Bool {
   (has_small(text) and not has_capital(text[1..])) or any c in text {
-    unicode.is_lower(c) and c is not 'ç' | 'ğ' | 'ı' | 'ö' | 'ş' | 'ü' | 'ß'
+    unicode.is_lower(c) and c is not 'ç' | 'ğ' | 'ı' | 'i' | 'ö' | 'ş' | 'ü' | 'ß'
   }
 }
 

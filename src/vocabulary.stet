@@ -3,9 +3,10 @@
 
 pub const names = """
   Adidas, AirPods, Android, Apple, Arçelik, Asus, Beko, Bluetooth, Bosch, Braun, Canon, Casio,
-  Dyson, Galaxy, GeForce, Huawei, iMac, Intel, iOS, iPad, iPhone, Lenovo, Levi's, Li-ion, Lightning,
-  Logitech, MacBook, microSD, Microsoft, Nike, Nikon, Nokia, NVIDIA, Philips, PlayStation, Pro,
-  Pro Max, Redmi, Samsung, Siemens, Sony, Tefal, Type-C, Vestel, Wi-Fi, WiFi, Windows, Xbox, Xiaomi,
+  Dyson, Galaxy, GeForce, HiFi, Huawei, iMac, Intel, iOS, iPad, iPhone, Lenovo, Levi's, Li-ion,
+  Lightning, Logitech, MacBook, microSD, Microsoft, Nike, Nikon, NiMH, Nokia, NVIDIA, Philips,
+  PlayStation, Pro, Pro Max, Redmi, Samsung, Siemens, Sony, Tefal, Type-C, Vestel, Wi-Fi, WiFi,
+  Windows, Xbox, Xiaomi,
 
   Alman, Almanya, Amerika, Anadolu, Ankara, Atatürk, Avrupa, Bursa, Çin, Fransa, Fransız, İngiliz,
   İngilizce, İstanbul, İtalya, İtalyan, İzmir, Japon, Japonya, Kore, Türk, Türkçe, Türkiye,

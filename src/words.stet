@@ -56,8 +56,10 @@ pub fn looks_like_acronym(word: [Char], language: Language) -> Bool {
     and (has_two_in_a_row(word, is_vowel) or has_two_in_a_row(word, is_consonant))
 }
 
-// Whether it mixes µ or Ω with Latin letters, as µF and MΩ do. No word does.
+// Whether it's a unit such as GiB, or mixes µ or Ω with Latin letters, as µF and MΩ do. No word
+// does.
 pub fn looks_like_unit(word: [Char]) -> Bool {
+  if word is ['K' | 'M' | 'G' | 'T', 'i', 'B'] { return true }
   word.any(is_unit_sign) and word.all(c => is_unit_sign(c) or c is 'A'..='Z' | 'a'..='z')
 }
 
