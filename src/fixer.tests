@@ -172,3 +172,17 @@ test "names and suffixes may have a small i, and codes and addresses keep theirs
   expect fixed("BiLGiSAYAR i7-1165G7 iLE TÜRKiYE'DEKi DEPODAN GELiR")
     == "Bilgisayar i7-1165G7 ile Türkiye'deki depodan gelir"
 }
+
+test "an unclosed mark ends with the inline element around it, unless a browser carries it on" {
+  expect fixed("<p><b><span lang=en>SLIM</b> IŞIKLI KILIF</p>")
+    == "<p><b><span lang=en>Slim</b> ışıklı kılıf</p>"
+  expect fixed("<p><b><i lang=en>SLIM</b> FIT</i> IŞIKLI KILIF</p>")
+    == "<p><b><i lang=en>Slim</b> fit</i> ışıklı kılıf</p>"
+  expect fixed("<p><span lang=en><b><span lang=tr>IŞIK</b> SLIM</span> KILIF</p>")
+    == "<p><span lang=en><b><span lang=tr>Işık</b> slim</span> kılıf</p>"
+}
+
+test "unclosed hiding ends with the inline element around it" {
+  expect fixed("<p>ŞIK <b><span hidden>GİZLİ</b> SAĞLAM KILIF</p>")
+    == "<p>Şık <b><span hidden>GİZLİ</b> sağlam kılıf</p>"
+}
