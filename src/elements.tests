@@ -100,32 +100,73 @@ test "scripts, hidden text and postal addresses aren't prose" {
   expect contexts(`<p hidden>.<p>.<i style="DISPLAY: none">.</i>.<svg/>.`) == "-t-tt"
 }
 
-type Name = b | i | div
-type Step = start(Name, Language?) | end(Name)
+const carried_on = "a b big code em font i nobr s small strike strong tt u"
+const other_inlines = "span abbr bdi cite del ins kbd label mark q sub sup var o:p x-tag"
+
+test "an inline element ends those left open in it, except the ones that a browser carries on" {
+  for outer in "{carried_on} {other_inlines}".words() {
+    for inner in "{carried_on} {other_inlines}".words() {
+      if inner == outer { continue }
+
+      lasts = carried_on.words().has(inner)
+      rest = ".</{outer}>.</{inner}>."
+      expect contexts("<{outer}><{inner} lang=en>{rest}") == if lasts { "fft" } else { "ftt" }
+      expect contexts("<{outer}><{inner} hidden>{rest}") == if lasts { "--t" } else { "-tt" }
+    }
+  }
+}
+
+test "an inline element ends nothing else while a block is open in it" {
+  expect contexts("<b><span lang=en><div>.</b>.</div>.</span>.") == "ffft"
+  expect contexts("<b><div><span lang=en>.</b>.</div>.") == "fft"
+  expect contexts("<b><span lang=en><div>.</div>.</b>.") == "fft"
+}
+
+test "an inline element ends a picture or a video, but not a template" {
+  expect contexts("<b><{each("svg", "math", "video", "canvas")}>.</b>.") == "-t"
+  for name in ["template", "noscript"] { expect contexts("<b><{name}>.</b>.</{name}>.") == "--t" }
+}
+
+type Name = b | i | span | sup | div
+type Step = start(Opened) | end(Name)
+data Opened { name: Name, mark: Language?, hiding: u8 }
+
+// Few are hidden, so that most of the marks can still be seen.
+fn Opened.is_hidden(self) -> Bool { @hiding % 8 == 1 }
 
 test "matches a plain list of the open elements" (steps: List<Step>) {
-  var source = "", expected = "", open = List<(Name, Language?)>()
+  var source = "", expected = "", open = List<Opened>()
   for step in steps {
     match step {
-      :start(name, mark) => {
-        attribute = match mark {
+      :start(element) => {
+        attribute = match element.mark {
           none => ""
           some(:turkish) => "lang=tr"
           some(:foreign) => "lang=en"
         }
 
-        source.add("<{name.name} {attribute}>.")
-        open.push((name, mark))
+        hiding = if element.is_hidden() { "hidden" } else { "" }
+        source.add("<{element.name.name} {attribute} {hiding}>.")
+        open.push(element)
       }
       :end(name) => {
         source.add("</{name.name}>.")
-        if open.find_last_where(element => element.0 == name) is some(at) {
-          if name == :div { open.truncate(at) } else { _ = open.remove(at) }
+        if open.find_last_where(element => element.name == name) is some(at) {
+          var inside = open.split_off(at + 1)
+          open.truncate(at)
+          if name == :div { inside.clear() }
+          if not inside.any(element => element.name == :div) {
+            inside.retain(element => element.name is :b | :i)
+          }
+
+          open.append(inside)
         }
       }
     }
 
-    expected.add(if open.filter_map(element => element.1).last() == :foreign { "f" } else { "t" })
+    language = open.filter_map(element => element.mark).last() else :turkish
+    is_prose = not open.any(element => element.is_hidden())
+    expected.add(if is_prose { language.name.first_chars(1) } else { "-" })
   }
 
   expect contexts(source) == expected
