@@ -2,8 +2,8 @@
 
 ## Open questions
 - **Is `SiYAH-38` a model code?** It's kept and listed as one, as `BEDEN-38` is, though `SİYAH-38` is a word and a number. No maker puts an İ in a code, but some put an i, so reading it as a word would also recase a code such as `iRULU-X1`.
+- **Should a button, a select, an object or a marquee outlast the inline element around it?** It ends as a span does, so the words after `<b><button lang=en>SLIM</b>` are Turkish, where a browser is still in the button.
 - **Which bare hosts are addresses?** Only those under "Words" below, so `BUTIK.DEV` becomes `butık.Dev`. Each further ending would leave a word in capitals where a seller typed no space after a full stop, as in `GELDİ.DEV İNDİRİM`.
-- **Should an unclosed mark end where a browser ends it?** It ends with its block, so `<b><span lang=en>SLIM</b> IŞIK` gives `işik`, unlisted, where a browser is back in Turkish. A browser also carries an unclosed `<i lang=en>` into the next paragraph, and this doesn't.
 - **Should styles decide where lines are?** Only tags do. So a newline in `<div style="white-space:pre-line">` doesn't start a sentence, and a hidden picture does.
 - **Is `5 G` with a space a network?** It's read as grams, so `4.5 G UYUMLU` gives `4.5 g uyumlu`, unlisted. Listing it would list every `500 G` too.
 - **Is an apostrophe after a number ever an inch mark?** It always starts a suffix, so `55'LED TV` gives `55'led TV`, unlisted. Looking for names there would let a listed name such as Li take over `5'Lİ`.
@@ -15,7 +15,7 @@
 1. Only the case of visible letters changes. Nothing that a buyer reads is added, lost or respelled.
 2. Tags and addresses stay exact, and no text turns into a tag.
 3. Model codes stay as typed, and units and listed names come out in their proper form.
-4. Each letter follows the language of its innermost mark: I becomes ı in Turkish, and i elsewhere.
+4. Each letter follows the language of its innermost mark that's still open: I becomes ı in Turkish, and i elsewhere.
 5. An ordinary mixed-case sentence is left alone.
 6. Formatting in the middle of a word or a sentence makes no difference to its case.
 7. Fixing a description a second time changes nothing.
@@ -40,7 +40,7 @@
 - A capital word after a doubtful full stop, as in "M. ALİ", is judged with the sentence before it.
 
 **Words**
-- A mark only chooses between the two pairs of I. Azerbaijani counts as Turkish, and `lang=""` isn't a mark. An unclosed mark ends with its block.
+- A mark only chooses between the two pairs of I. Azerbaijani counts as Turkish, and `lang=""` isn't a mark.
 - A listed name has its listed form in any mark, even at the start of a sentence. A suffix after its apostrophe follows the mark.
 - A listed name may start with punctuation, as .NET does, but isn't found where that touches the word before.
 - Invisible characters, such as a soft hyphen, are passed over in a list of names and in a description.
@@ -60,5 +60,8 @@
 **Markup**
 - Tags are HTML, and a mark is a `lang` attribute. BBCode, such as `[B]`, is read as text.
 - Input is read as a browser reads it. So `<KIRMIZI>` is a tag, and so is everything after a `<B` that has no `>`.
+- No mark is carried past the end of its block, though a browser carries an unclosed `<i lang=en>` into the next paragraph.
+- When an inline element ends, those still open inside it end too, with their marks and their hiding, and a later end tag isn't matched with them. But a, b, big, code, em, font, i, nobr, s, small, strike, strong, tt and u last until their own end tag or the end of their block. So do template and noscript, whose text no buyer sees.
+- If a block is still open inside an inline element, that element ends alone.
 - Scripts, styles, SVG, the fallback text of a video or the like, and elements hidden by their own `hidden` or `style` attribute aren't changed. Style sheets aren't applied, and a hidden block, `<br>` or picture still starts a sentence.
 - A letter that's written as a reference stays one: `&Uuml;` becomes `&uuml;`.

@@ -1,6 +1,7 @@
 // Tracks which HTML elements are open, to say what language the text at each point is in, and
 // whether it may be changed. Sellers' tags are often unclosed or badly nested, so an element lasts
-// until its own end tag or the end of the block that it's in.
+// until its own end tag or the end of the block that it's in. Most inline ones also end with an
+// inline element around them.
 import html
 import html/appearance
 import ./letters { Language }
@@ -15,6 +16,15 @@ pub table is_block(name: Str) -> Bool {
   "header" or "footer" or "figure" or "figcaption" or "details" or "summary" => true
   "form" or "fieldset" or "legend"             => true
   else                                         => false
+}
+
+// Whether a browser carries an unclosed element on past the end of an inline one around it. It
+// heeds no such end tag in the last two, so their text stays out of sight.
+table is_carried_on(name: Str) -> Bool {
+  "a" or "b" or "big" or "code" or "em" or "font" or "i" or "nobr" => true
+  "s" or "small" or "strike" or "strong" or "tt" or "u" => true
+  "template" or "noscript" => true
+  else                     => false
 }
 
 // Whether a block's start tag ends an open block, whose end tag HTML lets one leave out.
@@ -72,7 +82,8 @@ pub type OpenElements {
   stack: List<Element> = [],
   by_name: Map<Text, List<Size>> = Map(),
   blocks: List<Size> = [],
-  frames: List<Size> = [],  // the blocks that a new item can't reach past to end the one before
+  frames: List<Size> = [],    // the blocks that a new item can't reach past to end the one before
+  enclosed: List<Size> = [],  // the inline elements that end with an inline one around them
   marks: List<(Size, Language)> = [],
   non_prose: List<Size> = [],
 }
@@ -105,6 +116,7 @@ pub fn OpenElements.start(edit self, tag: html.Tag) {
   @by_name.get_or_insert(name, []).push(position)
   if is_block(name) { @blocks.push(position) }
   if is_block(name) and name is not "div" | "address" | "p" { @frames.push(position) }
+  if not is_block(name) and not is_carried_on(name) { @enclosed.push(position) }
   if marked_language(tag) is some(language) { @marks.push((position, language)) }
   if is_never_prose(tag.name) or is_hidden(tag) { @non_prose.push(position) }
 }
@@ -130,7 +142,14 @@ fn OpenElements.block_ended_by(self, name: Str) -> Size? {
 // An end tag that matches nothing is ignored.
 pub fn OpenElements.end(edit self, name: Str) {
   position = @by_name.get(family(name))?.last() else return
-  if is_block(name) { @close_from(position) } else { @close(position) }
+  if is_block(name) { return @close_from(position) }
+
+  has_open_block = @blocks.last() is some(block) and block > position
+  if not has_open_block {
+    while @enclosed.last() is some(inner) and inner > position { @close(inner) }
+  }
+
+  @close(position)
 }
 
 // Closes the element at `position`, and everything that was opened inside it.
@@ -145,6 +164,7 @@ fn OpenElements.close(edit self, position: Size) {
   _ = namesakes.pop()
   while @blocks.last() is some(at) and not @stack[at].is_open { _ = @blocks.pop() }
   while @frames.last() is some(at) and not @stack[at].is_open { _ = @frames.pop() }
+  while @enclosed.last() is some(at) and not @stack[at].is_open { _ = @enclosed.pop() }
   while @marks.last() is some((at, _)) and not @stack[at].is_open { _ = @marks.pop() }
   while @non_prose.last() is some(at) and not @stack[at].is_open { _ = @non_prose.pop() }
   while @stack.last() is some(last) and not last.is_open { _ = @stack.pop() }

@@ -12,6 +12,7 @@ pub const text_scraps = scraps_in(
 
 pub const all_scraps = text_scraps
   + scraps_in(`<|>|&|"|<b>|</b>|<p>|</p>|<br>|<i lang=en>|</i>|<A HREF=|</>|<!--|-->|<svg>`)
+  + scraps_in("<span lang=en>|<span hidden>|</span>")
   + scraps_in("&Uuml;|&Ccedil|&#304|&not|İN;|&shy;|\u{307}|<script>|</script>|<![CDATA[")
 
 pub fn jumble(scraps: [Text], choices: [u16]) -> Text {

@@ -16,3 +16,7 @@ do
   repeat "$piece" 300000 > in
   timeout 60 "$PROGRAM" --json in > out || { echo "failed on many of '$piece'"; exit 1; }
 done
+
+# Each end tag has many elements still open inside it.
+{ repeat '<b>' 300000; repeat '<i><span>' 300000; repeat '</b>A' 300000; } > in
+timeout 60 "$PROGRAM" --json in > out
