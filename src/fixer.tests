@@ -186,3 +186,20 @@ test "unclosed hiding ends with the inline element around it" {
   expect fixed("<p>ŞIK <b><span hidden>GİZLİ</b> SAĞLAM KILIF</p>")
     == "<p>Şık <b><span hidden>GİZLİ</b> sağlam kılıf</p>"
 }
+
+test "a network with a space before its G is kept and listed" {
+  result = fix("TELEFON 4.5 G UYUMLU\n5 G DESTEKLİ MODEM", Lexicon.built_in())
+  expect result.description == "Telefon 4.5 G uyumlu\n5 G destekli modem"
+  expect result.uncertain == [
+    Uncertain { typed: "4.5 G", fixed: "4.5 G", line: 1, column: 9, reasons: [:unit] },
+    Uncertain { typed: "5 G", fixed: "5 G", line: 2, column: 1, reasons: [:unit] },
+  ]
+}
+
+test "any other G after a space is grams" {
+  expect fix("ŞEKER 500 G, MAYA 3-5 G, TUZ 10X5 G, BİBER 0,5 G, KEKİK 15 G", Lexicon.built_in())
+    == Fixed {
+      description: "Şeker 500 g, maya 3-5 g, tuz 10x5 g, biber 0,5 g, kekik 15 g",
+      uncertain: [],
+    }
+}
