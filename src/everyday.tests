@@ -223,6 +223,67 @@ test "a G that follows another quantity may still be a network" {
   }
 }
 
+const networks = ["2.4", "2,4", "3", "4", "4.5", "4,5", "5"]
+
+test "a G after a space is kept and listed just where its whole number is a network's" {
+  for whole in ["0", "1", "2", "3", "4", "5", "6", "05", "12", "14", "15", "50", "500", "1.004"] {
+    for fraction in ["", ".0", ".3", ".4", ",4", ".5", ",5", ".45", ",50", ".4.5"] {
+      number = whole + fraction
+      for gap in [" ", "  ", "\u{a0}"] {
+        amount = number + gap
+        kept = "Ürün {amount}G uyumlu ({amount}G: [unit])"
+        grams = "Ürün {amount}g uyumlu"
+        expect outcome("ÜRÜN {amount}G UYUMLU") == if networks.has(number) { kept } else { grams }
+        expect outcome("ÜRÜN {amount}g UYUMLU") == grams
+        expect outcome("ÜRÜN {amount}GR UYUMLU") == "Ürün {amount}gr uyumlu"
+        expect outcome("Ürün {amount}G uyumlu") == "Ürün {amount}G uyumlu"
+      }
+    }
+  }
+}
+
+// What may stand before a network's number, and whether it makes the G grams.
+table Lead        | text: Str      | is_weight: Bool {
+  range           | "1-"           | true
+  decimal_range   | "0,25-"        | true
+  dashed_range    | "1–"           | true
+  spaced_range    | "1,5 - "       | true
+  ranged_packs    | "10X1-"        | true
+  times           | "10X"          | true
+  small_times     | "10x"          | true
+  cross           | "10×"          | true
+  star            | "10*"          | true
+  spaced_times    | "10 X "        | true
+  spaced_star     | "10 * "        | true
+  unit_times      | "10CMX"        | true
+  count_times     | "10 ADET X "   | true
+  word_cross      | "PAKET × "     | true
+  percentage      | "%"            | true
+  model           | "IPHONE 13 "   | false
+  model_and_dash  | "IPHONE 13 - " | false
+  code_and_dash   | "X1 - "        | false
+  word_and_dash   | "MODEM - "     | false
+  item            | "\n1- "        | false
+  earlier_line    | "10 X\n"       | false
+  bullet          | "128 GB * "    | false
+  model_letter    | "IPHONE X "    | false
+  word_ending     | "10 MAX "      | false
+  code_ending     | "10X "         | false
+  other_network   | "4 G/"         | false
+  dashed_networks | "3 G-"         | false
+  other_quantity  | "128GB/"       | false
+  comma           | "2, "          | false
+}
+
+test "a network's number is a weight where it ends a range or follows a times sign" {
+  lead = each(Lead.all)
+  for number in networks {
+    result = outcome("YENİ ÜRÜN {lead.text}{number} G ÇEŞİDİ")
+    expect result.contains("{number} {if lead.is_weight { "g" } else { "G" }} çeşidi")
+    expect result.contains("{number} G: [unit]") == not lead.is_weight
+  }
+}
+
 test "every multiple of an ohm and every micro unit stays, and the words beside it are calmed" {
   var units = List<Text>()
   for ohm in ["\u{3a9}", "\u{2126}"] {
