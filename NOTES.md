@@ -5,7 +5,6 @@
 - **Should a button, a select, an object or a marquee outlast the inline element around it?** It ends as a span does, so the words after `<b><button lang=en>SLIM</b>` are Turkish, where a browser is still in the button.
 - **Which bare hosts are addresses?** Only those under "Words" below, so `BUTIK.DEV` becomes `butık.Dev`. Each further ending would leave a word in capitals where a seller typed no space after a full stop, as in `GELDİ.DEV İNDİRİM`.
 - **Should styles decide where lines are?** Only tags do. So a newline in `<div style="white-space:pre-line">` doesn't start a sentence, and a hidden picture does.
-- **Is `5 G` with a space a network?** It's read as grams, so `4.5 G UYUMLU` gives `4.5 g uyumlu`, unlisted. Listing it would list every `500 G` too.
 - **Is an apostrophe after a number ever an inch mark?** It always starts a suffix, so `55'LED TV` gives `55'led TV`, unlisted. Looking for names there would let a listed name such as Li take over `5'Lİ`.
 - **Do lettered items run on within a line, as numbered ones do?** They don't, so `A) KIRMIZI B) SARI` gives `A) Kırmızı B) sarı`.
 - **Does Greek matter?** ΟΔΟΣ becomes `οδοσ` and not `οδος`, even in a Greek mark or a listed name. The proofs would have to allow a second small letter for Σ.
@@ -52,6 +51,8 @@
 - An M after a number and a space is a size if the next word begins with BEDEN, or if the word before the number does, with or without a colon. That word may be in any case, and is on the same line with no other punctuation between. The number may be a range: 38-40, 38 - 40 or 38/40. A size stays as typed and isn't listed, even in `BEDEN: 38 M/S`.
 - A letter by itself stays as typed, as in "V yaka", except for the Turkish O, the E of E-POSTA and a foreign A.
 - A G that touches its number, as in 2.4G or 4G/5G, is kept and listed, unless it ends a range such as 10-15G or follows a times sign. So is the M of 920M or 920M/940M, but not of 1,5M.
+- A capital G after a space is kept, and listed with its number, if that whole number is 2.4, 2,4, 3, 4, 4.5, 4,5 or 5. It's grams after any other number or a percentage, where it ends a range, and where its number follows a times sign.
+- For that G, a range has a dash, as in 3-5 G. With spaces around the dash it has to go up, so `3 - 5 G` is grams and `IPHONE 13 - 5 G` is kept. An X or a * is a times sign only after a number, or a number and one word, as in `10 ADET X 5 G`. An X that ends a word or a code isn't one, and nor is a * after a word and a space.
 - A unit of bits or bytes that has a small letter, such as Gb or GiB, stays as typed. So does an unlisted unit with µ or Ω, such as MΩ.
 - Addresses are web and e-mail ones, and @handles. A postal address stays exact only inside `<address>`.
 - With no scheme, a host is an address if it has WWW, if its ending is in src/addresses.stet, or if it has a path and is an IP number or ends in two letters. A word that a dot, a hyphen or an underscore joins to an address is kept with it.

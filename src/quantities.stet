@@ -1,6 +1,6 @@
 // Reads a number with its unit, or several that are joined, as in 1,5 LT, 10-15CM and 30 X 40 CM.
 import unicode
-import ./letters { is_letter, is_word_char, key, key_of, key_set }
+import ./letters { is_letter, is_word_char, key, key_of, key_set, text_of }
 import ./lexicon { Lexicon }
 import ./scanning { is_at, is_gap, is_inside_word, run_end, run_start }
 import ./words { looks_turkish }
@@ -17,6 +17,9 @@ const counted_words = key_set("""
 const spelled_units = key_set("""
   amper derece gram kilo kilogram lira litre metre mililitre milimetre santim santimetre volt watt
   """)
+
+// With a G after them, these may be a network and not a weight.
+const network_numbers = key_set("2.4 2,4 3 4 4.5 4,5 5")
 
 pub fn starts_counted_word(chars: [Char], at: Size) -> Bool {
   if not is_inside_word(chars, at) { return false }
@@ -40,8 +43,13 @@ pub fn quantity_at(chars: [Char], start: Size, units: Lexicon) -> Quantity? {
     } else if unit_at(chars, unit_start, units) is some(unit) {
       // 38 M may be a size, but 2X3 M can only be a length.
       is_attached = unit_start == number_end
-      may_be_code = is_attached and may_end_code(unit, before, has_code)
-      has_code = has_code or may_be_code
+      may_be_code = if is_attached {
+        may_end_code(unit, before, has_code)
+      } else {
+        unit == ['g'] and chars[unit_start] == 'G' and may_be_network(chars, number_end)
+      }
+
+      has_code = has_code or (is_attached and may_be_code)
       may_be_label = is_first and not is_attached and key_of(unit) is "m" | "m2" | "m3"
       is_doubtful = is_doubtful or may_be_code or may_be_label
       form.extend(chars[number_end..unit_start])
@@ -69,6 +77,44 @@ fn may_end_code(unit: [Char], before: [Char], has_code: Bool) -> Bool {
     "m" => before.is_empty() or has_code
     else => false
   }
+}
+
+// Whether the number that ends at `end` may be that of a network, as in 4.5 G.
+fn may_be_network(chars: [Char], end: Size) -> Bool {
+  start = start_of_number(chars, end)
+  network_numbers.has(text_of(chars[start..end]))
+    and chars.get(start - 1) != '%'
+    and not ends_range(chars, start, end)
+    and not follows_times_sign(chars, start)
+}
+
+// A dash with spaces may only part a title, as in IPHONE 13 - 5 G, so such a range has to go up.
+fn ends_range(chars: [Char], start: Size, end: Size) -> Bool {
+  dash = run_start(chars, start, is_gap) - 1
+  if not is_at(chars, dash, is_dash) { return false }
+  if is_digit_at(chars, dash - 1) { return dash + 1 == start }
+
+  low_end = run_start(chars, dash, is_gap)
+  low_start = start_of_number(chars, low_end)
+  not is_inside_word(chars, low_start)
+    and value_of(chars[low_start..low_end]) is some(low)
+    and value_of(chars[start..end]) is some(high)
+    and low < high
+}
+
+fn value_of(number: [Char]) -> F64? { text_of(number).replace(",", ".").to_float() }
+
+// An X or a * is only a times sign after a number, which may have a word, as in 10 ADET X 5 G.
+fn follows_times_sign(chars: [Char], start: Size) -> Bool {
+  sign = run_start(chars, start, is_gap) - 1
+  if not is_at(chars, sign, is_times_sign) { return false }
+  if chars[sign] == '×' { return true }
+  if sign + 1 < start and is_inside_word(chars, sign) { return false }  // as in 10 MAX 5 G
+
+  end = run_start(chars, sign, is_gap)
+  may_be_bullet = chars[sign] == '*' and end < sign
+  word_start = if may_be_bullet { end } else { run_start(chars, end, is_letter) }
+  is_digit_at(chars, run_start(chars, word_start, is_gap) - 1)
 }
 
 // Whether the letter after a number is a size, as in 38 M BEDEN and BEDEN: 38-40 M.

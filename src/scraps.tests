@@ -8,6 +8,7 @@ pub const text_scraps = scraps_in(
   + scraps_in("M|WWW|COM|EL|1|2|500|.|,|:|!|-|/|'|)|@|•|;|://")
   + scraps_in("%|%100 |100% |ADET|100 ADET |100-150 adet|YE |BAL ")
   + scraps_in("BEDEN|BEDEN: 38 |38 M| 38-40 m |M BEDEN|İP|İP |ip|IP")
+  + scraps_in("5 G| G|4,5 G |3-| X |*")
   + scraps_in("SiYAH |iKi |PiL|iP|iLE |iOS |wifi |'Li")
 
 pub const all_scraps = text_scraps
