@@ -3,12 +3,6 @@
 ## Open questions
 - **Is `SiYAH-38` a model code?** It's kept and listed as one, as `BEDEN-38` is, though `SİYAH-38` is a word and a number. No maker puts an İ in a code, but some put an i, so reading it as a word would also recase a code such as `iRULU-X1`.
 - **Should a button, a select, an object or a marquee outlast the inline element around it?** It ends as a span does, so the words after `<b><button lang=en>SLIM</b>` are Turkish, where a browser is still in the button.
-- **Which bare hosts are addresses?** Only those under "Words" below, so `BUTIK.DEV` becomes `butık.Dev`. Each further ending would leave a word in capitals where a seller typed no space after a full stop, as in `GELDİ.DEV İNDİRİM`.
-- **Should styles decide where lines are?** Only tags do. So a newline in `<div style="white-space:pre-line">` doesn't start a sentence, and a hidden picture does.
-- **Is an apostrophe after a number ever an inch mark?** It always starts a suffix, so `55'LED TV` gives `55'led TV`, unlisted. Looking for names there would let a listed name such as Li take over `5'Lİ`.
-- **Do lettered items run on within a line, as numbered ones do?** They don't, so `A) KIRMIZI B) SARI` gives `A) Kırmızı B) sarı`.
-- **Does Greek matter?** ΟΔΟΣ becomes `οδοσ` and not `οδος`, even in a Greek mark or a listed name. The proofs would have to allow a second small letter for Σ.
-- **Do descriptions come with lone CRs for newlines?** One starts a sentence, but every uncertain word is then reported on line 1.
 
 ## Rules that must always hold
 1. Only the case of visible letters changes. Nothing that a buyer reads is added, lost or respelled.
@@ -33,14 +27,17 @@
 **Sentences**
 - A colon doesn't start a sentence. If a sentence starts with a number, a code or a name, the next word gets no capital.
 - A newline starts a sentence, unless the line before ends with a comma, or it's inside an HTML block other than `<pre>`.
+- Tags decide where lines are, and styles don't. So a newline in `<div style="white-space:pre-line">` doesn't start a sentence.
 - Emoji, pictures, arrows, `|` and a lone `*` are bullets anywhere. A dash or the like is one at the start of a line, after a colon, and where that line repeats it.
 - A number or a letter that ends a remark in brackets, as in `(ADET: 1)`, doesn't label an item.
+- Lettered items don't run on within a line, as numbered ones do: `A) KIRMIZI B) SARI` gives `A) Kırmızı B) sarı`.
 - A percentage is never an ordinal or a list's number, so a full stop after it ends the sentence. A whole one that starts a sentence and has a dash after it is a heading: `%100 - Pamuk`.
 - A capital word after a doubtful full stop, as in "M. ALİ", is judged with the sentence before it.
 
 **Words**
 - A mark only chooses between the two pairs of I. Azerbaijani counts as Turkish, and `lang=""` isn't a mark.
 - A listed name has its listed form in any mark, even at the start of a sentence. A suffix after its apostrophe follows the mark.
+- An apostrophe after a number starts a suffix, and is never an inch mark: `55'LED TV` gives `55'led TV`.
 - A listed name may start with punctuation, as .NET does, but isn't found where that touches the word before.
 - Invisible characters, such as a soft hyphen, are passed over in a list of names and in a description.
 - A name is recognized with any I, but a capital never gains or loses a dot: ISTANBUL becomes Istanbul.
@@ -55,8 +52,8 @@
 - For that G, a range has a dash, as in 3-5 G. With spaces around the dash it has to go up, so `3 - 5 G` is grams and `IPHONE 13 - 5 G` is kept. An X or a * is a times sign only after a number, or a number and one word, as in `10 ADET X 5 G`. An X that ends a word or a code isn't one, and nor is a * after a word and a space.
 - A unit of bits or bytes that has a small letter, such as Gb or GiB, stays as typed. So does an unlisted unit with µ or Ω, such as MΩ.
 - Addresses are web and e-mail ones, and @handles. A postal address stays exact only inside `<address>`.
-- With no scheme, a host is an address if it has WWW, if its ending is in src/addresses.stet, or if it has a path and is an IP number or ends in two letters. A word that a dot, a hyphen or an underscore joins to an address is kept with it.
-- An uncertain word's line is counted by LF, so a lone CR doesn't add one. Its column counts code points, including those of tags.
+- With no scheme, a host is an address only if it has WWW, if its ending is in src/addresses.stet, or if it has a path and is an IP number or ends in two letters. A word that a dot, a hyphen or an underscore joins to an address is kept with it.
+- An uncertain word's line is counted by LF, so a lone CR starts a sentence but doesn't add a line. Its column counts code points, including those of tags.
 
 **Markup**
 - Tags are HTML, and a mark is a `lang` attribute. BBCode, such as `[B]`, is read as text.
