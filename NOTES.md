@@ -3,6 +3,7 @@
 ## Open questions
 - **Is `SiYAH-38` a model code?** It's kept and listed as one, as `BEDEN-38` is, though `SİYAH-38` is a word and a number. No maker puts an İ in a code, but some put an i, so reading it as a word would also recase a code such as `iRULU-X1`.
 - **Should a button, a select, an object or a marquee outlast the inline element around it?** It ends as a span does, so the words after `<b><button lang=en>SLIM</b>` are Turkish, where a browser is still in the button.
+- **Is `2 - 5 G DESTEĞİ` a range or a list's second item?** It's read as a range, as `2-5 G` is, so it gives grams, unlisted. `2- 5 G` and `2) 5 G` are kept and listed.
 
 ## Rules that must always hold
 1. Only the case of visible letters changes. Nothing that a buyer reads is added, lost or respelled.
@@ -20,7 +21,7 @@
 - Each sentence is judged by itself. Small letters in its units, codes and addresses don't make it mixed-case.
 - In a mixed-case sentence, three capital words in a row are shouting, and one or two are emphasis. Names, codes and acronyms don't count toward the three, and one of the three must have at least four letters.
 - Two capital words are enough in a heading before a colon, or in a sentence whose only small words are names, abbreviations or connectives such as "ve".
-- A word, a suffix or a name is in capitals if it has a capital after its first letter, and no small letters but ç, ğ, ı, i, ö, ş, ü and ß, as GüZEL, SiYAH and iOS do. At a sentence's start, its i becomes İ, or I in a foreign mark.
+- A word, a suffix or a name is in capitals if it has a capital after its first letter, and no small letters but ç, ğ, ı, i, ö, ş, ü and ß, as GüZEL, SiYAH and iOS do. At a sentence's start, a word's i becomes İ, or I in a foreign mark.
 - A suffix is judged apart from its word, so the `'i` of `IPHONE'i` is small, as `'ü` would be.
 - Units and names are corrected only inside a shouting stretch.
 
