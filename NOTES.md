@@ -1,9 +1,7 @@
 # Notes
 
 ## Open questions
-- **Is `SiYAH-38` a model code?** It's kept and listed as one, as `BEDEN-38` is, though `SİYAH-38` is a word and a number. No maker puts an İ in a code, but some put an i, so reading it as a word would also recase a code such as `iRULU-X1`.
-- **Should a button, a select, an object or a marquee outlast the inline element around it?** It ends as a span does, so the words after `<b><button lang=en>SLIM</b>` are Turkish, where a browser is still in the button.
-- **Is `2 - 5 G DESTEĞİ` a range or a list's second item?** It's read as a range, as `2-5 G` is, so it gives grams, unlisted. `2- 5 G` and `2) 5 G` are kept and listed.
+None.
 
 ## Rules that must always hold
 1. Only the case of visible letters changes. Nothing that a buyer reads is added, lost or respelled.
@@ -44,6 +42,7 @@
 - A name is recognized with any I, but a capital never gains or loses a dot: ISTANBUL becomes Istanbul.
 - A letter only takes its usual other case, even in a listed name. So Σ always becomes σ, and never the final ς.
 - İP, İp and ip are a common word, even beside a model's number. A code such as İP68 or İP-68 stays as typed.
+- A small i doesn't show that a code is a word, as İ does. So `SiYAH-38` is kept and listed as a code, as `BEDEN-38` is, while `SİYAH-38` is a word and a number.
 - A short unknown word beside a number of three or more digits is kept as part of a model code, as in 9103 YE, unless the number has a unit or is a percentage or a count. The unit may be spelled out, as GRAM is, or be a currency sign, and may follow a range or dimensions such as 300X250.
 - A percentage has a % touching it on either side. A count has the word ADET next, in any case, with nothing but spaces between. Either may have dots or commas, or be a range such as 100-150. A range never loses digits, so `EOS 250-2 ADET` keeps its code.
 - An M after a number and a space is a size if the next word begins with BEDEN, or if the word before the number does, with or without a colon. That word may be in any case, and is on the same line with no other punctuation between. The number may be a range: 38-40, 38 - 40 or 38/40. A size stays as typed and isn't listed, even in `BEDEN: 38 M/S`.
@@ -51,6 +50,7 @@
 - A G that touches its number, as in 2.4G or 4G/5G, is kept and listed, unless it ends a range such as 10-15G or follows a times sign. So is the M of 920M or 920M/940M, but not of 1,5M.
 - A capital G after a space is kept, and listed with its number, if that whole number is 2.4, 2,4, 3, 4, 4.5, 4,5 or 5. It's grams after any other number or a percentage, where it ends a range, and where its number follows a times sign.
 - For that G, a range has a dash, as in 3-5 G. With spaces around the dash it has to go up, so `3 - 5 G` is grams and `IPHONE 13 - 5 G` is kept. An X or a * is a times sign only after a number, or a number and one word, as in `10 ADET X 5 G`. An X that ends a word or a code isn't one, and nor is a * after a word and a space.
+- A list's number is read as the start of such a range: `2 - 5 G DESTEĞİ` gives grams, unlisted. `2- 5 G` and `2) 5 G` are kept and listed.
 - A unit of bits or bytes that has a small letter, such as Gb or GiB, stays as typed. So does an unlisted unit with µ or Ω, such as MΩ.
 - Addresses are web and e-mail ones, and @handles. A postal address stays exact only inside `<address>`.
 - With no scheme, a host is an address only if it has WWW, if its ending is in src/addresses.stet, or if it has a path and is an IP number or ends in two letters. A word that a dot, a hyphen or an underscore joins to an address is kept with it.
@@ -61,6 +61,7 @@
 - Input is read as a browser reads it. So `<KIRMIZI>` is a tag, and so is everything after a `<B` that has no `>`.
 - No mark is carried past the end of its block, though a browser carries an unclosed `<i lang=en>` into the next paragraph.
 - When an inline element ends, those still open inside it end too, with their marks and their hiding, and a later end tag isn't matched with them. But a, b, big, code, em, font, i, nobr, s, small, strike, strong, tt and u last until their own end tag or the end of their block. So do template and noscript, whose text no buyer sees.
+- An unclosed button, select, object or marquee ends as a span does, unlike in a browser. So the words after `<b><button lang=en>SLIM</b>` are Turkish.
 - If a block is still open inside an inline element, that element ends alone.
 - Scripts, styles, SVG, the fallback text of a video or the like, and elements hidden by their own `hidden` or `style` attribute aren't changed. Style sheets aren't applied, and a hidden block, `<br>` or picture still starts a sentence.
 - A letter that's written as a reference stays one: `&Uuml;` becomes `&uuml;`.
