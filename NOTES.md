@@ -1,18 +1,21 @@
 # Notes
 
 ## Open questions
-None.
+- **What should `USB&MICRO` give, with `micro` in a word list?** A browser shows `&micro` as µ, and `&Micro` would let a list change more than an I. So it gives `&mıcro`, listed as `word_spelling`. `USB & MICRO` and `USB&amp;MICRO` get their dot.
+- **Do entries disagree if only their harmony does?** They're taken to. With `kol-` and `köl-`, and no Turkish letter in the description, `KOLI` is recased as with no list, and listed as `word_spelling`. So is the word of `KOL'I`.
 
 ## Rules that must always hold
 1. Only the case of visible letters changes. Nothing that a buyer reads is added, lost or respelled.
 2. Tags and addresses stay exact, and no text turns into a tag.
 3. Model codes stay as typed, and units and listed names come out in their proper form.
-4. Each letter follows the language of its innermost mark that's still open: I becomes ı in Turkish, and i elsewhere.
+4. Each letter follows the language of its innermost mark that's still open: I becomes ı in Turkish, unless a word list makes it i, and always i elsewhere.
 5. An ordinary mixed-case sentence is left alone.
 6. Formatting in the middle of a word or a sentence makes no difference to its case.
-7. Fixing a description a second time changes nothing.
+7. Fixing a description a second time with the same lists changes nothing.
 8. A percentage or a count never changes the case of the word beside it by having more digits.
 9. A word with a capital after its first letter counts the same toward shouting, whether its seller typed İ or i.
+10. A word list changes nothing in a description but whether a typed I comes out as i or ı.
+11. A word that matches no entry, and its suffix, are recased and listed as with no list.
 
 ## Other rules
 **Shouting**
@@ -55,6 +58,18 @@ None.
 - Addresses are web and e-mail ones, and @handles. A postal address stays exact only inside `<address>`.
 - With no scheme, a host is an address only if it has WWW, if its ending is in src/addresses.stet, or if it has a path and is an IP number or ends in two letters. A word that a dot, a hyphen or an underscore joins to an address is kept with it.
 - An uncertain word's line is counted by LF, so a lone CR starts a sentence but doesn't add a line. Its column counts code points, including those of tags.
+
+**Word lists**
+- An entry's letters may be of any alphabet. An accent that doesn't join its letter into one character, such as a second dot on an i, makes the line wrong. A file that isn't UTF-8 is unreadable.
+- A list applies only to plain words in a shouting stretch, and not to one that's wholly in foreign marks, or to its suffix. It never changes what counts as shouting, or as a name, abbreviation, unit, code, acronym or address.
+- Whatever is recased as a word is a plain word. That includes LITRE after a number, and the MINI of `MINI 350`, which is still listed as `acronym`.
+- Case is ignored in matching. A typed I fits i and ı, a typed İ or i fits only i, and ı only ı.
+- If the visible text has none of ÇĞİÖŞÜçğıöşü, then C, G, O, S and U also fit ç, ğ, ö, ş and ü. They gain no accent.
+- The matching entry with the most letters wins. If several tie and disagree on i or ı, even at a capital or in a foreign mark, the word and its suffix are recased as with no list.
+- Each I that's made small takes its entry's i or ı, except in a foreign mark, where it's i. A sentence's first letter never gains a dot, and nor does an I whose dot would turn text into markup.
+- An I in a stem's ending or in a suffix is i if the nearest vowel before it is e, i, ö or ü, and otherwise follows its mark. The stem is read as its entry spells it, and the rest as it comes out. The other vowels are a, ı, o, u, â, î and û. Harmony runs on through a second apostrophe.
+- `word_spelling` stands in place of `dotless_i`, for a word whose entries disagree or whose I couldn't gain its dot.
+- Any other matched word loses `dotless_i`, unless an I in its ending became ı. Then it's judged by the spelling that it would have with no list. A suffix is judged by its new spelling.
 
 **Markup**
 - Tags are HTML, and a mark is a `lang` attribute. BBCode, such as `[B]`, is read as text.
