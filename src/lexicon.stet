@@ -37,14 +37,19 @@ pub fn Lexicon.of_units() -> Lexicon {
   lexicon
 }
 
-// Adds a user's list, which has a name on each line. A line that starts with # is a comment.
+// Adds a user's list, which has a name on each line.
 pub fn Lexicon.add_names(edit self, list: Str) {
   for line in list.lines() {
-    // A description is read without its invisible characters, so a name with one could never match.
-    visible = text_of(line.char_list().filter(c => not unicode.is_default_ignorable(c)))
-    name = unicode.trim(visible)
-    if not name.is_empty() and not name.starts_with("#") { @add(unicode.nfc(name), :name) }
+    if listed_on(line) is some(name) { @add(name, :name) }
   }
+}
+
+// Returns what a line of a user's list holds, unless it's blank or a comment, which starts with #.
+pub fn listed_on(line: Str) -> Text? {
+  // A description is read without its invisible characters, so a term with one could never match.
+  visible = text_of(line.char_list().filter(c => not unicode.is_default_ignorable(c)))
+  term = unicode.trim(visible)
+  if term.is_empty() or term.starts_with("#") { none } else { unicode.nfc(term) }
 }
 
 // A term replaces any earlier one that differs only in case, and is matched with any I.
