@@ -87,6 +87,29 @@ pub fn Draft.undo_new_markup(edit self) -> List<Size> {
   undone
 }
 
+// Makes an I that has become ı into i, unless that would turn text into markup: a browser shows
+// `&mıcro` as it is, but not `&micro`.
+pub fn Draft.add_dot(edit self, at: Size) {
+  require at < @glyphs.size
+
+  if @glyphs[at].char != 'I' or @chars[at] != 'ı' { return }
+
+  @chars[at] = 'i'
+  if @is_in_new_markup(at) { @chars[at] = 'ı' }
+}
+
+// Only the nearest opener matters, since no name has another in it.
+fn Draft.is_in_new_markup(self, at: Size) -> Bool {
+  for opener in reverse max(at - max_reference_size, 0)..at {
+    if @is_opener(opener) {
+      end = @joined_end(opener)
+      return at < end and @opens_new_markup(opener, end)
+    }
+  }
+
+  false
+}
+
 // Whether it's a <, an & or a reference with no semicolon, which letters could turn into markup.
 fn Draft.is_opener(self, at: Size) -> Bool {
   written = @written(at)

@@ -30,6 +30,23 @@ test "text never turns into a tag or a reference" {
   expect all_in(:lower, "AL&SAT <ÇOK> &lt;İYİ &<b>NOT") == "al&sat <çok> &lt;iyi &<b>not"
 }
 
+fn dotted(source: Str) -> Text {
+  var draft = Draft(source)
+  for at in 1..draft.glyphs.size { draft.set_case(at, :lower, :turkish) }
+  _ = draft.undo_new_markup()
+  for at in 0..draft.glyphs.size { draft.add_dot(at) }
+  draft.write()
+}
+
+test "only a typed I that was made small gains a dot" {
+  expect dotted("I<B>I</B>ıİiL&#73;") == "I<B>i</B>ıiil&#105;"
+}
+
+test "a dot never turns text into a reference, or changes another letter" {
+  expect dotted("&MICRO &DIVIDE &TIMESI &SIM; &NOTIN;") == "&mıcro &divıde &tımesi &sım; &Notin;"
+  expect dotted("& MICRO &amp;MICRO &<b>MICRO &SIM") == "& micro &amp;micro &<b>micro &sim"
+}
+
 test "every letter that has a case is read back as it was written, however it's spelled" {
   for code in 0..0x20000 {
     c = Char.of(u32(code)) else continue
