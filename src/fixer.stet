@@ -1,5 +1,6 @@
 // The whole job, from a description's source to the fixed one.
 import json { Json }
+import ./dotting { add_dots }
 import ./draft { Draft, may_join_markup }
 import ./glyphs { read_glyphs }
 import ./lexicon { Lexicon }
@@ -10,14 +11,15 @@ import ./shouting {
   find_shouting, is_capital_sentence, is_ordinary_sentence, is_ordinary_word, is_sentence, typed,
 }
 import ./tokens { Token, tokenize }
+import ./word_list { WordList }
 
 pub data Fixed is Json { description: Text, uncertain: List<Uncertain> }
 
-pub fn fix(source: Str, terms: Lexicon) -> Fixed {
-  // So all that `calm` and Draft claim of the letters is true of the description.
-  claim calm(source, terms).text.is_written_as(result.description)
+pub fn fix(source: Str, terms: Lexicon, list: WordList = WordList()) -> Fixed {
+  // So all that `calm_with_list` and Draft claim of the letters is true of the description.
+  claim calm_with_list(source, terms, list).text.is_written_as(result.description)
 
-  calmed = calm(source, terms)
+  calmed = calm_with_list(source, terms, list)
   uncertain =
     list_uncertain(calmed.text, calmed.tokens, calmed.places, calmed.is_shouting, calmed.undone)
   Fixed { description: calmed.text.write(), uncertain }
@@ -33,6 +35,22 @@ data Calmed {
   undone: Set<Size>,
 } where places.size == tokens.size, is_shouting.size == tokens.size
 
+fn calm_with_list(source: Str, terms: Lexicon, list: WordList) -> Calmed {
+  spec plain = calm(source, terms)
+  claim result.text.source == source and result.text.glyphs == plain.text.glyphs
+
+  // A list changes nothing but whether a typed I comes out as i or ı.
+  claim every at, glyph in plain.text.glyphs {
+    result.text.chars[at] == plain.text.chars[at]
+      or (glyph.char == 'I' and plain.text.chars[at] == 'ı' and result.text.chars[at] == 'i')
+  }
+
+  var calmed = calm(source, terms)
+  add_dots(edit calmed.text, calmed.tokens, calmed.is_shouting, list)
+  calmed
+}
+
+// Recases a description as with no word list.
 fn calm(source: Str, terms: Lexicon) -> Calmed {
   claim result.text.source == source and result.text.glyphs == read_glyphs(source)
   claim result.tokens == tokenize(result.text.glyphs, terms)

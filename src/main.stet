@@ -1,4 +1,4 @@
-// casefix [FILE] [--names FILE]... [--json]
+// casefix [FILE] [--names FILE]... [--words FILE]... [--json]
 import cli
 import io
 import json
@@ -7,23 +7,38 @@ import system
 import ./fixer { Fixed, fix }
 import ./lexicon { Lexicon }
 import ./review { Uncertain }
+import ./word_list { WordList }
 
 // Calms an all-capital product description, in text or HTML, into Turkish sentence case. It prints
 // the description, and lists the uncertain words on standard error.
 data Options {
   file: cli.FileOrDash?,  // the description, or else standard input
   names: List<cli.File>,  // a list of protected names, one on each line in its proper form
+  words: List<cli.File>,  // a list of words and stems that settle i or ı, such as slim or kalite-
   json: Bool,             // print the description and the uncertain words as one JSON object
 }
 
-Options is cli.Cli { file as "FILE", names as "-n --names FILE" }
+Options is cli.Cli {
+  file as "FILE", names as "-n --names FILE", words as "--words FILE"
+}
 
 type NotUtf8 {}
+data InvalidList { file: Text, line: Int }
 data ListLost { reason: system.FsError }
+
+fn read_words(lists: [cli.File]) -> WordList {
+  var words = WordList()
+  for list in lists {
+    entries = io.read_text(list.path())
+    words.add_entries(entries) catch e { fail InvalidList { file: list.text(), line: e.line } }
+  }
+
+  words
+}
 
 fn read_and_fix(options: Options) -> Fixed {
   // What's fixed is all that was read, and nothing else.
-  claim before fix(source, _) {
+  claim before fix(source, _, _) {
     any io.Reader.read_all returned bytes { source == bytes }
   }
 
@@ -33,8 +48,9 @@ fn read_and_fix(options: Options) -> Fixed {
 
   var terms = Lexicon.built_in()
   for list in options.names { terms.add_names(io.read_text(list.path())) }
+  words = read_words(options.words)
   input = io.reader_or_stdin(options.file?.path()).read_all()
-  fix(input.utf8() else fail NotUtf8 {}, terms)
+  fix(input.utf8() else fail NotUtf8 {}, terms, words)
 }
 
 // A seller's address may hold a character that a terminal would act on.
@@ -76,6 +92,10 @@ fn main() -> u8 {
   fixed = read_and_fix(options) catch e {
     return match e {
       NotUtf8(_) => io.report(2, "casefix: the description isn't UTF-8")
+      InvalidList(list) => {
+        place = system.unquoted_line("{list.file}:{list.line}")
+        io.report(2, "casefix: {place}: expected two or more small letters, as in slim or kalite-")
+      }
       io.Error(reason) => io.report(2, "casefix: {reason}")
     }
   }

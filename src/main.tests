@@ -95,3 +95,46 @@ test "a length in metres is listed, even with BEDEN on the next line" with scena
     }
   })
 }
+
+test "--words leaves names, codes and addresses alone" with scenarios {
+  with_tool(() => {
+    write_file("words.txt", "slim-\nmini\nphilips\niso\n")
+    write_file("names.txt", "Mini Cooper\n")
+    expect run_command(
+      "--words words.txt --names names.txt",
+      input: "PHILIPS MINI FAN, MINI COOPER İÇİN. ISO BELGELİ SLIM-X200, WWW.SLIM.COM ADRESİNDE. "
+        + "YENİ SLIM'I DENEYİN\n",
+    )
+      == CommandResult {
+        stdout: "Philips mini fan, Mini Cooper için. ISO belgeli SLIM-X200, WWW.SLIM.COM adresinde. "
+          + "Yeni slim'i deneyin\n",
+        stderr: "1:49: SLIM-X200 kept: it may be a model code, or a word joined to a number\n",
+      }
+  })
+}
+
+test "a wrong line in a word list is refused, with its file and number" with scenarios {
+  with_tool(() => {
+    expected = "expected two or more small letters, as in slim or kalite-\n"
+    write_file("good.txt", "fit\n")
+    write_file("words.txt", "# words\nslim\nslim fit\n")
+    for options in ["--words words.txt", "--words good.txt --words words.txt"] {
+      expect run_command(options, input: "SLIM FIT GÖMLEK\n")
+        == CommandResult { exit_code: 2, stderr: "casefix: words.txt:3: {expected}" }
+    }
+
+    write_file("words.txt", "Slim\n")
+    expect run_command("--words words.txt --json", input: "SLIM FIT GÖMLEK\n")
+      == CommandResult { exit_code: 2, stderr: "casefix: words.txt:1: {expected}" }
+  })
+}
+
+test "a word list that can't be read is refused" with scenarios {
+  with_tool(() => {
+    expect run_command("in --words x")
+      == CommandResult { exit_code: 2, stderr: "casefix: \"x\": no such file or folder\n" }
+    write_file("latin5", [0x69, 0xe7])
+    result = run_command("in --words latin5")
+    expect result.exit_code == 2 and result.stdout == "" and result.stderr.contains("latin5")
+  })
+}

@@ -13,6 +13,7 @@ type Entry { letters: List<Char>, is_stem: Bool = false }
 pub type WordList { edges: Map<(Int, Char), Int> = Map(), entries: Map<Int, Entry> = Map() }
 
 pub fn WordList.new() -> WordList { WordList {} }
+pub fn WordList.is_empty(self) -> Bool { @entries.is_empty() }
 
 // Adds a list that has a word such as `slim`, or a stem such as `kalite-`, on each line.
 pub fn WordList.add_entries(edit self, list: Str) {

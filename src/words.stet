@@ -15,7 +15,7 @@ const short_words = key_set("""
   and at by for in of or the to up
   """)
 
-fn is_vowel(c: Char) -> Bool {
+pub fn is_vowel(c: Char) -> Bool {
   key(c) is 'a' | 'e' | 'i' | 'o' | 'ö' | 'u' | 'ü' | 'â' | 'î' | 'û'
 }
 
