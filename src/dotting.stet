@@ -7,23 +7,38 @@ import ./tokens { Token }
 import ./word_list { WordList }
 import ./words { is_turkish_letter, is_vowel }
 
-pub fn add_dots(edit text: Draft, all_tokens: [Token], is_shouting: [Bool], list: WordList) {
+// What a list makes of a word's doubt between i and ı.
+pub type Verdict = settled | doubtful
+
+// Returns the verdicts by their tokens' indexes. A word with none is judged as with no list.
+pub fn add_dots(
+  edit text: Draft,
+  all_tokens: [Token],
+  is_shouting: [Bool],
+  list: WordList,
+) -> Map<Size, Verdict> {
   require is_shouting.size == all_tokens.size
 
-  if list.is_empty() { return }
+  var verdicts = Map<Size, Verdict>()
+  if list.is_empty() { return verdicts }
 
   has_turkish_keyboard = text.glyphs.any(glyph => is_turkish_letter(glyph.char))
   for index, token in all_tokens {
     if token.kind is not :word or not is_shouting[index] { continue }
 
-    word = text.glyphs[token.start..token.end]
-    if word.all(glyph => glyph.language == :foreign) { continue }
+    entries = entries_for(text.glyphs[token.start..token.end], list, has_turkish_keyboard)
+    if entries.is_empty() { continue }
 
-    entries = list.best_matches(word.map(glyph => glyph.char), has_turkish_keyboard)
-    if not entries.is_empty() {
-      dot_word(edit text, token, suffixed_end(all_tokens, index), entries)
-    }
+    end = suffixed_end(all_tokens, index)
+    if dot_word(edit text, token, end, entries) is some(verdict) { verdicts[index] = verdict }
   }
+
+  verdicts
+}
+
+fn entries_for(word: [Glyph], list: WordList, has_turkish_keyboard: Bool) -> List<List<Char>> {
+  if word.all(glyph => glyph.language == :foreign) { return [] }
+  list.best_matches(word.map(glyph => glyph.char), has_turkish_keyboard)
 }
 
 // Returns where a word ends, along with any suffixes after it.
@@ -34,14 +49,28 @@ fn suffixed_end(all_tokens: [Token], word: Size) -> Size {
 }
 
 // The word's suffixes run on to `end`. If its entries disagree, it's left as it is.
-fn dot_word(edit text: Draft, word: Token, end: Size, entries: [List<Char>]) {
+fn dot_word(edit text: Draft, word: Token, end: Size, entries: [List<Char>]) -> Verdict? {
   typed = text.glyphs[word.start..end]
   dots = find_dots(typed, entries[0])
-  if entries[1..].any(entry => find_dots(typed, entry) != dots) { return }
+  if entries[1..].any(entry => find_dots(typed, entry) != dots) { return :doubtful }
 
+  var lacks_dot = false
   for at in word.start..end {
-    if dots[at - word.start] { text.add_dot(at) }
+    if not dots[at - word.start] { continue }
+
+    // A sentence's first letter gets none, and nor does one that would make markup.
+    text.add_dot(at)
+    if text.chars[at] != 'i' and text.glyphs[at].language == :turkish { lacks_dot = true }
   }
+
+  if lacks_dot { return :doubtful }
+
+  // Harmony is a guess, which is wrong for the ending of orijinaldir.
+  for at in word.start + entries[0].size..word.end {
+    if text.glyphs[at].char == 'I' and text.chars[at] == 'ı' { return none }
+  }
+
+  :settled
 }
 
 // Returns whether each glyph of a word and its suffixes is an I that stands for i. The entry spells

@@ -69,3 +69,39 @@ test "a list touches only plain words that shout, and their suffixes" {
 test "a list neither makes markup nor changes a letter's case to prevent it" {
   expect fixed("micro", "USB&MICRO, USB&amp;MICRO") == "USB&mıcro, USB&amp;micro"
 }
+
+fn doubts_in(entries: Str, source: Str) -> Text {
+  listed = fix_with(entries, source).uncertain
+  listed.map(word => "{word.fixed}: {word.reasons.map(reason => reason.name).join(" ")}").join(", ")
+}
+
+test "a word whose entries disagree is listed, wherever they do" {
+  expect doubts_in("ılık ilik", "ŞU ILIK") == "ılık: word_spelling"
+  expect doubts_in("ıs- is-", "ISLAK ŞAL") == "Islak: word_spelling"
+  expect doubts_in("kır kir", "ŞU K<i lang=en>I</i>R") == "kir: word_spelling"
+  expect doubts_in("kol- köl-", "BU KOLI KOL KOLEKI") == "kolı: word_spelling"
+}
+
+test "a word whose Turkish I couldn't gain its dot is listed" {
+  expect doubts_in("iade- ışık", "IADELI. IŞIK. İADE. <i lang=en>I</i>ADE")
+    == "Iadeli: word_spelling"
+  expect doubts_in("micro", "ŞU USB&MICRO") == "mıcro: word_spelling"
+}
+
+test "a word with a new ı in its ending is judged by its spelling with no list" {
+  expect doubts_in("orijinal- kitap-", "ŞU ORIJINALDIR KITAPLIK") == "orijinaldır: dotless_i"
+  expect doubts_in("kitap- kılıf-", "BU KITAPLIK KITAPLAR KILIF") == "kitaplık: dotless_i"
+  expect doubts_in("orijinal-", "ŞU ORIJINALDıR") == ""
+  expect doubts_in("ıslim-", "ıSLIMAXI ŞAL") == "Islimaxı: dotless_i"
+}
+
+test "a suffix is judged by its new spelling" {
+  expect doubts_in("slim premium", "BU SLIM'I PREMIUM'LI") == "'lı: dotless_i"
+  expect doubts_in("slim", "ŞU SLIM'DEKILARI") == ""
+  expect doubts_in("", "ŞU SLİM'DEKILARI") == "'dekıları: dotless_i"
+}
+
+test "a matched word keeps its other reasons" {
+  expect doubts_in("mini iade notebooki", "ŞU MINI 350 VB. MINI 5 CM. IADE&NOTEBOOKI")
+    == "mini: acronym, mini: sentence_start, Iade: word_spelling sentence_start, Notebooki: markup"
+}

@@ -1,6 +1,7 @@
 // Why a word is listed as uncertain.
 pub table Doubt  | explanation: Str {
   dotless_i      | "its I became ı, but it may be foreign or typed without dots"
+  word_spelling  | "the word list has it with both i and ı, or with a dot that it couldn't be given"
   acronym        | "it may be an acronym or part of a model code"
   code           | "it may be a model code, or a word joined to a number"
   unit           | "it may be a unit, or a size or model code"

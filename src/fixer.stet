@@ -1,6 +1,6 @@
 // The whole job, from a description's source to the fixed one.
 import json { Json }
-import ./dotting { add_dots }
+import ./dotting { Verdict, add_dots }
 import ./draft { Draft, may_join_markup }
 import ./glyphs { read_glyphs }
 import ./lexicon { Lexicon }
@@ -20,8 +20,9 @@ pub fn fix(source: Str, terms: Lexicon, list: WordList = WordList()) -> Fixed {
   claim calm_with_list(source, terms, list).text.is_written_as(result.description)
 
   calmed = calm_with_list(source, terms, list)
-  uncertain =
-    list_uncertain(calmed.text, calmed.tokens, calmed.places, calmed.is_shouting, calmed.undone)
+  uncertain = list_uncertain(
+    calmed.text, calmed.tokens, calmed.places, calmed.is_shouting, calmed.undone, calmed.verdicts,
+  )
   Fixed { description: calmed.text.write(), uncertain }
 }
 
@@ -33,6 +34,7 @@ data Calmed {
   places: List<Place>,
   is_shouting: List<Bool>,
   undone: Set<Size>,
+  verdicts: Map<Size, Verdict> = Map(),
 } where places.size == tokens.size, is_shouting.size == tokens.size
 
 fn calm_with_list(source: Str, terms: Lexicon, list: WordList) -> Calmed {
@@ -46,7 +48,7 @@ fn calm_with_list(source: Str, terms: Lexicon, list: WordList) -> Calmed {
   }
 
   var calmed = calm(source, terms)
-  add_dots(edit calmed.text, calmed.tokens, calmed.is_shouting, list)
+  calmed.verdicts = add_dots(edit calmed.text, calmed.tokens, calmed.is_shouting, list)
   calmed
 }
 

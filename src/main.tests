@@ -138,3 +138,48 @@ test "a word list that can't be read is refused" with scenarios {
     expect result.exit_code == 2 and result.stdout == "" and result.stderr.contains("latin5")
   })
 }
+
+test "--words settles the words that it lists, and no others" with scenarios {
+  with_tool(() => {
+    write_file("words.txt", "# foreign words\nslim\n\n  fit \npremium\nshirt\n")
+    input = "SLIM FIT GÖMLEK, PRE<b>MI</b>UM T-SHIRT. IŞIKLI WIRELESS KILIF, "
+      + "FITNESS İÇİN. Bu SLIM bir model."
+    stdout = `{"description":"Slim fit gömlek, pre<b>mi</b>um T-shirt. Işıklı wıreless kılıf, `
+      + `fıtness için. Bu SLIM bir model.",`
+      + `"uncertain":[`
+      + `{"typed":"WIRELESS","fixed":"wıreless","line":1,"column":49,"reasons":["dotless_i"]},`
+      + `{"typed":"FITNESS","fixed":"fıtness","line":1,"column":65,"reasons":["dotless_i"]},`
+      + `{"typed":"SLIM","fixed":"SLIM","line":1,"column":82,"reasons":["emphasis"]}]}`
+      + "\n"
+    expect run_command("--words words.txt --json", input: input) == CommandResult { stdout }
+  })
+}
+
+test "several word lists make one, in either order" with scenarios {
+  with_tool(() => {
+    write_file("a.txt", "ürün-\nkalite-\nsiz-\nbiz-\n")
+    write_file("b.txt", "için\ngaranti-\nteslim-\n")
+    input = "URUNLERIMIZ KALITELIDIR, SIZIN ICIN GARANTILI\nTESLIMATI BIZDEN"
+    stdout = `{"description":"Urunlerimiz kalitelidir, sizin icin garantili\nTeslimatı bizden",`
+      + `"uncertain":[`
+      + `{"typed":"TESLIMATI","fixed":"Teslimatı","line":2,"column":1,"reasons":["dotless_i"]}]}`
+      + "\n"
+    expect run_command("--words a.txt --words b.txt --json", input: input)
+      == CommandResult { stdout }
+    expect run_command("--words b.txt --words a.txt --json", input: input)
+      == CommandResult { stdout }
+  })
+}
+
+test "word_spelling lists a tie, and a capital with no dot" with scenarios {
+  with_tool(() => {
+    write_file("words.txt", "iade\nsinir\nsınır\n")
+    input = "IADE İÇİN SINIR YOK\nKOLAY IADE, SİNİR YOK"
+    stdout = `{"description":"Iade için sınır yok\nKolay iade, sinir yok",`
+      + `"uncertain":[`
+      + `{"typed":"IADE","fixed":"Iade","line":1,"column":1,"reasons":["word_spelling"]},`
+      + `{"typed":"SINIR","fixed":"sınır","line":1,"column":11,"reasons":["word_spelling"]}]}`
+      + "\n"
+    expect run_command("--words words.txt --json", input: input) == CommandResult { stdout }
+  })
+}

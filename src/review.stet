@@ -1,7 +1,9 @@
 // Lists the words whose case was a guess, for a person to check.
 import unicode
+import ./dotting { Verdict }
 import ./doubts { Doubt }
 import ./draft { Draft }
+import ./glyphs { Glyph }
 import ./letters { key, text_of }
 import ./sentences { Place }
 import ./shouting { is_capital_word }
@@ -18,6 +20,7 @@ pub fn list_uncertain(
   places: [Place],
   is_shouting: [Bool],
   undone: Set<Size>,
+  verdicts: Map<Size, Verdict>,
 ) -> List<Uncertain> {
   has_turkish_keyboard = text.glyphs.any(glyph => is_turkish_letter(glyph.char))
   var listed = List<Uncertain>(), position = Position {}
@@ -29,8 +32,12 @@ pub fn list_uncertain(
       if is_capital_word(token, typed) { reasons.push(:emphasis) }
     } else if fixed != typed or typed.any(unicode.is_upper) {
       if token.doubt is some(doubt) { reasons.push(doubt) }
-      if doubt_about_dots(token, typed, fixed, has_turkish_keyboard) is some(doubt) {
-        reasons.push(doubt)
+      match verdicts.get(index) {
+        some(:settled) => {}
+        some(:doubtful) => reasons.push(:word_spelling)
+        none => if doubt_about_dots(text, token, has_turkish_keyboard) is some(doubt) {
+          reasons.push(doubt)
+        }
       }
 
       if token.kind is :word and not places[index].is_certain { reasons.push(:sentence_start) }
@@ -62,19 +69,18 @@ fn has_any_in(positions: Set<Size>, token: Token) -> Bool {
 }
 
 // A seller who typed no Turkish letter at all may have had only I for both ı and i.
-fn doubt_about_dots(
-  token: Token,
-  typed: [Char],
-  fixed: [Char],
-  has_turkish_keyboard: Bool,
-) -> Doubt? {
+fn doubt_about_dots(text: Draft, token: Token, has_turkish_keyboard: Bool) -> Doubt? {
+  typed = text.glyphs[token.start..token.end]
+  fixed = text.chars[token.start..token.end]
   match token.kind {
     :listed(:name, form) => for at, proper in form {
       if key(proper) == 'i' and fixed[at] != proper { return :name_spelling }
     }
-    :word | :suffix => {
-      has_new_dotless_i = fixed.count(c => c == 'ı') > typed.count(c => c == 'ı')
-      if has_new_dotless_i and (has_unlikely_dotless_i(fixed) or not has_turkish_keyboard) {
+    :word | :suffix if fixed.has('ı') => {
+      // A word is judged as with no word list, and a suffix as it's printed.
+      spelling = if token.kind is :word { without_added_dots(typed, fixed) } else { copy fixed }
+      has_new_dotless_i = spelling.count(c => c == 'ı') > typed.count(glyph => glyph.char == 'ı')
+      if has_new_dotless_i and (has_unlikely_dotless_i(spelling) or not has_turkish_keyboard) {
         return :dotless_i
       }
     }
@@ -82,6 +88,16 @@ fn doubt_about_dots(
   }
 
   none
+}
+
+// Only a word list makes a Turkish I into i.
+fn without_added_dots(typed: [Glyph], fixed: [Char]) -> List<Char> {
+  var spelling = copy fixed
+  for at, glyph in typed {
+    if glyph.char == 'I' and glyph.language == :turkish and fixed[at] == 'i' { spelling[at] = 'ı' }
+  }
+
+  spelling
 }
 
 type Position { offset: Size = 0, line: Int = 1, column: Int = 1 }
