@@ -48,7 +48,7 @@ fn calm_with_list(source: Str, terms: Lexicon, list: WordList) -> Calmed {
   }
 
   var calmed = calm(source, terms)
-  calmed.verdicts = add_dots(edit calmed.text, calmed.tokens, calmed.is_shouting, list)
+  calmed.verdicts = add_dots(edit calmed.text, calmed.tokens, calmed.is_shouting, terms, list)
   calmed
 }
 
