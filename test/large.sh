@@ -21,3 +21,17 @@ done
 # Each end tag has many elements still open inside it.
 { repeat '<b>' 300000; repeat '<i><span>' 300000; repeat '</b>A' 300000; } > in
 timeout 60 "$PROGRAM" --json in > out
+
+# A long word list, with a very long stem and many entries that tie.
+{ seq 100000 399999 | tr 0-9 a-j; repeat 'i' 300000; printf -- '-\nslim-\nmicro-\n'; } > words
+for a in i ı; do for b in i ı; do for c in i ı; do echo "$a$b$c-"; done; done; done >> words
+repeat '<p>SL<b>IM</b>LI FIT</p>' 100000 > in
+repeat '<p>Sl<b>im</b>li fıt</p>' 100000 > expected
+timeout 60 "$PROGRAM" --words words in > out 2> err
+cmp expected out
+
+for piece in 'I' 'III ' 'SLIM' "SLIM'" '&MICRO' 'mavi-SLİMI-38-' '2LI-SLİMI-'
+do
+  repeat "$piece" 300000 > in
+  timeout 60 "$PROGRAM" --words words --json in > out || { echo "failed on many of '$piece'"; exit 1; }
+done
