@@ -6,7 +6,7 @@ import ./glyphs { Glyph }
 import ./letters { in_case, is_word_char }
 import ./lexicon { Lexicon }
 import ./quantities { starts_counted_word }
-import ./tokens { Token }
+import ./tokens { Token, are_apart }
 import ./word_list { WordList }
 import ./words { is_turkish_letter, is_vowel }
 
@@ -22,6 +22,13 @@ pub fn add_dots(
   list: WordList,
 ) -> Map<Size, Verdict> {
   require is_shouting.size == all_tokens.size
+  proved require are_apart(all_tokens, text.glyphs.size)
+  claim only_gained_dots(text, old text)
+  claim if list.is_empty() { text.chars == old text.chars }
+  claim every at in 0..text.chars.size {
+    text.chars[at] == (old text.chars)[at]
+      or is_in_match(at, text.glyphs, all_tokens, is_shouting, list)
+  }
 
   var verdicts = Map<Size, Verdict>()
   if list.is_empty() { return verdicts }
@@ -29,12 +36,23 @@ pub fn add_dots(
   has_turkish_keyboard = text.glyphs.any(glyph => is_turkish_letter(glyph.char))
   held = find_held(text, all_tokens, is_shouting, terms)
   for index, token in all_tokens {
+    invariant only_gained_dots(text, old text)
+    invariant every at in 0..text.chars.size {
+      text.chars[at] == (old text.chars)[at]
+        or is_in_match(at, text.glyphs, all_tokens, is_shouting, list)
+    }
+
     if token.kind is not :word or not is_shouting[index] { continue }
 
     entries = entries_for(text.glyphs[token.start..token.end], list, has_turkish_keyboard)
     if entries.is_empty() { continue }
 
     end = suffixed_end(all_tokens, index)
+    prove is_matched(token, text.glyphs, list)
+    prove every at in token.start..end {
+      is_in_match(at, text.glyphs, all_tokens, is_shouting, list)
+    }
+
     if dot_word(edit text, token, end, entries, is_held: held.has(index)) is some(verdict) {
       verdicts[index] = verdict
     }
@@ -77,6 +95,11 @@ fn entries_for(word: [Glyph], list: WordList, has_turkish_keyboard: Bool) -> Lis
 
 // Returns where a word ends, along with any suffixes after it.
 fn suffixed_end(all_tokens: [Token], word: Size) -> Size {
+  claim any last in word..all_tokens.size {
+    result == all_tokens[last].end
+      and every index in word + 1..=last { all_tokens[index].kind is :suffix }
+  }
+
   var last = word
   while last + 1 < all_tokens.size and all_tokens[last + 1].kind is :suffix { last += 1 }
   all_tokens[last].end
@@ -90,6 +113,11 @@ fn dot_word(
   entries: [List<Char>],
   is_held: Bool,
 ) -> Verdict? {
+  claim only_gained_dots(text, old text)
+  claim every at in 0..text.chars.size {
+    text.chars[at] == (old text.chars)[at] or word.start <= at < end
+  }
+
   typed = text.glyphs[word.start..end]
   dots = find_dots(typed, entries[0])
   if entries[1..].any(entry => find_dots(typed, entry) != dots) { return :doubtful }
@@ -98,7 +126,7 @@ fn dot_word(
   for at in word.start..end {
     if not dots[at - word.start] { continue }
 
-    // A sentence's first letter gets none, and nor does one that would make markup.
+    // A sentence's first letter gets none, and nor does one that's held or would make markup.
     if not is_held { text.add_dot(at) }
     if text.chars[at] != 'i' and text.glyphs[at].language == :turkish { lacks_dot = true }
   }
@@ -129,4 +157,42 @@ fn find_dots(typed: [Glyph], entry: [Char]) -> List<Bool> {
 fn in_harmony(glyph: Glyph, follows_front_vowel: Bool) -> Char {
   if glyph.char == 'I' and follows_front_vowel { return 'i' }
   in_case(glyph.char, :lower, glyph.language)
+}
+
+// Whether all that differs is that some typed I is i and not ı, and none of those opens a tag.
+pub spec fn only_gained_dots(text: Draft, before: Draft) -> Bool {
+  text.source == before.source
+    and text.glyphs == before.glyphs
+    and (every at in 0..text.chars.size {
+      text.chars[at] == before.chars[at]
+        or (text.glyphs[at].char == 'I' and before.chars[at] == 'ı' and text.chars[at] == 'i')
+    })
+    and every at in 1..text.chars.size {
+      if text.opens_new_tag(at) { before.opens_new_tag(at) }
+    }
+}
+
+// Whether a glyph is in a shouting word that matches an entry, or in a suffix after one.
+pub spec fn is_in_match(
+  at: Int,
+  glyphs: [Glyph],
+  all_tokens: [Token],
+  is_shouting: [Bool],
+  list: WordList,
+) -> Bool {
+  is_shouting.size == all_tokens.size and any first in 0..all_tokens.size {
+    is_shouting[first]
+      and is_matched(all_tokens[first], glyphs, list)
+      and any last in first..all_tokens.size {
+        all_tokens[first].start <= at < all_tokens[last].end
+          and every index in first + 1..=last { all_tokens[index].kind is :suffix }
+      }
+  }
+}
+
+spec fn is_matched(token: Token, glyphs: [Glyph], list: WordList) -> Bool {
+  has_turkish_keyboard = glyphs.any(glyph => is_turkish_letter(glyph.char))
+  token.kind is :word
+    and token.end <= glyphs.size
+    and not entries_for(glyphs[token.start..token.end], list, has_turkish_keyboard).is_empty()
 }

@@ -91,6 +91,14 @@ pub fn Draft.undo_new_markup(edit self) -> List<Size> {
 // `&mıcro` as it is, but not `&micro`.
 pub fn Draft.add_dot(edit self, at: Size) {
   require at < @glyphs.size
+  claim @source == old @source and @glyphs == old @glyphs
+  claim @chars == old @chars
+    or (@glyphs[at].char == 'I'
+      and (old @chars)[at] == 'ı'
+      and @chars == (old @chars).with_item_at(at, 'i'))
+  claim every other in 1..@chars.size {
+    if @opens_new_tag(other) { (old self).opens_new_tag(other) }
+  }
 
   if @glyphs[at].char != 'I' or @chars[at] != 'ı' { return }
 
@@ -100,6 +108,9 @@ pub fn Draft.add_dot(edit self, at: Size) {
 
 // Only the nearest opener matters, since no name has another in it.
 fn Draft.is_in_new_markup(self, at: Size) -> Bool {
+  require at < @glyphs.size
+  claim if at > 0 and @opens_new_tag(at) { result }
+
   for opener in reverse max(at - max_reference_size, 0)..at {
     if @is_opener(opener) {
       end = @joined_end(opener)

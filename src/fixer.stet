@@ -1,6 +1,6 @@
 // The whole job, from a description's source to the fixed one.
 import json { Json }
-import ./dotting { Verdict, add_dots }
+import ./dotting { Verdict, add_dots, is_in_match, only_gained_dots }
 import ./draft { Draft, may_join_markup }
 import ./glyphs { read_glyphs }
 import ./lexicon { Lexicon }
@@ -39,12 +39,15 @@ data Calmed {
 
 fn calm_with_list(source: Str, terms: Lexicon, list: WordList) -> Calmed {
   spec plain = calm(source, terms)
-  claim result.text.source == source and result.text.glyphs == plain.text.glyphs
 
   // A list changes nothing but whether a typed I comes out as i or ı.
-  claim every at, glyph in plain.text.glyphs {
+  claim only_gained_dots(result.text, plain.text)
+  claim if list.is_empty() { result.text.chars == plain.text.chars }
+
+  // A word that matches no entry, and its suffix, are recased as with no list. So is all else.
+  claim every at in 0..plain.text.chars.size {
     result.text.chars[at] == plain.text.chars[at]
-      or (glyph.char == 'I' and plain.text.chars[at] == 'ı' and result.text.chars[at] == 'i')
+      or is_in_match(at, plain.text.glyphs, plain.tokens, plain.is_shouting, list)
   }
 
   var calmed = calm(source, terms)
