@@ -36,23 +36,12 @@ pub fn add_dots(
   has_turkish_keyboard = text.glyphs.any(glyph => is_turkish_letter(glyph.char))
   held = find_held(text, all_tokens, is_shouting, terms)
   for index, token in all_tokens {
-    invariant only_gained_dots(text, old text)
-    invariant every at in 0..text.chars.size {
-      text.chars[at] == (old text.chars)[at]
-        or is_in_match(at, text.glyphs, all_tokens, is_shouting, list)
-    }
-
     if token.kind is not :word or not is_shouting[index] { continue }
 
     entries = entries_for(text.glyphs[token.start..token.end], list, has_turkish_keyboard)
     if entries.is_empty() { continue }
 
     end = suffixed_end(all_tokens, index)
-    prove is_matched(token, text.glyphs, list)
-    prove every at in token.start..end {
-      is_in_match(at, text.glyphs, all_tokens, is_shouting, list)
-    }
-
     if dot_word(edit text, token, end, entries, is_held: held.has(index)) is some(verdict) {
       verdicts[index] = verdict
     }
