@@ -1,9 +1,7 @@
 # Notes
 
 ## Open questions
-- **What should `SİYAH-GRİ-YENİ-38-beden KALEM` give?** It breaks rule 7, even with no word list. KALEM is kept as emphasis, but a second fix reads `Siyah-gri-yeni-38-beden` as a code, by the rule for `SiYAH-38`, and so calms KALEM. `2ADET-SİYAH-MAVI-KALEM-SETI-38` changes twice too. In a sentence with such a chain, a list's dots elsewhere can bring the same fault out. Mending them takes an exception to that rule.
-- **What should `USB&MICRO` give, with `micro` in a word list?** A browser shows `&micro` as µ, and `&Micro` would let a list change more than an I. So it gives `&mıcro`, listed as `word_spelling`. `USB & MICRO` and `USB&amp;MICRO` get their dot.
-- **Do entries disagree if only their harmony does?** They're taken to. With `kol-` and `köl-`, and no Turkish letter in the description, `KOLI` is recased as with no list, and listed as `word_spelling`. So is the word of `KOL'I`.
+- **When should the chain that changes on a second fix be mended?** The owner has ruled that it's a fault, and that its first answer is the right one. `SİYAH-GRİ-YENİ-38-beden KALEM` breaks rule 7, even with no word list. KALEM is kept as emphasis, but a second fix reads `Siyah-gri-yeni-38-beden` as a code, by the rule for `SiYAH-38`, and so calms KALEM. `2ADET-SİYAH-MAVI-KALEM-SETI-38` changes twice too. In a sentence with such a chain, a list's dots elsewhere can bring the same fault out. Mending them takes an exception to that rule.
 
 ## Rules that must always hold
 1. Only the case of visible letters changes. Nothing that a buyer reads is added, lost or respelled.
@@ -67,7 +65,9 @@
 - Case is ignored in matching. A typed I fits i and ı, a typed İ or i fits only i, and ı only ı.
 - If the visible text has none of ÇĞİÖŞÜçğıöşü, then C, G, O, S and U also fit ç, ğ, ö, ş and ü. They gain no accent.
 - The matching entry with the most letters wins. If several tie and disagree on i or ı, even at a capital or in a foreign mark, the word and its suffix are recased as with no list.
+- Entries disagree even if only their harmony does. With `kol-` and `köl-`, and no Turkish letter in the description, `KOLI` is recased as with no list, and listed as `word_spelling`. So is the word of `KOL'I`.
 - Each I that's made small takes its entry's i or ı, except in a foreign mark, where it's i. A sentence's first letter never gains a dot, and nor does an I whose dot would turn text into markup.
+- A browser shows `&micro` as µ, so with `micro` in a list, `USB&MICRO` gives `USB&mıcro`, listed as `word_spelling`. `USB & MICRO` and `USB&amp;MICRO` get their dot.
 - A word gains no dot where a second fix could then lose an ordinary word or a code that's joined to it. So a shouting `KİRLI` stays `kirlı` in `beden-KİRLI-38` and `2LI-KİRLI-KALEM-38`, though `KİRLI-38` gives `kirli-38`.
 - An I in a stem's ending or in a suffix is i if the nearest vowel before it is e, i, ö or ü, and otherwise follows its mark. The stem is read as its entry spells it, and the rest as it comes out. The other vowels are a, ı, o, u, â, î and û. Harmony runs on through a second apostrophe.
 - `word_spelling` stands in place of `dotless_i`, for a word whose entries disagree or whose I couldn't gain its dot.
