@@ -1,6 +1,7 @@
 # Notes
 
 ## Open questions
+- **Should a value get capitals where it isn't shouting?** Rule 5 says no, so `Yazar: ahmet hamdi` stays as the seller typed it. So does `Yazar: ORHAN PAMUK`, whose two words are listed as emphasis.
 - **When should the chain that changes on a second fix be mended?** The owner has ruled that it's a fault, and that its first answer is the right one. `SİYAH-GRİ-YENİ-38-beden KALEM` breaks rule 7, even with no word list. KALEM is kept as emphasis, but a second fix reads `Siyah-gri-yeni-38-beden` as a code, by the rule for `SiYAH-38`, and so calms KALEM. `2ADET-SİYAH-MAVI-KALEM-SETI-38` changes twice too. In a sentence with such a chain, a list's dots elsewhere can bring the same fault out. Mending them takes an exception to that rule.
 
 ## Rules that must always hold
@@ -15,6 +16,8 @@
 9. A word with a capital after its first letter counts the same toward shouting, whether its seller typed İ or i.
 10. A word list changes nothing in a description but whether a typed I comes out as i or ı.
 11. A word that matches no entry, and its suffix, are recased and listed as with no list.
+12. A label changes nothing outside its value, in the description or in the list of uncertain words.
+13. A second fix with the same lists changes nothing in a value.
 
 ## Other rules
 **Shouting**
@@ -58,6 +61,14 @@
 - With no scheme, a host is an address only if it has WWW, if its ending is in src/addresses.stet, or if it has a path and is an IP number or ends in two letters. A word that a dot, a hyphen or an underscore joins to an address is kept with it.
 - An uncertain word's line is counted by LF, so a lone CR starts a sentence but doesn't add a line. Its column counts code points, including those of tags.
 
+**Labels and their values**
+- A label is MARKA, YAZAR, ÇEVİRMEN, YAYINEVİ or ÜRETİCİ and then a colon, with only spaces between. It may be in any case, with any I, and with C for Ç or U for Ü. It may end a hyphenated word, a code or a listed name, but not an address or a suffix.
+- Its value starts at the next word, past any punctuation, line or cell. A number, a code, a name or an address counts as a word, and so does a list's number.
+- A value runs to the end of that word's sentence, and past the full stop of an initial or a built-in abbreviation. Any letter by itself is an initial. Any other doubtful start ends it if that word gets a sentence's capital, as after `50 CM.`
+- It ends sooner at a semicolon, at (, [ or {, or just before a word that has a colon next. That word includes its suffix and its hyphenated parts, as in `E-POSTA:`, but a label stands by itself.
+- Each shouting word of a value, and each part of a hyphenated one, starts with a capital, by the rules for a sentence's first letter. "ve" and "ile" don't, with any I, and nor do letters that run on from a number, as in `6LI`.
+- Suffixes, names, abbreviations, acronyms, codes, units, addresses and letters that stay as typed come out as they do elsewhere. Uncertain words are found as elsewhere, on the new spelling.
+
 **Word lists**
 - An entry's letters may be of any alphabet. An accent that doesn't join its letter into one character, such as a second dot on an i, makes the line wrong. A file that isn't UTF-8 is unreadable.
 - A list applies only to plain words in a shouting stretch, and not to one that's wholly in foreign marks, or to its suffix. It never changes what counts as shouting, or as a name, abbreviation, unit, code, acronym or address.
@@ -66,7 +77,7 @@
 - If the visible text has none of ÇĞİÖŞÜçğıöşü, then C, G, O, S and U also fit ç, ğ, ö, ş and ü. They gain no accent.
 - The matching entry with the most letters wins. If several tie and disagree on i or ı, even at a capital or in a foreign mark, the word and its suffix are recased as with no list.
 - Entries disagree even if only their harmony does. With `kol-` and `köl-`, and no Turkish letter in the description, `KOLI` is recased as with no list, and listed as `word_spelling`. So is the word of `KOL'I`.
-- Each I that's made small takes its entry's i or ı, except in a foreign mark, where it's i. A sentence's first letter never gains a dot, and nor does an I whose dot would turn text into markup.
+- Each I that's made small takes its entry's i or ı, except in a foreign mark, where it's i. The capital of a sentence or of a value's word never gains a dot, and nor does an I whose dot would turn text into markup.
 - A browser shows `&micro` as µ, so with `micro` in a list, `USB&MICRO` gives `USB&mıcro`, listed as `word_spelling`. `USB & MICRO` and `USB&amp;MICRO` get their dot.
 - A word gains no dot where a second fix could then lose an ordinary word or a code that's joined to it. So a shouting `KİRLI` stays `kirlı` in `beden-KİRLI-38` and `2LI-KİRLI-KALEM-38`, though `KİRLI-38` gives `kirli-38`.
 - An I in a stem's ending or in a suffix is i if the nearest vowel before it is e, i, ö or ü, and otherwise follows its mark. The stem is read as its entry spells it, and the rest as it comes out. The other vowels are a, ı, o, u, â, î and û. Harmony runs on through a second apostrophe.
