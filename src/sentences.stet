@@ -8,6 +8,7 @@ import ./tokens { Token }
 pub table Place | is_start: Bool | is_certain: Bool {
   start         | true           | true
   likely_start  | true           | false
+  after_initial | true           | false
   likely_inside | false          | false
   inside        | false          | true
 }
@@ -150,7 +151,7 @@ fn Reader.closes_quote(self, at: Size) -> Bool {
 
 fn Reader.place_after_dot(self, dot: Size) -> Place {
   if not @is_attached(dot) { return :start }
-  if @is_lone_letter(dot - 1) { return :likely_start }  // It may be an initial.
+  if @is_lone_letter(dot - 1) { return :after_initial }
   if @tokens[dot - 1].kind is not :quantity(_) { return :start }
 
   quantity = @text(dot - 1)

@@ -4,6 +4,7 @@ import ./lexicon { Lexicon }
 table sign_of(place: Place) -> Str {
   :start         => "^"
   :likely_start  => "^¿"
+  :after_initial => "^¿"
   :likely_inside => "¿"
   :inside        => ""
 }

@@ -1,0 +1,76 @@
+// Finds the names that follow a label such as YAZAR: or MARKA:.
+import ./letters { is_word_char, key, key_of, key_set }
+import ./scanning { is_at, run_start }
+import ./sentences { Place }
+import ./tokens { Token }
+
+const label_words = key_set("marka yazar çevirmen cevirmen yayınevi üretici uretici")
+
+type Stage = outside | after_label | in_value
+
+// Returns whether each token is in a label's value.
+pub fn find_values(chars: [Char], all_tokens: [Token], places: [Place]) -> List<Bool> {
+  require places.size == all_tokens.size
+  claim result.size == all_tokens.size
+
+  headings = find_headings(chars, all_tokens)
+  var is_in_value = List<Bool>(), stage: Stage = :outside
+  for at, token in all_tokens {
+    if headings.has(at) {
+      stage = :outside
+    } else if stage == :after_label and not token.is_punctuation() {
+      stage = :in_value
+    } else if stage == :in_value and ends_value(chars, token, places[at]) {
+      stage = :outside
+    }
+
+    is_in_value.push(stage == :in_value)
+    if is_colon(chars, token) and at > 0 and is_label(chars, all_tokens[at - 1]) {
+      stage = :after_label
+    }
+  }
+
+  is_in_value
+}
+
+fn ends_value(chars: [Char], token: Token, place: Place) -> Bool {
+  place is :start | :likely_start
+    or (token.kind is :symbol and chars[token.start] is ';' | '(' | '[' | '{')
+}
+
+// A label may end a longer token, as in X200-MARKA.
+fn is_label(chars: [Char], token: Token) -> Bool {
+  text = chars[token.start..token.end]
+  token.kind is not :address | :suffix
+    and label_words.has(key_of(text[run_start(text, text.size, is_word_char)..]))
+}
+
+fn is_colon(chars: [Char], token: Token) -> Bool {
+  token.kind is :symbol and chars[token.start] == ':'
+}
+
+// Returns the index of the first token of each word that has a colon next.
+fn find_headings(chars: [Char], all_tokens: [Token]) -> Set<Size> {
+  var headings = Set<Size>()
+  for colon in 1..all_tokens.size {
+    last = all_tokens[colon - 1]
+    if not is_colon(chars, all_tokens[colon]) or last.is_punctuation() { continue }
+
+    start = if is_label(chars, last) { last.start } else { start_of_word(chars, last.start) }
+    headings.add(all_tokens.partition_point(token => token.end <= start))
+  }
+
+  headings
+}
+
+// A word takes in its suffixes and its hyphenated parts, as E-POSTA does.
+fn start_of_word(chars: [Char], at: Size) -> Size {
+  var start = run_start(chars, at, is_word_char)
+  while is_at(chars, start - 1, is_joiner) and is_at(chars, start - 2, is_word_char) {
+    start = run_start(chars, start - 1, is_word_char)
+  }
+
+  start
+}
+
+fn is_joiner(c: Char) -> Bool { key(c) is '-' | '\u{2010}' | '\u{2011}' | '\'' }
