@@ -115,7 +115,7 @@ fn dot_word(
   for at in word.start..end {
     if not dots[at - word.start] { continue }
 
-    // A sentence's first letter gets none, and nor does one that's held or would make markup.
+    // A capital gets none, and nor does one that's held or would make markup.
     if not is_held { text.add_dot(at) }
     if text.chars[at] != 'i' and text.glyphs[at].language == :turkish { lacks_dot = true }
   }

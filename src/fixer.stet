@@ -3,6 +3,7 @@ import json { Json }
 import ./dotting { Verdict, add_dots, is_in_match, only_gained_dots }
 import ./draft { Draft, may_join_markup }
 import ./glyphs { read_glyphs }
+import ./labels { find_capitals }
 import ./lexicon { Lexicon }
 import ./recasing { covers, is_due, may_change, recase }
 import ./review { Uncertain, list_uncertain }
@@ -26,16 +27,20 @@ pub fn fix(source: Str, terms: Lexicon, list: WordList = WordList()) -> Fixed {
   Fixed { description: calmed.text.write(), uncertain }
 }
 
-// The recased text, and what was found in it. `places` and `is_shouting` have an item for each
-// token.
+// The recased text, and what was found in it. `places`, `takes_capital` and `is_shouting` have
+// an item for each token.
 data Calmed {
   text: Draft,
   tokens: List<Token>,
   places: List<Place>,
+  takes_capital: List<Bool>,
   is_shouting: List<Bool>,
   undone: Set<Size>,
   verdicts: Map<Size, Verdict> = Map(),
-} where places.size == tokens.size, is_shouting.size == tokens.size
+}
+  where places.size == tokens.size,
+    takes_capital.size == tokens.size,
+    is_shouting.size == tokens.size
 
 fn calm_with_list(source: Str, terms: Lexicon, list: WordList) -> Calmed {
   spec plain = calm(source, terms)
@@ -60,6 +65,7 @@ fn calm(source: Str, terms: Lexicon) -> Calmed {
   claim result.text.source == source and result.text.glyphs == read_glyphs(source)
   claim result.tokens == tokenize(result.text.glyphs, terms)
   claim result.places == find_places(result.typed(), result.tokens)
+  claim result.takes_capital == find_capitals(result.typed(), result.tokens, result.places)
 
   // Addresses, model codes and whatever isn't shouting stay as typed.
   claim every index, token in result.tokens {
@@ -118,11 +124,12 @@ fn calm(source: Str, terms: Lexicon) -> Calmed {
   chars = text.glyphs.map(glyph => glyph.char)
   all_tokens = tokenize(text.glyphs, terms)
   places = find_places(chars, all_tokens)
+  takes_capital = find_capitals(chars, all_tokens, places)
   is_shouting = find_shouting(chars, all_tokens, places)
 
-  recase(edit text, all_tokens, places, is_shouting)
+  recase(edit text, all_tokens, takes_capital, is_shouting)
   undone = Set.of(text.undo_new_markup())
-  Calmed { text, tokens: all_tokens, places, is_shouting, undone }
+  Calmed { text, tokens: all_tokens, places, takes_capital, is_shouting, undone }
 }
 
 spec fn Calmed.typed(self) -> [Char] { @text.glyphs.map(glyph => glyph.char) }
@@ -138,7 +145,7 @@ spec fn Calmed.recases(self, index: Int) -> Bool {
 
   token = @tokens[index]
   token.end <= @text.chars.size and every at in token.start..token.end {
-    is_due(@text.chars[at], @text.glyphs[at], token, at, @places[index].is_start)
+    is_due(@text.chars[at], @text.glyphs[at], token, at, @takes_capital[index])
       or (@text.chars[at] == @text.glyphs[at].char
         and may_join_markup(@text.source, @text.glyphs, at))
   }

@@ -183,3 +183,14 @@ test "word_spelling lists a tie, and a capital with no dot" with scenarios {
     expect run_command("--words words.txt --json", input: input) == CommandResult { stdout }
   })
 }
+
+test "word_spelling lists a name whose capital has no dot" with scenarios {
+  with_tool(() => {
+    write_file("words.txt", "çevirmen\nismail\ndemir\n")
+    stdout = `{"description":"Cevirmen: Ismail Demir","uncertain":[`
+      + `{"typed":"ISMAIL","fixed":"Ismail","line":1,"column":11,"reasons":["word_spelling"]}]}`
+      + "\n"
+    expect run_command("--words words.txt --json", input: "CEVIRMEN: ISMAIL DEMIR")
+      == CommandResult { stdout }
+  })
+}

@@ -3,11 +3,11 @@ import unicode
 import ./draft { Draft }
 import ./glyphs { Glyph }
 import ./letters { Case, Language, in_case }
-import ./sentences { Place }
 import ./tokens { Token, are_apart }
 
-pub fn recase(edit text: Draft, all_tokens: [Token], places: [Place], is_shouting: [Bool]) {
-  require places.size == all_tokens.size, is_shouting.size == all_tokens.size
+// `takes_capital` says whether each token starts a sentence, or is a word of a name.
+pub fn recase(edit text: Draft, all_tokens: [Token], takes_capital: [Bool], is_shouting: [Bool]) {
+  require takes_capital.size == all_tokens.size, is_shouting.size == all_tokens.size
   proved require text.is_untouched() and are_apart(all_tokens, text.glyphs.size)
   claim text.source == old text.source and text.glyphs == old text.glyphs
 
@@ -22,7 +22,7 @@ pub fn recase(edit text: Draft, all_tokens: [Token], places: [Place], is_shoutin
   claim every index, token in all_tokens {
     if is_shouting[index] {
       every at in token.start..token.end {
-        is_due(text.chars[at], text.glyphs[at], token, at, places[index].is_start)
+        is_due(text.chars[at], text.glyphs[at], token, at, takes_capital[index])
       }
     }
   }
@@ -32,11 +32,11 @@ pub fn recase(edit text: Draft, all_tokens: [Token], places: [Place], is_shoutin
       if index == 0 or at >= all_tokens[index - 1].end { text.chars[at] == text.glyphs[at].char }
     }
 
-    if is_shouting[index] { recase_token(edit text, token, places[index].is_start) }
+    if is_shouting[index] { recase_token(edit text, token, takes_capital[index]) }
   }
 }
 
-fn recase_token(edit text: Draft, token: Token, starts_sentence: Bool) {
+fn recase_token(edit text: Draft, token: Token, takes_capital: Bool) {
   require token.end <= text.glyphs.size
   proved require every at in token.start..token.end { text.chars[at] == text.glyphs[at].char }
   claim text.source == old text.source and text.glyphs == old text.glyphs
@@ -45,11 +45,11 @@ fn recase_token(edit text: Draft, token: Token, starts_sentence: Bool) {
   }
 
   claim every at in token.start..token.end {
-    is_due(text.chars[at], text.glyphs[at], token, at, starts_sentence)
+    is_due(text.chars[at], text.glyphs[at], token, at, takes_capital)
   }
 
   for at in token.start..token.end {
-    is_first = starts_sentence and at == token.start
+    is_first = takes_capital and at == token.start
     language = text.glyphs[at].language
     match token.kind {
       :word => text.set_case(at, if is_first { :upper } else { :lower }, language)
@@ -82,16 +82,10 @@ pub spec fn covers(token: Token, at: Int) -> Bool { token.start <= at < token.en
 pub spec fn may_change(token: Token) -> Bool { token.kind is not :address | :code }
 
 // Whether `fixed` is what the glyph at `at` should become, in a token that's shouting.
-pub spec fn is_due(
-  fixed: Char,
-  glyph: Glyph,
-  token: Token,
-  at: Int,
-  starts_sentence: Bool,
-) -> Bool {
-  is_first = starts_sentence and at == token.start
+pub spec fn is_due(fixed: Char, glyph: Glyph, token: Token, at: Int, takes_capital: Bool) -> Bool {
+  is_first = takes_capital and at == token.start
   match token.kind {
-    // Each letter follows its own language, and only a sentence's first is a capital.
+    // Each letter follows its own language, and only the first may be a capital.
     :word => fixed == in_sentence_case(glyph, is_first)
     :suffix => fixed == in_sentence_case(glyph, false)
     :listed(:abbreviation, _) | :listed(:leading_abbreviation, _) if is_first =>
@@ -103,8 +97,8 @@ pub spec fn is_due(
   }
 }
 
-spec fn in_sentence_case(glyph: Glyph, starts_sentence: Bool) -> Char {
-  in_case(glyph.char, if starts_sentence { :upper } else { :lower }, glyph.language)
+spec fn in_sentence_case(glyph: Glyph, is_first: Bool) -> Char {
+  in_case(glyph.char, if is_first { :upper } else { :lower }, glyph.language)
 }
 
 // A letter is the proper one if it was typed so, or if putting it in that one's case can make it

@@ -1,0 +1,110 @@
+// Tries the capitals that a label's value gets, from end to end.
+import ./fixer { Fixed, fix }
+import ./lexicon { Lexicon }
+import ./word_list { WordList }
+
+const terms = Lexicon.built_in()
+
+// The entries are separated by spaces.
+fn fix_with(entries: Str, source: Str) -> Fixed {
+  var list = WordList()
+  list.add_entries(entries.replace(" ", "\n"))
+  fix(source, terms, list)
+}
+
+fn check(source: Str, expected: Str, entries: Str = "") {
+  expect fix_with(entries, source).description == expected
+  expect fix_with(entries, expected).description == expected
+}
+
+fn doubts_in(source: Str, entries: Str = "") -> Text {
+  listed = fix_with(entries, source).uncertain
+  listed.map(word => "{word.fixed}: {word.reasons.map(reason => reason.name).join(" ")}").join(", ")
+}
+
+test "each word of a name gets a capital, and nothing after its line does" {
+  check(
+    "YAZAR: AHMET HAMDİ TANPINAR\nYAYINEVİ: DERGAH YAYINLARI\nKAPAK: KARTON KAPAK\n",
+    "Yazar: Ahmet Hamdi Tanpınar\nYayınevi: Dergah Yayınları\nKapak: karton kapak\n",
+  )
+}
+
+test "a name ends at the next heading, a full stop or a semicolon" {
+  check(
+    "MARKA : YEŞİL VADİ, RENK: AÇIK MAVİ. ÜRETİCİ: KAYA VE OĞULLARI; HIZLI KARGO. "
+      + "BU MARKA ÇOK SEVİLİR\n",
+    "Marka : Yeşil Vadi, renk: açık mavi. Üretici: Kaya ve Oğulları; hızlı kargo. "
+      + "Bu marka çok sevilir\n",
+  )
+}
+
+test "a name runs past initials and abbreviations, as far as a bracket" {
+  check(
+    "YAZAR: PROF. DR. SELİM KARA, M. KEMAL YILMAZ (İKİNCİ BASKI). KARGO BİZDEN\n",
+    "Yazar: Prof. Dr. Selim Kara, M. Kemal Yılmaz (ikinci baskı). Kargo bizden\n",
+  )
+}
+
+test "a name may be in the next cell, with tags and marks in it" {
+  check(
+    "<table><tr><td><b>YA</b>ZAR:</td><td><i lang=\"en\">VIRGINIA WOOLF</i></td></tr>"
+      + "<tr><td>Çevirmen:</td><td>AYŞE KAYA-ÖZ<b>DEMİR</b></td></tr><tr><td>KONU:</td><td>MODERN ROMAN</td></tr></table>\n",
+    "<table><tr><td><b>Ya</b>zar:</td><td><i lang=\"en\">Virginia Woolf</i></td></tr>"
+      + "<tr><td>Çevirmen:</td><td>Ayşe Kaya-Öz<b>demir</b></td></tr><tr><td>Konu:</td><td>Modern roman</td></tr></table>\n",
+  )
+}
+
+test "small words, suffixes, listed names, codes and addresses keep their form" {
+  check(
+    "ÜRETİCİ: LG İLE DEDEM'İN ATÖLYESİ WWW.ORNEK.COM\nMARKA: PARLAK KILIF IPHONE SM-A52\n",
+    "Üretici: LG ile Dedem'in Atölyesi WWW.ORNEK.COM\nMarka: Parlak Kılıf iPhone SM-A52\n",
+  )
+}
+
+test "a capital follows the rules for I, and a label may have no value" {
+  check(
+    "YAZAR: iSMAiL ÇELiK YAYINEVi: IŞIK KiTAP\nMARKA:\nRENK: KOYU YEŞİL\n",
+    "Yazar: İsmail Çelik yayınevi: Işık Kitap\nMarka:\nRenk: koyu yeşil\n",
+  )
+}
+
+test "each part of a name gets a capital, unless it runs on from a number" {
+  check("MARKA: T-SHIRT, E-KİTAP/AL-VE-SAT O", "Marka: T-Shırt, E-Kitap/Al-ve-Sat O")
+  check("MARKA: 6LI KUTU 2ADET 5 KG DR.KAYA VB. ÖZ", "Marka: 6lı Kutu 2adet 5 kg Dr.Kaya vb. Öz")
+  check("YAZAR: HONORE de BALZAC VEYA ş. KAYA", "Yazar: Honore De Balzac Veya ş. Kaya")
+  check("MARKA:\nLG O", "Marka:\nLG O")
+}
+
+test "ve and ile get a capital only where a sentence starts" {
+  check("YAZAR: VE ALİ ILE CAN iLE ECE", "Yazar: ve Ali ıle Can ile Ece")
+  check("YAZAR:\nVE ALİ ILE CAN", "Yazar:\nVe Ali ile Can", entries: "ile")
+}
+
+test "a capital follows its mark, and is written as its letter was" {
+  check("YAZAR: <i lang=en>iAN IRVING</i> ıŞIK", "Yazar: <i lang=en>Ian Irving</i> Işık")
+  check("YAZAR: &uuml;MİT &Ouml;Z&Uuml;M", "Yazar: &Uuml;mit &Ouml;z&uuml;m")
+}
+
+test "a capital never makes markup" {
+  check("MARKA: KAYA <ıŞIK> VAR&NOT;", "Marka: Kaya <ışık> Var&NOt;")
+  expect doubts_in("MARKA: KAYA <ıŞIK> VAR&NOT;") == "ışık: markup, NOt: markup"
+}
+
+test "a value that isn't shouting is left alone" {
+  for source in ["Yazar: ahmet hamdi", "Yazar: ORHAN PAMUK", "YAZAR: Ahmet HAMDİ van dyke"] {
+    check(source, source)
+  }
+
+  check("Yazar: AHMET HAMDİ TANPINAR ve dostları", "Yazar: Ahmet Hamdi Tanpınar ve dostları")
+}
+
+test "a word list dots a name's small letters, and never its capitals" {
+  check("YAZAR: ALI ILHAN-IPEK'I", "Yazar: Ali Ilhan-Ipek'i", entries: "ali ilhan ipek")
+  expect doubts_in("YAZAR: ALI ILHAN IRMAK", entries: "ali ilhan ırmak") == "Ilhan: word_spelling"
+}
+
+test "uncertain words are found on the new spelling" {
+  expect doubts_in("KONU: ILHAN IRMAK") == "ılhan: dotless_i, ırmak: dotless_i"
+  expect doubts_in("YAZAR: ILHAN IRMAK") == ""
+  expect doubts_in("YAZAR: M. SELIM DSLR") == "Selım: dotless_i sentence_start, DSLR: acronym"
+}
