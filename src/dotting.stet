@@ -1,11 +1,10 @@
 // Applies a word list to a recased description. Each Turkish I that was made small is ı by then, so
 // all that's left is to add dots.
-import ./codes
+import ./chains { find_held }
 import ./draft { Draft }
 import ./glyphs { Glyph }
-import ./letters { in_case, is_word_char }
+import ./letters { in_case }
 import ./lexicon { Lexicon }
-import ./quantities { starts_counted_word }
 import ./tokens { Token, are_apart }
 import ./word_list { WordList }
 import ./words { is_turkish_letter, is_vowel }
@@ -34,7 +33,8 @@ pub fn add_dots(
   if list.is_empty() { return verdicts }
 
   has_turkish_keyboard = text.glyphs.any(glyph => is_turkish_letter(glyph.char))
-  held = find_held(text, all_tokens, is_shouting, terms)
+  dotted = text.chars.map(c => if c == 'ı' { 'i' } else { c })
+  held = find_held(dotted, all_tokens, is_shouting, terms)
   for index, token in all_tokens {
     if token.kind is not :word or not is_shouting[index] { continue }
 
@@ -48,33 +48,6 @@ pub fn add_dots(
   }
 
   verdicts
-}
-
-// An ı keeps a word out of a code, so with its dot, a second fix may read a longer chain of joined
-// parts. This returns the indexes of the tokens in each chain where that could change a case.
-fn find_held(text: Draft, all_tokens: [Token], is_shouting: [Bool], terms: Lexicon) -> Set<Size> {
-  dotted = text.chars.map(c => if c == 'ı' { 'i' } else { c })
-  var held = Set<Size>(), next = 0
-  for first, token in all_tokens {
-    if first < next or token.is_punctuation() { continue }
-
-    end = codes.joined_end(dotted, token.start, terms)
-    while next < all_tokens.size and all_tokens[next].start < end { next += 1 }
-    if not codes.is_code(dotted[token.start..end]) { continue }
-
-    // As a code, beden-kirli-38 would cost its sentence an ordinary word. And a chain that starts
-    // with a count isn't a code, so 2li-kirli-KALEM-38 would lose the one that it has.
-    loses_word = is_shouting[first..next].has(false)
-    loses_code = starts_counted_word(dotted, token.end) and all_tokens[first..next].any(part => {
-      part.kind is :code and not dotted[part.start..part.end].all(is_word_char)
-    })
-
-    if loses_word or loses_code {
-      for index in first..next { held.add(index) }
-    }
-  }
-
-  held
 }
 
 fn entries_for(word: [Glyph], list: WordList, has_turkish_keyboard: Bool) -> List<List<Char>> {

@@ -1,9 +1,9 @@
 // The whole job, from a description's source to the fixed one.
 import json { Json }
+import ./capitals { find_capitals }
 import ./dotting { Verdict, add_dots, is_in_match, only_gained_dots }
 import ./draft { Draft, may_join_markup }
 import ./glyphs { read_glyphs }
-import ./labels { find_capitals }
 import ./lexicon { Lexicon }
 import ./recasing { covers, is_due, may_change, recase }
 import ./review { Uncertain, list_uncertain }
@@ -65,7 +65,6 @@ fn calm(source: Str, terms: Lexicon) -> Calmed {
   claim result.text.source == source and result.text.glyphs == read_glyphs(source)
   claim result.tokens == tokenize(result.text.glyphs, terms)
   claim result.places == find_places(result.typed(), result.tokens)
-  claim result.takes_capital == find_capitals(result.typed(), result.tokens, result.places)
 
   // Addresses, model codes and whatever isn't shouting stay as typed.
   claim every index, token in result.tokens {
@@ -124,8 +123,8 @@ fn calm(source: Str, terms: Lexicon) -> Calmed {
   chars = text.glyphs.map(glyph => glyph.char)
   all_tokens = tokenize(text.glyphs, terms)
   places = find_places(chars, all_tokens)
-  takes_capital = find_capitals(chars, all_tokens, places)
   is_shouting = find_shouting(chars, all_tokens, places)
+  takes_capital = find_capitals(text, all_tokens, places, is_shouting, terms)
 
   recase(edit text, all_tokens, takes_capital, is_shouting)
   undone = Set.of(text.undo_new_markup())

@@ -1,33 +1,12 @@
 // Finds the names that follow a label such as YAZAR: or MARKA:.
 import ./letters { is_word_char, key, key_of, key_set }
-import ./scanning { is_at, is_inside_word, run_start }
+import ./scanning { is_at, run_start }
 import ./sentences { Place }
 import ./tokens { Token }
 
 const label_words = key_set("marka yazar çevirmen cevirmen yayınevi üretici uretici")
 
-// Turkish spelling keeps these small in a name.
-const small_words = key_set("ve ile")
-
 type Stage = outside | after_label | in_value
-
-// Returns whether each token takes a capital if it's shouting.
-pub fn find_capitals(chars: [Char], all_tokens: [Token], places: [Place]) -> List<Bool> {
-  require places.size == all_tokens.size
-  claim result.size == all_tokens.size
-
-  is_in_value = find_values(chars, all_tokens, places)
-  List.filled_by(all_tokens.size, at => {
-    places[at].is_start or (is_in_value[at] and is_name_word(chars, all_tokens[at]))
-  })
-}
-
-// The LI of 6LI is a token, but it doesn't start a word.
-fn is_name_word(chars: [Char], token: Token) -> Bool {
-  token.kind is :word
-    and not is_inside_word(chars, token.start)
-    and not small_words.has(key_of(chars[token.start..token.end]))
-}
 
 // Returns whether each token is in a label's value.
 pub fn find_values(chars: [Char], all_tokens: [Token], places: [Place]) -> List<Bool> {
