@@ -10,6 +10,7 @@ pub const text_scraps = scraps_in(
   + scraps_in("BEDEN|BEDEN: 38 |38 M| 38-40 m |M BEDEN|İP|İP |ip|IP")
   + scraps_in("5 G| G|4,5 G |3-| X |*")
   + scraps_in("SiYAH |iKi |PiL|iP|iLE |iOS |wifi |'Li")
+  + scraps_in("MARKA: |Yazar:\n|URETICI|DR. |M. |(")
 
 pub const all_scraps = text_scraps
   + scraps_in(`<|>|&|"|<b>|</b>|<p>|</p>|<br>|<i lang=en>|</i>|<A HREF=|</>|<!--|-->|<svg>`)

@@ -1,6 +1,9 @@
 // Tries the capitals that a label's value gets, from end to end.
 import ./fixer { Fixed, fix }
+import ./letters { text_of }
 import ./lexicon { Lexicon }
+import ./review { Uncertain }
+import ./scraps { all_scraps, jumble, text_scraps }
 import ./word_list { WordList }
 
 const terms = Lexicon.built_in()
@@ -118,4 +121,93 @@ test "a capital never lets a second fix lose an ordinary word or a code" {
     "Marka:\nIP-Kirlı-2adet-ırk-ıP-VE-iPEK-38-KALEM",
   )
   check("MARKA: GRİ-IRMAK-YENİ-38 2LI-IRMAK-X200", "Marka: Gri-Irmak-Yeni-38 2lı-Irmak-X200")
+}
+
+// Each piece as it's shouted, and as it should come out, written by hand.
+table Piece | shouted: Str | first: Str   | inside: Str  | as_name: Str {
+  dotless   | "IŞIK"       | "Işık"       | "ışık"       | "Işık"
+  dotted    | "iNCE"       | "İnce"       | "ince"       | "İnce"
+  tagged    | "<b>A</b>Lİ" | "<b>A</b>li" | "<b>a</b>li" | "<b>A</b>li"
+  hyphened  | "KAYA-ÖZ'ÜN" | "Kaya-öz'ün" | "kaya-öz'ün" | "Kaya-Öz'ün"
+  small     | "İLE"        | "İle"        | "ile"        | "ile"
+  titled    | "DR. ECE"    | "Dr. ece"    | "Dr. ece"    | "Dr. Ece"
+  initial   | "K. ECE"     | "K. Ece"     | "K. Ece"     | "K. Ece"
+  brand     | "IPHONE"     | "iPhone"     | "iPhone"     | "iPhone"
+  code      | "SM-A52"     | "SM-A52"     | "SM-A52"     | "SM-A52"
+  label     | "YAZAR"      | "Yazar"      | "yazar"      | "Yazar"
+}
+
+table Joint | text: Str | has_colon: Bool | ends_sentence: Bool | ends_value: Bool {
+  space     | " "       | false           | false               | false
+  comma     | ", "      | false           | false               | false
+  colon     | " : "     | true            | false               | true
+  cell      | ":<hr>"   | true            | true                | true
+  stop      | ". "      | false           | true                | true
+  line      | "<br>"    | false           | true                | true
+  semicolon | "; "      | false           | false               | true
+  bracket   | " ("      | false           | false               | true
+}
+
+test "values come out as a plain model says" (parts: List<(Piece, Joint)>) {
+  var source = "MARKA: ", expected = "Marka: ", is_first = false, is_in_value = true
+  for (piece, joint) in parts {
+    is_name = is_in_value and not joint.has_colon
+    calm = if is_name and not (is_first and piece == :small) {
+      piece.as_name
+    } else if is_first {
+      piece.first
+    } else {
+      piece.inside
+    }
+
+    source.add("{piece.shouted}{joint.text}")
+    expected.add("{calm}{joint.text}")
+    is_first = joint.ends_sentence
+    is_in_value = (piece == :label and joint.has_colon) or (is_in_value and not joint.ends_value)
+  }
+
+  check(source, expected)
+}
+
+// MARPA is read as MARKA is, but isn't a label. The value ends at the semicolon, if not before.
+test "a label changes nothing outside its value" (
+  before: List<u16>,
+  value: List<u16>,
+  after: List<u16>,
+) {
+  head = "{jumble(text_scraps, before)} MARKA:"
+  through_value = "{head} {jumble(text_scraps, value)} Z ;"
+  source = "{through_value} {jumble(all_scraps, after)}"
+  unlabeled = head.trim_suffix("KA:") + "PA:" + source[head.size..]
+  for entries in ["", "işik siyah- not-"] {
+    expect outside(source, head, through_value, entries)
+      == outside(unlabeled, head, through_value, entries)
+  }
+}
+
+// Returns the description and its uncertain words, without the label and what may be its value.
+fn outside(source: Str, head: Str, through_value: Str, entries: Str) -> (Text, List<Uncertain>) {
+  result = fix_with(entries, source)
+  printed = result.description.char_list()
+  label = head.trim_suffix("MARKA:")
+  listed = result.uncertain.filter(word => {
+    (word.line, word.column) < position_after(label)
+      or (word.line, word.column) >= position_after(through_value)
+  })
+
+  (text_of(printed[..label.char_count()] + printed[through_value.char_count()..]), listed)
+}
+
+fn position_after(text: Str) -> (Int, Int) {
+  lines = text.split('\n').list()
+  (lines.size, lines[lines.size - 1].char_count() + 1)
+}
+
+test "a second fix changes nothing in a value" (value: List<u16>) {
+  for lead in ["MARKA: ", "Marka: ", "MARKA:\n"] {
+    for entries in ["", "işik siyah- not-"] {
+      once = fix_with(entries, lead + jumble(all_scraps, value)).description
+      expect fix_with(entries, once).description == once
+    }
+  }
 }
