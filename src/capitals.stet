@@ -1,8 +1,8 @@
 // Decides which tokens start with a capital: a sentence's first, and the words of a label's value.
-import ./chains { find_held }
+import ./chains { find_entangled }
 import ./draft { Draft }
 import ./labels { find_values }
-import ./letters { in_case, key_of, key_set }
+import ./letters { key, key_of, key_set }
 import ./lexicon { Lexicon }
 import ./recasing { recase }
 import ./scanning { is_inside_word }
@@ -31,17 +31,17 @@ pub fn find_capitals(
 
     takes_capital[at] = true
     first = text.glyphs[token.start]
-    if in_case(first.char, :lower, first.language) == 'ı' { at_risk.push(at) }
+    if key(first.char) == 'i' and first.language == :turkish { at_risk.push(at) }
   }
 
   if at_risk.is_empty() { return takes_capital }
 
-  // A second fix would read beden-Irk-38 as a code, so it stays beden-ırk-38.
+  // A second fix would read beden-Irk-38 as a code, and İpek-2lı-Yeni-KALEM-38 as having none.
   var trial = copy text
   recase(edit trial, all_tokens, takes_capital, is_shouting)
-  held = find_held(trial.chars, all_tokens, is_shouting, terms)
+  entangled = find_entangled(trial.chars, all_tokens, is_shouting, terms)
   for at in at_risk {
-    if held.has(at) { takes_capital[at] = false }
+    if entangled.has(at) { takes_capital[at] = false }
   }
 
   takes_capital

@@ -120,6 +120,9 @@ test "a capital never lets a second fix lose an ordinary word or a code" {
     "MARKA:\nIP-KİRLI-2ADET-ıRK-ıP-VE-iPEK-38-KALEM",
     "Marka:\nIP-Kirlı-2adet-ırk-ıP-VE-iPEK-38-KALEM",
   )
+  check("MARKA: İPEK-2LI-YENİ-MAVI-KALEM-SETI-38", "Marka: ipek-2lı-Yeni-MAVI-KALEM-SETI-38")
+  check("MARKA:\nE-ıRK-İPEK_2LI-beden_LG İPEK-", "Marka:\nE-ırk-ipek_2lı-beden_LG İPEK-")
+  check("MARKA: İPEK-2LI-KALEM İPEK-38", "Marka: İpek-2lı-Kalem İpek-38")
   check("MARKA: GRİ-IRMAK-YENİ-38 2LI-IRMAK-X200", "Marka: Gri-Irmak-Yeni-38 2lı-Irmak-X200")
 }
 
