@@ -1,7 +1,6 @@
 // Decides which tokens start with a capital: a sentence's first, and the words of a label's value.
 import ./chains { find_entangled }
 import ./draft { Draft }
-import ./labels { find_values }
 import ./letters { key, key_of, key_set }
 import ./lexicon { Lexicon }
 import ./recasing { recase }
@@ -17,16 +16,33 @@ pub fn find_capitals(
   text: Draft,
   all_tokens: [Token],
   places: [Place],
+  is_in_value: [Bool],
   is_shouting: [Bool],
   terms: Lexicon,
 ) -> List<Bool> {
   require places.size == all_tokens.size, is_shouting.size == all_tokens.size
+  require is_in_value.size == all_tokens.size
   proved require text.is_untouched() and are_apart(all_tokens, text.glyphs.size)
-  claim result.size == all_tokens.size
+  claim are_due_capitals(result, text.chars, all_tokens, places, is_in_value)
 
-  is_in_value = find_values(text.chars, all_tokens, places)
   var takes_capital = places.map(place => place.is_start), at_risk = List<Size>()
   for at, token in all_tokens {
+    invariant takes_capital.size == all_tokens.size
+    invariant every index in at..all_tokens.size { takes_capital[index] == places[index].is_start }
+    invariant every index in 0..at {
+      is_due_capital(
+        takes_capital[index],
+        text.chars,
+        all_tokens[index],
+        places[index],
+        is_in_value[index],
+      )
+    }
+
+    invariant every index in at_risk {
+      index < at and not places[index].is_start and key(text.chars[all_tokens[index].start]) == 'i'
+    }
+
     if takes_capital[at] or not is_in_value[at] or not is_name_word(text.chars, token) { continue }
 
     takes_capital[at] = true
@@ -41,6 +57,17 @@ pub fn find_capitals(
   recase(edit trial, all_tokens, takes_capital, is_shouting)
   entangled = find_entangled(trial.chars, all_tokens, is_shouting, terms)
   for at in at_risk {
+    invariant takes_capital.size == all_tokens.size
+    invariant every index in 0..all_tokens.size {
+      is_due_capital(
+        takes_capital[index],
+        text.chars,
+        all_tokens[index],
+        places[index],
+        is_in_value[index],
+      )
+    }
+
     if entangled.has(at) { takes_capital[at] = false }
   }
 
@@ -52,4 +79,42 @@ fn is_name_word(chars: [Char], token: Token) -> Bool {
   token.kind is :word
     and not is_inside_word(chars, token.start)
     and not small_words.has(key_of(chars[token.start..token.end]))
+}
+
+pub spec fn are_due_capitals(
+  capitals: [Bool],
+  chars: [Char],
+  all_tokens: [Token],
+  places: [Place],
+  is_in_value: [Bool],
+) -> Bool {
+  capitals.size == all_tokens.size
+    and places.size == all_tokens.size
+    and is_in_value.size == all_tokens.size
+    and every at, token in all_tokens {
+      token.end <= chars.size
+        and is_due_capital(capitals[at], chars, token, places[at], is_in_value[at])
+    }
+}
+
+// A sentence's first token has a capital, and no other has unless it's a word in a value. Each of
+// those has, except ve, ile, the letters after a digit, and perhaps one that starts with an I.
+spec fn is_due_capital(
+  has_capital: Bool,
+  chars: [Char],
+  token: Token,
+  place: Place,
+  is_in_value: Bool,
+) -> Bool {
+  require token.end <= chars.size
+
+  if place.is_start or not is_in_value or token.kind is not :word {
+    return has_capital == place.is_start
+  }
+
+  if is_inside_word(chars, token.start) or small_words.has(key_of(chars[token.start..token.end])) {
+    return not has_capital
+  }
+
+  has_capital or key(chars[token.start]) == 'i'
 }

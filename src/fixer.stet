@@ -1,9 +1,10 @@
 // The whole job, from a description's source to the fixed one.
 import json { Json }
-import ./capitals { find_capitals }
+import ./capitals { are_due_capitals, find_capitals }
 import ./dotting { Verdict, add_dots, is_in_match, only_gained_dots }
 import ./draft { Draft, may_join_markup }
 import ./glyphs { read_glyphs }
+import ./labels { find_values }
 import ./lexicon { Lexicon }
 import ./recasing { covers, is_due, may_change, recase }
 import ./review { Uncertain, list_uncertain }
@@ -66,6 +67,15 @@ fn calm(source: Str, terms: Lexicon) -> Calmed {
   claim result.tokens == tokenize(result.text.glyphs, terms)
   claim result.places == find_places(result.typed(), result.tokens)
 
+  // A label changes no capital outside its value, and none but a word's inside it.
+  claim are_due_capitals(
+    result.takes_capital,
+    result.typed(),
+    result.tokens,
+    result.places,
+    find_values(result.typed(), result.tokens, result.places),
+  )
+
   // Addresses, model codes and whatever isn't shouting stay as typed.
   claim every index, token in result.tokens {
     if not may_change(token) or not result.is_shouting[index] { result.keeps(token) }
@@ -124,7 +134,8 @@ fn calm(source: Str, terms: Lexicon) -> Calmed {
   all_tokens = tokenize(text.glyphs, terms)
   places = find_places(chars, all_tokens)
   is_shouting = find_shouting(chars, all_tokens, places)
-  takes_capital = find_capitals(text, all_tokens, places, is_shouting, terms)
+  is_in_value = find_values(chars, all_tokens, places)
+  takes_capital = find_capitals(text, all_tokens, places, is_in_value, is_shouting, terms)
 
   recase(edit text, all_tokens, takes_capital, is_shouting)
   undone = Set.of(text.undo_new_markup())

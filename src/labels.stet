@@ -12,10 +12,21 @@ type Stage = outside | after_label | in_value
 pub fn find_values(chars: [Char], all_tokens: [Token], places: [Place]) -> List<Bool> {
   require places.size == all_tokens.size
   claim result.size == all_tokens.size
+  claim every at in 0..result.size {
+    if result[at] { is_in_reach(chars, all_tokens, places, at) }
+  }
 
   headings = find_headings(chars, all_tokens)
   var is_in_value = List<Bool>(), stage: Stage = :outside
   for at, token in all_tokens {
+    invariant is_in_value.size == at
+    invariant every done in 0..at {
+      if is_in_value[done] { is_in_reach(chars, all_tokens, places, done) }
+    }
+
+    invariant if stage == :after_label { follows_label(chars, all_tokens, at) }
+    invariant if stage == :in_value { at > 0 and is_in_reach(chars, all_tokens, places, at - 1) }
+
     if headings.has(at) {
       stage = :outside
     } else if stage == :after_label and not token.is_punctuation() {
@@ -74,3 +85,28 @@ fn start_of_word(chars: [Char], at: Size) -> Size {
 }
 
 fn is_joiner(c: Char) -> Bool { key(c) is '-' | '\u{2010}' | '\u{2011}' | '\'' }
+
+// Whether a label and its colon come before the token at `at`, with only punctuation between.
+spec fn follows_label(chars: [Char], all_tokens: [Token], at: Int) -> Bool {
+  at <= all_tokens.size and any colon in 1..at {
+    all_tokens[colon - 1].end <= chars.size
+      and all_tokens[colon].start < chars.size
+      and is_label(chars, all_tokens[colon - 1])
+      and is_colon(chars, all_tokens[colon])
+      and every between in colon + 1..at { all_tokens[between].is_punctuation() }
+  }
+}
+
+// Whether a label's next word is at `at`, or runs on to it with no new sentence, semicolon or
+// opening bracket.
+spec fn is_in_reach(chars: [Char], all_tokens: [Token], places: [Place], at: Int) -> Bool {
+  at < all_tokens.size and at < places.size and any first in 0..=at {
+    follows_label(chars, all_tokens, first)
+      and not all_tokens[first].is_punctuation()
+      and every next in first + 1..=at {
+        (not places[next].is_start or places[next] == :after_initial)
+          and not (all_tokens[next].kind is :symbol
+            and chars.get(all_tokens[next].start) is some(';') | some('(') | some('[') | some('{'))
+      }
+  }
+}

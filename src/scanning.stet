@@ -16,6 +16,9 @@ pub fn run_end(chars: [Char], start: Size, passes: fn(Char) -> Bool) -> Size {
 
 // Returns where a run of characters that pass the test starts.
 pub fn run_start(chars: [Char], end: Size, passes: fn(Char) -> Bool) -> Size {
+  require end <= chars.size
+  claim result <= end
+
   var start = end
   while start > 0 and passes(chars[start - 1]) { start -= 1 }
   start
