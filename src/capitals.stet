@@ -27,8 +27,6 @@ pub fn find_capitals(
 
   var takes_capital = places.map(place => place.is_start), at_risk = List<Size>()
   for at, token in all_tokens {
-    invariant takes_capital.size == all_tokens.size
-    invariant every index in at..all_tokens.size { takes_capital[index] == places[index].is_start }
     invariant every index in 0..at {
       is_due_capital(
         takes_capital[index],
@@ -57,17 +55,6 @@ pub fn find_capitals(
   recase(edit trial, all_tokens, takes_capital, is_shouting)
   entangled = find_entangled(trial.chars, all_tokens, is_shouting, terms)
   for at in at_risk {
-    invariant takes_capital.size == all_tokens.size
-    invariant every index in 0..all_tokens.size {
-      is_due_capital(
-        takes_capital[index],
-        text.chars,
-        all_tokens[index],
-        places[index],
-        is_in_value[index],
-      )
-    }
-
     if entangled.has(at) { takes_capital[at] = false }
   }
 

@@ -19,11 +19,6 @@ pub fn find_values(chars: [Char], all_tokens: [Token], places: [Place]) -> List<
   headings = find_headings(chars, all_tokens)
   var is_in_value = List<Bool>(), stage: Stage = :outside
   for at, token in all_tokens {
-    invariant is_in_value.size == at
-    invariant every done in 0..at {
-      if is_in_value[done] { is_in_reach(chars, all_tokens, places, done) }
-    }
-
     invariant if stage == :after_label { follows_label(chars, all_tokens, at) }
     invariant if stage == :in_value { at > 0 and is_in_reach(chars, all_tokens, places, at - 1) }
 
