@@ -35,3 +35,15 @@ do
   repeat "$piece" 300000 > in
   timeout 60 "$PROGRAM" --words words --json in > out || { echo "failed on many of '$piece'"; exit 1; }
 done
+
+# Many labels, and then one value that runs on to the end.
+repeat '<p>YAZAR: DR. İSMAİL <b>IR</b>MAK-ÖZ, RENK: MAVİ</p>' 50000 > in
+repeat '<p>Yazar: Dr. İsmail <b>Ir</b>mak-Öz, renk: mavi</p>' 50000 > expected
+timeout 60 "$PROGRAM" in > out 2> err
+cmp expected out
+
+for piece in 'IRMAK ' 'İPEK-' 'M. ' 'MARKA:' ':' '- ' "ÖZ'Ü-" 'E-POSTA:' 'mavi-GRİ-IRMAK-YENİ-38-' '2LI-İPEK_'
+do
+  { printf 'MARKA: '; repeat "$piece" 100000; printf 'SON:'; } > in
+  timeout 60 "$PROGRAM" --json in > out || { echo "failed on a value of many '$piece'"; exit 1; }
+done
