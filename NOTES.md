@@ -66,7 +66,7 @@
 - Its value starts at the next word, past any punctuation, line or cell. A number, a code, a name or an address counts as a word, and so does a list's number.
 - A value runs to the end of that word's sentence, and past the full stop of an initial or a built-in abbreviation. Any letter by itself is an initial. Any other doubtful start ends it if that word gets a sentence's capital, as after `50 CM.`
 - It ends sooner at a semicolon, at (, [ or {, or just before a word that has a colon next. That word includes its suffix and its hyphenated parts, as in `E-POSTA:`, but a label stands by itself.
-- Each shouting word of a value, and each part of a hyphenated one, starts with a capital, by the rules for a sentence's first letter. "ve" and "ile" don't, with any I, and nor do letters that run on from a number, as in `6LI`.
+- Each shouting word of a value, and each part of a hyphenated one, starts with a capital, by the rules for a sentence's first letter. "ve" and "ile" don't, with any I, and nor do letters that run on from a number, as in `6LI`, or a suffix whose apostrophe follows ®, ™, ©, +, ) or a double quote, as in `LYCRA®'NIN`.
 - A word keeps its first ı or i small where a second fix could otherwise lose an ordinary word or a code that's joined to it. So a shouting `IRMAK` stays `ırmak` in `beden-GRİ-IRMAK-YENİ-38`, and `İPEK` stays `ipek` in `İPEK-2LI-YENİ-KALEM-38`.
 - Suffixes, names, abbreviations, acronyms, codes, units, addresses and letters that stay as typed come out as they do elsewhere. Uncertain words are found as elsewhere, on the new spelling.
 

@@ -4,7 +4,7 @@ import ./draft { Draft }
 import ./letters { key, key_of, key_set }
 import ./lexicon { Lexicon }
 import ./recasing { recase }
-import ./scanning { is_inside_word }
+import ./scanning { is_at, is_inside_word }
 import ./sentences { Place }
 import ./tokens { Token, are_apart }
 
@@ -61,11 +61,17 @@ pub fn find_capitals(
   takes_capital
 }
 
-// The LI of 6LI is a token, but it doesn't start a word.
 fn is_name_word(chars: [Char], token: Token) -> Bool {
   token.kind is :word
-    and not is_inside_word(chars, token.start)
+    and not continues_word(chars, token.start)
     and not small_words.has(key_of(chars[token.start..token.end]))
+}
+
+// The LI of 6LI and the NIN of LYCRA®'NIN are tokens, but they don't start a word.
+fn continues_word(chars: [Char], at: Size) -> Bool {
+  is_inside_word(chars, at)
+    or (is_at(chars, at - 1, c => key(c) == '\'')
+      and is_at(chars, at - 2, c => c is '®' | '™' | '©' | '+' | ')' | '"' | '”' | '»'))
 }
 
 pub spec fn are_due_capitals(
@@ -85,7 +91,7 @@ pub spec fn are_due_capitals(
 }
 
 // A sentence's first token has a capital, and no other has unless it's a word in a value. Each of
-// those has, except ve, ile, the letters after a digit, and perhaps one that starts with an I.
+// those has, except ve, ile, letters that continue a word, and perhaps one that starts with an I.
 spec fn is_due_capital(
   has_capital: Bool,
   chars: [Char],
@@ -99,7 +105,7 @@ spec fn is_due_capital(
     return has_capital == place.is_start
   }
 
-  if is_inside_word(chars, token.start) or small_words.has(key_of(chars[token.start..token.end])) {
+  if continues_word(chars, token.start) or small_words.has(key_of(chars[token.start..token.end])) {
     return not has_capital
   }
 

@@ -78,6 +78,11 @@ test "each part of a name gets a capital, unless it runs on from a number" {
   check("MARKA:\nLG O", "Marka:\nLG O")
 }
 
+test "a suffix stays small after a trademark sign or a closing quote, and a quoted name doesn't" {
+  check(`MARKA: LYCRA®'NIN "KAYA"’SI, ÖZ+'ÜN`, `Marka: Lycra®'nın "Kaya"’sı, Öz+'ün`)
+  check("MARKA:'KAYA' 'ÖZ'", "Marka:'Kaya' 'Öz'")
+}
+
 test "ve and ile get a capital only where a sentence starts" {
   check("YAZAR: VE ALİ ILE CAN iLE ECE", "Yazar: ve Ali ıle Can ile Ece")
   check("YAZAR:\nVE ALİ ILE CAN", "Yazar:\nVe Ali ile Can", entries: "ile")
