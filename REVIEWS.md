@@ -56,3 +56,67 @@ These follow README.md or NOTES.md, but could hurt. The wrong words aren't liste
 - **A postal address is recased.** `CUMHURİYET MAH GÜL SOK NO 5` gives `Cumhuriyet mAh gül sok no 5`.
 - **Plain text and BBCode are read as HTML.** Nothing after the `<` of `BEDEN S<M OLANLAR İÇİN. KARGO BEDAVA` is fixed. `[SIZE=3]` becomes `[sıze=3]`, listed as `dotless_i`.
 - **Smaller ones:** `55'LED TV` gives `55'led TV`, `İP KAMERA` gives `İp kamera`, and `2 - 5 G DESTEĞİ` gives `2 - 5 g desteği`.
+
+## 2027-01-08, at f78c643
+This is the same program, and I looked where the review above didn't. I tried about 280 hand-written listings: numbered lists, ordinals, abbreviations that are also words, slashes, odd marks and hidden text, and `--names` and `--words` files. These found nothing:
+- 100,000 random lines with both kinds of list, each fixed twice, and written again with combining accents, references, `&nbsp;`, invisible characters and curly apostrophes;
+- the line, column and fixed form of their 52,000 uncertain words;
+- wrong options, lists that are missing, not UTF-8 or saved with a BOM and CRLF, and a list of 500,000 names.
+
+### Bugs, worst first
+None of the wrong words below is listed as uncertain. `\n` is a newline.
+
+1. **An ordinary sentence is recased between two dots that have no space after them.**
+   - Input: `Kutuda SETUP.EXE, README.TXT ve sürücü var.` and `Bu ürün TS.EN.ISO 9001 belgelidir.`
+   - Right: unchanged, since SPEC.md leaves ordinary sentences alone. `Kutuda KILAVUZ.PDF ve SETUP.EXE var.` is.
+   - Got: `Kutuda SETUP.Exe, readme.TXT ve sürücü var.` and `Bu ürün TS.En.ISO 9001 belgelidir.`
+2. **Turkish loses its ı inside a `lang` that names no language,** such as the `X-NONE` that Word pastes, or `und`.
+   - Input: `<span lang=X-NONE>KIRMIZI IŞIKLI AYAKKABI</span>`
+   - Right: `Kırmızı ışıklı ayakkabı`, as with `lang=""`. SPEC.md excepts only phrases that are marked as foreign.
+   - Got: `Kirmizi işikli ayakkabi`.
+3. **A numbered item gets no capital if it starts with a word such as EL, CİLT, GÜN or KALİTE.**
+   - Input: `1. SU GEÇİRMEZ\n2. EL YAPIMI\n3. CİLT DOSTU\n4. GÜN BOYU KONFOR`
+   - Right: `3. Cilt dostu` and `4. Gün boyu konfor`. Each starts a line and carries on the count.
+   - Got: `1. Su geçirmez\n2. El yapımı\n3. cilt dostu\n4. gün boyu konfor`. Only EL, which is right, is listed.
+4. **A short word or a name stays in capitals if a hyphen or a slash joins it to a number.**
+   - Input: `1-PAMUKLU\n2-ÜTÜ İSTEMEZ\n3-ÇİN MALI`, `KILIF IPHONE 13 PRO/14 PRO İÇİN` and `MANKEN ÖLÇÜSÜ: BOY-170 BEL-60`
+   - Right: `2-Ütü`, `3-Çin` and `13 Pro/14 Pro`, as they come out with spaces, since Çin and Pro are built-in names. `BOY-170` should at least be listed as `code`, as `BASEN-90` is.
+   - Got: `1-Pamuklu\n2-ÜTÜ istemez\n3-ÇİN malı`, `Kılıf iPhone 13 PRO/14 Pro için` and `Manken ölçüsü: BOY-170 BEL-60`.
+5. **A fibre's code after a percentage is turned into a unit.**
+   - Input: `KUMAŞ: %80 PA %20 ELASTAN`
+   - Right: `%80 PA`. That's polyamide, and a percentage can't be in pascals.
+   - Got: `Kumaş: %80 Pa %20 elastan`.
+6. **A sentence that ends in AV or NO runs into the next, and that word gains a capital.**
+   - Input: `KEYİFLİ BİR AV. ÜCRETSİZ KARGO.` and `ÇİZME 42 NO. KUTUSU YOK.`
+   - Right: `bir av. Ücretsiz` and `Kutusu`, or at least a listing as `sentence_start`, as after `TEL.` The words mean a hunt and a shoe size here.
+   - Got: `Keyifli bir Av. ücretsiz kargo.` and `Çizme 42 No. kutusu yok.`
+7. **An ordinal's dot ends the sentence if the number has three digits, or if YY. follows.**
+   - Input: `CUMHURİYET 100. YIL KUPASI`, `YAYINEVİ: 100. YIL ÜNİVERSİTESİ` and `OSMANLI 19. YY. GÜMÜŞ TEPSİ`
+   - Right: `100. yıl kupası`, as `50. YIL` gives `50. yıl`. `Üniversitesi`, since the value's sentence hasn't ended. And `19. yy.`, which is its built-in form.
+   - Got: `Cumhuriyet 100. Yıl kupası`, `Yayınevi: 100. Yıl üniversitesi` and `Osmanlı 19. Yy. gümüş tepsi`.
+8. **Some common bullets don't start an item within a line:** √, », ⦁ and a picture that's an inline `<svg>`.
+   - Input: `√ SU GEÇİRMEZ √ HIZLI KARGO`
+   - Right: `√ Hızlı kargo`, as with a repeated dash or an `<img>`. SPEC.md finds sentence starts through improvised bullets.
+   - Got: `√ Su geçirmez √ hızlı kargo`.
+9. **A built-in abbreviation overrides a name from `--names` at the end of a sentence.**
+   - Input: `MODELİ NIKE AIR MAX. ÜCRETSİZ KARGO`, with `Max` in the list
+   - Right: `Max.`, as before a comma. README.md says that your names override the built-in ones.
+   - Got: `Modeli Nike AIR max. ücretsiz kargo`. AIR and ÜCRETSİZ are listed, but not MAX.
+10. **A built-in unit stays in capitals after a slash,** as in a fabric's or a paper's weight.
+    - Input: `KUMAŞ 180 GR/M2`, or with `M²`
+    - Right: `180 gr/m2`, since SPEC.md gives units their proper form.
+    - Got: `Kumaş 180 gr/M2`.
+11. **A suffix gets a capital after a sentence's first number, or after a curly ‘ in a value.**
+    - Input: `2-Lİ SET`, `2.Sİ BEDAVA` and `YAZAR: ALİ‘NİN OĞLU`
+    - Right: `2-li`, `2.si` and `Ali‘nin`. They're endings, and `ÜRÜN 2-Lİ SET` gives `2-li`.
+    - Got: `2-Li set`, `2.Si bedava` and `Yazar: Ali‘Nin Oğlu`.
+
+### For the owner to decide
+These follow README.md or NOTES.md, but could hurt. The wrong words aren't listed unless that's said.
+- **A wrong foreign mark spoils all the Turkish in it, with no warning.** Templates often have `<html lang="en">`, and Word pastes `lang="EN-US"`. Both give `Kirmizi işikli ayakkabi`, though its ş shows that it's Turkish.
+- **Stock codes, coupons and placeholders that are made of words are recased.** `ÜRÜN KODU: 10-KAYA-XL` gives `10-kaya-XL`, `SKU: ABCD-EFGH` gives `abcd-efgh`, and `{{PRODUCT_NAME}}` gives `{{product_name}}`.
+- **An ordinary sentence is recased between two emoji, or in one word of three parts.** `Ürünü ❤️ ÇOK ❤️ seveceksiniz.` gives `Çok`, and `Bu cihaz PLUG-AND-PLAY çalışır.` gives `plug-and-play`.
+- **A name is missed if it's typed a little differently.** `KİTAP TÜRKÇEDİR` gives `türkçedir`, though that suffix takes no apostrophe, and `TÜRKİYEʼDE` with U+02BC gives `türkiyeʼde`. With `Dr. Oetker` listed, `DR.OETKER` gives `Dr.oetker`.
+- **Of two listed names that differ only in a dot, the later one always wins.** With `Sıla` and then `Sila`, `SILA` gives `Sila`.
+- **Roman numerals above XII can get an ı.** `XIX` gives `xıx` and `XIV` gives `xıv`, listed as `dotless_i`.
+- **Smaller ones:** `BMW 730LI` gives `730lı`, `500 ML ℮ ŞİŞEDE` gives `℮ Şişede`, and with the starter list, `DIJITALDIR` gives `dijitaldır`.
