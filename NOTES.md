@@ -1,7 +1,6 @@
 # Notes
 
 ## Open questions
-- **Should a value get capitals where it isn't shouting?** Rule 5 says no, so `Yazar: ahmet hamdi` stays as the seller typed it. So does `Yazar: ORHAN PAMUK`, whose two words are listed as emphasis.
 - **When should the chain that changes on a second fix be mended?** The owner has ruled that it's a fault, and that its first answer is the right one. `SİYAH-GRİ-YENİ-38-beden KALEM` breaks rule 7, even with no word list. KALEM is kept as emphasis, but a second fix reads `Siyah-gri-yeni-38-beden` as a code, by the rule for `SiYAH-38`, and so calms KALEM. `2ADET-SİYAH-MAVI-KALEM-SETI-38` changes twice too. In a sentence with such a chain, a list's dots or a name's capitals elsewhere can bring the same fault out. Such a chain in a label's value, as in `MARKA: 2ADET-SİYAH-MAVI-KALEM-SETI-38`, changes twice there too, and so breaks rule 13. Mending them takes an exception to that rule.
 
 ## Rules that must always hold
@@ -67,6 +66,7 @@
 - A value runs to the end of that word's sentence, and past the full stop of an initial or a built-in abbreviation. Any letter by itself is an initial. Any other doubtful start ends it if that word gets a sentence's capital, as after `50 CM.`
 - It ends sooner at a semicolon, at (, [ or {, or just before a word that has a colon next. That word includes its suffix and its hyphenated parts, as in `E-POSTA:`, but a label stands by itself.
 - Each shouting word of a value, and each part of a hyphenated one, starts with a capital, by the rules for a sentence's first letter. "ve" and "ile" don't, with any I, and nor do letters that run on from a number, as in `6LI`, or a suffix whose apostrophe follows ®, ™, ©, +, ) or a double quote, as in `LYCRA®'NIN`.
+- A value that isn't shouting stays as typed, as `Yazar: ahmet hamdi` does. So does `Yazar: ORHAN PAMUK`, whose two words are listed as emphasis.
 - A word keeps its first ı or i small where a second fix could otherwise lose an ordinary word or a code that's joined to it. So a shouting `IRMAK` stays `ırmak` in `beden-GRİ-IRMAK-YENİ-38`, and `İPEK` stays `ipek` in `İPEK-2LI-YENİ-KALEM-38`.
 - Suffixes, names, abbreviations, acronyms, codes, units, addresses and letters that stay as typed come out as they do elsewhere. Uncertain words are found as elsewhere, on the new spelling.
 
