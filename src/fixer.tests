@@ -203,3 +203,20 @@ test "any other G after a space is grams" {
       uncertain: [],
     }
 }
+
+test "brands that a small connective parts aren't in a row" {
+  source = "Bu ürün ZARA, MANGO ve KOTON bedenleriyle uyumludur."
+  result = fix(source, Lexicon.built_in())
+  expect result.description == source
+  expect result.uncertain == [
+    Uncertain { typed: "ZARA", fixed: "ZARA", line: 1, column: 9, reasons: [:emphasis] },
+    Uncertain { typed: "MANGO", fixed: "MANGO", line: 1, column: 15, reasons: [:emphasis] },
+    Uncertain { typed: "KOTON", fixed: "KOTON", line: 1, column: 24, reasons: [:emphasis] },
+  ]
+}
+
+test "three in a row reach past a connective, and so do two where that's enough" {
+  expect fixed("Bu ürün ÇOK KALİTELİ KUMAŞ ve RAHAT KESİM ile gelir.\nŞIK ve RAHAT")
+    == "Bu ürün çok kaliteli kumaş ve rahat kesim ile gelir.\nŞık ve rahat"
+  expect fixed("ŞIK ve RAHAT: KALEM hediye") == "Şık ve rahat: KALEM hediye"
+}
