@@ -226,6 +226,15 @@ spec fn has_ordinary_word(chars: [Char], stretch: [Token]) -> Bool {
   any token in stretch { is_ordinary_word(token, typed(token, chars)) }
 }
 
+// A word, a name or an abbreviation that isn't in capitals.
+spec fn parts_row(token: Token, text: [Char]) -> Bool {
+  token.kind is :word | :listed(_, _) and token.kind is not :listed(:unit, _) and looks_small(text)
+}
+
+spec fn is_row(chars: [Char], stretch: [Token]) -> Bool {
+  not any token in stretch { parts_row(token, typed(token, chars)) }
+}
+
 spec fn loud_words(chars: [Char], stretch: [Token]) -> Int {
   stretch.count(token => is_loud_word(token, typed(token, chars)))
 }
@@ -234,9 +243,13 @@ spec fn loud_words(chars: [Char], stretch: [Token]) -> Int {
 pub spec fn is_ordinary_sentence(chars: [Char], sentence: [Token]) -> Bool {
   has_ordinary_word(chars, sentence) and every end in 0..=sentence.size {
     every start in 0..=end {
-      is_heading = start == 0 and end < sentence.size and typed(sentence[end], chars) == [':']
-      has_ordinary_word(chars, sentence[start..end])
-        or loud_words(chars, sentence[start..end]) < if is_heading { 2 } else { 3 }
+      stretch = sentence[start..end]
+      is_heading = start == 0
+        and end < sentence.size
+        and typed(sentence[end], chars) == [':']
+        and not has_ordinary_word(chars, stretch)
+      (not is_row(chars, stretch) or loud_words(chars, stretch) < 3)
+        and (not is_heading or loud_words(chars, stretch) < 2)
     }
   }
 }
