@@ -22,6 +22,7 @@
 **Shouting**
 - Each sentence is judged by itself. Small letters in its units, codes and addresses don't make it mixed-case.
 - In a mixed-case sentence, three capital words in a row are shouting, and one or two are emphasis. Names, codes and acronyms don't count toward the three, and one of the three must have at least four letters.
+- A connective, an abbreviation or a listed name that isn't in capitals parts a row, as in `ZARA, MANGO ve KOTON`, but a suffix doesn't. A stretch that has a row of three reaches past them, to the nearest ordinary words.
 - Two capital words are enough in a heading before a colon, or in a sentence whose only small words are names, abbreviations or connectives such as "ve".
 - A word, a suffix or a name is in capitals if it has a capital after its first letter, and no small letters but ç, ğ, ı, i, ö, ş, ü and ß, as GüZEL, SiYAH and iOS do. At a sentence's start, a word's i becomes İ, or I in a foreign mark.
 - A suffix is judged apart from its word, so the `'i` of `IPHONE'i` is small, as `'ü` would be.

@@ -21,7 +21,8 @@ table Voice          | is_capital_word: Bool | has_small_letters: Bool {
   long_capital_word  | true                  | false
   short_capital_word | true                  | false
   capital_term       | false                 | false  // a name, a unit, a suffix or a doubtful code
-  small_term         | false                 | true   // a name, a suffix or a connective
+  small_term         | false                 | true   // a name, an abbreviation or a connective
+  small_suffix       | false                 | true
   ordinary_word      | false                 | true
   colon              | false                 | false
   silent             | false                 | false
@@ -67,7 +68,8 @@ fn voice_of(token: Token, text: [Char]) -> Voice {
     // These may really be shouted words, and only a shouting token's doubt is listed.
     :code | :address if token.doubt is not none and is_in_capitals(text) => :capital_term
     :listed(:unit, _) => :silent
-    :suffix | :listed(_, _) if has_small_letters => :small_term
+    :listed(_, _) if has_small_letters => :small_term
+    :suffix if has_small_letters => :small_suffix
     :symbol if text == [':'] => :colon
     else => :silent
   }
@@ -154,7 +156,7 @@ fn mark_sentence(voices: [Voice], edit is_shouting: [Bool]) {
     invariant if sounds_ordinary(voices) { is_shouting == old is_shouting }
 
     if end < voices.size and voices[end] != :ordinary_word { continue }
-    if is_loud_stretch(voices[start..end]) { mark(edit is_shouting[start..end]) }
+    if has_loud_row(voices[start..end]) { mark(edit is_shouting[start..end]) }
     start = end + 1
   }
 }
@@ -168,8 +170,31 @@ fn is_loud_heading(voices: [Voice]) -> Bool {
   not voices.has(:ordinary_word) and capital_words(voices) >= min_heading_words
 }
 
+// A small term parts a row, as in ZARA, MANGO ve KOTON, but doesn't end a stretch that has one.
+fn has_loud_row(voices: [Voice]) -> Bool {
+  claim if result {
+    any end in 0..=voices.size {
+      any start in 0..=end {
+        not voices[start..end].has(:small_term) and capital_words(voices[start..end]) >= 3
+      }
+    }
+  }
+
+  var start = 0
+  for end in 0..=voices.size {
+    invariant start <= end
+      and every at in start..min(end, voices.size) { voices[at] != :small_term }
+
+    if end < voices.size and voices[end] != :small_term { continue }
+    if is_loud_row(voices[start..end]) { return true }
+    start = end + 1
+  }
+
+  false
+}
+
 // A row of short words may be a list of acronyms.
-fn is_loud_stretch(voices: [Voice]) -> Bool {
+fn is_loud_row(voices: [Voice]) -> Bool {
   capital_words(voices) >= min_stretch_words and voices.has(:long_capital_word)
 }
 

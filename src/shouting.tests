@@ -52,3 +52,17 @@ test "a longer stretch or a heading shouts inside a mixed sentence" {
 test "a doubtful full stop doesn't cut an ordinary sentence in two" {
   check("Bunu tasarlayan M. ALİ. Boyu 50 cm. CİVARI")
 }
+
+test "a small connective, abbreviation or name parts a row, and nothing else does" {
+  for term in ["ve", "Veya", "vb.", "Dr.", "Samsung", "iPhone", "usb"] {
+    check("Bu OPPO REALME {term} TECNO, ZARA {term} MANGO için")
+    check("Bu [ZARA {term} OPPO REALME TECNO {term} MANGO] için")
+    check("[OPPO {term} TECNO]")
+  }
+
+  for other in [" VB.", " SAMSUNG", " iOS", "'nin", " 5 gr", " (cm)", " x200", " example.com"] {
+    check("Bu [OPPO REALME{other} TECNO] için")
+  }
+
+  check("Bu PET POM SAN ve NAYLON için")
+}

@@ -5,15 +5,18 @@ part of shouting
 spec fn sounds_ordinary(voices: [Voice]) -> Bool {
   voices.has(:ordinary_word) and every end in 0..=voices.size {
     every start in 0..=end {
+      stretch = voices[start..end]
       is_heading = start == 0 and end < voices.size and voices[end] == :colon
-      voices[start..end].has(:ordinary_word)
-        or voices[start..end].count(voice => voice.is_capital_word) < if is_heading { 2 } else { 3 }
+      stretch.has(:ordinary_word)
+        or ((stretch.has(:small_term) or stretch.count(voice => voice.is_capital_word) < 3)
+          and (not is_heading or stretch.count(voice => voice.is_capital_word) < 2))
     }
   }
 }
 
 spec fn is_voice_of(voice: Voice, token: Token, text: [Char]) -> Bool {
   (voice == :ordinary_word) == is_ordinary_word(token, text)
+    and (voice is :ordinary_word | :small_term) == parts_row(token, text)
     and voice.is_capital_word == is_loud_word(token, text)
     and (not voice.has_small_letters or is_small_word(token, text))
     and (voice != :colon or text == [':'])
@@ -29,6 +32,7 @@ proof fn counts_agree(chars: [Char], stretch: [Token], voices: [Voice]) {
   require are_voices_of(voices, chars, stretch)
   claim voices.count(voice => voice.is_capital_word) == loud_words(chars, stretch)
   claim voices.has(:ordinary_word) == has_ordinary_word(chars, stretch)
+  claim (voices.has(:ordinary_word) or voices.has(:small_term)) != is_row(chars, stretch)
 }
 
 proof fn rules_agree(chars: [Char], sentence: [Token], voices: [Voice]) {
@@ -44,6 +48,8 @@ proof fn rules_agree(chars: [Char], sentence: [Token], voices: [Voice]) {
       voices[start..end].count(voice => voice.is_capital_word)
           == loud_words(chars, sentence[start..end])
         and voices[start..end].has(:ordinary_word) == has_ordinary_word(chars, sentence[start..end])
+        and (voices[start..end].has(:ordinary_word) or voices[start..end].has(:small_term))
+          != is_row(chars, sentence[start..end])
     }
   } by {
     counts_agree(chars, sentence[start..end], voices[start..end])
