@@ -220,3 +220,12 @@ test "three in a row reach past a connective, and so do two where that's enough"
     == "Bu ürün çok kaliteli kumaş ve rahat kesim ile gelir.\nŞık ve rahat"
   expect fixed("ŞIK ve RAHAT: KALEM hediye") == "Şık ve rahat: KALEM hediye"
 }
+
+test "the X-NONE that Word pastes isn't a foreign mark" {
+  expect fixed(
+    `<p><span lang=X-NONE>KIRMIZI IŞIKLI AYAKKABI</span></p><p lang="und">ILIK SU</p>`
+      + `<p lang=en>SLIM <span lang="x-none">FIT</span></p>`
+  )
+    == `<p><span lang=X-NONE>Kırmızı ışıklı ayakkabı</span></p><p lang="und">Ilık su</p>`
+      + `<p lang=en>Slim <span lang="x-none">fit</span></p>`
+}
