@@ -117,6 +117,21 @@ test "a tag between any two scraps makes no difference" (pieces: List<(u16, Bool
   expect fixed(formatted).replace("<b>", "").replace("</b>", "") == fixed(plain)
 }
 
+test "a lang that names no language changes nothing, whatever marks are around it" (
+  outer: Mark,
+  inner: Mark,
+  choices: List<u16>,
+) {
+  text = "IŞIK {jumble(text_scraps, choices)} {inner.open}KIŞ{inner.close}! ILIK SU"
+  for other in ["", " xml:lang=en", " xml:lang=tr"] {
+    expected = fixed("{outer.open}<span{other}>{text}")
+    for code in ["x-none", "X-None", "und", "UND", "zxx", "Mul", "und-Latn", `" zxx "`, `""`] {
+      mark = " lang={code}"
+      expect fixed("{outer.open}<span{mark}{other}>{text}").replace(mark, "") == expected
+    }
+  }
+}
+
 test "codes and addresses stay exact, whatever is around them" (
   before: List<u16>,
   after: List<u16>,
