@@ -17,6 +17,7 @@
 11. A word that matches no entry, and its suffix, are recased and listed as with no list.
 12. A label changes nothing outside its value, in the description or in the list of uncertain words.
 13. A second fix with the same lists changes nothing in a value.
+14. A `lang` that names no language changes nothing in how its text is recased.
 
 ## Other rules
 **Shouting**
@@ -39,7 +40,8 @@
 - A capital word after a doubtful full stop, as in "M. ALİ", is judged with the sentence before it.
 
 **Words**
-- A mark only chooses between the two pairs of I. Azerbaijani counts as Turkish, and `lang=""` isn't a mark.
+- A mark only chooses between the two pairs of I. Azerbaijani counts as Turkish.
+- A `lang` that names no language isn't a mark, and doesn't hide an `xml:lang` beside it. That's an empty one, `x-none`, or `und`, `zxx` or `mul` with or without subtags, in any case.
 - A listed name has its listed form in any mark, even at the start of a sentence. A suffix after its apostrophe follows the mark.
 - An apostrophe after a number starts a suffix, and is never an inch mark: `55'LED TV` gives `55'led TV`.
 - A listed name may start with punctuation, as .NET does, but isn't found where that touches the word before.

@@ -61,11 +61,18 @@ fn is_hidden(tag: html.Tag) -> Bool {
   style.is_displayed == false or style.is_invisible
 }
 
-// Azerbaijani has the same two pairs of I as Turkish.
 fn marked_language(tag: html.Tag) -> Language? {
-  code = (try (tag.get("lang") else tag.get("xml:lang"))).trim().lower_ascii()
+  language_named(tag.get("lang") else "") else language_named(tag.get("xml:lang") else "")
+}
+
+// Some codes name no language, as Word's x-none doesn't. Azerbaijani has the same two pairs of I as
+// Turkish.
+fn language_named(value: Str) -> Language? {
+  code = value.trim().lower_ascii()
+  if code == "x-none" { return none }
+
   match code.cut_in(subtag_separators).0 {
-    "" => none
+    "" | "und" | "zxx" | "mul" => none
     "tr" | "tur" | "az" | "aze" => :turkish
     else => :foreign
   }
