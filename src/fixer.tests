@@ -229,3 +229,12 @@ test "the X-NONE that Word pastes isn't a foreign mark" {
     == `<p><span lang=X-NONE>Kırmızı ışıklı ayakkabı</span></p><p lang="und">Ilık su</p>`
       + `<p lang=en>Slim <span lang="x-none">fit</span></p>`
 }
+
+test "an e-mail address with an & stays exact" {
+  expect fixed(
+    "<p>BİZE YAZIN: AR&GE@FIRMA.COM</p><p>ADRES: AR&amp;GE@FIRMA.COM</p>"
+      + "<p>SATIŞ &amp; DESTEK@FIRMA.COM</p>"
+  )
+    == "<p>Bize yazın: AR&GE@FIRMA.COM</p><p>Adres: AR&amp;GE@FIRMA.COM</p>"
+      + "<p>Satış &amp; DESTEK@FIRMA.COM</p>"
+}
