@@ -168,6 +168,21 @@ test "an address stays exact, whatever punctuation joins it to its neighbors" (
   for (start, address) in spans { expect printed[start..].starts_with(address.char_list()) }
 }
 
+test "an e-mail address stays exact, whatever joins the parts before its @" (
+  before: List<u16>,
+  parts: List<(u8, u8)>,
+) {
+  names = ["SATIS", "GE", "İLETİŞİM", "7", "IPHONE", "<b>EKIP</b>"]
+  joints = [".", "-", "_", "+", "%", "'", "&", "&amp;", "&#38;"]
+  var address = "AR"
+  for (joint, name) in parts {
+    address.add(joints[Int(joint) % joints.size] + names[Int(name) % names.size])
+  }
+
+  expect fixed("{jumble(text_scraps, before)}\n\nBİZE YAZIN: {address}@FIRMA.COM&HEMEN ALIN")
+    .ends_with("Bize yazın: {address}@FIRMA.COM&hemen alın")
+}
+
 test "each kind of bare host stays exact, with each kind of path" (number: (u8, u8, u8, u8)) {
   endings = "COM COM.TR NET ORG IST AE BG CA CH CN CY DE ES FR GE IR IT KZ NL PL RO RU UA UK US"
   hosts = endings.words().map(ending => "BUTIK.{ending}")
