@@ -59,7 +59,7 @@
 - For that G, a range has a dash, as in 3-5 G. With spaces around the dash it has to go up, so `3 - 5 G` is grams and `IPHONE 13 - 5 G` is kept. An X or a * is a times sign only after a number, or a number and one word, as in `10 ADET X 5 G`. An X that ends a word or a code isn't one, and nor is a * after a word and a space.
 - A list's number is read as the start of such a range: `2 - 5 G DESTEĞİ` gives grams, unlisted. `2- 5 G` and `2) 5 G` are kept and listed.
 - A unit of bits or bytes that has a small letter, such as Gb or GiB, stays as typed. So does an unlisted unit with µ or Ω, such as MΩ.
-- Addresses are web and e-mail ones, and @handles. A postal address stays exact only inside `<address>`.
+- Addresses are web and e-mail ones, and @handles. An & inside the part before an @ belongs to the address, however it's written. A postal address stays exact only inside `<address>`.
 - With no scheme, a host is an address only if it has WWW, if its ending is in src/addresses.stet, or if it has a path and is an IP number or ends in two letters. A word that a dot, a hyphen or an underscore joins to an address is kept with it.
 - An uncertain word's line is counted by LF, so a lone CR starts a sentence but doesn't add a line. Its column counts code points, including those of tags.
 

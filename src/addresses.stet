@@ -49,7 +49,7 @@ pub fn find_addresses(chars: [Char]) -> List<Address> {
 fn candidate_end(chars: [Char], start: Size) -> Size {
   for at in start + 1..chars.size {
     if (chars[at] == '.' and chars.get(at + 1) == '.') or starts_scheme(chars, at) { return at }
-    if not (is_word_char(chars[at]) or chars[at] is '.' | '-' | '_' | '+' | '%' | '@' | '\'') {
+    if not (is_label_char(chars[at]) or chars[at] is '.' | '+' | '%' | '&' | '@' | '\'') {
       return at
     }
   }
