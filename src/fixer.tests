@@ -238,3 +238,19 @@ test "an e-mail address with an & stays exact" {
     == "<p>Bize yazın: AR&GE@FIRMA.COM</p><p>Adres: AR&amp;GE@FIRMA.COM</p>"
       + "<p>Satış &amp; DESTEK@FIRMA.COM</p>"
 }
+
+test "a dot inside a file's or a standard's name doesn't cut an ordinary sentence" {
+  for source in [
+    "Kutuda SETUP.EXE, README.TXT ve sürücü var.",
+    "Bu ürün TS.EN.ISO 9001 belgelidir.",
+    "ÜRÜN GÜZEL.KARGO bizden.",
+  ] {
+    expect fixed(source) == source
+  }
+}
+
+test "a dot with no space still starts a sentence in a shouting stretch, or before a small word" {
+  expect fixed("ÜRÜN GÜZELDİR.KARGO BEDAVA.İADE KOLAY.\nÜRÜN GÜZEL.Kargo bizden.")
+    == "Ürün güzeldir.Kargo bedava.İade kolay.\nÜrün güzel.Kargo bizden."
+  expect fixed("YAZAR: ALİ KAYA.KARGO BEDAVA") == "Yazar: Ali Kaya.Kargo bedava"
+}
