@@ -73,6 +73,35 @@ test "an ordinary sentence is left alone between two that shout" (parts: List<(W
   expect fixed("YENİ GELDİ! {ordinary}. HEMEN ALIN") == "Yeni geldi! {ordinary}. Hemen alın"
 }
 
+// What a dot may join, as it's shouted and as it comes out after that dot.
+table Dotted | shouted: Str | first: Str   | has_word: Bool {
+  long       | "KILAVUZ"    | "Kılavuz"    | true
+  short      | "EN"         | "En"         | true
+  suffixed   | "İZMİR'DE"   | "İzmir'de"   | false
+  with_i     | "SiYAH'IN"   | "Siyah'ın"   | true
+  tagged     | "<b>EX</b>E" | "<b>Ex</b>e" | true
+  brand      | "IPHONE"     | "iPhone"     | false
+  acronym    | "TXT"        | "TXT"        | false
+}
+
+fn joined(parts: [Dotted]) -> Text { "SETUP" + parts.map(part => ".{part.shouted}").join("") }
+
+test "whatever dots join counts as one word, so two are emphasis and three shout" (
+  first: List<Dotted>,
+  second: List<Dotted>,
+) {
+  ordinary = "Kutuda {joined(first)}, {joined(second)} ve sürücü var."
+  expect fixed(ordinary) == ordinary
+
+  calm = [first, second].map(parts => "setup" + parts.map(part => ".{part.first}").join(""))
+  expect fixed("Kutuda {joined(first)}, {joined(second)} KABLO var.")
+    == "Kutuda {calm[0]}, {calm[1]} kablo var."
+
+  // Names and acronyms still don't count by themselves.
+  source = "Kutuda ŞARJ KABLOSU USB{second.map(part => ".{part.shouted}").join("")} var."
+  expect (fixed(source) == source) == not second.any(part => part.has_word)
+}
+
 // What a browser reads: the exact markup, and the text apart from its case.
 fn apart_from_case(source: Str) -> Text {
   var tokenizer = html.tokenizer(source), start = 0, seen = ""
