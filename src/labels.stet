@@ -40,7 +40,7 @@ pub fn find_values(chars: [Char], all_tokens: [Token], places: [Place]) -> List<
 }
 
 fn ends_value(chars: [Char], token: Token, place: Place) -> Bool {
-  place is :start | :likely_start
+  place is :start | :joined_start | :likely_start
     or (token.kind is :symbol and chars[token.start] is ';' | '(' | '[' | '{')
 }
 

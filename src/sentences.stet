@@ -1,4 +1,4 @@
-// Finds where sentences start. It never looks at case, since shouting has none to go by.
+// Finds where sentences start. That never depends on case, since shouting has none to go by.
 import unicode
 import ./codes { is_small_number, is_whole_percentage }
 import ./letters { is_letter, key_of, key_set, text_of }
@@ -7,6 +7,7 @@ import ./tokens { Token }
 // Where a token is in its sentence.
 pub table Place | is_start: Bool | is_certain: Bool {
   start         | true           | true
+  joined_start  | true           | true  // its dot may instead be inside a name
   likely_start  | true           | false
   after_initial | true           | false
   likely_inside | false          | false
@@ -88,6 +89,7 @@ fn Reader.read_word(edit self, at: Size) -> Place {
   }
 
   if not @next_place.is_certain and unit_suffixes.has(key_of(@text(at))) { @next_place = :inside }
+  if @next_place == :start and @tokens[at].join != :apart { @next_place = :joined_start }
 
   may_end = @text(at).last() == '.' and @tokens[at].kind is not :listed(:leading_abbreviation, _)
   replace(edit @next_place, if may_end { :likely_inside } else { :inside })

@@ -3,6 +3,7 @@ import ./lexicon { Lexicon }
 
 table sign_of(place: Place) -> Str {
   :start         => "^"
+  :joined_start  => "^"
   :likely_start  => "^¿"
   :after_initial => "^¿"
   :likely_inside => "¿"

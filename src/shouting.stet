@@ -16,16 +16,20 @@ const min_heading_words = 2
 // Turkish spelling keeps these small even in a heading.
 const connectives = key_set("ve ile veya ya da de")
 
-// What a token's case says about its sentence.
-table Voice          | is_capital_word: Bool | has_small_letters: Bool {
-  long_capital_word  | true                  | false
-  short_capital_word | true                  | false
-  capital_term       | false                 | false  // a name, a unit, a suffix or a doubtful code
-  small_term         | false                 | true   // a name, an abbreviation or a connective
-  small_suffix       | false                 | true
-  ordinary_word      | false                 | true
-  colon              | false                 | false
-  silent             | false                 | false
+// What a token's case says about its sentence. A dot joins a joined word to an earlier capital one.
+// A capital term is a name, a unit, a suffix or a doubtful code, and a small one is a name, an
+// abbreviation or a connective.
+table Voice          | is_capital_word: Bool | has_small_letters: Bool | counts_in_row: Bool {
+  long_capital_word  | true                  | false                   | true
+  short_capital_word | true                  | false                   | true
+  long_joined_word   | true                  | false                   | false
+  short_joined_word  | true                  | false                   | false
+  capital_term       | false                 | false                   | false
+  small_term         | false                 | true                    | false
+  small_suffix       | false                 | true                    | false
+  ordinary_word      | false                 | true                    | false
+  colon              | false                 | false                   | false
+  silent             | false                 | false                   | false
 }
 
 // Software that only knows ASCII leaves some letters small, as in GüZEL, and sellers type i for İ.
@@ -58,7 +62,12 @@ fn voice_of(token: Token, text: [Char]) -> Voice {
   claim is_voice_of(result, token, text)
 
   if is_capital_word(token, text) {
-    return if looks_like_long_word(text) { :long_capital_word } else { :short_capital_word }
+    is_long = looks_like_long_word(text)
+    if token.join == :to_word {
+      return if is_long { :long_joined_word } else { :short_joined_word }
+    }
+
+    return if is_long { :long_capital_word } else { :short_capital_word }
   }
 
   has_small_letters = text.any(unicode.is_lower)
@@ -75,8 +84,8 @@ fn voice_of(token: Token, text: [Char]) -> Voice {
   }
 }
 
-// Returns whether each token is in a shouting stretch. Only a certain start parts two sentences
-// here, so that a wrong guess can't cut a capital word out of an ordinary sentence.
+// Returns whether each token is in a shouting stretch. Only a certain start that isn't joined parts
+// two sentences here, so that a wrong guess can't cut a capital word out of an ordinary sentence.
 pub fn find_shouting(chars: [Char], all_tokens: [Token], places: [Place]) -> List<Bool> {
   proved require places.size == all_tokens.size and are_apart(all_tokens, chars.size)
   claim result.size == all_tokens.size
@@ -172,10 +181,11 @@ fn is_loud_heading(voices: [Voice]) -> Bool {
 
 // A small term parts a row, as in ZARA, MANGO ve KOTON, but doesn't end a stretch that has one.
 fn has_loud_row(voices: [Voice]) -> Bool {
+  claim if result { capital_words(voices) >= 3 }
   claim if result {
     any end in 0..=voices.size {
       any start in 0..=end {
-        not voices[start..end].has(:small_term) and capital_words(voices[start..end]) >= 3
+        not voices[start..end].has(:small_term) and words_in_row(voices[start..end]) >= 3
       }
     }
   }
@@ -186,6 +196,7 @@ fn has_loud_row(voices: [Voice]) -> Bool {
       and every at in start..min(end, voices.size) { voices[at] != :small_term }
 
     if end < voices.size and voices[end] != :small_term { continue }
+    proof only_capital_words_count(voices[start..end])
     if is_loud_row(voices[start..end]) { return true }
     start = end + 1
   }
@@ -195,9 +206,11 @@ fn has_loud_row(voices: [Voice]) -> Bool {
 
 // A row of short words may be a list of acronyms.
 fn is_loud_row(voices: [Voice]) -> Bool {
-  capital_words(voices) >= min_stretch_words and voices.has(:long_capital_word)
+  words_in_row(voices) >= min_stretch_words
+    and voices.any(voice => voice is :long_capital_word | :long_joined_word)
 }
 
+fn words_in_row(voices: [Voice]) -> Int { voices.count(voice => voice.counts_in_row) }
 fn capital_words(voices: [Voice]) -> Int { voices.count(voice => voice.is_capital_word) }
 
 fn mark(edit is_shouting: [Bool]) {
@@ -264,6 +277,11 @@ spec fn loud_words(chars: [Char], stretch: [Token]) -> Int {
   stretch.count(token => is_loud_word(token, typed(token, chars)))
 }
 
+// Those that dots join count as one.
+spec fn separate_loud_words(chars: [Char], stretch: [Token]) -> Int {
+  stretch.count(token => is_loud_word(token, typed(token, chars)) and token.join != :to_word)
+}
+
 // It has an ordinary word, never three capital words in a row, and no heading of two.
 pub spec fn is_ordinary_sentence(chars: [Char], sentence: [Token]) -> Bool {
   has_ordinary_word(chars, sentence) and every end in 0..=sentence.size {
@@ -273,7 +291,7 @@ pub spec fn is_ordinary_sentence(chars: [Char], sentence: [Token]) -> Bool {
         and end < sentence.size
         and typed(sentence[end], chars) == [':']
         and not has_ordinary_word(chars, stretch)
-      (not is_row(chars, stretch) or loud_words(chars, stretch) < 3)
+      (not is_row(chars, stretch) or separate_loud_words(chars, stretch) < 3)
         and (not is_heading or loud_words(chars, stretch) < 2)
     }
   }

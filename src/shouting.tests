@@ -66,3 +66,14 @@ test "a small connective, abbreviation or name parts a row, and nothing else doe
 
   check("Bu PET POM SAN ve NAYLON için")
 }
+
+test "a dot parts two sentences unless it touches a word or a name in capitals on both sides" {
+  check("[ÜRÜN GÜZEL.] KARGO bizden. [ÜRÜN GÜZEL .]KARGO bizden. [ÜRÜN GÜZEL...]KARGO bizden")
+  check("[ÜRÜN GÜZEL.]O bizden. [KILIF SM-A52.]KARGO bizden. [YENİ ÜRÜN Sony.]KARGO bizden")
+  check("KALEM.DR.KAYA ÇOK güzel")
+}
+
+test "words that a dot joins still count as two, where two are enough" {
+  check("[ŞIK.][RAHAT ve iPhone]")
+  check("[RENK.][DESEN]: mavi")
+}

@@ -3,6 +3,7 @@ import ./addresses { find_addresses }
 import ./codes
 import ./doubts { Doubt }
 import ./glyphs { Glyph }
+import ./joins { Join, join_at_dots }
 import ./letters { Language, is_letter, is_word_char, key, key_of, key_set }
 import ./lexicon { Lexicon, Match, Role }
 import ./quantities { has_unit, is_percentage_or_count, quantity_at, starts_counted_word }
@@ -21,7 +22,8 @@ pub type Kind =
   | block_break
 
 // The glyphs at `start..end`. The gaps between tokens are white space.
-pub data Token { kind: Kind, start: Size, end: Size, doubt: Doubt? = none } where start < end
+pub data Token { kind: Kind, start: Size, end: Size, doubt: Doubt? = none, join: Join = :apart }
+  where start < end
 
 pub fn Token.is_punctuation(self) -> Bool { @kind is :symbol | :line_break | :block_break }
 
@@ -49,6 +51,7 @@ pub fn tokenize(visible: [Glyph], terms: Lexicon) -> List<Token> {
   }
 
   Prose { chars, visible, terms, units }.add_tokens(edit tokens, done)
+  join_at_dots(chars, edit tokens)
   tokens
 }
 

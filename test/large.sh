@@ -10,7 +10,7 @@ repeat '<p>Işıklı <b>sil</b>gi, 5 gr. <i lang=en>slim</i> SM-A52!</p>' 50000 
 timeout 60 "$PROGRAM" in > out 2> err
 cmp expected out
 
-for piece in 'I' 'AB-' 'A.' '1,' '1X' '1X ' '3LU-' '&' 'A@' ' ' 'SLIM ' '<b>A</i>' '<div><i lang=en>' \
+for piece in 'I' 'AB-' 'A.' 'KALEM.' "ÖZ'Ü." '1,' '1X' '1X ' '3LU-' '&' 'A@' ' ' 'SLIM ' '<b>A</i>' '<div><i lang=en>' \
   '1 M ' '1 M-' '1 - ' 'BAL 100,' '%100-' 'A+' 'A&' 'A.COM+' '@+' 'BAL 100 X ' '<div><li></li>' '<div><td></td>' \
   '5 G/' '1 - 5 G ' '1 A X 5 G'
 do

@@ -1,0 +1,47 @@
+// Finds the dots that may be inside a name, as in SETUP.EXE and TS.EN.ISO.
+import ./letters { is_letter }
+import ./shouting { is_capital_word, is_in_capitals }
+import ./tokens { Token, are_apart }
+
+// What a dot with no space joins a token to. Only words and names in capitals are joined.
+pub type Join =
+  | apart
+  | to_names  // none of those before it counts as a capital word
+  | to_word
+
+pub fn join_at_dots(chars: [Char], edit all_tokens: [Token]) {
+  proved require are_apart(all_tokens, chars.size)
+  claim are_apart(all_tokens, chars.size)
+
+  for at in 1..all_tokens.size {
+    invariant are_apart(all_tokens, chars.size)
+
+    if chars.get(all_tokens[at].start - 1) == '.' {
+      all_tokens[at].join = join_after_dot(chars, all_tokens, at)
+    }
+  }
+}
+
+fn join_after_dot(chars: [Char], all_tokens: [Token], at: Size) -> Join {
+  // An abbreviation's token holds its own dot.
+  end = if all_tokens[at - 1].is_punctuation() { at - 1 } else { at }
+  start = all_tokens[..end].find_last_where(token => token.kind is not :suffix) else return :apart
+  is_joined = all_tokens[end - 1].end + 1 >= all_tokens[at].start
+    and all_tokens[start..end].all(token => can_join(chars, token))
+    and can_join(chars, all_tokens[at])
+  if not is_joined { return :apart }
+
+  left = all_tokens[start]
+  has_word = left.join == :to_word or is_capital_word(left, chars[left.start..left.end])
+  if has_word { :to_word } else { :to_names }
+}
+
+fn can_join(chars: [Char], token: Token) -> Bool {
+  text = chars[token.start..token.end]
+  text.size > 1 and is_in_capitals(text) and match token.kind {
+    :word | :suffix => true
+    :listed(role, _) => role != :unit
+    :code => text.all(is_letter)
+    else => false
+  }
+}
