@@ -254,3 +254,23 @@ test "a dot with no space still starts a sentence in a shouting stretch, or befo
     == "Ürün güzeldir.Kargo bedava.İade kolay.\nÜrün güzel.Kargo bizden."
   expect fixed("YAZAR: ALİ KAYA.KARGO BEDAVA") == "Yazar: Ali Kaya.Kargo bedava"
 }
+
+test "a chain of words and a number changes only once" {
+  for (source, once) in [
+    ("SİYAH-GRİ-YENİ-38-beden KALEM", "Siyah-gri-yeni-38-beden KALEM"),
+    ("2ADET-SİYAH-MAVI-KALEM-SETI-38", "2adet-siyah-MAVI-KALEM-SETI-38"),
+    ("MARKA: 2ADET-SİYAH-MAVI-KALEM-SETI-38", "Marka: 2adet-Siyah-MAVI-KALEM-SETI-38"),
+  ] {
+    expect fixed(source) == once
+    expect fixed(once) == once
+  }
+}
+
+test "a small i among capitals doesn't make a code into a word" {
+  expect fix("SiYAH-38 KALEM", Lexicon.built_in()) == Fixed {
+    description: "SiYAH-38 kalem",
+    uncertain: [
+      Uncertain { typed: "SiYAH-38", fixed: "SiYAH-38", line: 1, column: 1, reasons: [:code] },
+    ],
+  }
+}
