@@ -1,0 +1,55 @@
+// Tries long chains of joined parts, where a change of case is likeliest to change a reading.
+import ./fixer { fix }
+import ./glyphs { read_glyphs }
+import ./lexicon { Lexicon }
+import ./scraps { jumble, scraps_in }
+import ./sentences { find_places }
+import ./tokens { tokenize }
+import ./word_list { WordList }
+
+const chain_parts = scraps_in("SİYAH|GRİ|İPEK|MAVI|IRMAK|KİRLI|ıRK|SiYAH|KALEM|ÇOK|PİL|İP|İLE|VE|A")
+  + scraps_in("beden|mavi|Mini|ve|VB.|1|2|38|500|5 KG|2ADET|2LI|2SİYAH|1,5KİLO|2WİFİ|X200|SM")
+  + scraps_in("PHİLİPS|FRANSIZ|WİFİ|ıban|usb|PRO|KOZA-MİNİ|koza-colın|PHİLİPS HUE|MARKA:")
+
+const chain_joints = scraps_in("-|-|-|-|-|-|-|_|/|.| | |. |) |: |\n")
+
+fn with_names() -> Lexicon {
+  var lexicon = Lexicon.built_in()
+  lexicon.add_names("Koza-MiNi\nKoza-COLIN\nPhilips HUE")
+  lexicon
+}
+
+const terms = with_names()
+
+fn chained(pieces: [(u16, u16)]) -> Text {
+  pieces
+    .map(((part, joint)) => jumble(chain_parts, [part]) + jumble(chain_joints, [joint]))
+    .join("")
+}
+
+// Returns where each token is, and whether it starts a sentence and how surely.
+fn reading_of(source: Str) -> List<(Int, Int, Bool, Bool)> {
+  visible = read_glyphs(source)
+  all_tokens = tokenize(visible, terms)
+  var reading = List<(Int, Int, Bool, Bool)>()
+  for at, place in find_places(visible.map(glyph => glyph.char), all_tokens) {
+    reading.push((all_tokens[at].start, all_tokens[at].end, place.is_start, place.is_certain))
+  }
+
+  reading
+}
+
+test "a second fix finds the same words and sentences in a chain, and changes nothing" (
+  pieces: List<(u16, u16)>,
+) {
+  var list = WordList()
+  list.add_entries("kirli\nmavi\nirmak")
+  for lead in ["", "MARKA: ", "1) ÇOK GÜZEL ÜRÜN ", "<i lang=en>"] {
+    source = "{lead}{chained(pieces)}beden KALEM"
+    for words in [WordList(), list] {
+      once = fix(source, terms, words).description
+      expect fix(once, terms, words).description == once
+      expect reading_of(once) == reading_of(source)
+    }
+  }
+}
