@@ -1,7 +1,7 @@
 # Notes
 
 ## Open questions
-- **When should the chain that changes on a second fix be mended?** The owner has ruled that it's a fault, and that its first answer is the right one. `SİYAH-GRİ-YENİ-38-beden KALEM` breaks rule 7, even with no word list. KALEM is kept as emphasis, but a second fix reads `Siyah-gri-yeni-38-beden` as a code, by the rule for `SiYAH-38`, and so calms KALEM. `2ADET-SİYAH-MAVI-KALEM-SETI-38` changes twice too. In a sentence with such a chain, a list's dots or a name's capitals elsewhere can bring the same fault out. Such a chain in a label's value, as in `MARKA: 2ADET-SİYAH-MAVI-KALEM-SETI-38`, changes twice there too, and so breaks rule 13. Mending them takes an exception to that rule.
+None.
 
 ## Rules that must always hold
 1. Only the case of visible letters changes. Nothing that a buyer reads is added, lost or respelled.
@@ -10,7 +10,7 @@
 4. Each letter follows the language of its innermost mark that's still open: I becomes ı in Turkish, unless a word list makes it i, and always i elsewhere.
 5. An ordinary mixed-case sentence is left alone.
 6. Formatting in the middle of a word or a sentence makes no difference to its case.
-7. Fixing a description a second time with the same lists changes nothing.
+7. Fixing a description a second time with the same lists changes nothing, with no exception.
 8. A percentage or a count never changes the case of the word beside it by having more digits.
 9. A word with a capital after its first letter counts the same toward shouting, whether its seller typed İ or i.
 10. A word list changes nothing in a description but whether a typed I comes out as i or ı.
@@ -52,6 +52,9 @@
 - A letter only takes its usual other case, even in a listed name. So Σ always becomes σ, and never the final ς.
 - İP, İp and ip are a common word, even beside a model's number. A code such as İP68 or İP-68 stays as typed.
 - A small i doesn't show that a code is a word, as İ does. So `SiYAH-38` is kept and listed as a code, as `BEDEN-38` is, while `SİYAH-38` is a word and a number.
+- A code that a fix could have made of joined words, such as `Mini-X200` or `iPhone-13`, stays as typed, but is read in pieces as `MİNİ-X200` is. So a full stop after its number is doubtful, and only a piece can be listed. With two small words or names, as in `Gri-38-beden`, its words count as ordinary ones.
+- The I of a name that's listed in capitals never shows that it's a word, so `HDMİ-2` and `ıban-2` are codes.
+- A chain that starts with a count holds no code until after a word with an I or a Turkish letter: `2ADET-MAVI-KALEM-38` gives `2adet-mavı-KALEM-38`.
 - A short unknown word beside a number of three or more digits is kept as part of a model code, as in 9103 YE, unless the number has a unit or is a percentage or a count. The unit may be spelled out, as GRAM is, or be a currency sign, and may follow a range or dimensions such as 300X250.
 - A percentage has a % touching it on either side. A count has the word ADET next, in any case, with nothing but spaces between. Either may have dots or commas, or be a range such as 100-150. A range never loses digits, so `EOS 250-2 ADET` keeps its code.
 - An M after a number and a space is a size if the next word begins with BEDEN, or if the word before the number does, with or without a colon. That word may be in any case, and is on the same line with no other punctuation between. The number may be a range: 38-40, 38 - 40 or 38/40. A size stays as typed and isn't listed, even in `BEDEN: 38 M/S`.

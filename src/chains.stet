@@ -26,9 +26,10 @@ pub fn find_held(
     // As a code, beden-kirli-38 would cost its sentence an ordinary word. And a chain that starts
     // with a count isn't a code, so 2li-kirli-KALEM-38 would lose the one that it has.
     loses_word = is_shouting[first..next].has(false)
-    loses_code = starts_counted_word(fixed, token.end) and all_tokens[first..next].any(part => {
-      part.kind is :code and not fixed[part.start..part.end].all(is_word_char)
-    })
+    loses_code = starts_counted_word(fixed, token.end, terms, :as_typed)
+      and all_tokens[first..next].any(part => {
+        part.kind is :code and not fixed[part.start..part.end].all(is_word_char)
+      })
 
     if loses_word or loses_code {
       for index in first..next { held.add(index) }

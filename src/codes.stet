@@ -1,34 +1,89 @@
 // Finds model codes, which have both letters and digits, and may be in several joined parts.
-import ./letters { is_letter, is_word_char }
+import unicode
+import ./letters { is_letter, is_word_char, key }
 import ./lexicon { Lexicon }
-import ./scanning { run_end }
-import ./words { looks_like_long_word, looks_like_word, looks_turkish }
+import ./scanning { is_at, run_end }
+import ./shouting { is_in_capitals }
+import ./words { has_i, is_turkish_letter, looks_like_long_word, looks_like_word }
 
-// Returns the end of the joined parts that begin at `start`, which `is_code` can then judge.
-pub fn joined_end(chars: [Char], start: Size, terms: Lexicon) -> Size {
-  var part_start = start, end = run_end(chars, start, is_word_char)
-  while chars.get(end) is some(joiner) {
-    part = chars[part_start..end]
-    next = chars[end + 1..run_end(chars, end + 1, is_word_char)]
-    is_list_item = part_start == start
-      and (is_small_number(part) or is_whole_percentage(chars, start, end))
+// An İ or an ı shows that a part is a word, but a fix may leave only an i or an I there. To read a
+// text as calmed is to allow for that.
+pub type Reading = as_typed | as_calmed
+
+// A run of letters and digits. If it's in a listed term, `form` has that term's from here on.
+type Part { start: Size, end: Size, form: List<Char> }
+
+// Returns the end of the joined parts that begin at `start`, which `is_code` can then judge. If
+// they begin with a count, as 2ADET-KALEM-38 does, they hold no code.
+pub fn joined_end(
+  chars: [Char],
+  start: Size,
+  terms: Lexicon,
+  reading: Reading = :as_typed,
+  is_counted: Bool = false,
+) -> Size {
+  first_end = run_end(chars, start, is_word_char)
+  if not is_joiner_at(chars, first_end) { return first_end }
+
+  var left = part_at(chars, start, terms)
+  while is_joiner_at(chars, left.end) {
+    right = left.next(chars, terms)
+    (text, next) = (left.text(chars), right.text(chars))
+    is_list_item = left.start == start
+      and (is_small_number(text) or is_whole_percentage(chars, start, left.end))
       and (looks_like_word(next) or terms.is_dotted_word(next))
-    if next.is_empty() or is_list_item or not joins(part, joiner, next) { break }
 
-    part_start = end + 1
-    end = part_start + next.size
+    // Its I may become ı, and then a second fix would stop here.
+    ends_count = is_counted and has_i(text) and looks_like_word(text)
+    if is_list_item or ends_count or not joins(chars, left, right, reading) { break }
+
+    left = right
   }
 
-  end
+  left.end
 }
 
-fn joins(left: [Char], joiner: Char, right: [Char]) -> Bool {
-  match joiner {
-    '-' | '\u{2011}' | '_' => not looks_turkish(left) and not looks_turkish(right)
-    '/' => not looks_like_word(left) and not looks_like_word(right)
-    '.' => not looks_like_word(left) and right.any(c => c.is_digit())
-    else => false
+fn is_joiner_at(chars: [Char], at: Size) -> Bool {
+  is_at(chars, at, c => c is '-' | '\u{2011}' | '_' | '/' | '.')
+    and is_at(chars, at + 1, is_word_char)
+}
+
+fn part_at(chars: [Char], start: Size, terms: Lexicon) -> Part {
+  Part { start, end: run_end(chars, start, is_word_char), form: terms.form_at(chars, start) }
+}
+
+fn Part.next(self, chars: [Char], terms: Lexicon) -> Part {
+  start = @end + 1
+  if @start + @form.size <= start { return part_at(chars, start, terms) }
+  Part { start, end: run_end(chars, start, is_word_char), form: @form[start - @start..] }
+}
+
+fn Part.text(self, chars: [Char]) -> [Char] { chars[@start..@end] }
+
+fn joins(chars: [Char], left: Part, right: Part, reading: Reading) -> Bool {
+  (text, next) = (left.text(chars), right.text(chars))
+  match chars[left.end] {
+    '/' => not looks_like_word(text) and not looks_like_word(next)
+    '.' => not looks_like_word(text) and next.any(c => c.is_digit())
+    else =>
+      not looks_turkish(text, left.form, reading) and not looks_turkish(next, right.form, reading)
   }
+}
+
+// Whether it's a word with a letter that no maker would put in a code. `form` starts with its
+// listed form, if it has one. What passes as typed has to pass as calmed, however it's then
+// recased.
+pub fn looks_turkish(part: [Char], form: [Char], reading: Reading) -> Bool {
+  if not looks_like_word(part) { return false }
+  if part.any(c => is_turkish_letter(c) and key(c) != 'i') { return true }
+
+  // A name such as IBAN would keep no trace of an ı.
+  proper = form.first_items(part.size)
+  if not proper.is_empty() and not proper.any(unicode.is_lower) { return false }
+
+  may_be_calmed =
+    part.any(unicode.is_lower) and (not is_in_capitals(part) or is_in_capitals(proper))
+  part.any(is_turkish_letter) or (reading == :as_calmed and may_be_calmed and has_i(part))
 }
 
 // Whether it could be the number of an item in a list.

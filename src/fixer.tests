@@ -274,3 +274,19 @@ test "a small i among capitals doesn't make a code into a word" {
     ],
   }
 }
+
+test "a code that a fix could have made stays as typed, and its one small word isn't ordinary" {
+  for code in [
+    "Mini-X200", "iPhone-13", "iphone-13", "Mi-11", "13mini", "TSHIRT-siyah-38", "Vision-300MA",
+    "Inspiron-i5", "WiFi-6", "hdmi-2.0",
+  ] {
+    expect fixed("{code} KILIFI") == "{code} kılıfı"
+  }
+
+  expect fix("TSHIRT-siyah-38 KILIFI", Lexicon.built_in()).uncertain.map(word => word.typed)
+    == ["TSHIRT"]
+}
+
+test "a code may follow a word with an I in a chain that starts with a count" {
+  expect fixed("2ADET-MAVI-KALEM-38, 2ADET-KALEM-38") == "2adet-mavı-KALEM-38, 2adet-kalem-38"
+}

@@ -70,6 +70,11 @@ pub fn Lexicon.is_dotted_word(self, word: [Char]) -> Bool {
   word.any(c => c is 'İ' | 'i') and @dotted_words.has(key_of(word))
 }
 
+// Returns the proper form of the term that begins at `start`, which is empty if there's none.
+pub fn Lexicon.form_at(self, chars: [Char], start: Size) -> List<Char> {
+  @match_at(chars, start)?.form else []
+}
+
 // Returns the longest term that begins at `start` and doesn't end inside a word. A space in a term
 // matches any gap within a line.
 pub fn Lexicon.match_at(self, chars: [Char], start: Size) -> Match? {

@@ -1,9 +1,9 @@
 // Reads a number with its unit, or several that are joined, as in 1,5 LT, 10-15CM and 30 X 40 CM.
 import unicode
+import ./codes { Reading, looks_turkish }
 import ./letters { is_letter, is_word_char, key, key_of, key_set, text_of }
 import ./lexicon { Lexicon }
 import ./scanning { is_at, is_gap, is_inside_word, run_end, run_start }
-import ./words { looks_turkish }
 
 // `form` has the proper form of each character that was read.
 pub data Quantity { form: List<Char>, is_doubtful: Bool }
@@ -21,14 +21,15 @@ const spelled_units = key_set("""
 // With a G after them, these may be a network and not a weight.
 const network_numbers = key_set("2.4 2,4 3 4 4.5 4,5 5")
 
-pub fn starts_counted_word(chars: [Char], at: Size) -> Bool {
+pub fn starts_counted_word(chars: [Char], at: Size, terms: Lexicon, reading: Reading) -> Bool {
   if not is_inside_word(chars, at) { return false }
   end = run_end(chars, at, is_letter)
   word = chars[at..end]
-  not is_inside_word(chars, end) and (counted_words.has(key_of(word)) or looks_turkish(word))
+  not is_inside_word(chars, end)
+    and (counted_words.has(key_of(word)) or looks_turkish(word, terms.form_at(chars, at), reading))
 }
 
-pub fn quantity_at(chars: [Char], start: Size, units: Lexicon) -> Quantity? {
+pub fn quantity_at(chars: [Char], start: Size, units: Lexicon, terms: Lexicon) -> Quantity? {
   claim if result is some(quantity) { start + quantity.form.size <= chars.size }
 
   var form = List<Char>(), whole_size = 0, is_doubtful = false, has_code = false
@@ -57,7 +58,10 @@ pub fn quantity_at(chars: [Char], start: Size, units: Lexicon) -> Quantity? {
     }
 
     end = start + form.size
-    if not is_inside_word(chars, end) or starts_counted_word(chars, end) { whole_size = form.size }
+    if not is_inside_word(chars, end) or starts_counted_word(chars, end, terms, :as_calmed) {
+      whole_size = form.size
+    }
+
     form.append(separator_at(chars, end) else break)
   }
 

@@ -1,11 +1,13 @@
 // Splits the visible text into words, and the things that aren't recased as words are.
+import unicode
 import ./addresses { find_addresses }
-import ./codes
+import ./codes { Reading }
 import ./doubts { Doubt }
 import ./glyphs { Glyph }
 import ./joins { Join, join_at_dots }
 import ./letters { Language, is_letter, is_word_char, key, key_of, key_set }
 import ./lexicon { Lexicon, Match, Role }
+import ./pieces { keep_as_typed }
 import ./quantities { has_unit, is_percentage_or_count, quantity_at, starts_counted_word }
 import ./scanning { is_at, is_gap, run_end, run_start }
 import ./words
@@ -66,27 +68,52 @@ fn Prose.add_tokens(self, edit tokens: List<Token>, from: Size) {
   proved require are_apart(tokens, from) and from <= @chars.size
   claim are_apart(tokens, @chars.size)
 
-  // Remembering `joined_end` saves reading a long hyphenated chain again from each of its words.
   var start = run_end(@chars, from, is_gap), joined_end: Size = 0
   while start < @chars.size {
     invariant are_apart(tokens, start) and start <= @chars.size
 
-    var code_end: Size? = none
-    if start >= joined_end and is_word_char(@chars[start]) {
-      joined_end = codes.joined_end(@chars, start, @terms)
-      if codes.is_code(@chars[start..joined_end]) { code_end = joined_end }
-    }
-
-    follows_word = tokens.last() is some(last) and last.end == start and not last.is_punctuation()
-    token = if is_word_char(@chars[start]) {
-      @term_at(start, code_end)
+    token = @token_at(start, tokens, :as_typed, edit joined_end)
+    text = @chars[start..token.end]
+    if token.kind is :code and token.end == joined_end and text.any(unicode.is_lower) {
+      start = @add_pieces(edit tokens, token)
     } else {
-      @mark_at(start, follows_word)
+      start = run_end(@chars, token.end, is_gap)
+      tokens.push(token)
     }
-
-    start = run_end(@chars, token.end, is_gap)
-    tokens.push(token)
   }
+}
+
+// Reads a code again, as what a fix may have made of joined words. Returns where to go on from.
+fn Prose.add_pieces(self, edit tokens: List<Token>, code: Token) -> Size {
+  proved require are_apart(tokens, code.start) and code.end <= @chars.size
+  claim are_apart(tokens, result) and result <= @chars.size
+
+  first = tokens.size
+  var start = code.start, joined_end: Size = 0
+  while start < code.end {
+    invariant are_apart(tokens, start) and start <= @chars.size
+
+    piece = @token_at(start, tokens, :as_calmed, edit joined_end)
+    start = run_end(@chars, piece.end, is_gap)
+    tokens.push(piece)
+  }
+
+  keep_as_typed(@chars, edit tokens[first..], code.end)
+  start
+}
+
+// Remembering `joined_end` saves reading a long hyphenated chain again from each of its words.
+fn Prose.token_at(
+  self,
+  start: Size,
+  earlier: [Token],
+  reading: Reading,
+  edit joined_end: Size,
+) -> Token {
+  claim result.start == start and result.end <= @chars.size
+
+  if is_word_char(@chars[start]) { return @term_at(start, reading, edit joined_end) }
+  @mark_at(start, earlier.last() is some(last) and last.end == start and not last.is_punctuation())
 }
 
 fn Prose.mark_at(self, start: Size, follows_word: Bool) -> Token {
@@ -115,18 +142,18 @@ fn Prose.mark_at(self, start: Size, follows_word: Bool) -> Token {
   Token { kind, start, end: start + 1 }
 }
 
-// The longest reading wins. In a tie, a listed term beats a quantity, which beats a code.
-fn Prose.term_at(self, start: Size, code_end: Size?) -> Token {
+// The longest candidate wins. In a tie, a listed term beats a quantity, which beats a code.
+fn Prose.term_at(self, start: Size, reading: Reading, edit joined_end: Size) -> Token {
   claim result.start == start and result.end <= @chars.size
 
-  var readings = List<Token>()
-  if @terms.match_at(@chars, start) is some(term) { readings.push(listed_token(term, start)) }
+  var candidates = List<Token>()
+  if @terms.match_at(@chars, start) is some(term) { candidates.push(listed_token(term, start)) }
 
   var is_counted = false
-  if quantity_at(@chars, start, @units) is some(quantity) {
+  if quantity_at(@chars, start, @units, @terms) is some(quantity) {
     end = start + quantity.form.size
-    is_counted = starts_counted_word(@chars, end)
-    readings.push(Token {
+    is_counted = starts_counted_word(@chars, end, @terms, reading)
+    candidates.push(Token {
       kind: :quantity(quantity.form),
       start,
       end,
@@ -134,16 +161,16 @@ fn Prose.term_at(self, start: Size, code_end: Size?) -> Token {
     })
   }
 
-  if code_end is some(end) and not is_counted {
-    readings.push(Token {
-      kind: :code,
-      start,
-      end,
-      doubt: doubt_if(codes.holds_word(@chars[start..end]), :code),
-    })
+  if start >= joined_end {
+    joined_end = codes.joined_end(@chars, start, @terms, reading, is_counted)
+    joined = @chars[start..joined_end]
+    if not is_counted and codes.is_code(joined) {
+      doubt = doubt_if(codes.holds_word(joined), :code)
+      candidates.push(Token { kind: :code, start, end: joined_end, doubt })
+    }
   }
 
-  readings.min_by(reading => -reading.end) else @word_at(start)
+  candidates.min_by(candidate => -candidate.end) else @word_at(start)
 }
 
 fn listed_token(term: Match, start: Size) -> Token {

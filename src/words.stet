@@ -35,8 +35,7 @@ pub fn looks_like_long_word(part: [Char]) -> Bool {
   part.size > max_short_size and looks_like_word(part)
 }
 
-// Whether it's a word with a letter that no maker would put in a code.
-pub fn looks_turkish(part: [Char]) -> Bool { looks_like_word(part) and part.any(is_turkish_letter) }
+pub fn has_i(word: [Char]) -> Bool { word.any(c => c is 'I' | 'İ' | 'ı' | 'i') }
 
 // Whether it's short and unknown, and so may belong to a code beside it, as in EOS 250 or 9103 YE.
 pub fn may_be_code_part(word: [Char]) -> Bool {
@@ -45,7 +44,7 @@ pub fn may_be_code_part(word: [Char]) -> Bool {
 
 // With one more letter, as in ECAM 350, it's likelier to be a word, but may still name a series.
 pub fn may_be_series(word: [Char]) -> Bool {
-  word.size == max_short_size + 1 and not looks_turkish(word)
+  word.size == max_short_size + 1 and not word.any(is_turkish_letter)
 }
 
 // An acronym has no vowel, or is short and doesn't alternate vowels and consonants as Turkish does.
