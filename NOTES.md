@@ -75,7 +75,6 @@ None.
 - It ends sooner at a semicolon, at (, [ or {, or just before a word that has a colon next. That word includes its suffix and its hyphenated parts, as in `E-POSTA:`, but a label stands by itself.
 - Each shouting word of a value, and each part of a hyphenated one, starts with a capital, by the rules for a sentence's first letter. "ve" and "ile" don't, with any I, and nor do letters that run on from a number, as in `6LI`, or a suffix whose apostrophe follows ®, ™, ©, +, ) or a double quote, as in `LYCRA®'NIN`.
 - A value that isn't shouting stays as typed, as `Yazar: ahmet hamdi` does. So does `Yazar: ORHAN PAMUK`, whose two words are listed as emphasis.
-- A word keeps its first ı or i small where a second fix could otherwise lose an ordinary word or a code that's joined to it. So a shouting `IRMAK` stays `ırmak` in `beden-GRİ-IRMAK-YENİ-38`, and `İPEK` stays `ipek` in `İPEK-2LI-YENİ-KALEM-38`.
 - Suffixes, names, abbreviations, acronyms, codes, units, addresses and letters that stay as typed come out as they do elsewhere. Uncertain words are found as elsewhere, on the new spelling.
 
 **Word lists**
@@ -88,7 +87,6 @@ None.
 - Entries disagree even if only their harmony does. With `kol-` and `köl-`, and no Turkish letter in the description, `KOLI` is recased as with no list, and listed as `word_spelling`. So is the word of `KOL'I`.
 - Each I that's made small takes its entry's i or ı, except in a foreign mark, where it's i. The capital of a sentence or of a value's word never gains a dot, and nor does an I whose dot would turn text into markup.
 - A browser shows `&micro` as µ, so with `micro` in a list, `USB&MICRO` gives `USB&mıcro`, listed as `word_spelling`. `USB & MICRO` and `USB&amp;MICRO` get their dot.
-- A word gains no dot where a second fix could then lose an ordinary word or a code that's joined to it. So a shouting `KİRLI` stays `kirlı` in `beden-KİRLI-38` and `2LI-KİRLI-KALEM-38`, though `KİRLI-38` gives `kirli-38`.
 - An I in a stem's ending or in a suffix is i if the nearest vowel before it is e, i, ö or ü, and otherwise follows its mark. The stem is read as its entry spells it, and the rest as it comes out. The other vowels are a, ı, o, u, â, î and û. Harmony runs on through a second apostrophe.
 - `word_spelling` stands in place of `dotless_i`, for a word whose entries disagree or whose I couldn't gain its dot.
 - Any other matched word loses `dotless_i`, unless an I in its ending became ı. Then it's judged by the spelling that it would have with no list. A suffix is judged by its new spelling.

@@ -1,10 +1,8 @@
 // Applies a word list to a recased description. Each Turkish I that was made small is ı by then, so
 // all that's left is to add dots.
-import ./chains { find_held }
 import ./draft { Draft }
 import ./glyphs { Glyph }
 import ./letters { in_case }
-import ./lexicon { Lexicon }
 import ./tokens { Token, are_apart }
 import ./word_list { WordList }
 import ./words { is_turkish_letter, is_vowel }
@@ -17,7 +15,6 @@ pub fn add_dots(
   edit text: Draft,
   all_tokens: [Token],
   is_shouting: [Bool],
-  terms: Lexicon,
   list: WordList,
 ) -> Map<Size, Verdict> {
   require is_shouting.size == all_tokens.size
@@ -33,8 +30,6 @@ pub fn add_dots(
   if list.is_empty() { return verdicts }
 
   has_turkish_keyboard = text.glyphs.any(glyph => is_turkish_letter(glyph.char))
-  dotted = text.chars.map(c => if c == 'ı' { 'i' } else { c })
-  held = find_held(dotted, all_tokens, is_shouting, terms)
   for index, token in all_tokens {
     if token.kind is not :word or not is_shouting[index] { continue }
 
@@ -42,9 +37,7 @@ pub fn add_dots(
     if entries.is_empty() { continue }
 
     end = suffixed_end(all_tokens, index)
-    if dot_word(edit text, token, end, entries, is_held: held.has(index)) is some(verdict) {
-      verdicts[index] = verdict
-    }
+    if dot_word(edit text, token, end, entries) is some(verdict) { verdicts[index] = verdict }
   }
 
   verdicts
@@ -68,13 +61,7 @@ fn suffixed_end(all_tokens: [Token], word: Size) -> Size {
 }
 
 // The word's suffixes run on to `end`. If its entries disagree, it's left as it is.
-fn dot_word(
-  edit text: Draft,
-  word: Token,
-  end: Size,
-  entries: [List<Char>],
-  is_held: Bool,
-) -> Verdict? {
+fn dot_word(edit text: Draft, word: Token, end: Size, entries: [List<Char>]) -> Verdict? {
   claim only_gained_dots(text, old text)
   claim every at in 0..text.chars.size {
     text.chars[at] == (old text.chars)[at] or word.start <= at < end
@@ -88,8 +75,8 @@ fn dot_word(
   for at in word.start..end {
     if not dots[at - word.start] { continue }
 
-    // A capital gets none, and nor does one that's held or would make markup.
-    if not is_held { text.add_dot(at) }
+    // A capital gets none, and nor does one that would make markup.
+    text.add_dot(at)
     if text.chars[at] != 'i' and text.glyphs[at].language == :turkish { lacks_dot = true }
   }
 

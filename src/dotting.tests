@@ -106,12 +106,12 @@ test "a matched word keeps its other reasons" {
     == "mini: acronym, mini: sentence_start, Iade: word_spelling sentence_start, Notebooki: markup"
 }
 
-test "a dot never lets a second fix lose an ordinary word or a code" {
+test "a word in a chain gets its dot, and a second fix loses no ordinary word or code" {
   for (source, once) in [
-    ("KİRLI-38KİRLI-38KİRLI-38güzel IŞIK ", "Kirlı-38kirlı-38kirlı-38güzel IŞIK "),
-    ("ÖZEL FİYAT beden-KİRLI-38: ÇOK KİRLI", "ÖZEL FİYAT beden-kirlı-38: çok kirli"),
-    ("2LI-KİRLI-KALEM-38, 2LI-KİRLI-X200", "2lı-kirlı-KALEM-38, 2lı-kirli-X200"),
-    ("mavi: 38ADET-IT-KİRLI_KALEM-38-COM-KALEM-", "mavi: 38adet-ıt-kirlı_KALEM-38-COM-KALEM-"),
+    ("KİRLI-38KİRLI-38KİRLI-38güzel IŞIK ", "Kirli-38kirli-38kirli-38güzel IŞIK "),
+    ("ÖZEL FİYAT beden-KİRLI-38: ÇOK KİRLI", "ÖZEL FİYAT beden-kirli-38: çok kirli"),
+    ("2LI-KİRLI-KALEM-38, 2LI-KİRLI-X200", "2lı-kirli-KALEM-38, 2lı-kirli-X200"),
+    ("mavi: 38ADET-IT-KİRLI_KALEM-38-COM-KALEM-", "mavi: 38adet-ıt-kirli_KALEM-38-COM-KALEM-"),
     ("KİRLI-KALEM-38", "Kirli-KALEM-38"),
     ("ÇOK GÜZEL KİRLI-38 beden-KİRLI ÇOK GÜZEL", "Çok güzel kirli-38 beden-kirli çok güzel"),
   ] {
@@ -119,5 +119,5 @@ test "a dot never lets a second fix lose an ordinary word or a code" {
     expect fixed("kirli", once) == once
   }
 
-  expect doubts_in("kirli", "beden-KİRLI-38 ÇOK GÜZEL") == "kirlı: word_spelling"
+  expect doubts_in("kirli", "beden-KİRLI-38 ÇOK GÜZEL") == ""
 }

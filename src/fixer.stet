@@ -57,7 +57,7 @@ fn calm_with_list(source: Str, terms: Lexicon, list: WordList) -> Calmed {
   }
 
   var calmed = calm(source, terms)
-  calmed.verdicts = add_dots(edit calmed.text, calmed.tokens, calmed.is_shouting, terms, list)
+  calmed.verdicts = add_dots(edit calmed.text, calmed.tokens, calmed.is_shouting, list)
   calmed
 }
 
@@ -135,7 +135,7 @@ fn calm(source: Str, terms: Lexicon) -> Calmed {
   places = find_places(chars, all_tokens)
   is_shouting = find_shouting(chars, all_tokens, places)
   is_in_value = find_values(chars, all_tokens, places)
-  takes_capital = find_capitals(text, all_tokens, places, is_in_value, is_shouting, terms)
+  takes_capital = find_capitals(chars, all_tokens, places, is_in_value)
 
   recase(edit text, all_tokens, takes_capital, is_shouting)
   undone = Set.of(text.undo_new_markup())

@@ -283,7 +283,7 @@ test "a code that a fix could have made stays as typed, and its one small word i
     expect fixed("{code} KILIFI") == "{code} kılıfı"
   }
 
-  expect fix("TSHIRT-siyah-38 KILIFI", Lexicon.built_in()).uncertain.map(word => word.typed)
+  expect fix("TSHIRT-siyah-38 ÇEŞİDİ", Lexicon.built_in()).uncertain.map(word => word.typed)
     == ["TSHIRT"]
 }
 

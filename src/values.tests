@@ -117,16 +117,16 @@ test "uncertain words are found on the new spelling" {
   expect doubts_in("YAZAR: M. SELIM DSLR") == "Selım: dotless_i sentence_start, DSLR: acronym"
 }
 
-test "a capital never lets a second fix lose an ordinary word or a code" {
-  check("MARKA: beden-GRİ-ıSLAK-38-VE-", "MARKA: beden-Gri-ıslak-38-ve-")
-  check("MARKA:\nKALEM beden-GRİ-IRMAK-YENİ-38", "Marka:\nKALEM beden-Gri-ırmak-Yeni-38")
-  check("MARKA: 2LI-IRMAK-GRİ-MAVI-KALEM-SETI-38", "Marka: 2lı-ırmak-Gri-MAVI-KALEM-SETI-38")
+test "a word in a chain gets its capital, and a second fix loses no ordinary word or code" {
+  check("MARKA: beden-GRİ-ıSLAK-38-VE-", "MARKA: beden-Gri-Islak-38-ve-")
+  check("MARKA:\nKALEM beden-GRİ-IRMAK-YENİ-38", "Marka:\nKALEM beden-Gri-Irmak-Yeni-38")
+  check("MARKA: 2LI-IRMAK-GRİ-MAVI-KALEM-SETI-38", "Marka: 2lı-Irmak-Gri-MAVI-KALEM-SETI-38")
   check(
     "MARKA:\nIP-KİRLI-2ADET-ıRK-ıP-VE-iPEK-38-KALEM",
-    "Marka:\nIP-Kirlı-2adet-ırk-ıP-VE-iPEK-38-KALEM",
+    "Marka:\nIP-Kirlı-2adet-Irk-ıP-VE-iPEK-38-KALEM",
   )
-  check("MARKA: İPEK-2LI-YENİ-MAVI-KALEM-SETI-38", "Marka: ipek-2lı-Yeni-MAVI-KALEM-SETI-38")
-  check("MARKA:\nE-ıRK-İPEK_2LI-beden_LG İPEK-", "Marka:\nE-ırk-ipek_2lı-beden_LG İPEK-")
+  check("MARKA: İPEK-2LI-YENİ-MAVI-KALEM-SETI-38", "Marka: İpek-2lı-Yeni-MAVI-KALEM-SETI-38")
+  check("MARKA:\nE-ıRK-İPEK_2LI-beden_LG İPEK-", "Marka:\nE-Irk-İpek_2lı-beden_LG İPEK-")
   check("MARKA: İPEK-2LI-KALEM İPEK-38", "Marka: İpek-2lı-Kalem İpek-38")
   check("MARKA: GRİ-IRMAK-YENİ-38 2LI-IRMAK-X200", "Marka: Gri-Irmak-Yeni-38 2lı-Irmak-X200")
 }
