@@ -39,6 +39,31 @@ fn reading_of(source: Str) -> List<(Int, Int, Bool, Bool)> {
   reading
 }
 
+// These capitals can't be made small, so a second fix still counts them.
+const fancy = "𝐊𝐀𝐁𝐋𝐎"
+
+const neighbors = scraps_in("usb|usb|wifi|a.ş.|USB|iPhone|KALEM|DEFTER|VE|VEYA|ve|güzel|GRİ-38|5")
+  + ["{fancy}", "&MU;"]
+
+test "a name that gains capitals brings no words together for a second fix" (
+  pieces: List<(u16, u16)>,
+) {
+  joints = scraps_in(" | | |.|.|: |-|! ")
+  middle =
+    pieces.map(((word, joint)) => jumble(neighbors, [word]) + jumble(joints, [joint])).join("")
+  for source in [
+    "ve KALEM.usb VE VEYA usb.DEFTER ve",
+    "{fancy} {fancy} usb: HIZLI şarj",
+    "Bu ÇOK GÜZEL.usb {fancy} KALEM DEFTER güzel",
+    "ÇOK GÜZEL GRİ-38-beden-usb.KALEM",
+    "ve KALEM.{middle}DEFTER ve",
+    "{fancy} {fancy} {middle}HIZLI şarj",
+  ] {
+    once = fix(source, terms).description
+    expect fix(once, terms).description == once
+  }
+}
+
 test "a second fix finds the same words and sentences in a chain, and changes nothing" (
   pieces: List<(u16, u16)>,
 ) {

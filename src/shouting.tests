@@ -77,3 +77,7 @@ test "words that a dot joins still count as two, where two are enough" {
   check("[ŞIK.][RAHAT ve iPhone]")
   check("[RENK.][DESEN]: mavi")
 }
+
+test "a small name still parts sentences at a dot, where it's among ordinary words" {
+  check("[ÜRÜN GÜZEL.]Usb ve 2 kablo hediye. Bu lambada 5 led.[KARGO BEDAVA]")
+}
