@@ -27,6 +27,7 @@ None.
 - Two capital words are enough in a heading before a colon, or in a sentence whose only small words are names, abbreviations or connectives such as "ve".
 - In judging what's shouting, a dot with no space between two words or names in capitals doesn't part two sentences. Acronyms, abbreviations and suffixes are joined so too, but not a lone letter, a unit or a code with a digit. Inside a shouting stretch, the dot starts a sentence.
 - What such dots join counts as one word toward the three, or as none if it's only names and acronyms. Where two capital words are enough, each of its words counts.
+- So that a second fix changes nothing, a name whose form is in capitals, such as `usb`, counts as in capitals where it may be given them. That's in a shouting heading, and beside such a dot unless an ordinary word comes before any capital word or punctuation on its side.
 - A word, a suffix or a name is in capitals if it has a capital after its first letter, and no small letters but ç, ğ, ı, i, ö, ş, ü and ß, as GüZEL, SiYAH and iOS do. At a sentence's start, a word's i becomes İ, or I in a foreign mark.
 - A suffix is judged apart from its word, so the `'i` of `IPHONE'i` is small, as `'ü` would be.
 - Units and names are corrected only inside a shouting stretch.

@@ -1,6 +1,7 @@
 // Finds the dots that may be inside a name, as in SETUP.EXE and TS.EN.ISO.
 import ./letters { is_letter }
-import ./shouting { is_capital_word, is_in_capitals }
+import ./lexicon { Lexicon }
+import ./shouting { is_capital_word, is_in_capitals, is_ordinary }
 import ./tokens { Token, are_apart }
 
 // What a dot with no space joins a token to. Only words and names in capitals are joined.
@@ -9,7 +10,7 @@ pub type Join =
   | to_names  // none of those before it counts as a capital word
   | to_word
 
-pub fn join_at_dots(chars: [Char], edit all_tokens: [Token]) {
+pub fn join_at_dots(chars: [Char], edit all_tokens: [Token], terms: Lexicon) {
   proved require are_apart(all_tokens, chars.size)
   claim are_apart(all_tokens, chars.size)
 
@@ -17,18 +18,20 @@ pub fn join_at_dots(chars: [Char], edit all_tokens: [Token]) {
     invariant are_apart(all_tokens, chars.size)
 
     if chars.get(all_tokens[at].start - 1) == '.' {
-      all_tokens[at].join = join_after_dot(chars, all_tokens, at)
+      all_tokens[at].join = join_after_dot(chars, all_tokens, at, terms)
     }
   }
 }
 
-fn join_after_dot(chars: [Char], all_tokens: [Token], at: Size) -> Join {
+fn join_after_dot(chars: [Char], all_tokens: [Token], at: Size, terms: Lexicon) -> Join {
   // An abbreviation's token holds its own dot.
   end = if all_tokens[at - 1].is_punctuation() { at - 1 } else { at }
   start = all_tokens[..end].find_last_where(token => token.kind is not :suffix) else return :apart
   is_joined = all_tokens[end - 1].end + 1 >= all_tokens[at].start
-    and all_tokens[start..end].all(token => can_join(chars, token))
-    and can_join(chars, all_tokens[at])
+    and (all_tokens[start..end].all(token => can_join(chars, token))
+      or may_gain_capitals(chars, all_tokens, end - 1, step: -1, terms: terms))
+    and (can_join(chars, all_tokens[at])
+      or may_gain_capitals(chars, all_tokens, at, step: 1, terms: terms))
   if not is_joined { return :apart }
 
   left = all_tokens[start]
@@ -44,4 +47,29 @@ fn can_join(chars: [Char], token: Token) -> Bool {
     :code => text.all(is_letter)
     else => false
   }
+}
+
+// A second fix would join a usb that has become USB, so the first does too. It can't be shouting if
+// an ordinary word comes first, going by `step` away from the dot.
+fn may_gain_capitals(
+  chars: [Char],
+  all_tokens: [Token],
+  at: Size,
+  step: Int,
+  terms: Lexicon,
+) -> Bool {
+  name = all_tokens[at]
+  form = terms.form_at(chars, name.start)
+  if name.kind is not :listed(_, _) | :code or form.size != name.end - name.start { return false }
+  if form.size == 1 or not is_in_capitals(form) { return false }
+
+  var next = at + step
+  while all_tokens.get(next) is some(token) {
+    text = chars[token.start..token.end]
+    if token.is_punctuation() or is_capital_word(token, text) { return true }
+    if is_ordinary(token, text) { return false }
+    next += step
+  }
+
+  false
 }

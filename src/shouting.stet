@@ -18,7 +18,7 @@ const connectives = key_set("ve ile veya ya da de")
 
 // What a token's case says about its sentence. A dot joins a joined word to an earlier capital one.
 // A capital term is a name, a unit, a suffix or a doubtful code, and a small one is a name, an
-// abbreviation or a connective.
+// abbreviation or a connective. A small acronym is a term such as usb, whose form is in capitals.
 table Voice          | is_capital_word: Bool | has_small_letters: Bool | counts_in_row: Bool {
   long_capital_word  | true                  | false                   | true
   short_capital_word | true                  | false                   | true
@@ -26,6 +26,7 @@ table Voice          | is_capital_word: Bool | has_small_letters: Bool | counts_
   short_joined_word  | true                  | false                   | false
   capital_term       | false                 | false                   | false
   small_term         | false                 | true                    | false
+  small_acronym      | false                 | true                    | false
   small_suffix       | false                 | true                    | false
   ordinary_word      | false                 | true                    | false
   colon              | false                 | false                   | false
@@ -56,6 +57,8 @@ pub fn is_capital_word(token: Token, text: [Char]) -> Bool {
   token.kind is :word and text.size > 1 and is_in_capitals(text)
 }
 
+pub fn is_ordinary(token: Token, text: [Char]) -> Bool { voice_of(token, text) == :ordinary_word }
+
 fn is_connective(text: [Char]) -> Bool { connectives.has(key_of(text)) }
 
 fn voice_of(token: Token, text: [Char]) -> Voice {
@@ -77,7 +80,11 @@ fn voice_of(token: Token, text: [Char]) -> Voice {
     // These may really be shouted words, and only a shouting token's doubt is listed.
     :code | :address if token.doubt is not none and is_in_capitals(text) => :capital_term
     :listed(:unit, _) => :silent
-    :listed(_, _) if has_small_letters => :small_term
+    :listed(_, form) if has_small_letters => if is_in_capitals(form) {
+      :small_acronym
+    } else {
+      :small_term
+    }
     :suffix if has_small_letters => :small_suffix
     :symbol if text == [':'] => :colon
     else => :silent
@@ -150,8 +157,11 @@ fn mark_sentence(voices: [Voice], edit is_shouting: [Bool]) {
   }
 
   if is_all_capitals(voices) or is_loud_heading(voices) { return mark(edit is_shouting) }
+
+  var heading_end = 0
   if voices.find(:colon) is some(colon) and is_loud_heading(voices[..colon]) {
     mark(edit is_shouting[..colon])
+    heading_end = colon
   }
 
   var start = 0
@@ -165,7 +175,7 @@ fn mark_sentence(voices: [Voice], edit is_shouting: [Bool]) {
     invariant if sounds_ordinary(voices) { is_shouting == old is_shouting }
 
     if end < voices.size and voices[end] != :ordinary_word { continue }
-    if has_loud_row(voices[start..end]) { mark(edit is_shouting[start..end]) }
+    if has_loud_row(voices[start..end], heading_end - start) { mark(edit is_shouting[start..end]) }
     start = end + 1
   }
 }
@@ -179,13 +189,14 @@ fn is_loud_heading(voices: [Voice]) -> Bool {
   not voices.has(:ordinary_word) and capital_words(voices) >= min_heading_words
 }
 
-// A small term parts a row, as in ZARA, MANGO ve KOTON, but doesn't end a stretch that has one.
-fn has_loud_row(voices: [Voice]) -> Bool {
+// A small term parts a row, as in ZARA, MANGO ve KOTON, but doesn't end a stretch that has one. An
+// acronym doesn't part it before `heading_end`, since a second fix would find that in capitals.
+fn has_loud_row(voices: [Voice], heading_end: Int) -> Bool {
   claim if result { capital_words(voices) >= 3 }
-  claim if result {
+  claim if result and heading_end <= 0 {
     any end in 0..=voices.size {
       any start in 0..=end {
-        not voices[start..end].has(:small_term) and words_in_row(voices[start..end]) >= 3
+        not has_small_term(voices[start..end]) and words_in_row(voices[start..end]) >= 3
       }
     }
   }
@@ -193,9 +204,15 @@ fn has_loud_row(voices: [Voice]) -> Bool {
   var start = 0
   for end in 0..=voices.size {
     invariant start <= end
-      and every at in start..min(end, voices.size) { voices[at] != :small_term }
+    invariant if heading_end <= 0 {
+      every at in start..min(end, voices.size) { voices[at] is not :small_term | :small_acronym }
+    }
 
-    if end < voices.size and voices[end] != :small_term { continue }
+    ends_row = end == voices.size
+      or voices[end] == :small_term
+      or (voices[end] == :small_acronym and end >= heading_end)
+    if not ends_row { continue }
+
     proof only_capital_words_count(voices[start..end])
     if is_loud_row(voices[start..end]) { return true }
     start = end + 1

@@ -53,7 +53,7 @@ pub fn tokenize(visible: [Glyph], terms: Lexicon) -> List<Token> {
   }
 
   Prose { chars, visible, terms, units }.add_tokens(edit tokens, done)
-  join_at_dots(chars, edit tokens)
+  join_at_dots(chars, edit tokens, terms)
   tokens
 }
 

@@ -8,15 +8,19 @@ spec fn sounds_ordinary(voices: [Voice]) -> Bool {
       stretch = voices[start..end]
       is_heading = start == 0 and end < voices.size and voices[end] == :colon
       stretch.has(:ordinary_word)
-        or ((stretch.has(:small_term) or stretch.count(voice => voice.counts_in_row) < 3)
+        or ((has_small_term(stretch) or stretch.count(voice => voice.counts_in_row) < 3)
           and (not is_heading or stretch.count(voice => voice.is_capital_word) < 2))
     }
   }
 }
 
+spec fn has_small_term(voices: [Voice]) -> Bool {
+  voices.has(:small_term) or voices.has(:small_acronym)
+}
+
 spec fn is_voice_of(voice: Voice, token: Token, text: [Char]) -> Bool {
   (voice == :ordinary_word) == is_ordinary_word(token, text)
-    and (voice is :ordinary_word | :small_term) == parts_row(token, text)
+    and (voice is :ordinary_word | :small_term | :small_acronym) == parts_row(token, text)
     and voice.is_capital_word == is_loud_word(token, text)
     and voice.counts_in_row == (is_loud_word(token, text) and token.join != :to_word)
     and (not voice.has_small_letters or is_small_word(token, text))
@@ -38,7 +42,7 @@ proof fn counts_agree(chars: [Char], stretch: [Token], voices: [Voice]) {
   claim voices.count(voice => voice.is_capital_word) == loud_words(chars, stretch)
   claim voices.count(voice => voice.counts_in_row) == separate_loud_words(chars, stretch)
   claim voices.has(:ordinary_word) == has_ordinary_word(chars, stretch)
-  claim (voices.has(:ordinary_word) or voices.has(:small_term)) != is_row(chars, stretch)
+  claim (voices.has(:ordinary_word) or has_small_term(voices)) != is_row(chars, stretch)
 }
 
 proof fn rules_agree(chars: [Char], sentence: [Token], voices: [Voice]) {
@@ -56,7 +60,7 @@ proof fn rules_agree(chars: [Char], sentence: [Token], voices: [Voice]) {
         and voices[start..end].count(voice => voice.counts_in_row)
           == separate_loud_words(chars, sentence[start..end])
         and voices[start..end].has(:ordinary_word) == has_ordinary_word(chars, sentence[start..end])
-        and (voices[start..end].has(:ordinary_word) or voices[start..end].has(:small_term))
+        and (voices[start..end].has(:ordinary_word) or has_small_term(voices[start..end]))
           != is_row(chars, sentence[start..end])
     }
   } by {
