@@ -290,3 +290,10 @@ test "a code that a fix could have made stays as typed, and its one small word i
 test "a code may follow a word with an I in a chain that starts with a count" {
   expect fixed("2ADET-MAVI-KALEM-38, 2ADET-KALEM-38") == "2adet-mavı-KALEM-38, 2adet-kalem-38"
 }
+
+test "a unit after a unit and a slash takes its form" {
+  expect fixed("HAVA HIZI 10 M/SN, DEBİ 12 LT/DK") == "Hava hızı 10 m/sn, debi 12 lt/dk"
+  expect fixed("KUMAŞ 180 GR/M2, ASTAR 90GR/M2, KAĞIT 80 GR/M²")
+    == "Kumaş 180 gr/m2, astar 90gr/m2, kağıt 80 gr/m²"
+  expect fixed("BEDEN: 38 M/L") == "Beden: 38 M/L"
+}
