@@ -2,6 +2,7 @@
 import ./fixer { fix }
 import ./letters { in_case, text_of }
 import ./lexicon { Lexicon }
+import ./vocabulary
 
 const terms = Lexicon.built_in()
 
@@ -281,6 +282,40 @@ test "a network's number is a weight where it ends a range or follows a times si
     result = outcome("YENİ ÜRÜN {lead.text}{number} G ÇEŞİDİ")
     expect result.contains("{number} {if lead.is_weight { "g" } else { "G" }} çeşidi")
     expect result.contains("{number} G: [unit]") == not lead.is_weight
+  }
+}
+
+// Each way to end in a unit, as it's shouted and as it should come out.
+const measures = [
+  ("180 GR", "180 gr"),
+  ("90GR", "90gr"),
+  ("5 M3", "5 m3"),
+  ("5 M²", "5 m²"),
+  ("2X3 CM", "2x3 cm"),
+  ("12 LT.", "12 lt."),
+  ("12 LİTRE", "12 litre"),
+  ("250₺", "250₺"),
+  ("(KG", "(kg"),
+  ("5 MG/KG", "5 mg/kg"),
+]
+
+test "every built-in unit takes its form after a unit and a slash, unless it's one letter" {
+  for unit in vocabulary.terms_in(vocabulary.units) + ["m²", "m³"] {
+    if unit.has('.') or unit is "µm" | "Ω" { continue }
+
+    shouted = unit.upper_ascii().replace("ç", "Ç")
+    proper = if unit.size == 1 { shouted[..] } else { unit }
+    for (measure, calm) in measures {
+      expect outcome("DEĞERİ {measure}/{shouted} ÜRÜN").starts_with("Değeri {calm}/{proper} ürün")
+    }
+  }
+}
+
+test "a unit after a slash leaves a sentence's end, a range and a code as they were" {
+  expect outcome("DEBİ 12 LT/DK. Kargo bizden.") == "Debi 12 lt/dk. Kargo bizden."
+  expect outcome("KUMAŞ 90GR/M2-180GR/M2-PAMUK") == "Kumaş 90gr/m2-180gr/m2-pamuk"
+  for code in ["SM-500W/ML", "220V/PA-500", "128 GB/MS-7C56", "12V/MAX1", "128 GB / M2", "A4/M2"] {
+    expect outcome("YENİ {code} ÜRÜNÜ").starts_with("Yeni {code} ürünü")
   }
 }
 
