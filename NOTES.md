@@ -64,6 +64,7 @@ None.
 - A capital G after a space is kept, and listed with its number, if that whole number is 2.4, 2,4, 3, 4, 4.5, 4,5 or 5. It's grams after any other number or a percentage, where it ends a range, and where its number follows a times sign.
 - For that G, a range has a dash, as in 3-5 G. With spaces around the dash it has to go up, so `3 - 5 G` is grams and `IPHONE 13 - 5 G` is kept. An X or a * is a times sign only after a number, or a number and one word, as in `10 ADET X 5 G`. An X that ends a word or a code isn't one, and nor is a * after a word and a space.
 - A list's number is read as the start of such a range: `2 - 5 G DESTEĞİ` gives grams, unlisted. `2- 5 G` and `2) 5 G` are kept and listed.
+- A built-in unit of two or more characters, or M² or M³, takes its form right after a unit and a slash. The first unit may be spelled out or be a currency sign, and needs no number if it wouldn't elsewhere, as in `(GR/M2)`. It's kept or listed as it would be alone, so `80G/M2` gives `80G/m2`. With a space by the slash, or inside a code such as `220V/PA-500`, nothing is read so.
 - A unit of bits or bytes that has a small letter, such as Gb or GiB, stays as typed. So does an unlisted unit with µ or Ω, such as MΩ.
 - Addresses are web and e-mail ones, and @handles. An & inside the part before an @ belongs to the address, however it's written. A postal address stays exact only inside `<address>`.
 - With no scheme, a host is an address only if it has WWW, if its ending is in src/addresses.stet, or if it has a path and is an IP number or ends in two letters. A word that a dot, a hyphen or an underscore joins to an address is kept with it.

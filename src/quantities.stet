@@ -158,7 +158,7 @@ fn ends_with_size_label(chars: [Char]) -> Bool {
 
 fn begins_with_beden(chars: [Char]) -> Bool { key_of(chars.first_items("beden".size)) == "beden" }
 
-fn unit_at(chars: [Char], start: Size, units: Lexicon) -> List<Char>? {
+pub fn unit_at(chars: [Char], start: Size, units: Lexicon) -> List<Char>? {
   // In 30CMX40CM, the first unit ends at the X.
   letters_end = run_end(chars, start, is_letter)
   ends_at_times =
@@ -199,7 +199,12 @@ pub fn has_unit(chars: [Char], at: Size, units: Lexicon) -> Bool {
   next = run_end(chars, end, is_gap)
   units.match_at(chars, next) is not none
     or spelled_units.has(next_word(chars, end))
-    or is_at(chars, next, c => unicode.category(c) == :currency_symbol)
+    or is_at(chars, next, is_currency_sign)
+}
+
+// Whether it's a unit that has no listed form, such as LİTRE or ₺.
+pub fn is_spelled_unit(text: [Char]) -> Bool {
+  spelled_units.has(key_of(text)) or text.all(is_currency_sign)
 }
 
 // Returns the start and the end of the number or the range that the digit at `at` is in.
@@ -244,5 +249,6 @@ fn is_in_number(chars: [Char], at: Int) -> Bool {
 
 fn digits_in(chars: [Char]) -> Int { chars.count(c => c.is_digit()) }
 fn is_digit_at(chars: [Char], at: Int) -> Bool { is_at(chars, at, c => c.is_digit()) }
+fn is_currency_sign(c: Char) -> Bool { unicode.category(c) == :currency_symbol }
 fn is_dash(c: Char) -> Bool { c is '-' | '\u{2011}' | '–' }
 fn is_times_sign(c: Char) -> Bool { c is 'x' | 'X' | '×' | '*' }

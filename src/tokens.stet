@@ -9,6 +9,7 @@ import ./letters { Language, is_letter, is_word_char, key, key_of, key_set }
 import ./lexicon { Lexicon, Match, Role }
 import ./pieces { keep_as_typed }
 import ./quantities { has_unit, is_percentage_or_count, quantity_at, starts_counted_word }
+import ./rates { divisor_after }
 import ./scanning { is_at, is_gap, run_end, run_start }
 import ./words
 
@@ -30,7 +31,7 @@ pub data Token { kind: Kind, start: Size, end: Size, doubt: Doubt? = none, join:
 pub fn Token.is_punctuation(self) -> Bool { @kind is :symbol | :line_break | :block_break }
 
 // These are units even with no number before them, as in BOY (CM).
-const bare_units = key_set("mm cm km gr kg ml lt mah hz mhz ghz kw kwh mb gb tb tl")
+pub const bare_units = key_set("mm cm km gr kg ml lt mah hz mhz ghz kw kwh mb gb tb tl")
 
 // Whether the tokens follow each other without overlapping, and all end by `limit`.
 pub spec fn are_apart(tokens: [Token], limit: Int) -> Bool {
@@ -112,7 +113,7 @@ fn Prose.token_at(
 ) -> Token {
   claim result.start == start and result.end <= @chars.size
 
-  if is_word_char(@chars[start]) { return @term_at(start, reading, edit joined_end) }
+  if is_word_char(@chars[start]) { return @term_at(start, earlier, reading, edit joined_end) }
   @mark_at(start, earlier.last() is some(last) and last.end == start and not last.is_punctuation())
 }
 
@@ -143,11 +144,20 @@ fn Prose.mark_at(self, start: Size, follows_word: Bool) -> Token {
 }
 
 // The longest candidate wins. In a tie, a listed term beats a quantity, which beats a code.
-fn Prose.term_at(self, start: Size, reading: Reading, edit joined_end: Size) -> Token {
+fn Prose.term_at(
+  self,
+  start: Size,
+  earlier: [Token],
+  reading: Reading,
+  edit joined_end: Size,
+) -> Token {
   claim result.start == start and result.end <= @chars.size
 
   var candidates = List<Token>()
   if @terms.match_at(@chars, start) is some(term) { candidates.push(listed_token(term, start)) }
+
+  divisor = @divisor_at(start, earlier)
+  if divisor is some(unit) { candidates.push(unit) }
 
   var is_counted = false
   if quantity_at(@chars, start, @units, @terms) is some(quantity) {
@@ -161,16 +171,28 @@ fn Prose.term_at(self, start: Size, reading: Reading, edit joined_end: Size) -> 
     })
   }
 
-  if start >= joined_end {
-    joined_end = codes.joined_end(@chars, start, @terms, reading, is_counted)
-    joined = @chars[start..joined_end]
-    if not is_counted and codes.is_code(joined) {
-      doubt = doubt_if(codes.holds_word(joined), :code)
-      candidates.push(Token { kind: :code, start, end: joined_end, doubt })
-    }
+  token = candidates.min_by(candidate => -candidate.end) else @word_at(start)
+  is_in_rate = divisor is not none or divisor_after(@chars, token, @units) is not none
+  if start < joined_end or is_in_rate { return token }
+
+  joined_end = codes.joined_end(@chars, start, @terms, reading, is_counted)
+  joined = @chars[start..joined_end]
+  is_longest = candidates.is_empty() or joined_end > token.end
+  if is_counted or not is_longest or not codes.is_code(joined) { return token }
+
+  Token { kind: :code, start, end: joined_end, doubt: doubt_if(codes.holds_word(joined), :code) }
+}
+
+// The slash is a token, and so is a ² before it.
+fn Prose.divisor_at(self, start: Size, earlier: [Token]) -> Token? {
+  claim if result is some(unit) { unit.start == start and unit.end <= @chars.size }
+
+  if @chars.get(start - 1) != '/' { return none }
+  for token in earlier.last_items(3) {
+    if divisor_after(@chars, token, @units) is some(unit) and unit.start == start { return unit }
   }
 
-  candidates.min_by(candidate => -candidate.end) else @word_at(start)
+  none
 }
 
 fn listed_token(term: Match, start: Size) -> Token {
