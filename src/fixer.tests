@@ -297,3 +297,8 @@ test "a unit after a unit and a slash takes its form" {
     == "Kumaş 180 gr/m2, astar 90gr/m2, kağıt 80 gr/m²"
   expect fixed("BEDEN: 38 M/L") == "Beden: 38 M/L"
 }
+
+test "both sizes around a slash are kept, and aren't listed" {
+  expect fix("BEDEN: 38 M/40 M", Lexicon.built_in())
+    == Fixed { description: "Beden: 38 M/40 M", uncertain: [] }
+}
