@@ -200,6 +200,27 @@ test "a size may be followed by another" {
   expect outcome("BEDEN: 38 M/S VE 2 M/S RÜZGAR") == "Beden: 38 M/S ve 2 m/s rüzgar"
 }
 
+test "every size in a list with slashes stays as typed and unlisted" (rest: List<(u8, u8)>) {
+  sizes = ["40 M", "42 m", "40-42 M", "40/42 M", "104 M", "40M", "44 L"]
+  slashes = ["/", " / ", "/ "]
+  var more = ""
+  for (slash, size) in rest {
+    more.add(slashes[Int(slash) % slashes.size] + sizes[Int(size) % sizes.size])
+  }
+
+  for first in ["38 M", "36-38 m", "36 L", "34 XS /36 M", "S / 38 M"] {
+    expect outcome("BEDEN: {first}{more} VE 2 M KUMAŞ")
+      == "Beden: {first}{more} ve 2 m kumaş (2 m: [unit])"
+  }
+}
+
+test "a slash makes a size only after another size" {
+  expect outcome("KABLO 38 M/40 M") == "Kablo 38 m/40 m (38 m/40 m: [unit])"
+  expect outcome("BİDON 5 L/2 M HORTUM") == "Bidon 5 L/2 m hortum"
+  expect outcome("BEDEN: 38 M/70 CM/2 M") == "Beden: 38 M/70 cm/2 m"
+  expect outcome("BEDEN: 38 M/2 M²") == "Beden: 38 M/2 m²"
+}
+
 // Sellers use all of these between the networks or the chips that a product works with.
 const list_marks = ["/", "-", ",", ", ", " / "]
 
