@@ -59,6 +59,7 @@ None.
 - A short unknown word beside a number of three or more digits is kept as part of a model code, as in 9103 YE, unless the number has a unit or is a percentage or a count. The unit may be spelled out, as GRAM is, or be a currency sign, and may follow a range or dimensions such as 300X250.
 - A percentage has a % touching it on either side. A count has the word ADET next, in any case, with nothing but spaces between. Either may have dots or commas, or be a range such as 100-150. A range never loses digits, so `EOS 250-2 ADET` keeps its code.
 - An M after a number and a space is a size if the next word begins with BEDEN, or if the word before the number does, with or without a colon. That word may be in any case, and is on the same line with no other punctuation between. The number may be a range: 38-40, 38 - 40 or 38/40. A size stays as typed and isn't listed, even in `BEDEN: 38 M/S`.
+- After a size and a slash, with or without spaces, a number or a range and its M are a size too. The size before may also be an S or an L that BEDEN or another size makes one, or any XS, XL, XXL or XXXL.
 - A letter by itself stays as typed, as in "V yaka", except for the Turkish O, the E of E-POSTA and a foreign A.
 - A G that touches its number, as in 2.4G or 4G/5G, is kept and listed, unless it ends a range such as 10-15G or follows a times sign. So is the M of 920M or 920M/940M, but not of 1,5M.
 - A capital G after a space is kept, and listed with its number, if that whole number is 2.4, 2,4, 3, 4, 4.5, 4,5 or 5. It's grams after any other number or a percentage, where it ends a range, and where its number follows a times sign.

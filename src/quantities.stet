@@ -18,6 +18,9 @@ const spelled_units = key_set("""
   amper derece gram kilo kilogram lira litre metre mililitre milimetre santim santimetre volt watt
   """)
 
+// These are sizes even with no BEDEN beside them.
+const longer_sizes = key_set("xs xl xxl xxxl")
+
 // With a G after them, these may be a network and not a weight.
 const network_numbers = key_set("2.4 2,4 3 4 4.5 4,5 5")
 
@@ -29,7 +32,13 @@ pub fn starts_counted_word(chars: [Char], at: Size, terms: Lexicon, reading: Rea
     and (counted_words.has(key_of(word)) or looks_turkish(word, terms.form_at(chars, at), reading))
 }
 
-pub fn quantity_at(chars: [Char], start: Size, units: Lexicon, terms: Lexicon) -> Quantity? {
+pub fn quantity_at(
+  chars: [Char],
+  start: Size,
+  units: Lexicon,
+  terms: Lexicon,
+  sizes: Set<Size>,
+) -> Quantity? {
   claim if result is some(quantity) { start + quantity.form.size <= chars.size }
 
   var form = List<Char>(), whole_size = 0, is_doubtful = false, has_code = false
@@ -39,7 +48,7 @@ pub fn quantity_at(chars: [Char], start: Size, units: Lexicon, terms: Lexicon) -
     number_end = run_end(chars, start + form.size, c => c.is_digit())
     unit_start = run_end(chars, number_end, is_gap)
     form.extend(chars[start + form.size..number_end])
-    if unit_start > number_end and is_size(chars, unit_start) {
+    if is_at(chars, unit_start, c => c is 'M' | 'm') and sizes.has(unit_start) {
       form.extend(chars[number_end..unit_start + 1])
     } else if unit_at(chars, unit_start, units) is some(unit) {
       // 38 M may be a size, but 2X3 M can only be a length.
@@ -121,13 +130,32 @@ fn follows_times_sign(chars: [Char], start: Size) -> Bool {
   is_digit_at(chars, run_start(chars, word_start, is_gap) - 1)
 }
 
-// Whether the letter after a number is a size, as in 38 M BEDEN and BEDEN: 38-40 M.
-fn is_size(chars: [Char], letter: Size) -> Bool {
-  is_lone_m = is_at(chars, letter, c => c is 'M' | 'm')
-    and not is_at(chars, letter + 1, c => is_word_char(c) or c is '²' | '³')
-  is_lone_m
-    and (begins_with_beden(chars[run_end(chars, letter + 1, is_gap)..])
-      or ends_with_size_label(chars[..start_of_sizes(chars, letter)]))
+// Returns where an S, M or L is a size, as in 38 M BEDEN, BEDEN: 38-40 M and BEDEN: 36 S/38 M.
+pub fn find_sizes(chars: [Char], from: Size) -> Set<Size> {
+  var sizes = Set<Size>()
+  for letter in from..chars.size {
+    is_lone = chars[letter] is 'S' | 's' | 'M' | 'm' | 'L' | 'l'
+      and not is_at(chars, letter - 1, is_letter)
+      and not is_at(chars, letter + 1, c => is_word_char(c) or c is '²' | '³')
+    if not is_lone { continue }
+
+    start = start_of_sizes(chars, letter)
+    is_by_beden = not is_inside_word(chars, letter)
+      and (begins_with_beden(chars[run_end(chars, letter + 1, is_gap)..])
+        or ends_with_size_label(chars[..start]))
+    if is_by_beden or ends_with_size_and_slash(chars[..start], sizes) { sizes.add(letter) }
+  }
+
+  sizes
+}
+
+fn ends_with_size_and_slash(chars: [Char], sizes: Set<Size>) -> Bool {
+  slash = run_start(chars, chars.size, is_gap) - 1
+  if chars.get(slash) != '/' { return false }
+
+  end = run_start(chars, slash, is_gap)
+  start = run_start(chars, end, is_letter)
+  sizes.has(start) or longer_sizes.has(key_of(chars[start..end]))
 }
 
 // Returns the start of the number or range before a letter. Sellers write 38 - 40 and 38/40 too.

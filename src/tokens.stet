@@ -8,7 +8,9 @@ import ./joins { Join, join_at_dots }
 import ./letters { Language, is_letter, is_word_char, key, key_of, key_set }
 import ./lexicon { Lexicon, Match, Role }
 import ./pieces { keep_as_typed }
-import ./quantities { has_unit, is_percentage_or_count, quantity_at, starts_counted_word }
+import ./quantities {
+  find_sizes, has_unit, is_percentage_or_count, quantity_at, starts_counted_word,
+}
 import ./rates { divisor_after }
 import ./scanning { is_at, is_gap, run_end, run_start }
 import ./words
@@ -47,13 +49,20 @@ pub fn tokenize(visible: [Glyph], terms: Lexicon) -> List<Token> {
   units = Lexicon.of_units()
   var tokens = List<Token>(), done: Size = 0
   for address in find_addresses(chars) {
-    Prose { chars: chars[..address.start], visible, terms, units }.add_tokens(edit tokens, done)
+    before = chars[..address.start]
+    Prose { chars: before, visible, terms, units, sizes: find_sizes(before, done) }.add_tokens(
+      edit tokens,
+      done,
+    )
     doubt = doubt_if(not address.is_certain, :address)
     tokens.push(Token { kind: :address, start: address.start, end: address.end, doubt })
     done = address.end
   }
 
-  Prose { chars, visible, terms, units }.add_tokens(edit tokens, done)
+  Prose { chars, visible, terms, units, sizes: find_sizes(chars, done) }.add_tokens(
+    edit tokens,
+    done,
+  )
   join_at_dots(chars, edit tokens, terms)
   tokens
 }
@@ -63,7 +72,13 @@ fn doubt_if(is_doubtful: Bool, doubt: Doubt) -> Doubt? {
 }
 
 // The text up to the next address, so that no other token can reach into one.
-type Prose { chars: [Char], visible: [Glyph], terms: read Lexicon, units: read Lexicon }
+type Prose {
+  chars: [Char],
+  visible: [Glyph],
+  terms: read Lexicon,
+  units: read Lexicon,
+  sizes: Set<Size>,
+}
 
 fn Prose.add_tokens(self, edit tokens: List<Token>, from: Size) {
   proved require are_apart(tokens, from) and from <= @chars.size
@@ -160,7 +175,7 @@ fn Prose.term_at(
   if divisor is some(unit) { candidates.push(unit) }
 
   var is_counted = false
-  if quantity_at(@chars, start, @units, @terms) is some(quantity) {
+  if quantity_at(@chars, start, @units, @terms, @sizes) is some(quantity) {
     end = start + quantity.form.size
     is_counted = starts_counted_word(@chars, end, @terms, reading)
     candidates.push(Token {
