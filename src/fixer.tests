@@ -302,3 +302,10 @@ test "both sizes around a slash are kept, and aren't listed" {
   expect fix("BEDEN: 38 M/40 M", Lexicon.built_in())
     == Fixed { description: "Beden: 38 M/40 M", uncertain: [] }
 }
+
+test "a name before a slash and a number takes its form, and so does a list's short item" {
+  expect fixed("KILIF IPHONE 13 PRO/14 PRO İÇİN") == "Kılıf iPhone 13 Pro/14 Pro için"
+  expect fixed("1-PAMUKLU\n2-ÜTÜ İSTEMEZ\n3-ÇİN MALI") == "1-Pamuklu\n2-Ütü istemez\n3-Çin malı"
+  expect fixed("15-FA1000NT VEYA SM-A525F/DS İÇİN, BOY-170")
+    == "15-FA1000NT veya SM-A525F/DS için, BOY-170"
+}
