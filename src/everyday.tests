@@ -37,6 +37,43 @@ test "an everyday word is recased and listed as a word" {
   }
 }
 
+fn shouted_names() -> List<Text> {
+  vocabulary.terms_in(vocabulary.names).map(name => in_capitals(name))
+}
+
+fn in_capitals(text: Str) -> Text {
+  text_of(text.char_list().map(c => in_case(c, :upper, :turkish)))
+}
+
+test "after a list's number and its hyphen, a name or a Turkish word comes out as after a space" {
+  words = listing_words.words().map(word => in_capitals(word)).filter(word => not word.is_ascii())
+  for word in words + shouted_names().filter(name => not name[0].is_digit()) {
+    for list in ["1-§", "1) ŞIK\n2-§ ÜRÜN", "ARTILARI: 1-§ 2-§-KAPLI 3-§'Lİ"] {
+      expect outcome(list.replace("§", word)).replace("- ", "-")
+        == outcome(list.replace("§", " {word}")).replace("- ", "-")
+    }
+  }
+}
+
+test "a number that isn't a list's, or a part that's no word, still makes a code" {
+  for code in ["38-XL-MAVI", "15-PRO", "12-ÇK-ABCD", "%100-JÜT", "SM-PRO/14", "PRO/14X"] {
+    expect outcome("ÜRÜN KODU {code} STOKTA").starts_with("Ürün kodu {code} stokta")
+  }
+
+  for code in ["15-FA", "15-PRO5", "12-ÇK200", "2-ÜTÜ5"] {
+    expect outcome("{code} STOKTA").starts_with("{code} stokta")
+  }
+}
+
+test "every name takes its form before a slash and a plain number" {
+  for name in shouted_names() {
+    proper = fix("{name} ÜRÜN", terms).description.trim_suffix(" ürün")
+    for lead in ["", "13 ", "13/", "XR/"] {
+      expect outcome("YENİ {lead}{name}/14 İÇİN").starts_with("Yeni {lead}{proper}/14 için")
+    }
+  }
+}
+
 test "ip with a dot comes out as another common word does, whatever is beside it" {
   before = each("", "1-", "PAMUK 250 ", "Bu ", "ÇOK İYİ ", "SİLGİ VB. ", "USB-")
   after = each(" ÇEŞİDİ", " 100 METRE ÖRGÜ", "'Lİ ÖRGÜ", ": güzel")
@@ -208,7 +245,7 @@ test "every size in a list with slashes stays as typed and unlisted" (rest: List
     more.add(slashes[Int(slash) % slashes.size] + sizes[Int(size) % sizes.size])
   }
 
-  for first in ["38 M", "36-38 m", "36 L", "34 XS /36 M", "S / 38 M"] {
+  for first in ["38 M", "36-38 m", "36 L", "34 XS /36 M", "XL/40 M", "S / 38 M"] {
     expect outcome("BEDEN: {first}{more} VE 2 M KUMAŞ")
       == "Beden: {first}{more} ve 2 m kumaş (2 m: [unit])"
   }
