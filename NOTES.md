@@ -52,6 +52,8 @@ None.
 - A name is recognized with any I, but a capital never gains or loses a dot: ISTANBUL becomes Istanbul.
 - A letter only takes its usual other case, even in a listed name. So Σ always becomes σ, and never the final ς.
 - İP, İp and ip are a common word, even beside a model's number. A code such as İP68 or İP-68 stays as typed.
+- A listed name that has a slash and plain digits next takes its form, as in `13 PRO/14 PRO`, unless it ends a code such as `SM-PRO/14`.
+- After a list's number and its hyphen, a listed name or a word with a Turkish letter comes out as after a space. So does a word with a small i that isn't in capitals, as in `2-Kil`. After any other number a short one makes a code, as in `KOD: 15-PRO`, and `3-5G` is still a range.
 - A small i doesn't show that a code is a word, as İ does. So `SiYAH-38` is kept and listed as a code, as `BEDEN-38` is, while `SİYAH-38` is a word and a number.
 - A code that a fix could have made of joined words, such as `Mini-X200` or `iPhone-13`, stays as typed, but is read in pieces as `MİNİ-X200` is. So a full stop after its number is doubtful, and only a piece can be listed. With two small words or names, as in `Gri-38-beden`, its words count as ordinary ones.
 - The I of a name that's listed in capitals never shows that it's a word, so `HDMİ-2` and `ıban-2` are codes.

@@ -26,6 +26,8 @@ pub fn joined_end(
   if not is_joiner_at(chars, first_end) { return first_end }
 
   var left = part_at(chars, start, terms)
+  if left.is_name_before_number(chars) { return start + left.form.size }
+
   while is_joiner_at(chars, left.end) {
     right = left.next(chars, terms)
     (text, next) = (left.text(chars), right.text(chars))
@@ -60,10 +62,21 @@ fn Part.next(self, chars: [Char], terms: Lexicon) -> Part {
 
 fn Part.text(self, chars: [Char]) -> [Char] { chars[@start..@end] }
 
+// Whether it starts a listed name that has a slash and a plain number next, as in 13 PRO/14 PRO.
+fn Part.is_name_before_number(self, chars: [Char]) -> Bool {
+  slash = @start + @form.size
+  if chars.get(slash) != '/' { return false }
+
+  number = chars[slash + 1..run_end(chars, slash + 1, is_word_char)]
+  not number.is_empty() and number.all(c => c.is_digit())
+}
+
 fn joins(chars: [Char], left: Part, right: Part, reading: Reading) -> Bool {
   (text, next) = (left.text(chars), right.text(chars))
   match chars[left.end] {
-    '/' => not looks_like_word(text) and not looks_like_word(next)
+    '/' => not looks_like_word(text)
+      and not looks_like_word(next)
+      and not right.is_name_before_number(chars)
     '.' => not looks_like_word(text) and next.any(c => c.is_digit())
     else =>
       not looks_turkish(text, left.form, reading) and not looks_turkish(next, right.form, reading)
@@ -84,6 +97,24 @@ pub fn looks_turkish(part: [Char], form: [Char], reading: Reading) -> Bool {
   may_be_calmed =
     part.any(unicode.is_lower) and (not is_in_capitals(part) or is_in_capitals(proper))
   part.any(is_turkish_letter) or (reading == :as_calmed and may_be_calmed and has_i(part))
+}
+
+// Whether a number that could be a list's has a hyphen next, and then a short name or Turkish word,
+// as in 2-ÜTÜ and 3-ÇİN. If it's no list's, they make a code.
+pub fn may_start_item(chars: [Char], start: Size, terms: Lexicon) -> Bool {
+  end = run_end(chars, start, c => c.is_digit())
+  is_numbered = start < end
+    and chars.get(end) == '-'
+    and is_small_number(chars[start..end])
+    and not is_whole_percentage(chars, start, end)
+  if not is_numbered or not is_at(chars, end + 1, is_letter) { return false }
+
+  next = chars[end + 1..run_end(chars, end + 1, is_word_char)]
+  if looks_like_word(next) { return false }  // `joined_end` parts these anywhere.
+
+  // A fix makes 2-KİL into 2-Kil.
+  is_turkish = next.any(is_turkish_letter) or (has_i(next) and not is_in_capitals(next))
+  terms.match_at(chars, end + 1)?.role == :name or (next.all(is_letter) and is_turkish)
 }
 
 // Whether it could be the number of an item in a list.

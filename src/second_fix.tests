@@ -9,7 +9,7 @@ import ./word_list { WordList }
 
 const chain_parts = scraps_in("SİYAH|GRİ|İPEK|MAVI|IRMAK|KİRLI|ıRK|SiYAH|KALEM|ÇOK|PİL|İP|İLE|VE|A")
   + scraps_in("beden|mavi|Mini|ve|VB.|1|2|38|500|5 KG|2ADET|2LI|2SİYAH|1,5KİLO|2WİFİ|X200|SM")
-  + scraps_in("90GR|LİTRE|M2|SN")
+  + scraps_in("90GR|LİTRE|M2|SN|ÜTÜ|KİL|ÇİN|XL|38 M")
   + scraps_in("PHİLİPS|FRANSIZ|WİFİ|ıban|usb|PRO|KOZA-MİNİ|koza-colın|PHİLİPS HUE|MARKA:")
 
 const chain_joints = scraps_in("-|-|-|-|-|-|-|_|/|.| | |. |) |: |\n")

@@ -13,6 +13,7 @@ import ./quantities {
 }
 import ./rates { divisor_after }
 import ./scanning { is_at, is_gap, run_end, run_start }
+import ./sentences { find_places }
 import ./words
 
 pub type Kind =
@@ -45,25 +46,45 @@ pub spec fn are_apart(tokens: [Token], limit: Int) -> Bool {
 pub fn tokenize(visible: [Glyph], terms: Lexicon) -> List<Token> {
   claim are_apart(result, visible.size)
 
+  // Only the sentences show whether the 2 of 2-ÜTÜ is a list's, so it's first taken for one.
   chars = visible.map(glyph => glyph.char)
+  var tokens = split(chars, visible, terms, non_items: Set())
+  non_items = find_non_items(chars, tokens, terms)
+  if not non_items.is_empty() { tokens = split(chars, visible, terms, non_items) }
+
+  join_at_dots(chars, edit tokens, terms)
+  tokens
+}
+
+// Returns where a number was taken for a list's, but starts no item.
+fn find_non_items(chars: [Char], tokens: [Token], terms: Lexicon) -> Set<Size> {
+  var non_items = Set<Size>()
+  if not tokens.any(token => codes.may_start_item(chars, token.start, terms)) { return non_items }
+
+  for at, place in find_places(chars, tokens) {
+    start = tokens[at].start
+    if place != :start and codes.may_start_item(chars, start, terms) { non_items.add(start) }
+  }
+
+  non_items
+}
+
+fn split(chars: [Char], visible: [Glyph], terms: Lexicon, non_items: Set<Size>) -> List<Token> {
+  claim are_apart(result, chars.size)
+
   units = Lexicon.of_units()
   var tokens = List<Token>(), done: Size = 0
   for address in find_addresses(chars) {
     before = chars[..address.start]
-    Prose { chars: before, visible, terms, units, sizes: find_sizes(before, done) }.add_tokens(
-      edit tokens,
-      done,
-    )
+    sizes = find_sizes(before, done)
+    Prose { chars: before, visible, terms, units, sizes, non_items }.add_tokens(edit tokens, done)
     doubt = doubt_if(not address.is_certain, :address)
     tokens.push(Token { kind: :address, start: address.start, end: address.end, doubt })
     done = address.end
   }
 
-  Prose { chars, visible, terms, units, sizes: find_sizes(chars, done) }.add_tokens(
-    edit tokens,
-    done,
-  )
-  join_at_dots(chars, edit tokens, terms)
+  sizes = find_sizes(chars, done)
+  Prose { chars, visible, terms, units, sizes, non_items }.add_tokens(edit tokens, done)
   tokens
 }
 
@@ -78,6 +99,7 @@ type Prose {
   terms: read Lexicon,
   units: read Lexicon,
   sizes: Set<Size>,
+  non_items: read Set<Size>,
 }
 
 fn Prose.add_tokens(self, edit tokens: List<Token>, from: Size) {
@@ -188,7 +210,8 @@ fn Prose.term_at(
 
   token = candidates.min_by(candidate => -candidate.end) else @word_at(start)
   is_in_rate = divisor is not none or divisor_after(@chars, token, @units) is not none
-  if start < joined_end or is_in_rate { return token }
+  starts_item = codes.may_start_item(@chars, start, @terms) and not @non_items.has(start)
+  if start < joined_end or is_in_rate or starts_item { return token }
 
   joined_end = codes.joined_end(@chars, start, @terms, reading, is_counted)
   joined = @chars[start..joined_end]

@@ -11,7 +11,7 @@ timeout 60 "$PROGRAM" in > out 2> err
 cmp expected out
 
 for piece in 'I' 'AB-' 'A.' 'KALEM.' "ÖZ'Ü." '1,' '1X' '1X ' '3LU-' '&' 'A@' ' ' 'SLIM ' '<b>A</i>' '<div><i lang=en>' \
-  '1 M ' '1 M-' 'XS/1 M/' '1 - ' 'BAL 100,' '%100-' 'A+' 'A&' 'A.COM+' '@+' 'BAL 100 X ' '<div><li></li>' '<div><td></td>' \
+  '1 M ' '1 M-' 'XS/1 M/' 'PRO/1/' '1-ÜTÜ ' '1-ÇİN-' '1 - ' 'BAL 100,' '%100-' 'A+' 'A&' 'A.COM+' '@+' 'BAL 100 X ' '<div><li></li>' '<div><td></td>' \
   'gri-38-' 'Gri-2ADET-x1-' '2LI-MAVI-' '1GR/M2/' 'GR/' '1GR/M2-' '5 G/' '1 - 5 G ' '1 A X 5 G'
 do
   repeat "$piece" 300000 > in
