@@ -50,7 +50,10 @@ pub fn tokenize(visible: [Glyph], terms: Lexicon) -> List<Token> {
   chars = visible.map(glyph => glyph.char)
   var tokens = split(chars, visible, terms, non_items: Set())
   non_items = find_non_items(chars, tokens, terms)
-  if not non_items.is_empty() { tokens = split(chars, visible, terms, non_items) }
+  if not non_items.is_empty() {
+    tokens = []  // so that only one list is in memory
+    tokens = split(chars, visible, terms, non_items)
+  }
 
   join_at_dots(chars, edit tokens, terms)
   tokens
@@ -59,7 +62,11 @@ pub fn tokenize(visible: [Glyph], terms: Lexicon) -> List<Token> {
 // Returns where a number was taken for a list's, but starts no item.
 fn find_non_items(chars: [Char], tokens: [Token], terms: Lexicon) -> Set<Size> {
   var non_items = Set<Size>()
-  if not tokens.any(token => codes.may_start_item(chars, token.start, terms)) { return non_items }
+  has_guess = tokens.any(token => {
+    token.kind is :quantity(_) and codes.may_start_item(chars, token.start, terms)
+  })
+
+  if not has_guess { return non_items }
 
   for at, place in find_places(chars, tokens) {
     start = tokens[at].start
