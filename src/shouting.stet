@@ -172,7 +172,7 @@ fn mark_sentence(voices: [Voice], edit is_shouting: [Bool]) {
       if voices[at] == :ordinary_word { is_shouting[at] == (old is_shouting)[at] }
     }
 
-    invariant if sounds_ordinary(voices) { is_shouting == old is_shouting }
+    invariant if sounds_ordinary(voices) { is_shouting == old is_shouting and heading_end == 0 }
 
     if end < voices.size and voices[end] != :ordinary_word { continue }
     if has_loud_row(voices[start..end], heading_end - start) { mark(edit is_shouting[start..end]) }
