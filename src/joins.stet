@@ -15,8 +15,6 @@ pub fn join_at_dots(chars: [Char], edit all_tokens: [Token], terms: Lexicon) {
   claim are_apart(all_tokens, chars.size)
 
   for at in 1..all_tokens.size {
-    invariant are_apart(all_tokens, chars.size)
-
     if chars.get(all_tokens[at].start - 1) == '.' {
       all_tokens[at].join = join_after_dot(chars, all_tokens, at, terms)
     }

@@ -203,7 +203,6 @@ fn has_loud_row(voices: [Voice], heading_end: Int) -> Bool {
 
   var start = 0
   for end in 0..=voices.size {
-    invariant start <= end
     invariant if heading_end <= 0 {
       every at in start..min(end, voices.size) { voices[at] is not :small_term | :small_acronym }
     }

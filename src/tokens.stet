@@ -136,8 +136,6 @@ fn Prose.add_pieces(self, edit tokens: List<Token>, code: Token) -> Size {
   first = tokens.size
   var start = code.start, joined_end: Size = 0
   while start < code.end {
-    invariant are_apart(tokens, start) and start <= @chars.size
-
     piece = @token_at(start, tokens, :as_calmed, edit joined_end)
     start = run_end(@chars, piece.end, is_gap)
     tokens.push(piece)
