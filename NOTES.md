@@ -1,7 +1,8 @@
 # Notes
 
 ## Open questions
-None.
+- **Should what a dot joins count as one word in a heading too?** The ticket says so only of the three, so `SETUP.EXE: kurulum dosyası` has a heading of two, and gives `Setup.Exe`.
+- **Should a G or an M be a unit when a slash and a unit follow it?** The ticket only changes the second unit, so `80G/M2` gives `80G/m2`, with 80G listed.
 
 ## Rules that must always hold
 1. Only the case of visible letters changes. Nothing that a buyer reads is added, lost or respelled.

@@ -1,5 +1,7 @@
 # Reviews
 
+Some of what's below has been mended since: bugs 1 and 8 of the first review, with its known fault and its gap on listed names in a row, and bugs 1, 2 and 10 of the second, with all of its bug 4 but `BOY-170`.
+
 ## 2027-01-08, at 606bed3
 I tried about 300 hand-written listings on the built program: labels, bullets, codes, units, addresses, pasted HTML and the gaps that README.md and NOTES.md name. These found nothing:
 - a second fix of 500,000 random lines, a tag put anywhere in 300,000 of them, and 20,000 scraps of broken markup;
