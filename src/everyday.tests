@@ -1,22 +1,7 @@
 // Checks that everyday Turkish isn't taken for a name, a code or a unit, however it's formatted.
-import ./fixer { fix }
+import ./helpers { fixed, in_capitals, outcome }
 import ./letters { in_case, text_of }
-import ./lexicon { Lexicon }
 import ./vocabulary
-
-const terms = Lexicon.built_in()
-
-// Returns the fixed description, with each listed word's reasons after it. It also expects that
-// tags make no difference, and that a second fix changes nothing.
-fn outcome(source: Str) -> Text {
-  plain = fix(source, terms)
-  formatted = fix(source.char_list().map(c => "<b>{c}</b>").join(""), terms)
-  expect formatted.description.replace("<b>", "").replace("</b>", "") == plain.description
-  expect formatted.uncertain.map(word => word.reasons) == plain.uncertain.map(word => word.reasons)
-  expect fix(plain.description, terms).description == plain.description
-
-  plain.description + plain.uncertain.map(word => " ({word.fixed}: {word.reasons})").join("")
-}
 
 // Words of listings that are short enough to be spelled like a name or an acronym.
 const listing_words = """
@@ -26,7 +11,7 @@ const listing_words = """
 
 test "an everyday word is recased and listed as a word" {
   for word in listing_words.words() {
-    shouted = text_of(word.char_list().map(c => in_case(c, :upper, :turkish)))
+    shouted = in_capitals(word)
     capitalized = text_of(shouted.char_list()[..1] + word.char_list()[1..])
     expect outcome("SİYAH {shouted} ASKILI") == "Siyah {word} askılı"
     expect outcome("{shouted} ÇEŞİTLERİ") == "{capitalized} çeşitleri"
@@ -39,10 +24,6 @@ test "an everyday word is recased and listed as a word" {
 
 fn shouted_names() -> List<Text> {
   vocabulary.terms_in(vocabulary.names).map(name => in_capitals(name))
-}
-
-fn in_capitals(text: Str) -> Text {
-  text_of(text.char_list().map(c => in_case(c, :upper, :turkish)))
 }
 
 test "after a list's number and its hyphen, a name or a Turkish word comes out as after a space" {
@@ -67,7 +48,7 @@ test "a number that isn't a list's, or a part that's no word, still makes a code
 
 test "every name takes its form before a slash and a plain number" {
   for name in shouted_names() {
-    proper = fix("{name} ÜRÜN", terms).description.trim_suffix(" ürün")
+    proper = fixed("{name} ÜRÜN").trim_suffix(" ürün")
     for lead in ["", "13 ", "13/", "XR/"] {
       expect outcome("YENİ {lead}{name}/14 İÇİN").starts_with("Yeni {lead}{proper}/14 için")
     }
@@ -102,8 +83,8 @@ test "it makes no difference which İ is typed as i" (parts: List<(u8, u8, u8)>)
   }
 
   // What isn't shouting keeps the i that it was typed with.
-  expected = fix(dotted, terms).description.char_list()
-  printed = fix(small, terms).description.char_list()
+  expected = fixed(dotted).char_list()
+  printed = fixed(small).char_list()
   typed = small.char_list()
   for at, c in printed {
     expect c == expected[at] or (c == 'i' and typed[at] == 'i' and expected[at] == 'İ')

@@ -1,8 +1,4 @@
-fn fixed(source: Str, names: Str = "") -> Text {
-  var terms = Lexicon.built_in()
-  terms.add_names(names)
-  fix(source, terms).description
-}
+import ./helpers { expect_fixed, fix_with, fixed }
 
 test "shouting becomes Turkish sentence case" {
   expect fixed("IŞIKLI SİLGİ. İNCE VE ŞIK! 2 ADET PİL DAHİL")
@@ -152,7 +148,7 @@ test "a measure or a price isn't a model's number" {
 }
 
 test "a small i among capitals is shouting too" {
-  expect fix("KALiTELi SiYAH DERi CÜZDAN", Lexicon.built_in())
+  expect fix_with("KALiTELi SiYAH DERi CÜZDAN")
     == Fixed { description: "Kaliteli siyah deri cüzdan", uncertain: [] }
   expect fixed("iNDiRiMLi MiNi ELBiSE. iKi YIL GARANTiLi, iADE <b>i</b>ÇiN ARAYIN")
     == "İndirimli mini elbise. İki yıl garantili, iade <b>i</b>çin arayın"
@@ -160,7 +156,7 @@ test "a small i among capitals is shouting too" {
 }
 
 test "a word with a small i is emphasis by the usual rules" {
-  result = fix("Bu elbise YENi sezon. Bu ürün ÇOK KALiTELi DERi ile kaplıdır.", Lexicon.built_in())
+  result = fix_with("Bu elbise YENi sezon. Bu ürün ÇOK KALiTELi DERi ile kaplıdır.")
   expect result.description == "Bu elbise YENi sezon. Bu ürün çok kaliteli deri ile kaplıdır."
   expect result.uncertain
     == [Uncertain { typed: "YENi", fixed: "YENi", line: 1, column: 11, reasons: [:emphasis] }]
@@ -188,7 +184,7 @@ test "unclosed hiding ends with the inline element around it" {
 }
 
 test "a network with a space before its G is kept and listed" {
-  result = fix("TELEFON 4.5 G UYUMLU\n5 G DESTEKLİ MODEM", Lexicon.built_in())
+  result = fix_with("TELEFON 4.5 G UYUMLU\n5 G DESTEKLİ MODEM")
   expect result.description == "Telefon 4.5 G uyumlu\n5 G destekli modem"
   expect result.uncertain == [
     Uncertain { typed: "4.5 G", fixed: "4.5 G", line: 1, column: 9, reasons: [:unit] },
@@ -197,16 +193,15 @@ test "a network with a space before its G is kept and listed" {
 }
 
 test "any other G after a space is grams" {
-  expect fix("ŞEKER 500 G, MAYA 3-5 G, TUZ 10X5 G, BİBER 0,5 G, KEKİK 15 G", Lexicon.built_in())
-    == Fixed {
-      description: "Şeker 500 g, maya 3-5 g, tuz 10x5 g, biber 0,5 g, kekik 15 g",
-      uncertain: [],
-    }
+  expect fix_with("ŞEKER 500 G, MAYA 3-5 G, TUZ 10X5 G, BİBER 0,5 G, KEKİK 15 G") == Fixed {
+    description: "Şeker 500 g, maya 3-5 g, tuz 10x5 g, biber 0,5 g, kekik 15 g",
+    uncertain: [],
+  }
 }
 
 test "brands that a small connective parts aren't in a row" {
   source = "Bu ürün ZARA, MANGO ve KOTON bedenleriyle uyumludur."
-  result = fix(source, Lexicon.built_in())
+  result = fix_with(source)
   expect result.description == source
   expect result.uncertain == [
     Uncertain { typed: "ZARA", fixed: "ZARA", line: 1, column: 9, reasons: [:emphasis] },
@@ -261,13 +256,12 @@ test "a chain of words and a number changes only once" {
     ("2ADET-SİYAH-MAVI-KALEM-SETI-38", "2adet-siyah-MAVI-KALEM-SETI-38"),
     ("MARKA: 2ADET-SİYAH-MAVI-KALEM-SETI-38", "Marka: 2adet-Siyah-MAVI-KALEM-SETI-38"),
   ] {
-    expect fixed(source) == once
-    expect fixed(once) == once
+    expect_fixed(source, once)
   }
 }
 
 test "a small i among capitals doesn't make a code into a word" {
-  expect fix("SiYAH-38 KALEM", Lexicon.built_in()) == Fixed {
+  expect fix_with("SiYAH-38 KALEM") == Fixed {
     description: "SiYAH-38 kalem",
     uncertain: [
       Uncertain { typed: "SiYAH-38", fixed: "SiYAH-38", line: 1, column: 1, reasons: [:code] },
@@ -283,8 +277,7 @@ test "a code that a fix could have made stays as typed, and its one small word i
     expect fixed("{code} KILIFI") == "{code} kılıfı"
   }
 
-  expect fix("TSHIRT-siyah-38 ÇEŞİDİ", Lexicon.built_in()).uncertain.map(word => word.typed)
-    == ["TSHIRT"]
+  expect fix_with("TSHIRT-siyah-38 ÇEŞİDİ").uncertain.map(word => word.typed) == ["TSHIRT"]
 }
 
 test "a code may follow a word with an I in a chain that starts with a count" {
@@ -299,8 +292,7 @@ test "a unit after a unit and a slash takes its form" {
 }
 
 test "both sizes around a slash are kept, and aren't listed" {
-  expect fix("BEDEN: 38 M/40 M", Lexicon.built_in())
-    == Fixed { description: "Beden: 38 M/40 M", uncertain: [] }
+  expect fix_with("BEDEN: 38 M/40 M") == Fixed { description: "Beden: 38 M/40 M", uncertain: [] }
 }
 
 test "a name before a slash and a number takes its form, and so does a list's short item" {

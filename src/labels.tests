@@ -1,24 +1,19 @@
-import ./glyphs
-import ./lexicon { Lexicon }
+import ./helpers { parse, with_names }
 
 // A case has ‹ before each value's first word, and › after its last.
 fn check(case: Str, names: Str = "") {
-  var terms = Lexicon.built_in()
-  terms.add_names(names)
   source = case.replace("‹", "").replace("›", "")
-  visible = glyphs.read_glyphs(source)
-  chars = visible.map(glyph => glyph.char)
-  all_tokens = tokens.tokenize(visible, terms)
-  is_in_value = find_values(chars, all_tokens, sentences.find_places(chars, all_tokens))
+  parsed = parse(source, with_names(names))
+  is_in_value = find_values(parsed.chars, parsed.tokens, parsed.places)
   var signed = copy source, is_open = false
-  for at, token in reverse all_tokens {
+  for at, token in reverse parsed.tokens {
     if is_in_value[at] and not is_open and not token.is_punctuation() {
-      signed.insert(visible[token.end - 1].end, "›")
+      signed.insert(parsed.glyphs[token.end - 1].end, "›")
       is_open = true
     }
 
     if is_open and is_in_value.get(at - 1) != true {
-      signed.insert(visible[token.start].start, "‹")
+      signed.insert(parsed.glyphs[token.start].start, "‹")
       is_open = false
     }
   }

@@ -1,7 +1,7 @@
+import ./helpers { with_names }
+
 fn form_of(text: Str, names: Str = "") -> Text? {
-  var lexicon = Lexicon.built_in()
-  lexicon.add_names(names)
-  lexicon.match_at(text.char_list(), 0).map(found => letters.text_of(found.form))
+  with_names(names).match_at(text.char_list(), 0).map(found => letters.text_of(found.form))
 }
 
 test "a name is found whichever I it was typed with" {

@@ -1,16 +1,8 @@
 // Tries generated --names lists.
 import unicode
 import ./fixer { fix }
-import ./lexicon { Lexicon }
+import ./helpers { built_in, with_names }
 import ./scraps { all_scraps, jumble }
-
-const built_in = Lexicon.built_in()
-
-fn with_names(list: Str) -> Lexicon {
-  var terms = copy built_in
-  terms.add_names(list)
-  terms
-}
 
 // What a name is made of, with each part as a seller shouts it, written by hand. Parts that are
 // shouted alike make names that override each other.

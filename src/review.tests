@@ -1,14 +1,6 @@
-import ./fixer { fix }
 import ./glyphs { read_glyphs }
-import ./lexicon { Lexicon }
+import ./helpers { doubts_in, fix_with, fixed }
 import ./scraps { all_scraps, jumble, scraps_in }
-
-const terms = Lexicon.built_in()
-
-fn doubts_in(source: Str) -> Text {
-  listed = fix(source, terms).uncertain
-  listed.map(word => "{word.fixed}: {word.reasons.map(reason => reason.name).join(" ")}").join(", ")
-}
 
 test "a plain description has nothing uncertain" {
   expect doubts_in("KIRMIZI IŞIKLI IPHONE KILIFI, 20 GR, SM-A52. Bu USB kablosu dslr için.") == ""
@@ -31,7 +23,7 @@ test "with no Turkish letter in a description, every I is a guess" {
 }
 
 test "a word is given without its tags, and located in the source" {
-  expect fix("ŞIK\r\nÜRÜN <b>SL</b>IM FIT", terms).uncertain == [
+  expect fix_with("ŞIK\r\nÜRÜN <b>SL</b>IM FIT").uncertain == [
     Uncertain { typed: "SLIM", fixed: "slım", line: 2, column: 9, reasons: [:dotless_i] },
     Uncertain { typed: "FIT", fixed: "fıt", line: 2, column: 18, reasons: [:dotless_i] },
   ]
@@ -70,7 +62,7 @@ test "each uncertain word is where it's said to be, and is printed as it's liste
   choices: List<u16>,
 ) {
   source = jumble(doubtful_scraps, choices)
-  result = fix(source, terms)
+  result = fix_with(source)
   typed = visible(source)
   printed = visible(result.description)
   var done = 0
@@ -130,7 +122,7 @@ test "every guess is listed, at the line and column that were counted by hand" (
     column += guess.typed.char_count()
   }
 
-  expect fix(source, terms).uncertain == expected
+  expect fix_with(source).uncertain == expected
 }
 
 test "a guess is listed even if it's all that its line has" {
@@ -140,7 +132,7 @@ test "a guess is listed even if it's all that its line has" {
 
 test "a guess has the same reason alone as it has in a sentence" (guesses: List<Guess>) {
   for parting in ["\n", "! ", " • ", "<br>", "</p><p>"] {
-    listed = fix(guesses.map(guess => guess.typed).join(parting), terms).uncertain
+    listed = fix_with(guesses.map(guess => guess.typed).join(parting)).uncertain
     expect listed.map(word => word.reasons[0]) == guesses.filter_map(guess => guess.reason)
   }
 }

@@ -2,12 +2,9 @@
 import html
 import unicode
 import ./fixer { fix }
+import ./helpers { built_in, fix_with, fixed, with_tags, without_tags }
 import ./lexicon { Lexicon }
 import ./scraps { all_scraps, jumble, text_scraps }
-
-const terms = Lexicon.built_in()
-
-fn fixed(source: Str) -> Text { fix(source, terms).description }
 
 // Each word as it's shouted, and as it should come out, written by hand.
 // None has more than one word that counts as capitals.
@@ -131,8 +128,7 @@ test "a second fix changes nothing" (choices: List<u16>) {
 
 test "a tag around every character makes no difference" (choices: List<u16>) {
   plain = jumble(text_scraps, choices)
-  formatted = plain.char_list().map(c => "<b>{c}</b>").join("")
-  expect fixed(formatted).replace("<b>", "").replace("</b>", "") == fixed(plain)
+  expect without_tags(fixed(with_tags(plain))) == fixed(plain)
 }
 
 test "a tag between any two scraps makes no difference" (pieces: List<(u16, Bool)>) {
@@ -143,7 +139,7 @@ test "a tag between any two scraps makes no difference" (pieces: List<(u16, Bool
     formatted.add(if is_bold { "<b>{scrap}</b>" } else { scrap })
   }
 
-  expect fixed(formatted).replace("<b>", "").replace("</b>", "") == fixed(plain)
+  expect without_tags(fixed(formatted)) == fixed(plain)
 }
 
 test "a lang that names no language changes nothing, whatever marks are around it" (
@@ -226,9 +222,9 @@ test "a percentage's digits change nothing, whatever punctuation follows it" (be
   for lead in ["{jumble(text_scraps, before)} "[..], "", "İÇERİK: ", "1- BAL ", "94- BAL "] {
     for mark in [".", ". ", ") ", "-", " - ", " – ", ", ", ": "] {
       source = "{lead}%§{mark}EL YAPIMI, %§{mark}KUMAŞ 96) ÇANTA"
-      expected = fix(source.replace("§", "795"), terms)
+      expected = fix_with(source.replace("§", "795"))
       for digits in ["1", "2", "95"] {
-        result = fix(source.replace("§", digits), terms)
+        result = fix_with(source.replace("§", digits))
         expect result.description == expected.description.replace("795", digits)
         expect result.uncertain.map(word => word.reasons)
           == expected.uncertain.map(word => word.reasons)
@@ -252,7 +248,7 @@ test "an amount's digits change nothing, whatever is around it" (
 
 // Each name is a few of the description's own scraps, so that it's likely to be found there.
 fn names_from(scraps: [Text], choices: [u16], names: [(u8, u8)]) -> Lexicon {
-  var lexicon = copy terms
+  var lexicon = copy built_in
   for (start, size) in names {
     name = jumble(scraps, choices[Int(start) % (choices.size + 1)..].first_items(1 + Int(size) % 3))
     lexicon.add_names(if size % 2 == 0 { name } else { unicode.lower(name) })
@@ -275,7 +271,5 @@ test "with any list of names, only the case changes, and only once" (
 test "with any list of names, tags make no difference" (choices: List<u16>, names: List<(u8, u8)>) {
   plain = jumble(text_scraps, choices)
   lexicon = names_from(text_scraps, choices, names)
-  formatted = plain.char_list().map(c => "<b>{c}</b>").join("")
-  expect fix(formatted, lexicon).description.replace("<b>", "").replace("</b>", "")
-    == fix(plain, lexicon).description
+  expect without_tags(fix(with_tags(plain), lexicon).description) == fix(plain, lexicon).description
 }

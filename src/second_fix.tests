@@ -1,10 +1,7 @@
 // Tries long chains of joined parts, where a change of case is likeliest to change a reading.
 import ./fixer { fix }
-import ./glyphs { read_glyphs }
-import ./lexicon { Lexicon }
+import ./helpers { list_of, parse, with_names }
 import ./scraps { jumble, scraps_in }
-import ./sentences { find_places }
-import ./tokens { tokenize }
 import ./word_list { WordList }
 
 const chain_parts = scraps_in("SİYAH|GRİ|İPEK|MAVI|IRMAK|KİRLI|ıRK|SiYAH|KALEM|ÇOK|PİL|İP|İLE|VE|A")
@@ -14,13 +11,7 @@ const chain_parts = scraps_in("SİYAH|GRİ|İPEK|MAVI|IRMAK|KİRLI|ıRK|SiYAH|KA
 
 const chain_joints = scraps_in("-|-|-|-|-|-|-|_|/|.| | |. |) |: |\n")
 
-fn with_names() -> Lexicon {
-  var lexicon = Lexicon.built_in()
-  lexicon.add_names("Koza-MiNi\nKoza-COLIN\nPhilips HUE")
-  lexicon
-}
-
-const terms = with_names()
+const terms = with_names("Koza-MiNi\nKoza-COLIN\nPhilips HUE")
 
 fn chained(pieces: [(u16, u16)]) -> Text {
   pieces
@@ -30,11 +21,10 @@ fn chained(pieces: [(u16, u16)]) -> Text {
 
 // Returns where each token is, and whether it starts a sentence and how surely.
 fn reading_of(source: Str) -> List<(Int, Int, Bool, Bool)> {
-  visible = read_glyphs(source)
-  all_tokens = tokenize(visible, terms)
+  parsed = parse(source, terms)
   var reading = List<(Int, Int, Bool, Bool)>()
-  for at, place in find_places(visible.map(glyph => glyph.char), all_tokens) {
-    reading.push((all_tokens[at].start, all_tokens[at].end, place.is_start, place.is_certain))
+  for at, place in parsed.places {
+    reading.push((parsed.tokens[at].start, parsed.tokens[at].end, place.is_start, place.is_certain))
   }
 
   reading
@@ -68,8 +58,7 @@ test "a name that gains capitals brings no words together for a second fix" (
 test "a second fix finds the same words and sentences in a chain, and changes nothing" (
   pieces: List<(u16, u16)>,
 ) {
-  var list = WordList()
-  list.add_entries("kirli\nmavi\nirmak")
+  list = list_of("kirli mavi irmak")
   for lead in ["", "MARKA: ", "1) ÇOK GÜZEL ÜRÜN ", "<i lang=en>"] {
     source = "{lead}{chained(pieces)}beden KALEM"
     for words in [WordList(), list] {

@@ -1,5 +1,4 @@
-import ./glyphs
-import ./lexicon { Lexicon }
+import ./helpers { parse }
 
 table sign_of(place: Place) -> Str {
   :start         => "^"
@@ -13,12 +12,10 @@ table sign_of(place: Place) -> Str {
 // A case has ^ before each word that starts a sentence, and ¿ before each whose place is a guess.
 fn check(case: Str) {
   source = case.replace("^", "").replace("¿", "")
-  visible = glyphs.read_glyphs(source)
-  all_tokens = tokens.tokenize(visible, Lexicon.built_in())
-  places = find_places(visible.map(glyph => glyph.char), all_tokens)
+  parsed = parse(source)
   var signed = copy source
-  for at, token in reverse all_tokens {
-    signed.insert(visible[token.start].start, sign_of(places[at]))
+  for at, token in reverse parsed.tokens {
+    signed.insert(parsed.glyphs[token.start].start, sign_of(parsed.places[at]))
   }
 
   expect signed == case

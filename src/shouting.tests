@@ -1,23 +1,19 @@
-import ./glyphs
-import ./lexicon { Lexicon }
+import ./helpers { parse }
 
 // A case has each shouting stretch in brackets.
 fn check(case: Str) {
   source = case.replace("[", "").replace("]", "")
-  visible = glyphs.read_glyphs(source)
-  chars = visible.map(glyph => glyph.char)
-  all_tokens = tokens.tokenize(visible, Lexicon.built_in())
-  places = sentences.find_places(chars, all_tokens)
-  is_shouting = find_shouting(chars, all_tokens, places)
+  parsed = parse(source)
+  is_shouting = find_shouting(parsed.chars, parsed.tokens, parsed.places)
   var bracketed = copy source
-  for at, token in reverse all_tokens {
+  for at, token in reverse parsed.tokens {
     if not is_shouting[at] { continue }
-    if is_shouting.get(at + 1) != true or places[at + 1].is_start {
-      bracketed.insert(visible[token.end - 1].end, "]")
+    if is_shouting.get(at + 1) != true or parsed.places[at + 1].is_start {
+      bracketed.insert(parsed.glyphs[token.end - 1].end, "]")
     }
 
-    if is_shouting.get(at - 1) != true or places[at].is_start {
-      bracketed.insert(visible[token.start].start, "[")
+    if is_shouting.get(at - 1) != true or parsed.places[at].is_start {
+      bracketed.insert(parsed.glyphs[token.start].start, "[")
     }
   }
 

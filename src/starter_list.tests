@@ -1,10 +1,9 @@
 // Tries the word list that's shipped.
 import ./fixer { fix }
-import ./letters { in_case, text_of }
-import ./lexicon { Lexicon, listed_on }
+import ./helpers { built_in, fixed, in_capitals }
+import ./lexicon { listed_on }
 import ./word_list { WordList }
 
-const terms = Lexicon.built_in()
 const starter_bytes: [u8] = embed "../starter-words.txt"
 const starter_text: Text = starter_bytes.utf8() else panic("the list is UTF-8")
 
@@ -14,10 +13,6 @@ fn starter() -> WordList {
   list
 }
 
-fn shouted(word: Str) -> Text {
-  text_of(word.char_list().map(c => in_case(c, :upper, :turkish)))
-}
-
 test "the starter list has at least 200 entries, and each settles its own word" {
   entries = starter_text.lines().filter_map(line => listed_on(line))
   expect Set.of(entries).size == entries.size and entries.size >= 200
@@ -25,7 +20,7 @@ test "the starter list has at least 200 entries, and each settles its own word" 
   list = starter()
   for entry in entries {
     word = entry.trim_suffix("-")
-    result = fix("ŞU {shouted(word).replace("İ", "I")}", terms, list)
+    result = fix("ŞU {in_capitals(word).replace("İ", "I")}", built_in, list)
     expect (result.description, result.uncertain.size) == ("Şu {word}", 0)
   }
 }
@@ -43,14 +38,14 @@ const everyday_words = """
 test "the starter list spoils no everyday word that's typed correctly" {
   list = starter()
   for word in everyday_words.words() {
-    expect fix("BU {shouted(word)}", terms, list).description
-      == fix("BU {shouted(word)}", terms).description
+    expect fix("BU {in_capitals(word)}", built_in, list).description
+      == fixed("BU {in_capitals(word)}")
   }
 }
 
 test "the starter list is used only when it's given" {
   source = "SLIM FIT KALITELI GOMLEK, YIKANABILIR VE ORIJINALDIR"
-  expect fix(source, terms, starter()).description
+  expect fix(source, built_in, starter()).description
     == "Slim fit kaliteli gomlek, yıkanabilir ve orijinaldir"
-  expect fix(source, terms).description == "Slım fıt kalıtelı gomlek, yıkanabılır ve orıjınaldır"
+  expect fixed(source) == "Slım fıt kalıtelı gomlek, yıkanabılır ve orıjınaldır"
 }

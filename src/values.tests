@@ -1,39 +1,18 @@
 // Tries the capitals that a label's value gets, from end to end.
-import ./fixer { Fixed, fix }
+import ./helpers { doubts_in, expect_fixed, fix_with, fixed }
 import ./letters { text_of }
-import ./lexicon { Lexicon }
 import ./review { Uncertain }
 import ./scraps { all_scraps, jumble, text_scraps }
-import ./word_list { WordList }
-
-const terms = Lexicon.built_in()
-
-// The entries are separated by spaces.
-fn fix_with(entries: Str, source: Str) -> Fixed {
-  var list = WordList()
-  list.add_entries(entries.replace(" ", "\n"))
-  fix(source, terms, list)
-}
-
-fn check(source: Str, expected: Str, entries: Str = "") {
-  expect fix_with(entries, source).description == expected
-  expect fix_with(entries, expected).description == expected
-}
-
-fn doubts_in(source: Str, entries: Str = "") -> Text {
-  listed = fix_with(entries, source).uncertain
-  listed.map(word => "{word.fixed}: {word.reasons.map(reason => reason.name).join(" ")}").join(", ")
-}
 
 test "each word of a name gets a capital, and nothing after its line does" {
-  check(
+  expect_fixed(
     "YAZAR: AHMET HAMDİ TANPINAR\nYAYINEVİ: DERGAH YAYINLARI\nKAPAK: KARTON KAPAK\n",
     "Yazar: Ahmet Hamdi Tanpınar\nYayınevi: Dergah Yayınları\nKapak: karton kapak\n",
   )
 }
 
 test "a name ends at the next heading, a full stop or a semicolon" {
-  check(
+  expect_fixed(
     "MARKA : YEŞİL VADİ, RENK: AÇIK MAVİ. ÜRETİCİ: KAYA VE OĞULLARI; HIZLI KARGO. "
       + "BU MARKA ÇOK SEVİLİR\n",
     "Marka : Yeşil Vadi, renk: açık mavi. Üretici: Kaya ve Oğulları; hızlı kargo. "
@@ -42,14 +21,14 @@ test "a name ends at the next heading, a full stop or a semicolon" {
 }
 
 test "a name runs past initials and abbreviations, as far as a bracket" {
-  check(
+  expect_fixed(
     "YAZAR: PROF. DR. SELİM KARA, M. KEMAL YILMAZ (İKİNCİ BASKI). KARGO BİZDEN\n",
     "Yazar: Prof. Dr. Selim Kara, M. Kemal Yılmaz (ikinci baskı). Kargo bizden\n",
   )
 }
 
 test "a name may be in the next cell, with tags and marks in it" {
-  check(
+  expect_fixed(
     "<table><tr><td><b>YA</b>ZAR:</td><td><i lang=\"en\">VIRGINIA WOOLF</i></td></tr>"
       + "<tr><td>Çevirmen:</td><td>AYŞE KAYA-ÖZ<b>DEMİR</b></td></tr><tr><td>KONU:</td><td>MODERN ROMAN</td></tr></table>\n",
     "<table><tr><td><b>Ya</b>zar:</td><td><i lang=\"en\">Virginia Woolf</i></td></tr>"
@@ -58,56 +37,59 @@ test "a name may be in the next cell, with tags and marks in it" {
 }
 
 test "small words, suffixes, listed names, codes and addresses keep their form" {
-  check(
+  expect_fixed(
     "ÜRETİCİ: LG İLE DEDEM'İN ATÖLYESİ WWW.ORNEK.COM\nMARKA: PARLAK KILIF IPHONE SM-A52\n",
     "Üretici: LG ile Dedem'in Atölyesi WWW.ORNEK.COM\nMarka: Parlak Kılıf iPhone SM-A52\n",
   )
 }
 
 test "a capital follows the rules for I, and a label may have no value" {
-  check(
+  expect_fixed(
     "YAZAR: iSMAiL ÇELiK YAYINEVi: IŞIK KiTAP\nMARKA:\nRENK: KOYU YEŞİL\n",
     "Yazar: İsmail Çelik yayınevi: Işık Kitap\nMarka:\nRenk: koyu yeşil\n",
   )
 }
 
 test "each part of a name gets a capital, unless it runs on from a number" {
-  check("MARKA: T-SHIRT, E-KİTAP/AL-VE-SAT O", "Marka: T-Shırt, E-Kitap/Al-ve-Sat O")
-  check("MARKA: 6LI KUTU 2ADET 5 KG DR.KAYA VB. ÖZ", "Marka: 6lı Kutu 2adet 5 kg Dr.Kaya vb. Öz")
-  check("YAZAR: HONORE de BALZAC VEYA ş. KAYA", "Yazar: Honore De Balzac Veya ş. Kaya")
-  check("MARKA:\nLG O", "Marka:\nLG O")
+  expect_fixed("MARKA: T-SHIRT, E-KİTAP/AL-VE-SAT O", "Marka: T-Shırt, E-Kitap/Al-ve-Sat O")
+  expect_fixed(
+    "MARKA: 6LI KUTU 2ADET 5 KG DR.KAYA VB. ÖZ",
+    "Marka: 6lı Kutu 2adet 5 kg Dr.Kaya vb. Öz",
+  )
+  expect_fixed("YAZAR: HONORE de BALZAC VEYA ş. KAYA", "Yazar: Honore De Balzac Veya ş. Kaya")
+  expect_fixed("MARKA:\nLG O", "Marka:\nLG O")
 }
 
 test "a suffix stays small after a trademark sign or a closing quote, and a quoted name doesn't" {
-  check(`MARKA: LYCRA®'NIN "KAYA"’SI, ÖZ+'ÜN`, `Marka: Lycra®'nın "Kaya"’sı, Öz+'ün`)
-  check("MARKA:'KAYA' 'ÖZ'", "Marka:'Kaya' 'Öz'")
+  expect_fixed(`MARKA: LYCRA®'NIN "KAYA"’SI, ÖZ+'ÜN`, `Marka: Lycra®'nın "Kaya"’sı, Öz+'ün`)
+  expect_fixed("MARKA:'KAYA' 'ÖZ'", "Marka:'Kaya' 'Öz'")
 }
 
 test "ve and ile get a capital only where a sentence starts" {
-  check("YAZAR: VE ALİ ILE CAN iLE ECE", "Yazar: ve Ali ıle Can ile Ece")
-  check("YAZAR:\nVE ALİ ILE CAN", "Yazar:\nVe Ali ile Can", entries: "ile")
+  expect_fixed("YAZAR: VE ALİ ILE CAN iLE ECE", "Yazar: ve Ali ıle Can ile Ece")
+  expect_fixed("YAZAR:\nVE ALİ ILE CAN", "Yazar:\nVe Ali ile Can", entries: "ile")
 }
 
 test "a capital follows its mark, and is written as its letter was" {
-  check("YAZAR: <i lang=en>iAN IRVING</i> ıŞIK", "Yazar: <i lang=en>Ian Irving</i> Işık")
-  check("YAZAR: &uuml;MİT &Ouml;Z&Uuml;M", "Yazar: &Uuml;mit &Ouml;z&uuml;m")
+  expect_fixed("YAZAR: <i lang=en>iAN IRVING</i> ıŞIK", "Yazar: <i lang=en>Ian Irving</i> Işık")
+  expect_fixed("YAZAR: &uuml;MİT &Ouml;Z&Uuml;M", "Yazar: &Uuml;mit &Ouml;z&uuml;m")
 }
 
 test "a capital never makes markup" {
-  check("MARKA: KAYA <ıŞIK> VAR&NOT;", "Marka: Kaya <ışık> Var&NOt;")
+  expect_fixed("MARKA: KAYA <ıŞIK> VAR&NOT;", "Marka: Kaya <ışık> Var&NOt;")
   expect doubts_in("MARKA: KAYA <ıŞIK> VAR&NOT;") == "ışık: markup, NOt: markup"
 }
 
 test "a value that isn't shouting is left alone" {
   for source in ["Yazar: ahmet hamdi", "Yazar: ORHAN PAMUK", "YAZAR: Ahmet HAMDİ van dyke"] {
-    check(source, source)
+    expect_fixed(source, source)
   }
 
-  check("Yazar: AHMET HAMDİ TANPINAR ve dostları", "Yazar: Ahmet Hamdi Tanpınar ve dostları")
+  expect_fixed("Yazar: AHMET HAMDİ TANPINAR ve dostları", "Yazar: Ahmet Hamdi Tanpınar ve dostları")
 }
 
 test "a word list dots a name's small letters, and never its capitals" {
-  check("YAZAR: ALI ILHAN-IPEK'I", "Yazar: Ali Ilhan-Ipek'i", entries: "ali ilhan ipek")
+  expect_fixed("YAZAR: ALI ILHAN-IPEK'I", "Yazar: Ali Ilhan-Ipek'i", entries: "ali ilhan ipek")
   expect doubts_in("YAZAR: ALI ILHAN IRMAK", entries: "ali ilhan ırmak") == "Ilhan: word_spelling"
 }
 
@@ -118,17 +100,17 @@ test "uncertain words are found on the new spelling" {
 }
 
 test "a word in a chain gets its capital, and a second fix loses no ordinary word or code" {
-  check("MARKA: beden-GRİ-ıSLAK-38-VE-", "MARKA: beden-Gri-Islak-38-ve-")
-  check("MARKA:\nKALEM beden-GRİ-IRMAK-YENİ-38", "Marka:\nKALEM beden-Gri-Irmak-Yeni-38")
-  check("MARKA: 2LI-IRMAK-GRİ-MAVI-KALEM-SETI-38", "Marka: 2lı-Irmak-Gri-MAVI-KALEM-SETI-38")
-  check(
+  expect_fixed("MARKA: beden-GRİ-ıSLAK-38-VE-", "MARKA: beden-Gri-Islak-38-ve-")
+  expect_fixed("MARKA:\nKALEM beden-GRİ-IRMAK-YENİ-38", "Marka:\nKALEM beden-Gri-Irmak-Yeni-38")
+  expect_fixed("MARKA: 2LI-IRMAK-GRİ-MAVI-KALEM-SETI-38", "Marka: 2lı-Irmak-Gri-MAVI-KALEM-SETI-38")
+  expect_fixed(
     "MARKA:\nIP-KİRLI-2ADET-ıRK-ıP-VE-iPEK-38-KALEM",
     "Marka:\nIP-Kirlı-2adet-Irk-ıP-VE-iPEK-38-KALEM",
   )
-  check("MARKA: İPEK-2LI-YENİ-MAVI-KALEM-SETI-38", "Marka: İpek-2lı-Yeni-MAVI-KALEM-SETI-38")
-  check("MARKA:\nE-ıRK-İPEK_2LI-beden_LG İPEK-", "Marka:\nE-Irk-İpek_2lı-beden_LG İPEK-")
-  check("MARKA: İPEK-2LI-KALEM İPEK-38", "Marka: İpek-2lı-Kalem İpek-38")
-  check("MARKA: GRİ-IRMAK-YENİ-38 2LI-IRMAK-X200", "Marka: Gri-Irmak-Yeni-38 2lı-Irmak-X200")
+  expect_fixed("MARKA: İPEK-2LI-YENİ-MAVI-KALEM-SETI-38", "Marka: İpek-2lı-Yeni-MAVI-KALEM-SETI-38")
+  expect_fixed("MARKA:\nE-ıRK-İPEK_2LI-beden_LG İPEK-", "Marka:\nE-Irk-İpek_2lı-beden_LG İPEK-")
+  expect_fixed("MARKA: İPEK-2LI-KALEM İPEK-38", "Marka: İpek-2lı-Kalem İpek-38")
+  expect_fixed("MARKA: GRİ-IRMAK-YENİ-38 2LI-IRMAK-X200", "Marka: Gri-Irmak-Yeni-38 2lı-Irmak-X200")
 }
 
 // Each piece as it's shouted, and as it should come out, written by hand.
@@ -174,7 +156,7 @@ test "values come out as a plain model says" (parts: List<(Piece, Joint)>) {
     is_in_value = (piece == :label and joint.has_colon) or (is_in_value and not joint.ends_value)
   }
 
-  check(source, expected)
+  expect_fixed(source, expected)
 }
 
 // MARPA is read as MARKA is, but isn't a label. The value ends at the semicolon, if not before.
@@ -195,7 +177,7 @@ test "a label changes nothing outside its value" (
 
 // Returns the description and its uncertain words, without the label and what may be its value.
 fn outside(source: Str, head: Str, through_value: Str, entries: Str) -> (Text, List<Uncertain>) {
-  result = fix_with(entries, source)
+  result = fix_with(source, entries)
   printed = result.description.char_list()
   label = head.trim_suffix("MARKA:")
   listed = result.uncertain.filter(word => {
@@ -214,8 +196,8 @@ fn position_after(text: Str) -> (Int, Int) {
 test "a second fix changes nothing in a value" (value: List<u16>) {
   for lead in ["MARKA: ", "Marka: ", "MARKA:\n"] {
     for entries in ["", "işik siyah- not-"] {
-      once = fix_with(entries, lead + jumble(all_scraps, value)).description
-      expect fix_with(entries, once).description == once
+      once = fixed(lead + jumble(all_scraps, value), entries)
+      expect fixed(once, entries) == once
     }
   }
 }

@@ -1,19 +1,9 @@
 // Tries generated --words lists, against a plain model and the rules that must always hold.
 import ./doubts { Doubt }
-import ./fixer { fix }
+import ./helpers { fix_with, fixed, with_tags, without_tags }
 import ./letters { text_of }
-import ./lexicon { Lexicon }
 import ./review { Uncertain }
 import ./scraps { all_scraps, jumble, scraps_in, text_scraps }
-import ./word_list { WordList }
-
-const terms = Lexicon.built_in()
-
-fn list_of(lines: [Text]) -> WordList {
-  var list = WordList()
-  list.add_entries(lines.join("\n"))
-  list
-}
 
 // Each vowel as it's typed, the letters that it fits, and what it becomes with no list.
 table Vowel | typed: Str         | fits: Str | fits_in_ascii: Str | small: Char {
@@ -83,7 +73,7 @@ fn compare_with_model(lead: Str, word: [Vowel], suffix: [Vowel], entries: [Entry
   apostrophe = if suffix.is_empty() { "" } else { "'" }
   source = "{lead}{shouted(word)}{apostrophe}{shouted(suffix)}"
   var vowels = typed.map(vowel => vowel.small)
-  var reasons = reasons_at(4, fix(source, terms).uncertain)
+  var reasons = reasons_at(4, fix_with(source).uncertain)
   if Set.of(readings.map(reading => text_of(reading).replace("ö", "o"))).size > 1 {
     reasons = [:word_spelling]
   } else if readings.first() is some(reading) {
@@ -100,11 +90,11 @@ fn compare_with_model(lead: Str, word: [Vowel], suffix: [Vowel], entries: [Entry
   }
 
   lines = entries.map(entry => spelled(entry.vowels) + if entry.is_stem { "-" } else { "" })
-  result = fix(source, terms, list_of(lines))
+  result = fix_with(source, lines.join(" "))
   expect result.description.replace("<b lang=en>", "").replace("</b>", "")[lead.size..]
     == spelled(vowels[..word.size]) + apostrophe + spelled(vowels[word.size..])
   expect reasons_at(4, result.uncertain) == reasons
-  expect fix(source, terms, list_of(lines.reversed())) == result
+  expect fix_with(source, lines.reversed().join(" ")) == result
 }
 
 test "a word and its suffix come out as a plain model says" (
@@ -129,8 +119,8 @@ const listed_scraps = scraps_in(
 const some_entries = scraps_in("slim|slim-|iade|kir-|kır-|için|sinir|sınır-|micro-|sim|notin|işik")
   + scraps_in("ip-|ıp|iphone|ii-|ıi-|not-|el-|siyah-|li")
 
-fn list_from(choices: [u16]) -> WordList {
-  list_of(choices.map(choice => jumble(some_entries, [choice])))
+fn entries_from(choices: [u16]) -> Text {
+  choices.map(choice => jumble(some_entries, [choice])).join(" ")
 }
 
 test "a word list changes only whether an I is i or ı, and only once" (
@@ -138,19 +128,17 @@ test "a word list changes only whether an I is i or ı, and only once" (
   entries: List<u16>,
 ) {
   source = jumble(all_scraps + listed_scraps, choices)
-  for list in [list_from(entries), list_of(some_entries)] {
-    once = fix(source, terms, list).description
-    expect once.replace("ı", "i") == fix(source, terms).description.replace("ı", "i")
-    expect fix(once, terms, list).description == once
+  for list in [entries_from(entries), some_entries.join(" ")] {
+    once = fixed(source, list)
+    expect once.replace("ı", "i") == fixed(source).replace("ı", "i")
+    expect fixed(once, list) == once
   }
 }
 
 test "with any word list, tags make no difference" (choices: List<u16>, entries: List<u16>) {
   plain = jumble(text_scraps + listed_scraps.filter(scrap => not scrap.has('&')), choices)
-  list = list_from(entries)
-  formatted = plain.char_list().map(c => "<b>{c}</b>").join("")
-  expect fix(formatted, terms, list).description.replace("<b>", "").replace("</b>", "")
-    == fix(plain, terms, list).description
+  list = entries_from(entries)
+  expect without_tags(fixed(with_tags(plain), list)) == fixed(plain, list)
 }
 
 // A foreign mark may have given it its dot, even with no list.
@@ -161,8 +149,8 @@ test "words that match no entry are fixed and listed as with no list, even besid
   after: List<u16>,
 ) {
   source = [before, after].map(choices => jumble(all_scraps + listed_scraps, choices)).join(" ZIP ")
-  expected = fix(source, terms)
-  result = fix(source, terms, list_of(["zip", "slimz-", "sl"]))
+  expected = fix_with(source)
+  result = fix_with(source, entries: "zip slimz- sl")
   expect with_zip(result.description) == with_zip(expected.description)
   expect result.uncertain.filter(word => word.typed != "ZIP")
     == expected.uncertain.filter(word => word.typed != "ZIP")
