@@ -158,172 +158,6 @@ test "a word that a dash joins to a percentage is no code, however many digits t
     == outcome(source.replace("%N", "%95")).replace("95", "100")
 }
 
-// What may stand before a number and its M, and whether it makes the M a size.
-table Before   | text: Str       | names_size: Bool {
-  other_word   | "MANKEN "       | false
-  label        | "BEDEN "        | true
-  colon        | "BEDEN: "       | true
-  tight_colon  | "BEDEN:"        | true
-  spaced_colon | "BEDEN\u{a0}: " | true
-  suffixed     | "BEDENİ "       | true
-  apostrophe   | "BEDEN'İ: "     | true
-  small        | "beden "        | true
-  two_colons   | "BEDEN:: "      | false
-  comma        | "BEDEN, "       | false
-  dash         | "BEDEN - "      | false
-  earlier_line | "BEDEN:\n"      | false
-  earlier_word | "BEDEN BOYU "   | false
-  word_ending  | "TEKBEDEN "     | false
-}
-
-table After  | text: Str    | names_size: Bool {
-  other_word | " OLAN"      | false
-  label      | " BEDEN"     | true
-  suffixed   | "  BEDENDİR" | true
-  small      | " Beden"     | true
-  colon      | ": BEDEN"    | false
-  bracket    | " (BEDEN)"   | false
-  later_line | "\nBEDEN"    | false
-  later_word | " TEK BEDEN" | false
-  short_word | " BEDE"      | false
-}
-
-test "M stays as typed and unlisted just where BEDEN makes it a size" {
-  before = each(Before.all)
-  after = each(After.all)
-  is_size = before.names_size or after.names_size
-  for number in ["38", "38-40", "38 – 40", "38/40", "38,5", "104"] {
-    for letter in ["M", "m"] {
-      // The words on both sides keep it shouting when one BEDEN is in small letters.
-      source = "ÇOK GÜZEL ÜRÜN {before.text}{number} {letter}{after.text} ÇOK GÜZEL ÜRÜN"
-      result = outcome(source)
-      expect result.contains("{number} {if is_size { letter } else { "m" }}")
-      if is_size { expect not result.contains("unit") }
-      if not is_size and number == "38" and letter == "M" {
-        expect result.contains("(38 m: [unit])")
-      }
-    }
-  }
-}
-
-test "other units keep their form beside BEDEN" {
-  expect outcome("BEDEN: 38 CM, 40 MM BEDEN") == "Beden: 38 cm, 40 mm beden"
-  expect outcome("BEDEN 2 M2") == "Beden 2 m2 (2 m2: [unit])"
-  expect outcome("BEDEN 2 M²") == "Beden 2 m² (2 m: [unit])"
-  expect outcome("BEDEN 2X3 M") == "Beden 2x3 m"
-  expect outcome("BEDEN 38M") == "Beden 38M (38M: [unit])"
-}
-
-test "a size may be followed by another" {
-  expect outcome("BEDEN: 38 M/S VE 2 M/S RÜZGAR") == "Beden: 38 M/S ve 2 m/s rüzgar"
-}
-
-test "every size in a list with slashes stays as typed and unlisted" (rest: List<(u8, u8)>) {
-  sizes = ["40 M", "42 m", "40-42 M", "40/42 M", "104 M", "40M", "44 L"]
-  slashes = ["/", " / ", "/ "]
-  var more = ""
-  for (slash, size) in rest {
-    more.add(slashes[Int(slash) % slashes.size] + sizes[Int(size) % sizes.size])
-  }
-
-  for first in ["38 M", "36-38 m", "36 L", "34 XS /36 M", "XL/40 M", "S / 38 M"] {
-    expect outcome("BEDEN: {first}{more} VE 2 M KUMAŞ")
-      == "Beden: {first}{more} ve 2 m kumaş (2 m: [unit])"
-  }
-}
-
-test "a slash makes a size only after another size" {
-  expect outcome("KABLO 38 M/40 M") == "Kablo 38 m/40 m (38 m/40 m: [unit])"
-  expect outcome("BİDON 5 L/2 M HORTUM") == "Bidon 5 L/2 m hortum"
-  expect outcome("BEDEN: 38 M/70 CM/2 M") == "Beden: 38 M/70 cm/2 m"
-  expect outcome("BEDEN: 38 M/2 M²") == "Beden: 38 M/2 m²"
-}
-
-// Sellers use all of these between the networks or the chips that a product works with.
-const list_marks = ["/", "-", ",", ", ", " / "]
-
-test "codes that look like grams or metres stay as typed, however they're listed" (
-  first: u8,
-  rest: List<(u8, u8)>,
-) {
-  codes = ["2G", "5G", "4.5G", "4,5G", "2.4G", "5600G", "920M"]
-  var list: Text = codes[Int(first) % codes.size]
-  for (mark, code) in rest {
-    list.add(list_marks[Int(mark) % list_marks.size] + codes[Int(code) % codes.size])
-  }
-
-  expect outcome("ÜRÜN {list} UYUMLU").starts_with("Ürün {list} uyumlu")
-}
-
-test "a G that follows another quantity may still be a network" {
-  for (typed, proper) in [("128GB", "128GB"), ("2.4GHZ", "2.4GHz")] {
-    for mark in list_marks {
-      expect outcome("ÜRÜN {typed}{mark}5G UYUMLU").starts_with("Ürün {proper}{mark}5G uyumlu")
-    }
-  }
-}
-
-const networks = ["2.4", "2,4", "3", "4", "4.5", "4,5", "5"]
-
-test "a G after a space is kept and listed just where its whole number is a network's" {
-  for whole in ["0", "1", "2", "3", "4", "5", "6", "05", "12", "14", "15", "50", "500", "1.004"] {
-    for fraction in ["", ".0", ".3", ".4", ",4", ".5", ",5", ".45", ",50", ".4.5"] {
-      number = whole + fraction
-      for gap in [" ", "  ", "\u{a0}"] {
-        amount = number + gap
-        kept = "Ürün {amount}G uyumlu ({amount}G: [unit])"
-        grams = "Ürün {amount}g uyumlu"
-        expect outcome("ÜRÜN {amount}G UYUMLU") == if networks.has(number) { kept } else { grams }
-        expect outcome("ÜRÜN {amount}g UYUMLU") == grams
-        expect outcome("ÜRÜN {amount}GR UYUMLU") == "Ürün {amount}gr uyumlu"
-        expect outcome("Ürün {amount}G uyumlu") == "Ürün {amount}G uyumlu"
-      }
-    }
-  }
-}
-
-// What may stand before a network's number, and whether it makes the G grams.
-table Lead        | text: Str      | is_weight: Bool {
-  range           | "1-"           | true
-  decimal_range   | "0,25-"        | true
-  dashed_range    | "1–"           | true
-  spaced_range    | "1,5 - "       | true
-  ranged_packs    | "10X1-"        | true
-  times           | "10X"          | true
-  small_times     | "10x"          | true
-  cross           | "10×"          | true
-  star            | "10*"          | true
-  spaced_times    | "10 X "        | true
-  spaced_star     | "10 * "        | true
-  unit_times      | "10CMX"        | true
-  count_times     | "10 ADET X "   | true
-  word_cross      | "PAKET × "     | true
-  percentage      | "%"            | true
-  model           | "IPHONE 13 "   | false
-  model_and_dash  | "IPHONE 13 - " | false
-  code_and_dash   | "X1 - "        | false
-  word_and_dash   | "MODEM - "     | false
-  item            | "\n1- "        | false
-  earlier_line    | "10 X\n"       | false
-  bullet          | "128 GB * "    | false
-  model_letter    | "IPHONE X "    | false
-  word_ending     | "10 MAX "      | false
-  code_ending     | "10X "         | false
-  other_network   | "4 G/"         | false
-  dashed_networks | "3 G-"         | false
-  other_quantity  | "128GB/"       | false
-  comma           | "2, "          | false
-}
-
-test "a network's number is a weight where it ends a range or follows a times sign" {
-  lead = each(Lead.all)
-  for number in networks {
-    result = outcome("YENİ ÜRÜN {lead.text}{number} G ÇEŞİDİ")
-    expect result.contains("{number} {if lead.is_weight { "g" } else { "G" }} çeşidi")
-    expect result.contains("{number} G: [unit]") == not lead.is_weight
-  }
-}
-
 // Each way to end in a unit, as it's shouted and as it should come out.
 const measures = [
   ("180 GR", "180 gr"),

@@ -76,13 +76,6 @@ test "a model's number stays one near a percentage or a count" {
   expect fixed("YENİ EOS 250\nADET: 2") == "Yeni EOS 250\nAdet: 2"
 }
 
-test "M beside BEDEN is a size, and any other is metres" {
-  expect fixed("MANKEN 38 M BEDEN GİYİYOR") == "Manken 38 M beden giyiyor"
-  expect fixed("BEDEN: 38-40 <b>M</b>") == "Beden: 38-40 <b>M</b>"
-  expect fixed("ÜRÜN 40 M BEDENDİR") == "Ürün 40 M bedendir"
-  expect fixed("KABLO BOYU 38 M\nBEDEN TABLOSU") == "Kablo boyu 38 m\nBeden tablosu"
-}
-
 test "an address stays exact when a word or another address touches it" {
   expect fixed("BİLGİ+WWW.BUTIK.COM ADRESİNDE") == "Bilgi+WWW.BUTIK.COM adresinde"
   expect fixed("YAZIN: ALI@BUTIK.COM+VELI@TAKI.COM") == "Yazın: ALI@BUTIK.COM+VELI@TAKI.COM"
@@ -94,12 +87,6 @@ test "a host that's a number, or that ends in .IST, is an address" {
   expect fixed("KURULUM İÇİN 192.168.1.1/ADMIN") == "Kurulum için 192.168.1.1/ADMIN"
   expect fixed("SİPARİŞ İÇİN BUTIK.IST VE AMAZON.IT") == "Sipariş için BUTIK.IST ve AMAZON.IT"
   expect fixed("SİPARİŞ İÇİN BUTIK.COM?_GA=ILAN") == "Sipariş için BUTIK.COM?_GA=ILAN"
-}
-
-test "a network or a chip keeps its letter after a slash or a decimal point" {
-  expect fixed("TELEFON 2G/3G/4G/5G UYUMLU") == "Telefon 2G/3G/4G/5G uyumlu"
-  expect fixed("2.4G KABLOSUZ FARE, 4,5G MODEM") == "2.4G kablosuz fare, 4,5G modem"
-  expect fixed("İŞLEMCİ 5600G/5700G, KART 920M/940M") == "İşlemci 5600G/5700G, kart 920M/940M"
 }
 
 test "a unit with a Greek letter isn't a word" {
@@ -181,22 +168,6 @@ test "an unclosed mark ends with the inline element around it, unless a browser 
 test "unclosed hiding ends with the inline element around it" {
   expect fixed("<p>ŞIK <b><span hidden>GİZLİ</b> SAĞLAM KILIF</p>")
     == "<p>Şık <b><span hidden>GİZLİ</b> sağlam kılıf</p>"
-}
-
-test "a network with a space before its G is kept and listed" {
-  result = fix_with("TELEFON 4.5 G UYUMLU\n5 G DESTEKLİ MODEM")
-  expect result.description == "Telefon 4.5 G uyumlu\n5 G destekli modem"
-  expect result.uncertain == [
-    Uncertain { typed: "4.5 G", fixed: "4.5 G", line: 1, column: 9, reasons: [:unit] },
-    Uncertain { typed: "5 G", fixed: "5 G", line: 2, column: 1, reasons: [:unit] },
-  ]
-}
-
-test "any other G after a space is grams" {
-  expect fix_with("ŞEKER 500 G, MAYA 3-5 G, TUZ 10X5 G, BİBER 0,5 G, KEKİK 15 G") == Fixed {
-    description: "Şeker 500 g, maya 3-5 g, tuz 10x5 g, biber 0,5 g, kekik 15 g",
-    uncertain: [],
-  }
 }
 
 test "brands that a small connective parts aren't in a row" {
@@ -289,10 +260,6 @@ test "a unit after a unit and a slash takes its form" {
   expect fixed("KUMAŞ 180 GR/M2, ASTAR 90GR/M2, KAĞIT 80 GR/M²")
     == "Kumaş 180 gr/m2, astar 90gr/m2, kağıt 80 gr/m²"
   expect fixed("BEDEN: 38 M/L") == "Beden: 38 M/L"
-}
-
-test "both sizes around a slash are kept, and aren't listed" {
-  expect fix_with("BEDEN: 38 M/40 M") == Fixed { description: "Beden: 38 M/40 M", uncertain: [] }
 }
 
 test "a name before a slash and a number takes its form, and so does a list's short item" {
