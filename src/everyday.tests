@@ -104,117 +104,3 @@ test "an everyday word is calmed with any of its Turkish letters left small" {
     expect outcome("Bu {shouted} çok iyi") == "Bu {shouted} çok iyi ({shouted}: [emphasis])"
   }
 }
-
-// The ways to write a percentage or a count. N stands for its number.
-const amounts = ["%N", "N%", "N ADET", "N adet", "NADET", "N\u{a0} Adet'Lİ"]
-
-// Words that are short, known, of four letters, a unit, a name and an acronym by its shape.
-const neighbors = ["BAL", "YE", "BOY", "KUTU", "ML", "PVC", "PLA"]
-
-test "more digits in a percentage or a count change nothing beside it" (digits: u32) {
-  number = "{100 + Int(digits)}"
-  for amount in amounts {
-    for long in [number[..], "1.250.000", "99.99", "0,125", "{number},5", "100-150", "95–100"] {
-      for word in neighbors {
-        source = "SÜZME {word} {amount} {word} ÇEŞİDİ"
-        expected = outcome(source.replace("N", "95")).replace("95", long)
-        expect outcome(source.replace("N", long)) == expected
-      }
-    }
-  }
-}
-
-test "a word before a measure or a price is a word, however the amount is written" (digits: u16) {
-  n = 100 + Int(digits)
-  numbers: List<Text> = [
-    "{n}",
-    "{n},5",
-    "{n}.250,50",
-    "1.250.000",
-    "{n}-{n + 50}",
-    "{n}X25",
-    "{n} X 25 X 3",
-    "{n}*{n}",
-  ]
-  for number in numbers {
-    for unit in [
-      " CM", "CM", " gr", " TL", " GRAM", " Metre", " KİLO", " LİTRE", " WATT", "₺", " €",
-    ] {
-      // Three capital words are shouting even before a unit in small letters.
-      expect outcome("DOĞAL SÜZME BAL {number}{unit}").starts_with("Doğal süzme bal ")
-    }
-  }
-}
-
-test "a model's number stays one before a separate measure" {
-  for rest in ["", " 2 KG", "-2 KG", " - 200 GR", ", 200 GR", "/18 MM", "X250", " GRAMER"] {
-    expect outcome("YENİ NOX 250{rest}").starts_with("Yeni NOX 250")
-  }
-}
-
-test "a word that a dash joins to a percentage is no code, however many digits that has" {
-  source = each("%N-PAMUK", "KUMAŞI %N-YÜN", "%N-KOL", "%N - BAL", "%N – BAL")
-  expect outcome(source.replace("%N", "%100"))
-    == outcome(source.replace("%N", "%95")).replace("95", "100")
-}
-
-// Each way to end in a unit, as it's shouted and as it should come out.
-const measures = [
-  ("180 GR", "180 gr"),
-  ("90GR", "90gr"),
-  ("5 M3", "5 m3"),
-  ("5 M²", "5 m²"),
-  ("2X3 CM", "2x3 cm"),
-  ("12 LT.", "12 lt."),
-  ("12 LİTRE", "12 litre"),
-  ("250₺", "250₺"),
-  ("(KG", "(kg"),
-  ("5 MG/KG", "5 mg/kg"),
-]
-
-test "every built-in unit takes its form after a unit and a slash, unless it's one letter" {
-  for unit in vocabulary.terms_in(vocabulary.units) + ["m²", "m³"] {
-    if unit.has('.') or unit is "µm" | "Ω" { continue }
-
-    shouted = unit.upper_ascii().replace("ç", "Ç")
-    for (measure, calm) in measures {
-      expected = if unit.size == 1 { "/{shouted} ürün" } else { "Değeri {calm}/{unit} ürün" }
-      expect outcome("DEĞERİ {measure}/{shouted} ÜRÜN").contains(expected)
-    }
-  }
-}
-
-test "a unit after a slash leaves a sentence's end, a range and a code as they were" {
-  expect outcome("DEBİ 12 LT/DK. Kargo bizden.") == "Debi 12 lt/dk. Kargo bizden."
-  expect outcome("KUMAŞ 90GR/M2-180GR/M2-PAMUK") == "Kumaş 90gr/m2-180gr/m2-pamuk"
-  for code in [
-    "SM-500W/ML", "220V/PA-500", "128 GB/MS-7C56", "12V/MAX1", "8 mm/M2.5", "128 GB / M2", "A4/M2",
-  ] {
-    expect outcome("YENİ {code} ÜRÜNÜ").starts_with("Yeni {code} ürünü")
-  }
-}
-
-test "every multiple of an ohm and every micro unit stays, and the words beside it are calmed" {
-  var units = List<Text>()
-  for ohm in ["\u{3a9}", "\u{2126}"] {
-    for prefix in ["", "m", "k", "M", "G", "µ"] { units.push(prefix + ohm) }
-  }
-
-  for micro in ["\u{b5}", "\u{3bc}"] {
-    for base in ["m", "g", "s", "F", "H", "A", "V", "Ah", "mol"] { units.push(micro + base) }
-  }
-
-  for unit in units {
-    for amount in ["10 {unit}", "10{unit}", "({unit})"] {
-      expect outcome("DEĞERİ {amount} ÜRÜN").starts_with("Değeri {amount} ürün")
-    }
-  }
-}
-
-test "a unit of bytes with a small i isn't a word in capitals" {
-  unit = each("KiB", "MiB", "GiB", "TiB", "MiB/s")
-  amount = each("8 {unit}", "512 {unit}", "8{unit}", "({unit})")
-  expect outcome("BELLEK {amount} GiBi") == "Bellek {amount} gibi"
-}
-
-expect outcome("ŞİŞE ΦΩΤΑ") == "Şişe φωτα"

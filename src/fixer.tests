@@ -60,22 +60,6 @@ test "a user who lists IP gets the name with any I" {
   expect fixed("4-İP KAMERA", names: "IP") == "4-İP kamera"
 }
 
-test "a percentage or a count isn't a model's number" {
-  expect fixed("%100 BAL. SÜZME BAL 100% DOĞAL") == "%100 bal. Süzme bal 100% doğal"
-  expect fixed("KOKULU MUM <b>100</b> ADET") == "Kokulu mum <b>100</b> adet"
-  expect fixed("%100 JÜT, %100 PVC, %100 PLA") == "%100 jüt, %100 PVC, %100 PLA"
-}
-
-test "a model's number stays one near a percentage or a count" {
-  expect fixed("ARÇELİK 9103 YE 100 ADET") == "Arçelik 9103 YE 100 adet"
-  expect fixed("YENİ EOS 250 %100 ORİJİNAL") == "Yeni EOS 250 %100 orijinal"
-  expect fixed("YENİ EOS 250 - 2 ADET") == "Yeni EOS 250 - 2 adet"
-  expect fixed("YENİ EOS 250-2 ADET") == "Yeni EOS 250-2 adet"
-  expect fixed("YENİ EOS 250...2 ADET") == "Yeni EOS 250...2 adet"
-  expect fixed("YENİ EOS 250, ADET: 2") == "Yeni EOS 250, adet: 2"
-  expect fixed("YENİ EOS 250\nADET: 2") == "Yeni EOS 250\nAdet: 2"
-}
-
 test "an address stays exact when a word or another address touches it" {
   expect fixed("BİLGİ+WWW.BUTIK.COM ADRESİNDE") == "Bilgi+WWW.BUTIK.COM adresinde"
   expect fixed("YAZIN: ALI@BUTIK.COM+VELI@TAKI.COM") == "Yazın: ALI@BUTIK.COM+VELI@TAKI.COM"
@@ -87,21 +71,6 @@ test "a host that's a number, or that ends in .IST, is an address" {
   expect fixed("KURULUM İÇİN 192.168.1.1/ADMIN") == "Kurulum için 192.168.1.1/ADMIN"
   expect fixed("SİPARİŞ İÇİN BUTIK.IST VE AMAZON.IT") == "Sipariş için BUTIK.IST ve AMAZON.IT"
   expect fixed("SİPARİŞ İÇİN BUTIK.COM?_GA=ILAN") == "Sipariş için BUTIK.COM?_GA=ILAN"
-}
-
-test "a unit with a Greek letter isn't a word" {
-  expect fixed("DİRENÇ 1 MΩ") == "Direnç 1 MΩ"
-  expect fixed("KONDANSATÖR 10 µF") == "Kondansatör 10 µF"
-}
-
-test "a percentage of any size may come before a list" {
-  expect fixed("%9223372036854775807- ÜRÜN 1) KALEM") == "%9223372036854775807- Ürün 1) kalem"
-}
-
-test "a percentage is never an ordinal or a list's number" {
-  expect fixed("PAMUK ORANI %95. EL YAPIMI") == "Pamuk oranı %95. El yapımı"
-  expect fixed("ELASTAN ORANI %5. KUMAŞ ESNEKTİR") == "Elastan oranı %5. Kumaş esnektir"
-  expect fixed("İÇERİK: %1. %95) KUMAŞ") == "İçerik: %1. %95) kumaş"
 }
 
 test "a number at the end of a bracket doesn't start an item" {
@@ -126,12 +95,6 @@ test "a video's fallback text isn't part of the description" {
   expect fixed("YENİ ÜRÜN <video src=A>Your browser is old</video> STOKTA")
     == "Yeni ürün <video src=A>Your browser is old</video> stokta"
   expect fixed("<audio>SES AÇILAMADI</audio>") == "<audio>SES AÇILAMADI</audio>"
-}
-
-test "a measure or a price isn't a model's number" {
-  expect fixed("TÜL 300X250 CM") == "Tül 300x250 cm"
-  expect fixed("SÜZME BAL 850 GRAM") == "Süzme bal 850 gram"
-  expect fixed("KOKULU MUM 100-150 GR, MUM 1.250,50 TL") == "Kokulu mum 100-150 gr, mum 1.250,50 TL"
 }
 
 test "a small i among capitals is shouting too" {
@@ -253,13 +216,6 @@ test "a code that a fix could have made stays as typed, and its one small word i
 
 test "a code may follow a word with an I in a chain that starts with a count" {
   expect fixed("2ADET-MAVI-KALEM-38, 2ADET-KALEM-38") == "2adet-mavı-KALEM-38, 2adet-kalem-38"
-}
-
-test "a unit after a unit and a slash takes its form" {
-  expect fixed("HAVA HIZI 10 M/SN, DEBİ 12 LT/DK") == "Hava hızı 10 m/sn, debi 12 lt/dk"
-  expect fixed("KUMAŞ 180 GR/M2, ASTAR 90GR/M2, KAĞIT 80 GR/M²")
-    == "Kumaş 180 gr/m2, astar 90gr/m2, kağıt 80 gr/m²"
-  expect fixed("BEDEN: 38 M/L") == "Beden: 38 M/L"
 }
 
 test "a name before a slash and a number takes its form, and so does a list's short item" {

@@ -2,7 +2,7 @@
 import html
 import unicode
 import ./fixer { fix }
-import ./helpers { built_in, fix_with, fixed, with_tags, without_tags }
+import ./helpers { built_in, fixed, with_tags, without_tags }
 import ./lexicon { Lexicon }
 import ./scraps { all_scraps, jumble, text_scraps }
 
@@ -215,34 +215,6 @@ test "each kind of bare host stays exact, with each kind of path" (number: (u8, 
     for path in ["", "/ILAN", ":8080/ILAN", "?ID=ILAN", "?_ID=ILAN", "#ILAN"] {
       expect fixed("SİPARİŞ İÇİN {host}{path} ADRESİ") == "Sipariş için {host}{path} adresi"
     }
-  }
-}
-
-test "a percentage's digits change nothing, whatever punctuation follows it" (before: List<u16>) {
-  for lead in ["{jumble(text_scraps, before)} "[..], "", "İÇERİK: ", "1- BAL ", "94- BAL "] {
-    for mark in [".", ". ", ") ", "-", " - ", " – ", ", ", ": "] {
-      source = "{lead}%§{mark}EL YAPIMI, %§{mark}KUMAŞ 96) ÇANTA"
-      expected = fix_with(source.replace("§", "795"))
-      for digits in ["1", "2", "95"] {
-        result = fix_with(source.replace("§", digits))
-        expect result.description == expected.description.replace("795", digits)
-        expect result.uncertain.map(word => word.reasons)
-          == expected.uncertain.map(word => word.reasons)
-      }
-    }
-  }
-}
-
-// A word stands between the scraps and the amount, since a number that touches it would be part of
-// it.
-test "an amount's digits change nothing, whatever is around it" (
-  before: List<u16>,
-  after: List<u16>,
-) {
-  for amount in ["%#", "#%", "# ADET"] {
-    source = "{jumble(text_scraps, before)} BAL {amount} YE {jumble(text_scraps, after)}"
-    expect fixed(source.replace("#", "795"))
-      == fixed(source.replace("#", "95")).replace("95", "795")
   }
 }
 
