@@ -1,3 +1,6 @@
+import ./helpers { fixed }
+import ./scraps { jumble, text_scraps }
+
 fn first_code(text: Str) -> Text? {
   chars = text.char_list()
   joined = chars[..joined_end(chars, 0, Lexicon.built_in())]
@@ -23,3 +26,30 @@ test "words, numbers and list items aren't codes" {
 }
 
 expect holds_word("BEDEN-38".char_list()) and not holds_word("MGN63TU/A".char_list())
+
+test "codes and addresses stay, and units take their form" {
+  expect fixed("SM-G991B'NİN 4000MAH PİLİ, 128 GB, V YAKA 2XL, 6LI, BOY (CM)")
+    == "SM-G991B'nin 4000mAh pili, 128 GB, V yaka 2XL, 6lı, boy (cm)"
+  expect fixed("BİLGİ: INFO@EXAMPLE.COM VE WWW.<b>EXAMPLE</b>.COM/Ilan?ID=I ADRESİ")
+    == "Bilgi: INFO@EXAMPLE.COM ve WWW.<b>EXAMPLE</b>.COM/Ilan?ID=I adresi"
+}
+
+test "a code may have spaces in it, or no digits" {
+  expect fixed("ARÇELİK 9103 YE İLE EOS 250D VE AF-S LENS")
+    == "Arçelik 9103 YE ile EOS 250D ve AF-S lens"
+  expect fixed("100 LÜ PAKET, SON 100 ADET KOT-KETEN") == "100 lü paket, son 100 adet kot-keten"
+}
+
+test "a code may follow a word with an I in a chain that starts with a count" {
+  expect fixed("2ADET-MAVI-KALEM-38, 2ADET-KALEM-38") == "2adet-mavı-KALEM-38, 2adet-kalem-38"
+}
+
+test "codes and addresses stay exact, whatever is around them" (
+  before: List<u16>,
+  after: List<u16>,
+) {
+  for kept in ["SM-I991B", "İP-68", "EXAMPLE.COM/ILAN", "ALI@EXAMPLE.COM", "@MAGAZAIZMIR"] {
+    source = "{jumble(text_scraps, before)} {kept} {jumble(text_scraps, after)}"
+    expect fixed(source).contains(" {kept} ")
+  }
+}

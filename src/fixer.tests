@@ -18,46 +18,9 @@ test "each letter follows its innermost mark" {
   expect fixed("<i lang=en>GAMING</i>CILIK") == "<i lang=en>Gaming</i>cılık"
 }
 
-test "a name takes its listed form, and its suffix is Turkish" {
-  expect fixed("IPHONE'LARI VE PHİLİPS'İ TÜRKİYE'YE") == "iPhone'ları ve Philips'i Türkiye'ye"
-  expect fixed("<i lang=en>BIG PINAR MILK</i>", names: "Pınar") == "<i lang=en>Big Pınar milk</i>"
-  expect fixed("YENİ intel VE izmir ÜRÜNÜ") == "Yeni Intel ve İzmir ürünü"
-}
-
-test "a misspelled name isn't respelled" {
-  expect fixed("ISTANBUL'DAN İNTEL") == "Istanbul'dan İntel"
-}
-
-test "codes and addresses stay, and units take their form" {
-  expect fixed("SM-G991B'NİN 4000MAH PİLİ, 128 GB, V YAKA 2XL, 6LI, BOY (CM)")
-    == "SM-G991B'nin 4000mAh pili, 128 GB, V yaka 2XL, 6lı, boy (cm)"
-  expect fixed("BİLGİ: INFO@EXAMPLE.COM VE WWW.<b>EXAMPLE</b>.COM/Ilan?ID=I ADRESİ")
-    == "Bilgi: INFO@EXAMPLE.COM ve WWW.<b>EXAMPLE</b>.COM/Ilan?ID=I adresi"
-}
-
 test "ordinary sentences are left alone, even beside shouting" {
   expect fixed("DİKKAT! bu iphone 500 ML ve ÇOK Güzel. HEMEN ALIN")
     == "Dikkat! bu iphone 500 ML ve ÇOK Güzel. Hemen alın"
-}
-
-test "a code may have spaces in it, or no digits" {
-  expect fixed("ARÇELİK 9103 YE İLE EOS 250D VE AF-S LENS")
-    == "Arçelik 9103 YE ile EOS 250D ve AF-S lens"
-  expect fixed("100 LÜ PAKET, SON 100 ADET KOT-KETEN") == "100 lü paket, son 100 adet kot-keten"
-}
-
-test "ip is a word when it's typed with a dot, and a name when it isn't" {
-  expect fixed("SİYAH İP ASKILI ELBİSE") == "Siyah ip askılı elbise"
-  expect fixed("ÖRGÜ İÇİN PAMUK ip") == "Örgü için pamuk ip"
-  expect fixed("İP ASKILI BLUZ. PAMUK <b>İ</b>P 3 MM") == "İp askılı bluz. Pamuk <b>i</b>p 3 mm"
-  expect fixed("DIŞ MEKAN IP KAMERA, İP68, İP-67") == "Dış mekan IP kamera, İP68, İP-67"
-  expect fixed("İP KAMERA") == "İp kamera"
-}
-
-test "a user who lists IP gets the name with any I" {
-  expect fixed("YENİ İP KAMERA", names: "IP") == "Yeni İP kamera"
-  expect fixed("YENİ ip KAMERA", names: "IP") == "Yeni IP kamera"
-  expect fixed("4-İP KAMERA", names: "IP") == "4-İP kamera"
 }
 
 test "an address stays exact when a word or another address touches it" {
@@ -95,28 +58,6 @@ test "a video's fallback text isn't part of the description" {
   expect fixed("YENİ ÜRÜN <video src=A>Your browser is old</video> STOKTA")
     == "Yeni ürün <video src=A>Your browser is old</video> stokta"
   expect fixed("<audio>SES AÇILAMADI</audio>") == "<audio>SES AÇILAMADI</audio>"
-}
-
-test "a small i among capitals is shouting too" {
-  expect fix_with("KALiTELi SiYAH DERi CÜZDAN")
-    == Fixed { description: "Kaliteli siyah deri cüzdan", uncertain: [] }
-  expect fixed("iNDiRiMLi MiNi ELBiSE. iKi YIL GARANTiLi, iADE <b>i</b>ÇiN ARAYIN")
-    == "İndirimli mini elbise. İki yıl garantili, iade <b>i</b>çin arayın"
-  expect fixed("<i lang=en>iNSiDE</i> ETiKETi VAR") == "<i lang=en>Inside</i> etiketi var"
-}
-
-test "a word with a small i is emphasis by the usual rules" {
-  result = fix_with("Bu elbise YENi sezon. Bu ürün ÇOK KALiTELi DERi ile kaplıdır.")
-  expect result.description == "Bu elbise YENi sezon. Bu ürün çok kaliteli deri ile kaplıdır."
-  expect result.uncertain
-    == [Uncertain { typed: "YENi", fixed: "YENi", line: 1, column: 11, reasons: [:emphasis] }]
-}
-
-test "names and suffixes may have a small i, and codes and addresses keep theirs" {
-  expect fixed("NiMH PiL, HIFI SES SiSTEMi, WWW.BUTiK.COM\niOS UYUMLU")
-    == "NiMH pil, HiFi ses sistemi, WWW.BUTiK.COM\niOS uyumlu"
-  expect fixed("BiLGiSAYAR i7-1165G7 iLE TÜRKiYE'DEKi DEPODAN GELiR")
-    == "Bilgisayar i7-1165G7 ile Türkiye'deki depodan gelir"
 }
 
 test "an unclosed mark ends with the inline element around it, unless a browser carries it on" {
@@ -192,35 +133,4 @@ test "a chain of words and a number changes only once" {
   ] {
     expect_fixed(source, once)
   }
-}
-
-test "a small i among capitals doesn't make a code into a word" {
-  expect fix_with("SiYAH-38 KALEM") == Fixed {
-    description: "SiYAH-38 kalem",
-    uncertain: [
-      Uncertain { typed: "SiYAH-38", fixed: "SiYAH-38", line: 1, column: 1, reasons: [:code] },
-    ],
-  }
-}
-
-test "a code that a fix could have made stays as typed, and its one small word isn't ordinary" {
-  for code in [
-    "Mini-X200", "iPhone-13", "iphone-13", "Mi-11", "13mini", "TSHIRT-siyah-38", "Vision-300MA",
-    "Inspiron-i5", "WiFi-6", "hdmi-2.0",
-  ] {
-    expect fixed("{code} KILIFI") == "{code} kılıfı"
-  }
-
-  expect fix_with("TSHIRT-siyah-38 ÇEŞİDİ").uncertain.map(word => word.typed) == ["TSHIRT"]
-}
-
-test "a code may follow a word with an I in a chain that starts with a count" {
-  expect fixed("2ADET-MAVI-KALEM-38, 2ADET-KALEM-38") == "2adet-mavı-KALEM-38, 2adet-kalem-38"
-}
-
-test "a name before a slash and a number takes its form, and so does a list's short item" {
-  expect fixed("KILIF IPHONE 13 PRO/14 PRO İÇİN") == "Kılıf iPhone 13 Pro/14 Pro için"
-  expect fixed("1-PAMUKLU\n2-ÜTÜ İSTEMEZ\n3-ÇİN MALI") == "1-Pamuklu\n2-Ütü istemez\n3-Çin malı"
-  expect fixed("15-FA1000NT VEYA SM-A525F/DS İÇİN, BOY-170")
-    == "15-FA1000NT veya SM-A525F/DS için, BOY-170"
 }

@@ -1,8 +1,8 @@
-// Tries generated --names lists.
+// Tries the built-in names, and generated --names lists.
 import unicode
 import ./fixer { fix }
-import ./helpers { built_in, with_names }
-import ./scraps { all_scraps, jumble }
+import ./helpers { built_in, fixed, outcome, with_names }
+import ./scraps { all_scraps, jumble, shouted_names }
 
 // What a name is made of, with each part as a seller shouts it, written by hand. Parts that are
 // shouted alike make names that override each other.
@@ -124,6 +124,35 @@ test "each letter of the alphabet takes its listed case, in either mark" {
     for (typed, listed) in [(capital, small[at]), (small[at], capital)] {
       expect fix("{mark}YENİ GÜZEL Z{typed}Z", with_names("Z{listed}z")).description
         == "{mark}Yeni güzel Z{listed}z"
+    }
+  }
+}
+
+test "a name takes its listed form, and its suffix is Turkish" {
+  expect fixed("IPHONE'LARI VE PHİLİPS'İ TÜRKİYE'YE") == "iPhone'ları ve Philips'i Türkiye'ye"
+  expect fixed("<i lang=en>BIG PINAR MILK</i>", names: "Pınar") == "<i lang=en>Big Pınar milk</i>"
+  expect fixed("YENİ intel VE izmir ÜRÜNÜ") == "Yeni Intel ve İzmir ürünü"
+}
+
+test "a misspelled name isn't respelled" {
+  expect fixed("ISTANBUL'DAN İNTEL") == "Istanbul'dan İntel"
+}
+
+test "a user who lists IP gets the name with any I" {
+  expect fixed("YENİ İP KAMERA", names: "IP") == "Yeni İP kamera"
+  expect fixed("YENİ ip KAMERA", names: "IP") == "Yeni IP kamera"
+  expect fixed("4-İP KAMERA", names: "IP") == "4-İP kamera"
+}
+
+test "a name before a slash and a number takes its form" {
+  expect fixed("KILIF IPHONE 13 PRO/14 PRO İÇİN") == "Kılıf iPhone 13 Pro/14 Pro için"
+}
+
+test "every name takes its form before a slash and a plain number" {
+  for name in shouted_names() {
+    proper = fixed("{name} ÜRÜN").trim_suffix(" ürün")
+    for lead in ["", "13 ", "13/", "XR/"] {
+      expect outcome("YENİ {lead}{name}/14 İÇİN").starts_with("Yeni {lead}{proper}/14 için")
     }
   }
 }

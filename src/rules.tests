@@ -157,16 +157,6 @@ test "a lang that names no language changes nothing, whatever marks are around i
   }
 }
 
-test "codes and addresses stay exact, whatever is around them" (
-  before: List<u16>,
-  after: List<u16>,
-) {
-  for kept in ["SM-I991B", "İP-68", "EXAMPLE.COM/ILAN", "ALI@EXAMPLE.COM", "@MAGAZAIZMIR"] {
-    source = "{jumble(text_scraps, before)} {kept} {jumble(text_scraps, after)}"
-    expect fixed(source).contains(" {kept} ")
-  }
-}
-
 table Place | address: Str {
   host      | "BUTIK.COM"
   www       | "WWW.BUTIK.EXAMPLE"

@@ -1,4 +1,7 @@
 // Scraps that make awkward descriptions when they're joined in any order.
+import ./helpers { in_capitals }
+import ./vocabulary
+
 pub fn scraps_in(list: Str) -> List<Text> { list.split('|').map(scrap => copy scrap) }
 
 // Some are whole phrases, since chance would seldom line up BEDEN, a number and an M.
@@ -19,4 +22,14 @@ pub const all_scraps = text_scraps
 
 pub fn jumble(scraps: [Text], choices: [u16]) -> Text {
   choices.map(choice => scraps[Int(choice) % scraps.size]).join("")
+}
+
+// Words of listings that are short enough to be spelled like a name or an acronym.
+pub const listing_words = """
+  ağ altı arı askı bal bez bit cam çit dik dil diş fiş iç iğne ilk inci ip ipek ipi iri iş iz jel
+  jüt kil kir kot lif mum nar ot pil pim pul sap sim sis su süt şık şiş tığ tül un yün zar zil
+  """
+
+pub fn shouted_names() -> List<Text> {
+  vocabulary.terms_in(vocabulary.names).map(name => in_capitals(name))
 }
