@@ -1,3 +1,6 @@
+import ./helpers { fixed }
+import ./scraps { jumble, text_scraps }
+
 // Lists the addresses, with a ? before each doubtful one.
 fn found(text: Str) -> Text {
   chars = text.char_list()
@@ -54,5 +57,78 @@ test "addresses are in order, and hold no space" (pieces: List<Piece>) {
     expect done <= address.start < address.end
     expect not chars[address.start..address.end].has(' ')
     done = address.end
+  }
+}
+
+test "an address stays exact when a word or another address touches it" {
+  expect fixed("BİLGİ+WWW.BUTIK.COM ADRESİNDE") == "Bilgi+WWW.BUTIK.COM adresinde"
+  expect fixed("YAZIN: ALI@BUTIK.COM+VELI@TAKI.COM") == "Yazın: ALI@BUTIK.COM+VELI@TAKI.COM"
+  expect fixed("BAKIN: BUTIK.COM-HTTPS://TAKI.COM") == "Bakın: BUTIK.COM-HTTPS://TAKI.COM"
+  expect fixed("İZLEYİN: @BUTIK-@TAKI") == "İzleyin: @BUTIK-@TAKI"
+}
+
+test "a host that's a number, or that ends in .IST, is an address" {
+  expect fixed("KURULUM İÇİN 192.168.1.1/ADMIN") == "Kurulum için 192.168.1.1/ADMIN"
+  expect fixed("SİPARİŞ İÇİN BUTIK.IST VE AMAZON.IT") == "Sipariş için BUTIK.IST ve AMAZON.IT"
+  expect fixed("SİPARİŞ İÇİN BUTIK.COM?_GA=ILAN") == "Sipariş için BUTIK.COM?_GA=ILAN"
+}
+
+test "an e-mail address with an & stays exact" {
+  expect fixed(
+    "<p>BİZE YAZIN: AR&GE@FIRMA.COM</p><p>ADRES: AR&amp;GE@FIRMA.COM</p>"
+      + "<p>SATIŞ &amp; DESTEK@FIRMA.COM</p>"
+  )
+    == "<p>Bize yazın: AR&GE@FIRMA.COM</p><p>Adres: AR&amp;GE@FIRMA.COM</p>"
+      + "<p>Satış &amp; DESTEK@FIRMA.COM</p>"
+}
+
+table Sample | address: Str {
+  host       | "BUTIK.COM"
+  www        | "WWW.BUTIK.EXAMPLE"
+  path       | "BUTIK.COM.TR/ILAN"
+  scheme     | "HTTPS://BUTIK/ILAN"
+  mailbox    | "ALI@BUTIK.COM"
+  handle     | "@BUTIK"
+}
+
+test "an address stays exact, whatever punctuation joins it to its neighbors" (
+  before: List<u16>,
+  samples: List<(Sample, u8)>,
+  after: List<u16>,
+) {
+  joints = `-+_%'@.,;:/|&*()"!?#=`.char_list()
+  var source = jumble(text_scraps, before), spans = List<(Int, Str)>()
+  for (sample, choice) in samples {
+    source.push_char(joints[Int(choice) % joints.size])
+    spans.push((source.char_count(), sample.address))
+    source.add(sample.address)
+  }
+
+  printed = fixed("{source}+{jumble(text_scraps, after)} ÇOK GÜZEL ÜRÜN").char_list()
+  for (start, address) in spans { expect printed[start..].starts_with(address.char_list()) }
+}
+
+test "an e-mail address stays exact, whatever joins the parts before its @" (
+  before: List<u16>,
+  parts: List<(u8, u8)>,
+) {
+  names = ["SATIS", "GE", "İLETİŞİM", "7", "IPHONE", "<b>EKIP</b>"]
+  joints = [".", "-", "_", "+", "%", "'", "&", "&amp;", "&#38;"]
+  var address = "AR"
+  for (joint, name) in parts {
+    address.add(joints[Int(joint) % joints.size] + names[Int(name) % names.size])
+  }
+
+  expect fixed("{jumble(text_scraps, before)}\n\nBİZE YAZIN: {address}@FIRMA.COM&HEMEN ALIN")
+    .ends_with("Bize yazın: {address}@FIRMA.COM&hemen alın")
+}
+
+test "each kind of bare host stays exact, with each kind of path" (number: (u8, u8, u8, u8)) {
+  endings = "COM COM.TR NET ORG IST AE BG CA CH CN CY DE ES FR GE IR IT KZ NL PL RO RU UA UK US"
+  hosts = endings.words().map(ending => "BUTIK.{ending}")
+  for host in hosts + ["{number.0}.{number.1}.{number.2}.{number.3}"] {
+    for path in ["", "/ILAN", ":8080/ILAN", "?ID=ILAN", "?_ID=ILAN", "#ILAN"] {
+      expect fixed("SİPARİŞ İÇİN {host}{path} ADRESİ") == "Sipariş için {host}{path} adresi"
+    }
   }
 }

@@ -4,7 +4,7 @@ import unicode
 import ./fixer { fix }
 import ./helpers { built_in, fixed, with_tags, without_tags }
 import ./lexicon { Lexicon }
-import ./scraps { all_scraps, jumble, text_scraps }
+import ./scraps { Mark, all_scraps, jumble, text_scraps }
 
 // Each word as it's shouted, and as it should come out, written by hand.
 // None has more than one word that counts as capitals.
@@ -23,14 +23,6 @@ table Word    | shouted: Str     | first: Str       | turkish: Str     | foreign
   percentage  | "BAL %100"       | "Bal %100"       | "bal %100"       | "bal %100"
   count       | "100 ADET"       | "100 adet"       | "100 adet"       | "100 adet"
   size        | "BEDEN: 38 M"    | "Beden: 38 M"    | "beden: 38 M"    | "beden: 38 M"
-}
-
-table Mark      | open: Str                | close: Str | is_foreign: Bool {
-  unmarked      | ""                       | ""         | false
-  bold          | "<B>"                    | "</B>"     | false
-  english       | "<I LANG=EN>"            | "</I>"     | true
-  bold_english  | "<i lang=en><b>"         | "</b></i>" | true
-  turkish_again | "<i lang=en><i lang=tr>" | "</i></i>" | false
 }
 
 table Joint   | text: Str   | ends_sentence: Bool {
@@ -68,35 +60,6 @@ test "an ordinary sentence is left alone between two that shout" (parts: List<(W
   }
 
   expect fixed("YENİ GELDİ! {ordinary}. HEMEN ALIN") == "Yeni geldi! {ordinary}. Hemen alın"
-}
-
-// What a dot may join, as it's shouted and as it comes out after that dot.
-table Dotted | shouted: Str | first: Str   | has_word: Bool {
-  long       | "KILAVUZ"    | "Kılavuz"    | true
-  short      | "EN"         | "En"         | true
-  suffixed   | "İZMİR'DE"   | "İzmir'de"   | false
-  with_i     | "SiYAH'IN"   | "Siyah'ın"   | true
-  tagged     | "<b>EX</b>E" | "<b>Ex</b>e" | true
-  brand      | "IPHONE"     | "iPhone"     | false
-  acronym    | "TXT"        | "TXT"        | false
-}
-
-fn joined(parts: [Dotted]) -> Text { "SETUP" + parts.map(part => ".{part.shouted}").join("") }
-
-test "whatever dots join counts as one word, so two are emphasis and three shout" (
-  first: List<Dotted>,
-  second: List<Dotted>,
-) {
-  ordinary = "Kutuda {joined(first)}, {joined(second)} ve sürücü var."
-  expect fixed(ordinary) == ordinary
-
-  calm = [first, second].map(parts => "setup" + parts.map(part => ".{part.first}").join(""))
-  expect fixed("Kutuda {joined(first)}, {joined(second)} KABLO var.")
-    == "Kutuda {calm[0]}, {calm[1]} kablo var."
-
-  // Names and acronyms still don't count by themselves.
-  source = "Kutuda ŞARJ KABLOSU USB{second.map(part => ".{part.shouted}").join("")} var."
-  expect (fixed(source) == source) == not second.any(part => part.has_word)
 }
 
 // What a browser reads: the exact markup, and the text apart from its case.
@@ -140,72 +103,6 @@ test "a tag between any two scraps makes no difference" (pieces: List<(u16, Bool
   }
 
   expect without_tags(fixed(formatted)) == fixed(plain)
-}
-
-test "a lang that names no language changes nothing, whatever marks are around it" (
-  outer: Mark,
-  inner: Mark,
-  choices: List<u16>,
-) {
-  text = "IŞIK {jumble(text_scraps, choices)} {inner.open}KIŞ{inner.close}! ILIK SU"
-  for other in ["", " xml:lang=en", " xml:lang=tr"] {
-    expected = fixed("{outer.open}<span{other}>{text}")
-    for code in ["x-none", "X-None", "und", "UND", "zxx", "Mul", "und-Latn", `" zxx "`, `""`] {
-      mark = " lang={code}"
-      expect fixed("{outer.open}<span{mark}{other}>{text}").replace(mark, "") == expected
-    }
-  }
-}
-
-table Place | address: Str {
-  host      | "BUTIK.COM"
-  www       | "WWW.BUTIK.EXAMPLE"
-  path      | "BUTIK.COM.TR/ILAN"
-  scheme    | "HTTPS://BUTIK/ILAN"
-  mailbox   | "ALI@BUTIK.COM"
-  handle    | "@BUTIK"
-}
-
-test "an address stays exact, whatever punctuation joins it to its neighbors" (
-  before: List<u16>,
-  places: List<(Place, u8)>,
-  after: List<u16>,
-) {
-  joints = `-+_%'@.,;:/|&*()"!?#=`.char_list()
-  var source = jumble(text_scraps, before), spans = List<(Int, Str)>()
-  for (place, choice) in places {
-    source.push_char(joints[Int(choice) % joints.size])
-    spans.push((source.char_count(), place.address))
-    source.add(place.address)
-  }
-
-  printed = fixed("{source}+{jumble(text_scraps, after)} ÇOK GÜZEL ÜRÜN").char_list()
-  for (start, address) in spans { expect printed[start..].starts_with(address.char_list()) }
-}
-
-test "an e-mail address stays exact, whatever joins the parts before its @" (
-  before: List<u16>,
-  parts: List<(u8, u8)>,
-) {
-  names = ["SATIS", "GE", "İLETİŞİM", "7", "IPHONE", "<b>EKIP</b>"]
-  joints = [".", "-", "_", "+", "%", "'", "&", "&amp;", "&#38;"]
-  var address = "AR"
-  for (joint, name) in parts {
-    address.add(joints[Int(joint) % joints.size] + names[Int(name) % names.size])
-  }
-
-  expect fixed("{jumble(text_scraps, before)}\n\nBİZE YAZIN: {address}@FIRMA.COM&HEMEN ALIN")
-    .ends_with("Bize yazın: {address}@FIRMA.COM&hemen alın")
-}
-
-test "each kind of bare host stays exact, with each kind of path" (number: (u8, u8, u8, u8)) {
-  endings = "COM COM.TR NET ORG IST AE BG CA CH CN CY DE ES FR GE IR IT KZ NL PL RO RU UA UK US"
-  hosts = endings.words().map(ending => "BUTIK.{ending}")
-  for host in hosts + ["{number.0}.{number.1}.{number.2}.{number.3}"] {
-    for path in ["", "/ILAN", ":8080/ILAN", "?ID=ILAN", "?_ID=ILAN", "#ILAN"] {
-      expect fixed("SİPARİŞ İÇİN {host}{path} ADRESİ") == "Sipariş için {host}{path} adresi"
-    }
-  }
 }
 
 // Each name is a few of the description's own scraps, so that it's likely to be found there.

@@ -33,3 +33,11 @@ pub const listing_words = """
 pub fn shouted_names() -> List<Text> {
   vocabulary.terms_in(vocabulary.names).map(name => in_capitals(name))
 }
+
+pub table Mark  | open: Str                | close: Str | is_foreign: Bool {
+  unmarked      | ""                       | ""         | false
+  bold          | "<B>"                    | "</B>"     | false
+  english       | "<I LANG=EN>"            | "</I>"     | true
+  bold_english  | "<i lang=en><b>"         | "</b></i>" | true
+  turkish_again | "<i lang=en><i lang=tr>" | "</i></i>" | false
+}

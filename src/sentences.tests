@@ -1,4 +1,4 @@
-import ./helpers { parse }
+import ./helpers { fixed, parse }
 
 table sign_of(place: Place) -> Str {
   :start         => "^"
@@ -77,4 +77,15 @@ test "every emoji and every arrow starts an item" {
       if code >= 0x80 and c is not '©' | '®' | '™' { check("^ŞIK{c}\u{fe0f} ^UCUZ") }
     }
   }
+}
+
+test "a number at the end of a bracket doesn't start an item" {
+  expect fixed("KUTU (ADET: 1) VE KILIF") == "Kutu (adet: 1) ve kılıf"
+  expect fixed("Kutu içeriği (adet: 1) SİYAH.") == "Kutu içeriği (adet: 1) SİYAH."
+  expect fixed("1- KUMAŞ (ADET 2) YUMUŞAK") == "1- Kumaş (adet 2) yumuşak"
+}
+
+test "‼️ and a long arrow start a sentence" {
+  expect fixed("DİKKAT‼️ÜRÜN HASSASTIR ⟶ ELDE YIKAYIN") == "Dikkat‼️Ürün hassastır ⟶ Elde yıkayın"
+  expect fixed("Çok güzel‼️ HEMEN ALIN") == "Çok güzel‼️ Hemen alın"
 }

@@ -1,4 +1,5 @@
-import ./helpers { parse }
+import ./helpers { fix_with, fixed, parse }
+import ./review { Uncertain }
 
 // A case has each shouting stretch in brackets.
 fn check(case: Str) {
@@ -76,4 +77,26 @@ test "words that a dot joins still count as two, where two are enough" {
 
 test "a small name still parts sentences at a dot, where it's among ordinary words" {
   check("[ÜRÜN GÜZEL.]Usb ve 2 kablo hediye. Bu lambada 5 led.[KARGO BEDAVA]")
+}
+
+test "ordinary sentences are left alone, even beside shouting" {
+  expect fixed("DİKKAT! bu iphone 500 ML ve ÇOK Güzel. HEMEN ALIN")
+    == "Dikkat! bu iphone 500 ML ve ÇOK Güzel. Hemen alın"
+}
+
+test "brands that a small connective parts aren't in a row" {
+  source = "Bu ürün ZARA, MANGO ve KOTON bedenleriyle uyumludur."
+  result = fix_with(source)
+  expect result.description == source
+  expect result.uncertain == [
+    Uncertain { typed: "ZARA", fixed: "ZARA", line: 1, column: 9, reasons: [:emphasis] },
+    Uncertain { typed: "MANGO", fixed: "MANGO", line: 1, column: 15, reasons: [:emphasis] },
+    Uncertain { typed: "KOTON", fixed: "KOTON", line: 1, column: 24, reasons: [:emphasis] },
+  ]
+}
+
+test "three in a row reach past a connective, and so do two where that's enough" {
+  expect fixed("Bu ürün ÇOK KALİTELİ KUMAŞ ve RAHAT KESİM ile gelir.\nŞIK ve RAHAT")
+    == "Bu ürün çok kaliteli kumaş ve rahat kesim ile gelir.\nŞık ve rahat"
+  expect fixed("ŞIK ve RAHAT: KALEM hediye") == "Şık ve rahat: KALEM hediye"
 }
