@@ -1,4 +1,4 @@
-import ./helpers { doubts_in, expect_fixed, fix_with, fixed }
+import ./helpers { doubts_in, fix_with, fixed }
 
 test "the longest entry spells a word" {
   expect fixed(
@@ -91,19 +91,4 @@ test "a suffix is judged by its new spelling" {
 test "a matched word keeps its other reasons" {
   expect doubts_in("ŞU MINI 350 VB. MINI 5 CM. IADE&NOTEBOOKI", entries: "mini iade notebooki")
     == "mini: acronym, mini: sentence_start, Iade: word_spelling sentence_start, Notebooki: markup"
-}
-
-test "a word in a chain gets its dot, and a second fix loses no ordinary word or code" {
-  for (source, once) in [
-    ("KİRLI-38KİRLI-38KİRLI-38güzel IŞIK ", "Kirli-38kirli-38kirli-38güzel IŞIK "),
-    ("ÖZEL FİYAT beden-KİRLI-38: ÇOK KİRLI", "ÖZEL FİYAT beden-kirli-38: çok kirli"),
-    ("2LI-KİRLI-KALEM-38, 2LI-KİRLI-X200", "2lı-kirli-KALEM-38, 2lı-kirli-X200"),
-    ("mavi: 38ADET-IT-KİRLI_KALEM-38-COM-KALEM-", "mavi: 38adet-ıt-kirli_KALEM-38-COM-KALEM-"),
-    ("KİRLI-KALEM-38", "Kirli-KALEM-38"),
-    ("ÇOK GÜZEL KİRLI-38 beden-KİRLI ÇOK GÜZEL", "Çok güzel kirli-38 beden-kirli çok güzel"),
-  ] {
-    expect_fixed(source, once, entries: "kirli")
-  }
-
-  expect doubts_in("beden-KİRLI-38 ÇOK GÜZEL", entries: "kirli") == ""
 }

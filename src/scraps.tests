@@ -1,5 +1,7 @@
-// Scraps that make awkward descriptions when they're joined in any order.
-import ./helpers { in_capitals }
+// Scraps that make awkward descriptions when they're put in any order, and lists to go with them.
+import unicode
+import ./helpers { built_in, in_capitals }
+import ./lexicon { Lexicon }
 import ./vocabulary
 
 pub fn scraps_in(list: Str) -> List<Text> { list.split('|').map(scrap => copy scrap) }
@@ -40,4 +42,28 @@ pub table Mark  | open: Str                | close: Str | is_foreign: Bool {
   english       | "<I LANG=EN>"            | "</I>"     | true
   bold_english  | "<i lang=en><b>"         | "</b></i>" | true
   turkish_again | "<i lang=en><i lang=tr>" | "</i></i>" | false
+}
+
+// Each name is a few of the description's own scraps, so that it's likely to be found there.
+pub fn names_from(scraps: [Text], choices: [u16], names: [(u8, u8)]) -> Lexicon {
+  var lexicon = copy built_in
+  for (start, size) in names {
+    name = jumble(scraps, choices[Int(start) % (choices.size + 1)..].first_items(1 + Int(size) % 3))
+    lexicon.add_names(if size % 2 == 0 { name } else { unicode.lower(name) })
+  }
+
+  lexicon
+}
+
+// These are likely to match `some_entries` of a word list.
+pub const listed_scraps = scraps_in(
+  "SLIM|SLIM |IADE |KIRLI|KİRLI-38|mavi-|ICIN |SINIR |'I|'LI|LERI|MICRO|&MICRO|&SIM;|&NOTIN;"
+)
+
+pub const some_entries = scraps_in(
+  "slim|slim-|iade|kir-|kır-|için|sinir|sınır-|micro-|sim|notin|işik"
+) + scraps_in("ip-|ıp|iphone|ii-|ıi-|not-|el-|siyah-|li")
+
+pub fn entries_from(choices: [u16]) -> Text {
+  choices.map(choice => jumble(some_entries, [choice])).join(" ")
 }

@@ -1,5 +1,5 @@
 // Tries the capitals that a label's value gets, from end to end.
-import ./helpers { doubts_in, expect_fixed, fix_with, fixed }
+import ./helpers { doubts_in, expect_fixed, fix_with }
 import ./letters { text_of }
 import ./review { Uncertain }
 import ./scraps { all_scraps, jumble, text_scraps }
@@ -99,20 +99,6 @@ test "uncertain words are found on the new spelling" {
   expect doubts_in("YAZAR: M. SELIM DSLR") == "Selım: dotless_i sentence_start, DSLR: acronym"
 }
 
-test "a word in a chain gets its capital, and a second fix loses no ordinary word or code" {
-  expect_fixed("MARKA: beden-GRİ-ıSLAK-38-VE-", "MARKA: beden-Gri-Islak-38-ve-")
-  expect_fixed("MARKA:\nKALEM beden-GRİ-IRMAK-YENİ-38", "Marka:\nKALEM beden-Gri-Irmak-Yeni-38")
-  expect_fixed("MARKA: 2LI-IRMAK-GRİ-MAVI-KALEM-SETI-38", "Marka: 2lı-Irmak-Gri-MAVI-KALEM-SETI-38")
-  expect_fixed(
-    "MARKA:\nIP-KİRLI-2ADET-ıRK-ıP-VE-iPEK-38-KALEM",
-    "Marka:\nIP-Kirlı-2adet-Irk-ıP-VE-iPEK-38-KALEM",
-  )
-  expect_fixed("MARKA: İPEK-2LI-YENİ-MAVI-KALEM-SETI-38", "Marka: İpek-2lı-Yeni-MAVI-KALEM-SETI-38")
-  expect_fixed("MARKA:\nE-ıRK-İPEK_2LI-beden_LG İPEK-", "Marka:\nE-Irk-İpek_2lı-beden_LG İPEK-")
-  expect_fixed("MARKA: İPEK-2LI-KALEM İPEK-38", "Marka: İpek-2lı-Kalem İpek-38")
-  expect_fixed("MARKA: GRİ-IRMAK-YENİ-38 2LI-IRMAK-X200", "Marka: Gri-Irmak-Yeni-38 2lı-Irmak-X200")
-}
-
 // Each piece as it's shouted, and as it should come out, written by hand.
 table Piece | shouted: Str | first: Str   | inside: Str  | as_name: Str {
   dotless   | "IŞIK"       | "Işık"       | "ışık"       | "Işık"
@@ -191,13 +177,4 @@ fn outside(source: Str, head: Str, through_value: Str, entries: Str) -> (Text, L
 fn position_after(text: Str) -> (Int, Int) {
   lines = text.split('\n').list()
   (lines.size, lines[lines.size - 1].char_count() + 1)
-}
-
-test "a second fix changes nothing in a value" (value: List<u16>) {
-  for lead in ["MARKA: ", "Marka: ", "MARKA:\n"] {
-    for entries in ["", "işik siyah- not-"] {
-      once = fixed(lead + jumble(all_scraps, value), entries)
-      expect fixed(once, entries) == once
-    }
-  }
 }

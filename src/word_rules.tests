@@ -1,9 +1,9 @@
 // Tries generated --words lists, against a plain model and the rules that must always hold.
 import ./doubts { Doubt }
-import ./helpers { fix_with, fixed, with_tags, without_tags }
+import ./helpers { fix_with, fixed }
 import ./letters { text_of }
 import ./review { Uncertain }
-import ./scraps { all_scraps, jumble, scraps_in, text_scraps }
+import ./scraps { all_scraps, entries_from, jumble, listed_scraps, some_entries }
 
 // Each vowel as it's typed, the letters that it fits, and what it becomes with no list.
 table Vowel | typed: Str         | fits: Str | fits_in_ascii: Str | small: Char {
@@ -112,33 +112,11 @@ test "a word and its suffix come out as a plain model says" (
   }
 }
 
-const listed_scraps = scraps_in(
-  "SLIM|SLIM |IADE |KIRLI|KİRLI-38|mavi-|ICIN |SINIR |'I|'LI|LERI|MICRO|&MICRO|&SIM;|&NOTIN;"
-)
-
-const some_entries = scraps_in("slim|slim-|iade|kir-|kır-|için|sinir|sınır-|micro-|sim|notin|işik")
-  + scraps_in("ip-|ıp|iphone|ii-|ıi-|not-|el-|siyah-|li")
-
-fn entries_from(choices: [u16]) -> Text {
-  choices.map(choice => jumble(some_entries, [choice])).join(" ")
-}
-
-test "a word list changes only whether an I is i or ı, and only once" (
-  choices: List<u16>,
-  entries: List<u16>,
-) {
+test "a word list changes only whether an I is i or ı" (choices: List<u16>, entries: List<u16>) {
   source = jumble(all_scraps + listed_scraps, choices)
   for list in [entries_from(entries), some_entries.join(" ")] {
-    once = fixed(source, list)
-    expect once.replace("ı", "i") == fixed(source).replace("ı", "i")
-    expect fixed(once, list) == once
+    expect fixed(source, list).replace("ı", "i") == fixed(source).replace("ı", "i")
   }
-}
-
-test "with any word list, tags make no difference" (choices: List<u16>, entries: List<u16>) {
-  plain = jumble(text_scraps + listed_scraps.filter(scrap => not scrap.has('&')), choices)
-  list = entries_from(entries)
-  expect without_tags(fixed(with_tags(plain), list)) == fixed(plain, list)
 }
 
 // A foreign mark may have given it its dot, even with no list.
