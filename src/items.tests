@@ -1,5 +1,5 @@
 // Tells a list's number and its item, as in 2-ÜTÜ, from a code.
-import ./helpers { fixed, in_capitals, outcome }
+import ./helpers { expect_fixed, fixed, in_capitals, outcome }
 import ./scraps { listing_words, shouted_names }
 
 test "a list's short item is recased as a long one is" {
@@ -26,4 +26,13 @@ test "a number that isn't a list's, or a part that's no word, still makes a code
   for code in ["15-FA", "15-PRO5", "12-ÇK200", "2-ÜTÜ5"] {
     expect outcome("{code} STOKTA").starts_with("{code} stokta")
   }
+}
+
+test "one description may have both items and codes" {
+  expect_fixed(
+    "ÜRÜN KODU: 15-PRO\nARTILARI: 1-ŞIK 2-USB GİRİŞLİ 3-ÇİN MALI\n"
+      + "2ADET-MAVI-KALEM-38\nHDMİ-2 GİRİŞİ\n",
+    "Ürün kodu: 15-PRO\nArtıları: 1-Şık 2-USB girişli 3-Çin malı\n"
+      + "2adet-mavı-KALEM-38\nHDMİ-2 girişi\n",
+  )
 }

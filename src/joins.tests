@@ -1,5 +1,5 @@
 // Tries the dots that may be inside a name, as in SETUP.EXE.
-import ./helpers { fixed }
+import ./helpers { fixed, outcome }
 
 test "a dot inside a file's or a standard's name doesn't cut an ordinary sentence" {
   for source in [
@@ -44,4 +44,8 @@ test "whatever dots join counts as one word, so two are emphasis and three shout
   // Names and acronyms still don't count by themselves.
   source = "Kutuda ŞARJ KABLOSU USB{second.map(part => ".{part.shouted}").join("")} var."
   expect (fixed(source) == source) == not second.any(part => part.has_word)
+}
+
+test "what a dot joins counts as two words in a heading" {
+  expect outcome("SETUP.EXE: kurulum dosyası") == "Setup.Exe: kurulum dosyası"
 }

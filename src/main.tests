@@ -194,3 +194,20 @@ test "word_spelling lists a name whose capital has no dot" with scenarios {
       == CommandResult { stdout }
   })
 }
+
+test "a file of HTML is fixed by its marks and a list of names" with scenarios {
+  with_tool(() => {
+    write_file("names.txt", "# brands\n.NET\nLC Waikiki\n")
+    write_file(
+      "ilan.html",
+      `<p lang="und" xml:lang="en">SLIM FIT</p><p lang="az">QIRMIZI</p>`
+        + "<address>IŞIK SOK. NO 5</address><p>YENİ .NET VE LC WAIKIKI'DE</p>\n",
+    )
+    expect run_command("ilan.html --names names.txt") == CommandResult {
+      stdout: `<p lang="und" xml:lang="en">Slim fit</p><p lang="az">Qırmızı</p>`
+        + "<address>IŞIK SOK. NO 5</address><p>Yeni .NET ve LC Waikiki'de</p>\n",
+      stderr: "1:54: QIRMIZI -> Qırmızı: "
+        + "its I became ı, but it may be foreign or typed without dots\n",
+    }
+  })
+}

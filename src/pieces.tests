@@ -1,5 +1,7 @@
 // Tries the codes that are read a second time.
+import ./fixer { Fixed }
 import ./helpers { fix_with, fixed }
+import ./review { Uncertain }
 
 test "a code that a fix could have made stays as typed, and its one small word isn't ordinary" {
   for code in [
@@ -10,4 +12,15 @@ test "a code that a fix could have made stays as typed, and its one small word i
   }
 
   expect fix_with("TSHIRT-siyah-38 ÇEŞİDİ").uncertain.map(word => word.typed) == ["TSHIRT"]
+}
+
+test "only a piece of such a code is listed, and a full stop after its number is doubtful" {
+  expect fix_with("Mini-X200 ÇANTASI\nYENİ iPhone-13. HEMEN ALIN") == Fixed {
+    description: "Mini-X200 çantası\nYeni iPhone-13. Hemen alın",
+    uncertain: [
+      Uncertain { typed: "Mini", fixed: "Mini", line: 1, column: 1, reasons: [:code] },
+      Uncertain { typed: "iPhone", fixed: "iPhone", line: 2, column: 6, reasons: [:code] },
+      Uncertain { typed: "HEMEN", fixed: "Hemen", line: 2, column: 17, reasons: [:sentence_start] },
+    ],
+  }
 }

@@ -1,5 +1,7 @@
 // Tries a unit after a unit and a slash.
-import ./helpers { fixed, outcome }
+import ./fixer { Fixed }
+import ./helpers { fix_with, fixed, outcome }
+import ./review { Uncertain }
 import ./vocabulary
 
 test "a unit after a unit and a slash takes its form" {
@@ -43,4 +45,16 @@ test "a unit after a slash leaves a sentence's end, a range and a code as they w
   ] {
     expect outcome("YENİ {code} ÜRÜNÜ").starts_with("Yeni {code} ürünü")
   }
+}
+
+test "a G before a slash is kept and listed, as it is alone" {
+  expect fix_with("SETUP.EXE: kurulum dosyası\nKAĞIT 80G/M2") == Fixed {
+    description: "Setup.Exe: kurulum dosyası\nKağıt 80G/m2",
+    uncertain: [Uncertain { typed: "80G", fixed: "80G", line: 2, column: 7, reasons: [:unit] }],
+  }
+}
+
+test "the first unit may be spelled out, be a currency sign or have no number" {
+  expect fixed("DEBİ 12 LİTRE/DK, FİYAT 250₺/KG, AĞIRLIK (GR/M2)\nYENİ 220V/PA-500 ADAPTÖRÜ")
+    == "Debi 12 litre/dk, fiyat 250₺/kg, ağırlık (gr/m2)\nYeni 220V/PA-500 adaptörü"
 }

@@ -1,3 +1,4 @@
+import ./fixer { Fixed }
 import ./glyphs { read_glyphs }
 import ./helpers { doubts_in, fix_with, fixed }
 import ./scraps { all_scraps, jumble, scraps_in }
@@ -134,5 +135,15 @@ test "a guess has the same reason alone as it has in a sentence" (guesses: List<
   for parting in ["\n", "! ", " • ", "<br>", "</p><p>"] {
     listed = fix_with(guesses.map(guess => guess.typed).join(parting)).uncertain
     expect listed.map(word => word.reasons[0]) == guesses.filter_map(guess => guess.reason)
+  }
+}
+
+test "a letter that's kept from becoming markup is listed, and a reference isn't" {
+  expect fix_with("BÜYÜK <İNDİRİM> KALEM&NOT, &Uuml;R&Uuml;N") == Fixed {
+    description: "Büyük <İndirim> kalem&Not, &uuml;r&uuml;n",
+    uncertain: [
+      Uncertain { typed: "İNDİRİM", fixed: "İndirim", line: 1, column: 8, reasons: [:markup] },
+      Uncertain { typed: "NOT", fixed: "Not", line: 1, column: 23, reasons: [:markup] },
+    ],
   }
 }

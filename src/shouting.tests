@@ -1,4 +1,4 @@
-import ./helpers { fix_with, fixed, parse }
+import ./helpers { expect_fixed, fix_with, fixed, parse }
 import ./review { Uncertain }
 
 // A case has each shouting stretch in brackets.
@@ -99,4 +99,13 @@ test "three in a row reach past a connective, and so do two where that's enough"
   expect fixed("Bu ürün ÇOK KALİTELİ KUMAŞ ve RAHAT KESİM ile gelir.\nŞIK ve RAHAT")
     == "Bu ürün çok kaliteli kumaş ve rahat kesim ile gelir.\nŞık ve rahat"
   expect fixed("ŞIK ve RAHAT: KALEM hediye") == "Şık ve rahat: KALEM hediye"
+}
+
+test "a small name takes its form in a shouting heading, and parts capital words elsewhere" {
+  expect_fixed(
+    "ÜRÜN ÖZELLİKLERİ usb: hızlı şarj\nÜRÜN GÜZEL.Usb ve 2 kablo hediye.\n"
+      + "Bu kılıf OPPO, Samsung, REALME, Apple, TECNO için.\n",
+    "Ürün özellikleri USB: hızlı şarj\nÜrün güzel.Usb ve 2 kablo hediye.\n"
+      + "Bu kılıf OPPO, Samsung, REALME, Apple, TECNO için.\n",
+  )
 }

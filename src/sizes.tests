@@ -93,3 +93,8 @@ test "a slash makes a size only after another size" {
   expect outcome("BEDEN: 38 M/70 CM/2 M") == "Beden: 38 M/70 cm/2 m"
   expect outcome("BEDEN: 38 M/2 M²") == "Beden: 38 M/2 m²"
 }
+
+test "a list of sizes ends with its line" {
+  expect fixed("BEDEN: XL/40 M / 42 M\nKABLO 38 M/40 M\n")
+    == "Beden: XL/40 M / 42 M\nKablo 38 m/40 m\n"
+}
