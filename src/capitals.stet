@@ -1,5 +1,6 @@
 // Decides which tokens start with a capital: a sentence's first, and the words of a label's value.
-import ./letters { key, key_of, key_set }
+import ./letters { key_of, key_set }
+import ./punctuation { is_apostrophe }
 import ./scanning { is_at, is_inside_word }
 import ./sentences { Place }
 import ./tokens { Token, are_apart }
@@ -32,7 +33,7 @@ fn is_name_word(chars: [Char], token: Token) -> Bool {
 // The LI of 6LI and the NIN of LYCRA®'NIN are tokens, but they don't start a word.
 fn continues_word(chars: [Char], at: Size) -> Bool {
   is_inside_word(chars, at)
-    or (is_at(chars, at - 1, c => key(c) == '\'')
+    or (is_at(chars, at - 1, is_apostrophe)
       and is_at(chars, at - 2, c => c is '®' | '™' | '©' | '+' | ')' | '"' | '”' | '»'))
 }
 

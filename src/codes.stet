@@ -2,6 +2,7 @@
 import unicode
 import ./letters { is_letter, is_word_char, key }
 import ./lexicon { Lexicon }
+import ./punctuation { links_chain }
 import ./scanning { is_at, run_end }
 import ./shouting { is_in_capitals }
 import ./words { has_i, is_turkish_letter, looks_like_long_word, looks_like_word }
@@ -23,12 +24,12 @@ pub fn joined_end(
   is_counted: Bool = false,
 ) -> Size {
   first_end = run_end(chars, start, is_word_char)
-  if not is_joiner_at(chars, first_end) { return first_end }
+  if not is_link_at(chars, first_end) { return first_end }
 
   var left = part_at(chars, start, terms)
   if left.is_name_before_number(chars) { return start + left.form.size }
 
-  while is_joiner_at(chars, left.end) {
+  while is_link_at(chars, left.end) {
     right = left.next(chars, terms)
     (text, next) = (left.text(chars), right.text(chars))
     is_list_item = left.start == start
@@ -45,9 +46,8 @@ pub fn joined_end(
   left.end
 }
 
-fn is_joiner_at(chars: [Char], at: Size) -> Bool {
-  is_at(chars, at, c => c is '-' | '\u{2011}' | '_' | '/' | '.')
-    and is_at(chars, at + 1, is_word_char)
+fn is_link_at(chars: [Char], at: Size) -> Bool {
+  is_at(chars, at, links_chain) and is_at(chars, at + 1, is_word_char)
 }
 
 fn part_at(chars: [Char], start: Size, terms: Lexicon) -> Part {

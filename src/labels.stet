@@ -1,5 +1,6 @@
 // Finds the names that follow a label such as YAZAR: or MARKA:.
-import ./letters { is_word_char, key, key_of, key_set }
+import ./letters { is_word_char, key_of, key_set }
+import ./punctuation { links_word }
 import ./scanning { is_at, run_start }
 import ./sentences { Place }
 import ./tokens { Token }
@@ -72,14 +73,12 @@ fn find_headings(chars: [Char], all_tokens: [Token]) -> Set<Size> {
 // A word takes in its suffixes and its hyphenated parts, as E-POSTA does.
 fn start_of_word(chars: [Char], at: Size) -> Size {
   var start = run_start(chars, at, is_word_char)
-  while is_at(chars, start - 1, is_joiner) and is_at(chars, start - 2, is_word_char) {
+  while is_at(chars, start - 1, links_word) and is_at(chars, start - 2, is_word_char) {
     start = run_start(chars, start - 1, is_word_char)
   }
 
   start
 }
-
-fn is_joiner(c: Char) -> Bool { key(c) is '-' | '\u{2010}' | '\u{2011}' | '\'' }
 
 // Whether a label and its colon come before the token at `at`, with only punctuation between.
 spec fn follows_label(chars: [Char], all_tokens: [Token], at: Int) -> Bool {

@@ -3,6 +3,7 @@ import unicode
 import ./codes { Reading, looks_turkish }
 import ./letters { is_letter, is_word_char, key, key_of, key_set, text_of }
 import ./lexicon { Lexicon }
+import ./punctuation { is_apostrophe, is_cross, is_power, is_times_sign, links_range }
 import ./scanning { is_at, is_gap, is_inside_word, run_end, run_start }
 
 // `form` has the proper form of each character that was read.
@@ -104,7 +105,7 @@ fn may_be_network(chars: [Char], end: Size) -> Bool {
 // A dash with spaces may only part a title, as in IPHONE 13 - 5 G, so such a range has to go up.
 fn ends_range(chars: [Char], start: Size, end: Size) -> Bool {
   dash = run_start(chars, start, is_gap) - 1
-  if not is_at(chars, dash, is_dash) { return false }
+  if not is_at(chars, dash, links_range) { return false }
   if is_digit_at(chars, dash - 1) { return dash + 1 == start }
 
   low_end = run_start(chars, dash, is_gap)
@@ -136,7 +137,7 @@ pub fn find_sizes(chars: [Char], from: Size) -> Set<Size> {
   for letter in from..chars.size {
     is_lone = chars[letter] is 'S' | 's' | 'M' | 'm' | 'L' | 'l'
       and not is_at(chars, letter - 1, is_letter)
-      and not is_at(chars, letter + 1, c => is_word_char(c) or c is '²' | '³')
+      and not is_at(chars, letter + 1, c => is_word_char(c) or is_power(c))
     if not is_lone { continue }
 
     start = start_of_sizes(chars, letter)
@@ -163,7 +164,7 @@ fn start_of_sizes(chars: [Char], letter: Size) -> Size {
   var start = start_of_number(chars, run_start(chars, letter, is_gap))
   loop {
     mark = run_start(chars, start, is_gap) - 1
-    if not is_at(chars, mark, c => is_dash(c) or c == '/') { return start }
+    if not is_at(chars, mark, c => links_range(c) or c == '/') { return start }
     earlier_end = run_start(chars, mark, is_gap)
     if not is_digit_at(chars, earlier_end - 1) { return start }
     start = start_of_number(chars, earlier_end)
@@ -176,7 +177,7 @@ fn ends_with_size_label(chars: [Char]) -> Bool {
   if chars.get(end - 1) == ':' { end = run_start(chars, end - 1, is_gap) }
 
   var start = run_start(chars, end, is_letter)
-  is_suffix = start < end and is_at(chars, start - 1, c => key(c) == '\'')
+  is_suffix = start < end and is_at(chars, start - 1, is_apostrophe)
   if is_suffix and is_at(chars, start - 2, is_letter) {
     start = run_start(chars, start - 1, is_letter)
   }
@@ -202,7 +203,7 @@ fn separator_at(chars: [Char], start: Size) -> List<Char>? {
   if is_at(chars, start, c => c is '.' | ',' | '-' | '/' | '*') { return [chars[start]] }
 
   sign = run_end(chars, start, is_gap)
-  if not is_at(chars, sign, c => c is 'x' | 'X' | '×') { return none }
+  if not is_at(chars, sign, is_cross) { return none }
 
   // A space may follow the sign only if one comes before it, since 2X by itself is a code.
   end = if sign == start { sign + 1 } else { run_end(chars, sign + 1, is_gap) }
@@ -239,11 +240,11 @@ pub fn is_spelled_unit(text: [Char]) -> Bool {
 fn range_around(chars: [Char], at: Size) -> (Size, Size) {
   start = start_of_number(chars, at)
   end = end_of_number(chars, at)
-  if is_at(chars, start - 1, is_dash) and is_digit_at(chars, start - 2) {
+  if is_at(chars, start - 1, links_range) and is_digit_at(chars, start - 2) {
     return (start_of_number(chars, start - 2), end)
   }
 
-  if not is_at(chars, end, is_dash) or not is_digit_at(chars, end + 1) { return (start, end) }
+  if not is_at(chars, end, links_range) or not is_digit_at(chars, end + 1) { return (start, end) }
 
   // A range doesn't lose digits, so EOS 250-2 ADET is a model and then a count.
   range_end = end_of_number(chars, end + 1)
@@ -278,5 +279,3 @@ fn is_in_number(chars: [Char], at: Int) -> Bool {
 fn digits_in(chars: [Char]) -> Int { chars.count(c => c.is_digit()) }
 fn is_digit_at(chars: [Char], at: Int) -> Bool { is_at(chars, at, c => c.is_digit()) }
 fn is_currency_sign(c: Char) -> Bool { unicode.category(c) == :currency_symbol }
-fn is_dash(c: Char) -> Bool { c is '-' | '\u{2011}' | '–' }
-fn is_times_sign(c: Char) -> Bool { c is 'x' | 'X' | '×' | '*' }

@@ -1,6 +1,7 @@
 // Finds the unit after a unit and a slash, as in 10 M/SN and 180 GR/M2.
 import ./letters { is_word_char, key_of }
 import ./lexicon { Lexicon }
+import ./punctuation { is_power, links_unit_to_code }
 import ./quantities { has_unit, is_spelled_unit, unit_at }
 import ./scanning { is_at, is_inside_word, run_end }
 import ./tokens { Token, bare_units }
@@ -36,12 +37,8 @@ fn ends_in_unit(chars: [Char], token: Token) -> Bool {
 
 // The PA of 220V/PA-500 does, but not the SN of 10 M/SN-20 M/SN.
 fn runs_into_code(chars: [Char], end: Size, units: Lexicon) -> Bool {
-  if not is_at(chars, end, c => c is '-' | '\u{2011}' | '_' | '.') {
-    return is_inside_word(chars, end)
-  }
+  if not is_at(chars, end, links_unit_to_code) { return is_inside_word(chars, end) }
 
   next = chars[end + 1..run_end(chars, end + 1, is_word_char)]
   next.any(c => c.is_digit()) and not (next[0].is_digit() and has_unit(chars, end + 1, units))
 }
-
-fn is_power(c: Char) -> Bool { c is '²' | '³' }

@@ -8,6 +8,7 @@ import ./joins { Join, join_at_dots }
 import ./letters { Language, is_letter, is_word_char, key, key_of, key_set }
 import ./lexicon { Lexicon, Match, Role }
 import ./pieces { keep_as_typed }
+import ./punctuation { is_apostrophe }
 import ./quantities {
   find_sizes, has_unit, is_percentage_or_count, quantity_at, starts_counted_word,
 }
@@ -163,7 +164,7 @@ fn Prose.mark_at(self, start: Size, follows_word: Bool) -> Token {
   claim result.start == start and result.end <= @chars.size
 
   mark = @chars[start]
-  if follows_word and key(mark) == '\'' and is_at(@chars, start + 1, is_letter) {
+  if follows_word and is_apostrophe(mark) and is_at(@chars, start + 1, is_letter) {
     return Token { kind: :suffix, start, end: run_end(@chars, start + 1, is_letter) }
   }
 
