@@ -27,7 +27,7 @@ pub fn find_capitals(
 fn is_name_word(chars: [Char], token: Token) -> Bool {
   token.kind is :word
     and not continues_word(chars, token.start)
-    and not small_words.has(key_of(chars[token.start..token.end]))
+    and not small_words.has(key_of(token.text(chars)))
 }
 
 // The LI of 6LI and the NIN of LYCRA®'NIN are tokens, but they don't start a word.
@@ -68,7 +68,7 @@ spec fn is_due_capital(
     return has_capital == place.is_start
   }
 
-  if continues_word(chars, token.start) or small_words.has(key_of(chars[token.start..token.end])) {
+  if continues_word(chars, token.start) or small_words.has(key_of(token.text(chars))) {
     return not has_capital
   }
 

@@ -33,7 +33,7 @@ pub fn add_dots(
   for index, token in all_tokens {
     if token.kind is not :word or not is_shouting[index] { continue }
 
-    entries = entries_for(text.glyphs[token.start..token.end], list, has_turkish_keyboard)
+    entries = entries_for(token.glyphs(text.glyphs), list, has_turkish_keyboard)
     if entries.is_empty() { continue }
 
     end = suffixed_end(all_tokens, index)

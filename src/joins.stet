@@ -33,12 +33,12 @@ fn join_after_dot(chars: [Char], all_tokens: [Token], at: Size, terms: Lexicon) 
   if not is_joined { return :apart }
 
   left = all_tokens[start]
-  has_word = left.join == :to_word or is_capital_word(left, chars[left.start..left.end])
+  has_word = left.join == :to_word or is_capital_word(left, left.text(chars))
   if has_word { :to_word } else { :to_names }
 }
 
 fn can_join(chars: [Char], token: Token) -> Bool {
-  text = chars[token.start..token.end]
+  text = token.text(chars)
   text.size > 1 and is_in_capitals(text) and match token.kind {
     :word | :suffix => true
     :listed(role, _) => role != :unit
@@ -63,7 +63,7 @@ fn may_gain_capitals(
 
   var next = at + step
   while all_tokens.get(next) is some(token) {
-    text = chars[token.start..token.end]
+    text = token.text(chars)
     if token.is_punctuation() or is_capital_word(token, text) { return true }
     if is_ordinary(token, text) { return false }
     next += step

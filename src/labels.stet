@@ -47,7 +47,7 @@ fn ends_value(chars: [Char], token: Token, place: Place) -> Bool {
 
 // A label may end a longer token, as in X200-MARKA.
 fn is_label(chars: [Char], token: Token) -> Bool {
-  text = chars[token.start..token.end]
+  text = token.text(chars)
   token.kind is not :address | :suffix
     and label_words.has(key_of(text[run_start(text, text.size, is_word_char)..]))
 }

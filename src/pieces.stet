@@ -14,11 +14,11 @@ pub fn keep_as_typed(chars: [Char], edit pieces: [Token], end: Size) {
   // A fix makes one word small in joining a chain. Only with a second may the chain hold a word
   // that made its sentence mixed-case, as Gri-38-beden does.
   is_mixed_case = pieces.count(piece => {
-    piece.kind is :word | :listed(_, _) and chars[piece.start..piece.end].any(unicode.is_lower)
+    piece.kind is :word | :listed(_, _) and piece.text(chars).any(unicode.is_lower)
   }) > 1
 
   for edit piece in pieces {
-    text = chars[piece.start..piece.end]
+    text = piece.text(chars)
     piece.kind = kept_kind(piece.kind, text, text.first_items(end - piece.start), is_mixed_case)
     if piece.kind is :code and holds_word(text) { piece.doubt = :code }
   }

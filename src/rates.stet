@@ -27,7 +27,7 @@ pub fn divisor_after(chars: [Char], token: Token, units: Lexicon) -> Token? {
 }
 
 fn ends_in_unit(chars: [Char], token: Token) -> Bool {
-  text = chars[token.start..token.end]
+  text = token.text(chars)
   match token.kind {
     :listed(role, _) => role == :unit
     :quantity(_) => not text[text.size - 1].is_digit() or key_of(text.last_items(2)) is "m2" | "m3"

@@ -25,8 +25,8 @@ pub fn list_uncertain(
   has_turkish_keyboard = text.glyphs.any(glyph => is_turkish_letter(glyph.char))
   var listed = List<Uncertain>(), position = Position {}
   for index, token in all_tokens {
-    typed = text.glyphs[token.start..token.end].map(glyph => glyph.char)
-    fixed = text.chars[token.start..token.end]
+    typed = token.glyphs(text.glyphs).map(glyph => glyph.char)
+    fixed = token.text(text.chars)
     var reasons = List<Doubt>()
     if not is_shouting[index] {
       if is_capital_word(token, typed) { reasons.push(:emphasis) }
@@ -70,8 +70,8 @@ fn has_any_in(positions: Set<Size>, token: Token) -> Bool {
 
 // A seller who typed no Turkish letter at all may have had only I for both ı and i.
 fn doubt_about_dots(text: Draft, token: Token, has_turkish_keyboard: Bool) -> Doubt? {
-  typed = text.glyphs[token.start..token.end]
-  fixed = text.chars[token.start..token.end]
+  typed = token.glyphs(text.glyphs)
+  fixed = token.text(text.chars)
   match token.kind {
     :listed(:name, form) => for at, proper in form {
       if key(proper) == 'i' and fixed[at] != proper { return :name_spelling }

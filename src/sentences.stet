@@ -181,7 +181,7 @@ fn Reader.read_possible_bullet(edit self, at: Size, mark: Char) {
   }
 }
 
-fn Reader.text(self, at: Size) -> [Char] { @chars[@tokens[at].start..@tokens[at].end] }
+fn Reader.text(self, at: Size) -> [Char] { @tokens[at].text(@chars) }
 
 fn Reader.symbol(self, at: Int) -> Char? {
   token = try @tokens.get(at)

@@ -110,7 +110,7 @@ pub fn find_shouting(chars: [Char], all_tokens: [Token], places: [Place]) -> Lis
     }
   }
 
-  voices = all_tokens.map(token => voice_of(token, chars[token.start..token.end]))
+  voices = all_tokens.map(token => voice_of(token, token.text(chars)))
   prove are_voices_of(voices, chars, all_tokens)
   var is_shouting = List.filled(voices.size, false), start = 0
   for end in 1..=voices.size {

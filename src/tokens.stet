@@ -32,6 +32,13 @@ pub type Kind =
 pub data Token { kind: Kind, start: Size, end: Size, doubt: Doubt? = none, join: Join = :apart }
   where start < end
 
+pub fn Token.text(self, chars: [Char]) -> [Char] {
+  from chars
+
+  chars[@start..@end]
+}
+
+pub fn Token.glyphs(self, visible: [Glyph]) -> [Glyph] { visible[@start..@end] }
 pub fn Token.is_punctuation(self) -> Bool { @kind is :symbol | :line_break | :block_break }
 
 // These are units even with no number before them, as in BOY (CM).
@@ -119,7 +126,7 @@ fn Prose.add_tokens(self, edit tokens: List<Token>, from: Size) {
     invariant are_apart(tokens, start) and start <= @chars.size
 
     token = @token_at(start, tokens, :as_typed, edit joined_end)
-    text = @chars[start..token.end]
+    text = token.text(@chars)
     if token.kind is :code and token.end == joined_end and text.any(unicode.is_lower) {
       start = @add_pieces(edit tokens, token)
     } else {
