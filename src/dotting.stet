@@ -29,11 +29,10 @@ pub fn add_dots(
   var verdicts = Map<Size, Verdict>()
   if list.is_empty() { return verdicts }
 
-  has_turkish_keyboard = text.glyphs.any(glyph => is_turkish_letter(glyph.char))
   for index, token in all_tokens {
     if token.kind is not :word or not is_shouting[index] { continue }
 
-    entries = entries_for(token.glyphs(text.glyphs), list, has_turkish_keyboard)
+    entries = entries_for(token.glyphs(text.glyphs), list, text.has_turkish_keyboard)
     if entries.is_empty() { continue }
 
     end = suffixed_end(all_tokens, index)

@@ -4,6 +4,7 @@ import html
 import unicode
 import ./glyphs { Glyph, are_in_order, are_in_text, first_char, may_stand_in, read_glyphs }
 import ./letters { Case, Language, in_case, is_same_letter }
+import ./words { is_turkish_letter }
 
 // No name of a character reference is longer than this.
 const max_reference_size = 32
@@ -13,7 +14,9 @@ pub type Draft {
   pub readonly source: Str,
   pub readonly glyphs: List<Glyph>,
   pub readonly chars: List<Char>,
+  pub readonly has_turkish_keyboard: Bool,  // its seller typed a letter such as İ or Ş
 }
+  claim @has_turkish_keyboard == @glyphs.any(glyph => is_turkish_letter(glyph.char))
   claim @chars.size == @glyphs.size
   claim every at in 0..@chars.size { is_same_letter(@glyphs[at].char, @chars[at]) }
   claim are_in_order(@glyphs, @source.size) and are_in_text(@glyphs, @source)
@@ -29,7 +32,8 @@ pub fn Draft.new(source: Str) -> Draft {
 
   visible = read_glyphs(source)
   chars = visible.map(glyph => glyph.char)
-  Draft { source, glyphs: visible, chars }
+  has_turkish_keyboard = visible.any(glyph => is_turkish_letter(glyph.char))
+  Draft { source, glyphs: visible, chars, has_turkish_keyboard }
 }
 
 pub spec fn Draft.is_untouched(self) -> Bool {

@@ -8,7 +8,7 @@ import ./letters { key, text_of }
 import ./sentences { Place }
 import ./shouting { is_capital_word }
 import ./tokens { Token }
-import ./words { has_unlikely_dotless_i, is_turkish_letter }
+import ./words { has_unlikely_dotless_i }
 
 // `line` and `column` count from 1, in the characters of the source as it was given.
 pub data Uncertain { typed: Text, fixed: Text, line: Int, column: Int, reasons: List<Doubt> }
@@ -22,7 +22,6 @@ pub fn list_uncertain(
   undone: Set<Size>,
   verdicts: Map<Size, Verdict>,
 ) -> List<Uncertain> {
-  has_turkish_keyboard = text.glyphs.any(glyph => is_turkish_letter(glyph.char))
   var listed = List<Uncertain>(), position = Position {}
   for index, token in all_tokens {
     typed = token.glyphs(text.glyphs).map(glyph => glyph.char)
@@ -35,9 +34,7 @@ pub fn list_uncertain(
       match verdicts.get(index) {
         some(:settled) => {}
         some(:doubtful) => reasons.push(:word_spelling)
-        none => if doubt_about_dots(text, token, has_turkish_keyboard) is some(doubt) {
-          reasons.push(doubt)
-        }
+        none => if doubt_about_dots(text, token) is some(doubt) { reasons.push(doubt) }
       }
 
       if token.kind is :word and not places[index].is_certain { reasons.push(:sentence_start) }
@@ -69,7 +66,7 @@ fn has_any_in(positions: Set<Size>, token: Token) -> Bool {
 }
 
 // A seller who typed no Turkish letter at all may have had only I for both ı and i.
-fn doubt_about_dots(text: Draft, token: Token, has_turkish_keyboard: Bool) -> Doubt? {
+fn doubt_about_dots(text: Draft, token: Token) -> Doubt? {
   typed = token.glyphs(text.glyphs)
   fixed = token.text(text.chars)
   match token.kind {
@@ -80,7 +77,7 @@ fn doubt_about_dots(text: Draft, token: Token, has_turkish_keyboard: Bool) -> Do
       // A word is judged as with no word list, and a suffix as it's printed.
       spelling = if token.kind is :word { without_added_dots(typed, fixed) } else { copy fixed }
       has_new_dotless_i = spelling.count(c => c == 'ı') > typed.count(glyph => glyph.char == 'ı')
-      if has_new_dotless_i and (has_unlikely_dotless_i(spelling) or not has_turkish_keyboard) {
+      if has_new_dotless_i and (has_unlikely_dotless_i(spelling) or not text.has_turkish_keyboard) {
         return :dotless_i
       }
     }
