@@ -2,6 +2,7 @@
 import unicode
 import ./letters { key, key_of, key_set, text_of }
 import ./scanning { is_gap, is_inside_word, run_end }
+import ./trie { Node, Trie }
 import ./vocabulary { terms_in }
 
 pub type Role = name | abbreviation | leading_abbreviation | unit
@@ -11,10 +12,8 @@ type Term { role: Role, without_spaces: List<Char> }
 // `form` has the proper form of each character that was matched.
 pub data Match { role: Role, form: List<Char> }
 
-// A trie over the terms' keys. Its nodes are numbered, and the root is 0.
 pub type Lexicon {
-  edges: Map<(Int, Char), Int> = Map(),
-  terms: Map<Int, Term> = Map(),
+  terms: Trie<Term> = Trie(),       // by their keys
   dotted_words: Set<Text> = Set(),  // the keys of terms that don't match with a dotted i
 }
 
@@ -55,13 +54,8 @@ pub fn listed_on(line: Str) -> Text? {
 // A term replaces any earlier one that differs only in case, and is matched with any I.
 fn Lexicon.add(edit self, term: Str, role: Role) {
   chars = unicode.words(term).join(" ").char_list()
-  var node = 0
-  for c in chars {
-    unused = @edges.size + 1
-    node = @edges.get_or_insert((node, key(c)), unused)
-  }
-
-  @terms[node] = Term { role, without_spaces: chars.filter(c => c != ' ') }
+  node = @terms.add_path(chars, key)
+  @terms.put(node, Term { role, without_spaces: chars.filter(c => c != ' ') })
   @dotted_words.swap_remove(key_of(chars))
 }
 
@@ -80,11 +74,11 @@ pub fn Lexicon.form_at(self, chars: [Char], start: Size) -> List<Char> {
 pub fn Lexicon.match_at(self, chars: [Char], start: Size) -> Match? {
   claim if result is some(found) { start + found.form.size <= chars.size }
 
-  var node = 0, end = start, longest: (Int, Size)? = none
+  var node = trie.root, end = start, longest: (Node, Size)? = none
   while chars.get(end) is some(c) {
-    node = @edges.get((node, if is_gap(c) { ' ' } else { key(c) })) else break
+    node = @terms.next(node, if is_gap(c) { ' ' } else { key(c) }) else break
     end = if is_gap(c) { run_end(chars, end, is_gap) } else { end + 1 }
-    ends_term = @terms.has(node) and not is_inside_word(chars, end)
+    ends_term = @terms.get(node) is not none and not is_inside_word(chars, end)
     if ends_term and not @is_dotted_word(chars[start..end]) { longest = (node, end) }
   }
 

@@ -2,6 +2,7 @@
 import unicode
 import ./letters { key }
 import ./lexicon { listed_on }
+import ./trie { Node, Trie }
 
 // `line` counts from 1.
 pub data InvalidEntry { line: Int }
@@ -9,8 +10,7 @@ pub data InvalidEntry { line: Int }
 // A stem matches all that the same word does, so one entry stands for both.
 type Entry { letters: List<Char>, is_stem: Bool = false }
 
-// A trie over the entries' letters. Its nodes are numbered, and the root is 0.
-pub type WordList { edges: Map<(Int, Char), Int> = Map(), entries: Map<Int, Entry> = Map() }
+pub type WordList { entries: Trie<Entry> = Trie() }
 
 pub fn WordList.new() -> WordList { WordList {} }
 pub fn WordList.is_empty(self) -> Bool { @entries.is_empty() }
@@ -28,19 +28,14 @@ pub fn WordList.add_entries(edit self, list: Str) {
 fn is_small_letter(c: Char) -> Bool { unicode.category(c) == :lowercase_letter }
 
 fn WordList.add(edit self, chars: [Char], is_stem: Bool) {
-  var node = 0
-  for c in chars {
-    unused = @edges.size + 1
-    node = @edges.get_or_insert((node, key_with_dot(c)), unused)
-  }
-
+  node = @entries.add_path(chars, key_with_dot)
   edit entry = @entries.get_or_insert(node, Entry { letters: chars })
   if is_stem { entry.is_stem = true }
 }
 
 // Returns the letters of the longest entry that matches a word, and of any that tie with it.
 pub fn WordList.best_matches(self, word: [Char], has_turkish_keyboard: Bool) -> List<List<Char>> {
-  var nodes: List<Int> = [0], best = List<Int>()
+  var nodes: List<Node> = [trie.root], best = List<Node>()
   for at, c in word {
     nodes = @follow(nodes, c, has_turkish_keyboard)
     if nodes.is_empty() { break }
@@ -55,12 +50,12 @@ pub fn WordList.best_matches(self, word: [Char], has_turkish_keyboard: Bool) -> 
 }
 
 // Returns where a typed letter leads from each of the nodes.
-fn WordList.follow(self, nodes: [Int], typed: Char, has_turkish_keyboard: Bool) -> List<Int> {
+fn WordList.follow(self, nodes: [Node], typed: Char, has_turkish_keyboard: Bool) -> List<Node> {
   other = other_reading(typed, has_turkish_keyboard)
-  var reached = List<Int>()
+  var reached = List<Node>()
   for node in nodes {
-    if @edges.get((node, key_with_dot(typed))) is some(next) { reached.push(next) }
-    if other is some(letter) and @edges.get((node, letter)) is some(next) { reached.push(next) }
+    if @entries.next(node, key_with_dot(typed)) is some(next) { reached.push(next) }
+    if other is some(letter) and @entries.next(node, letter) is some(next) { reached.push(next) }
   }
 
   reached
