@@ -31,7 +31,7 @@
 - A newline starts a sentence, unless the line before ends with a comma, or it's inside an HTML block other than `<pre>`.
 - Tags decide where lines are, and styles don't. So a newline in `<div style="white-space:pre-line">` doesn't start a sentence.
 - Emoji, pictures, arrows, `|` and a lone `*` are bullets anywhere. A dash or the like is one at the start of a line, after a colon, and where that line repeats it.
-- A number or a letter that ends a remark in brackets, as in `(ADET: 1)`, doesn't label an item.
+- A number or a letter that ends a remark in brackets, as in `(ADET: 1)`, doesn't start an item.
 - Lettered items don't run on within a line, as numbered ones do: `A) KIRMIZI B) SARI` gives `A) Kırmızı B) sarı`.
 - A percentage is never an ordinal or a list's number, so a full stop after it ends the sentence. A whole one that starts a sentence and has a dash after it is a heading: `%100 - Pamuk`.
 

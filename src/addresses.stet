@@ -13,8 +13,8 @@ const doubtful_domain_endings = key_set("""
   tr ae bg ca ch cn cy de es eu fr ge ir it jp kz nl pl ro ru ua uk us
   """)
 
-// These may join a word to a host's ending, as in MAGAZA.COM-HEMEN.
-const label_joiners = ascii_set("-_")
+// These may link a word to a host's ending, as in MAGAZA.COM-HEMEN.
+const ending_links = ascii_set("-_")
 
 pub fn find_addresses(chars: [Char]) -> List<Address> {
   // The addresses are in order, and don't overlap.
@@ -49,7 +49,7 @@ pub fn find_addresses(chars: [Char]) -> List<Address> {
 fn candidate_end(chars: [Char], start: Size) -> Size {
   for at in start + 1..chars.size {
     if (chars[at] == '.' and chars.get(at + 1) == '.') or starts_scheme(chars, at) { return at }
-    if not (is_label_char(chars[at]) or chars[at] is '.' | '+' | '%' | '&' | '@' | '\'') {
+    if not (is_segment_char(chars[at]) or chars[at] is '.' | '+' | '%' | '&' | '@' | '\'') {
       return at
     }
   }
@@ -66,7 +66,7 @@ fn starts_scheme(chars: [Char], at: Size) -> Bool {
 // Returns the next @ that has a host or a handle after it, or else the end.
 fn next_sign(chars: [Char], start: Size) -> Size {
   for at in start..chars.size {
-    if chars[at] == '@' and is_at(chars, at + 1, is_label_char) { return at }
+    if chars[at] == '@' and is_at(chars, at + 1, is_segment_char) { return at }
   }
 
   chars.size
@@ -86,11 +86,11 @@ fn address_at(chars: [Char], start: Size, sign: Size, limit: Size) -> Address? {
   Address { start, end: web_address(chars, sign + 1, end)?.end else end }
 }
 
-fn is_label_char(c: Char) -> Bool { is_word_char(c) or c is '-' | '_' }
+fn is_segment_char(c: Char) -> Bool { is_word_char(c) or c is '-' | '_' }
 
 // A host ends before a full stop, and before a Turkish suffix, as in MAGAZA.COM'DAN.
 fn host_end(chars: [Char], start: Size) -> Size {
-  end = run_end(chars, start, c => is_label_char(c) or c == '.')
+  end = run_end(chars, start, c => is_segment_char(c) or c == '.')
   max(start, run_start(chars, end, c => c == '.'))
 }
 
@@ -115,12 +115,12 @@ fn web_address(chars: [Char], start: Size, end: Size) -> Address? {
   host = chars[start..end]
   last_dot = try host.find_last_where(c => c == '.')
   has_path = starts_path(chars, end)
-  labels = key_of(host).split('.').map(label => copy label.cut_in(label_joiners).0)
+  segments = key_of(host).split('.').map(segment => copy segment.cut_in(ending_links).0)
   ending = host[last_dot + 1..]
-  may_end_domain = labels[1..].any(label => doubtful_domain_endings.has(label))
+  may_end_domain = segments[1..].any(segment => doubtful_domain_endings.has(segment))
 
   is_certain = key_of(host).contains("www.")
-    or labels[1..].any(label => domain_endings.has(label))
+    or segments[1..].any(segment => domain_endings.has(segment))
     or ((may_end_domain or is_ip_address(host)) and has_path)
 
   // Short links use all sorts of countries' endings, as in BIT.LY/3XK.

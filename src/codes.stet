@@ -1,4 +1,5 @@
-// Finds model codes, which have both letters and digits, and may be in several joined parts.
+// Finds model codes, which have both letters and digits, and may be a chain: several parts
+// that are linked by punctuation, as in SM-A525F/DS.
 import unicode
 import ./letters { is_letter, is_word_char, key }
 import ./lexicon { Lexicon }
@@ -14,9 +15,9 @@ pub type Reading = as_typed | as_calmed
 // A run of letters and digits. If it's in a listed term, `form` has that term's from here on.
 type Part { start: Size, end: Size, form: List<Char> }
 
-// Returns the end of the joined parts that begin at `start`, which `is_code` can then judge. If
-// they begin with a count, as 2ADET-KALEM-38 does, they hold no code.
-pub fn joined_end(
+// Returns the end of the chain that begins at `start`, which `is_code` can then judge. If it
+// begins with a count, as 2ADET-KALEM-38 does, it holds no code.
+pub fn chain_end(
   chars: [Char],
   start: Size,
   terms: Lexicon,
@@ -38,7 +39,7 @@ pub fn joined_end(
 
     // Its I may become ı, and then a second fix would stop here.
     ends_count = is_counted and has_i(text) and looks_like_word(text)
-    if is_list_item or ends_count or not joins(chars, left, right, reading) { break }
+    if is_list_item or ends_count or not are_linked(chars, left, right, reading) { break }
 
     left = right
   }
@@ -71,7 +72,7 @@ fn Part.is_name_before_number(self, chars: [Char]) -> Bool {
   not number.is_empty() and number.all(c => c.is_digit())
 }
 
-fn joins(chars: [Char], left: Part, right: Part, reading: Reading) -> Bool {
+fn are_linked(chars: [Char], left: Part, right: Part, reading: Reading) -> Bool {
   (text, next) = (left.text(chars), right.text(chars))
   match chars[left.end] {
     '/' => not looks_like_word(text)
@@ -110,7 +111,7 @@ pub fn may_start_item(chars: [Char], start: Size, terms: Lexicon) -> Bool {
   if not is_numbered or not is_at(chars, end + 1, is_letter) { return false }
 
   next = chars[end + 1..run_end(chars, end + 1, is_word_char)]
-  if looks_like_word(next) { return false }  // `joined_end` parts these anywhere.
+  if looks_like_word(next) { return false }  // `chain_end` parts these anywhere.
 
   // A fix makes 2-KİL into 2-Kil.
   is_turkish = next.any(is_turkish_letter) or (has_i(next) and not is_in_capitals(next))
@@ -126,7 +127,7 @@ pub fn is_whole_percentage(chars: [Char], start: Size, end: Size) -> Bool {
   chars.get(start - 1) == '%' and chars[start..end].all(c => c.is_digit())
 }
 
-pub fn is_code(joined: [Char]) -> Bool { joined.any(is_letter) and joined.any(c => c.is_digit()) }
+pub fn is_code(chain: [Char]) -> Bool { chain.any(is_letter) and chain.any(c => c.is_digit()) }
 
 // Whether a code may really be a word and a number, as BEDEN-38 is.
 pub fn holds_word(code: [Char]) -> Bool {

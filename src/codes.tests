@@ -3,8 +3,8 @@ import ./scraps { jumble, text_scraps }
 
 fn first_code(text: Str) -> Text? {
   chars = text.char_list()
-  joined = chars[..joined_end(chars, 0, Lexicon.built_in())]
-  if is_code(joined) { letters.text_of(joined) } else { none }
+  chain = chars[..chain_end(chars, 0, Lexicon.built_in())]
+  if is_code(chain) { letters.text_of(chain) } else { none }
 }
 
 test "a code is found whole" {

@@ -55,7 +55,7 @@ pub fn Draft.undo_new_markup(edit self) -> List<Size> {
   claim @source == old @source and @glyphs == old @glyphs
   claim every at in 0..@chars.size {
     @chars[at] == (old @chars)[at]
-      or (@chars[at] == @glyphs[at].char and may_join_markup(@source, @glyphs, at))
+      or (@chars[at] == @glyphs[at].char and may_become_markup(@source, @glyphs, at))
   }
 
   // No changed letter is left where it would open a tag.
@@ -67,12 +67,12 @@ pub fn Draft.undo_new_markup(edit self) -> List<Size> {
 
     if not @is_opener(opener) { continue }
 
-    end = @joined_end(opener)
+    end = @markup_end(opener)
     if not @opens_new_markup(opener, end) { continue }
 
     undone.push(opener + 1)
     spec before = @chars
-    prove every at in opener + 1..end { may_join_markup(@source, @glyphs, at) }
+    prove every at in opener + 1..end { may_become_markup(@source, @glyphs, at) }
     for at in opener + 1..end {
       invariant every other in 0..@chars.size {
         @chars[other] == before[other]
@@ -117,7 +117,7 @@ fn Draft.is_in_new_markup(self, at: Size) -> Bool {
 
   for opener in reverse max(at - max_reference_size, 0)..at {
     if @is_opener(opener) {
-      end = @joined_end(opener)
+      end = @markup_end(opener)
       return at < end and @opens_new_markup(opener, end)
     }
   }
@@ -132,7 +132,7 @@ fn Draft.is_opener(self, at: Size) -> Bool {
 }
 
 // Returns the end of what could be markup along with the opener. A space or a tag ends it.
-fn Draft.joined_end(self, opener: Size) -> Size {
+fn Draft.markup_end(self, opener: Size) -> Size {
   limit = min(opener + 1 + max_reference_size, @glyphs.size)
   for at in opener + 1..limit {
     if @glyphs[at].start != @glyphs[at - 1].end or @glyphs[at].char is ' ' | '\n' { return at }
@@ -263,7 +263,7 @@ spec fn refers_to(bytes: [u8], c: Char) -> Bool {
 }
 
 // Whether a glyph follows a <, or an & that's no complete reference, with no space or tag between.
-pub spec fn may_join_markup(source: [u8], glyphs: [Glyph], at: Int) -> Bool {
+pub spec fn may_become_markup(source: [u8], glyphs: [Glyph], at: Int) -> Bool {
   0 <= at < glyphs.size and any opener in 0..at {
     glyphs[opener].end <= source.size
       and is_opener(source[glyphs[opener].start..glyphs[opener].end])

@@ -2,7 +2,7 @@
 import json { Json }
 import ./capitals { are_due_capitals, find_capitals }
 import ./dotting { Verdict, add_dots, is_in_match, only_gained_dots }
-import ./draft { Draft, may_join_markup }
+import ./draft { Draft, may_become_markup }
 import ./glyphs { read_glyphs }
 import ./labels { find_values }
 import ./lexicon { Lexicon }
@@ -157,6 +157,6 @@ spec fn Calmed.recases(self, index: Int) -> Bool {
   token.end <= @text.chars.size and every at in token.start..token.end {
     is_due(@text.chars[at], @text.glyphs[at], token, at, @takes_capital[index])
       or (@text.chars[at] == @text.glyphs[at].char
-        and may_join_markup(@text.source, @text.glyphs, at))
+        and may_become_markup(@text.source, @text.glyphs, at))
   }
 }

@@ -26,7 +26,7 @@ test "any other G after a space is grams" {
 }
 
 // Sellers use all of these between the networks or the chips that a product works with.
-const list_marks = ["/", "-", ",", ", ", " / "]
+const separators = ["/", "-", ",", ", ", " / "]
 
 test "codes that look like grams or metres stay as typed, however they're listed" (
   first: u8,
@@ -34,8 +34,8 @@ test "codes that look like grams or metres stay as typed, however they're listed
 ) {
   codes = ["2G", "5G", "4.5G", "4,5G", "2.4G", "5600G", "920M"]
   var list: Text = codes[Int(first) % codes.size]
-  for (mark, code) in rest {
-    list.add(list_marks[Int(mark) % list_marks.size] + codes[Int(code) % codes.size])
+  for (separator, code) in rest {
+    list.add(separators[Int(separator) % separators.size] + codes[Int(code) % codes.size])
   }
 
   expect outcome("ÜRÜN {list} UYUMLU").starts_with("Ürün {list} uyumlu")
@@ -43,8 +43,9 @@ test "codes that look like grams or metres stay as typed, however they're listed
 
 test "a G that follows another quantity may still be a network" {
   for (typed, proper) in [("128GB", "128GB"), ("2.4GHZ", "2.4GHz")] {
-    for mark in list_marks {
-      expect outcome("ÜRÜN {typed}{mark}5G UYUMLU").starts_with("Ürün {proper}{mark}5G uyumlu")
+    for separator in separators {
+      expect outcome("ÜRÜN {typed}{separator}5G UYUMLU")
+        .starts_with("Ürün {proper}{separator}5G uyumlu")
     }
   }
 }

@@ -89,8 +89,8 @@ test "a word that a dash joins to a percentage is no code, however many digits t
 
 test "a percentage's digits change nothing, whatever punctuation follows it" (before: List<u16>) {
   for lead in ["{jumble(text_scraps, before)} "[..], "", "İÇERİK: ", "1- BAL ", "94- BAL "] {
-    for mark in [".", ". ", ") ", "-", " - ", " – ", ", ", ": "] {
-      source = "{lead}%§{mark}EL YAPIMI, %§{mark}KUMAŞ 96) ÇANTA"
+    for symbol in [".", ". ", ") ", "-", " - ", " – ", ", ", ": "] {
+      source = "{lead}%§{symbol}EL YAPIMI, %§{symbol}KUMAŞ 96) ÇANTA"
       expected = fix_with(source.replace("§", "795"))
       for digits in ["1", "2", "95"] {
         result = fix_with(source.replace("§", digits))

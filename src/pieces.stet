@@ -11,7 +11,7 @@ pub fn keep_as_typed(chars: [Char], edit pieces: [Token], end: Size) {
     pieces[at].start == (old pieces)[at].start and pieces[at].end == (old pieces)[at].end
   }
 
-  // A fix makes one word small in joining a chain. Only with a second may the chain hold a word
+  // A fix makes one word small in linking a chain. Only with a second may the chain hold a word
   // that made its sentence mixed-case, as Gri-38-beden does.
   is_mixed_case = pieces.count(piece => {
     piece.kind is :word | :listed(_, _) and piece.text(chars).any(unicode.is_lower)

@@ -1,4 +1,4 @@
-// Reads a number with its unit, or several that are joined, as in 1,5 LT, 10-15CM and 30 X 40 CM.
+// Reads a number with its unit, or several that are linked, as in 1,5 LT, 10-15CM and 30 X 40 CM.
 import unicode
 import ./codes { Reading, looks_turkish }
 import ./letters { is_letter, is_word_char, key, key_of, key_set, text_of }
@@ -61,8 +61,8 @@ pub fn quantity_at(
       }
 
       has_code = has_code or (is_attached and may_be_code)
-      may_be_label = is_first and not is_attached and key_of(unit) is "m" | "m2" | "m3"
-      is_doubtful = is_doubtful or may_be_code or may_be_label
+      may_be_size = is_first and not is_attached and key_of(unit) is "m" | "m2" | "m3"
+      is_doubtful = is_doubtful or may_be_code or may_be_size
       form.extend(chars[number_end..unit_start])
       form.extend(if may_be_code { chars[unit_start..unit_start + unit.size] } else { unit[..] })
     }
@@ -84,7 +84,7 @@ pub fn quantity_at(
 // `before` is the part of the quantity that comes before those digits, and `has_code` says whether
 // it has such a code. 2X500G, 10-15G and 1,5M can only be measures.
 fn may_end_code(unit: [Char], before: [Char], has_code: Bool) -> Bool {
-  if before.last_where(c => not is_gap(c)) is some(mark) and is_times_sign(mark) { return false }
+  if before.last_where(c => not is_gap(c)) is some(sign) and is_times_sign(sign) { return false }
 
   match key_of(unit) {
     "g" => not (before.last() == '-' and is_digit_at(before, before.size - 2))
@@ -143,7 +143,7 @@ pub fn find_sizes(chars: [Char], from: Size) -> Set<Size> {
     start = start_of_sizes(chars, letter)
     is_by_beden = not is_inside_word(chars, letter)
       and (begins_with_beden(chars[run_end(chars, letter + 1, is_gap)..])
-        or ends_with_size_label(chars[..start]))
+        or ends_with_beden(chars[..start]))
     if is_by_beden or ends_with_size_and_slash(chars[..start], sizes) { sizes.add(letter) }
   }
 
@@ -163,16 +163,16 @@ fn ends_with_size_and_slash(chars: [Char], sizes: Set<Size>) -> Bool {
 fn start_of_sizes(chars: [Char], letter: Size) -> Size {
   var start = start_of_number(chars, run_start(chars, letter, is_gap))
   loop {
-    mark = run_start(chars, start, is_gap) - 1
-    if not is_at(chars, mark, c => links_range(c) or c == '/') { return start }
-    earlier_end = run_start(chars, mark, is_gap)
+    link = run_start(chars, start, is_gap) - 1
+    if not is_at(chars, link, c => links_range(c) or c == '/') { return start }
+    earlier_end = run_start(chars, link, is_gap)
     if not is_digit_at(chars, earlier_end - 1) { return start }
     start = start_of_number(chars, earlier_end)
   }
 }
 
 // Whether the last word begins with BEDEN, and is followed by a colon at most.
-fn ends_with_size_label(chars: [Char]) -> Bool {
+fn ends_with_beden(chars: [Char]) -> Bool {
   var end = run_start(chars, chars.size, is_gap)
   if chars.get(end - 1) == ':' { end = run_start(chars, end - 1, is_gap) }
 

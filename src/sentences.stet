@@ -48,7 +48,7 @@ pub fn find_places(chars: [Char], all_tokens: [Token]) -> List<Place> {
   places
 }
 
-// A list's label has at most two digits.
+// A list's number has at most two digits.
 type ItemNumber = Int where 0 <= it <= 99
 
 type Reader {
@@ -56,7 +56,7 @@ type Reader {
   tokens: [Token],
   next_place: Place = :start,       // that of the next word
   may_open_list: Bool = true,       // no word has come since a break or a colon
-  bullet: Char? = none,             // the mark that opened a list on this line
+  bullet: Char? = none,             // the symbol that opened a list on this line
   item_number: ItemNumber? = none,  // that of the latest numbered item
   open_brackets: Int = 0,           // how many are open on this line
 }
@@ -80,9 +80,9 @@ fn Reader.start_line(edit self, place: Place) {
 }
 
 fn Reader.read_word(edit self, at: Size) -> Place {
-  is_label = @is_label(at)
+  is_enumerator = @is_enumerator(at)
   @may_open_list = false
-  if is_label {
+  if is_enumerator {
     @item_number = @as_item_number(at) else @item_number
     @next_place = :start
     return :start
@@ -95,8 +95,8 @@ fn Reader.read_word(edit self, at: Size) -> Place {
   replace(edit @next_place, if may_end { :likely_inside } else { :inside })
 }
 
-// Whether the token labels an item of a list, as the 1 of "1-" and the A of "A)" do.
-fn Reader.is_label(self, at: Size) -> Bool {
+// Whether the token numbers an item of a list, as the 1 of "1-" and the A of "A)" do.
+fn Reader.is_enumerator(self, at: Size) -> Bool {
   text = @text(at)
   closer = @symbol(at + 1) else return false
   ends_remark = closer == ')' and @open_brackets > 0 and @symbol(at - 1) != '('
@@ -128,27 +128,27 @@ fn Reader.is_percentage(self, at: Size) -> Bool {
 }
 
 fn Reader.read_symbol(edit self, at: Size) {
-  mark = @text(at)[0]
-  if is_bullet(mark) {
+  symbol = @text(at)[0]
+  if is_bullet(symbol) {
     @next_place = :start
-  } else if mark is '!' | '?' | '…' {
+  } else if symbol is '!' | '?' | '…' {
     @next_place = if @closes_quote(at + 1) { :likely_start } else { :start }
-  } else if mark == '.' and @next_place != :start {
+  } else if symbol == '.' and @next_place != :start {
     @next_place = @place_after_dot(at)
-  } else if mark is ',' | ';' | ':' {
+  } else if symbol is ',' | ';' | ':' {
     if not @next_place.is_certain { @next_place = :inside }
-    @may_open_list = mark == ':'
-  } else if mark == '(' {
+    @may_open_list = symbol == ':'
+  } else if symbol == '(' {
     @open_brackets += 1
-  } else if mark == ')' {
+  } else if symbol == ')' {
     if @open_brackets > 0 { @open_brackets -= 1 }
-  } else if may_be_bullet(mark) {
-    @read_possible_bullet(at, mark)
+  } else if may_be_bullet(symbol) {
+    @read_possible_bullet(at, symbol)
   }
 }
 
 fn Reader.closes_quote(self, at: Size) -> Bool {
-  @is_attached(at) and @symbol(at) is some(mark) and mark is '"' | '”' | '»' | ')'
+  @is_attached(at) and @symbol(at) is some(symbol) and symbol is '"' | '”' | '»' | ')'
 }
 
 fn Reader.place_after_dot(self, dot: Size) -> Place {
@@ -167,16 +167,16 @@ fn Reader.place_after_dot(self, dot: Size) -> Place {
   if @is_next_item(dot - 1) { :likely_start } else { :inside }
 }
 
-fn Reader.read_possible_bullet(edit self, at: Size, mark: Char) {
-  if @may_open_list { @bullet = @bullet else mark }
+fn Reader.read_possible_bullet(edit self, at: Size, symbol: Char) {
+  if @may_open_list { @bullet = @bullet else symbol }
 
   stands_alone = not @is_attached(at) and not @is_attached(at + 1)
-  is_repeated = @bullet == mark and not @is_attached(at)
+  is_repeated = @bullet == symbol and not @is_attached(at)
   is_arrow =
-    mark == '>' and @is_attached(at) and @symbol(at - 1) is some('-') | some('=') | some('>')
-  if @may_open_list or is_repeated or is_arrow or (mark == '*' and stands_alone) {
+    symbol == '>' and @is_attached(at) and @symbol(at - 1) is some('-') | some('=') | some('>')
+  if @may_open_list or is_repeated or is_arrow or (symbol == '*' and stands_alone) {
     @next_place = :start
-  } else if mark is '-' | '–' | '—' | '*' and not @is_attached(at) and @next_place == :inside {
+  } else if symbol is '-' | '–' | '—' | '*' and not @is_attached(at) and @next_place == :inside {
     @next_place = :likely_inside
   }
 }

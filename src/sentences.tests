@@ -50,7 +50,7 @@ test "bullets start an item" {
   check("^LYCRA® KUMAŞ 40° SUDA, KILIF + CAM")
 }
 
-test "labels start an item" {
+test "a list's number or letter starts an item" {
   check("^1-^SU GEÇİRMEZ\n^2. ^HAFİF\n^A) ^ŞIK\n^B- ^UCUZ\n^V-YAKA")
   check("^ARTILARI: ^1) ^ŞIK ^2) ^UCUZ (BOY 5) VE İNCE")
   check("^1. ^PAMUKLU\n^2. ^¿EL YAPIMI")
@@ -62,7 +62,7 @@ test "no remark in brackets starts an item, whatever it ends with and whatever l
   for last in ["1", "2", "3", "99", "A", "B"] { check("{list}^KUTU ({remark}{last}) VE KILIF") }
 }
 
-test "a label may have both brackets, or follow a remark" {
+test "a list's number may have both brackets, or follow a remark" {
   check("(^1) ^ŞIK (^2) ^UCUZ\n^1) ^İNCE (DAR) ^2) ^BOL :(\n^3) ^YENİ")
 }
 

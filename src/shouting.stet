@@ -128,7 +128,7 @@ pub fn find_shouting(chars: [Char], all_tokens: [Token], places: [Place]) -> Lis
     }
 
     if end < voices.size and places[end] != :start { continue }
-    mark_sentence(voices[start..end], edit is_shouting[start..end])
+    flag_sentence(voices[start..end], edit is_shouting[start..end])
     proof rules_agree(chars, all_tokens[start..end], voices[start..end])
     prove is_judged(chars, all_tokens[start..end], is_shouting[start..end])
     start = end
@@ -137,7 +137,7 @@ pub fn find_shouting(chars: [Char], all_tokens: [Token], places: [Place]) -> Lis
   is_shouting
 }
 
-fn mark_sentence(voices: [Voice], edit is_shouting: [Bool]) {
+fn flag_sentence(voices: [Voice], edit is_shouting: [Bool]) {
   require voices.size == is_shouting.size
 
   // An ordinary word and at most one word in capitals: no part of that sentence is shouting.
@@ -156,11 +156,11 @@ fn mark_sentence(voices: [Voice], edit is_shouting: [Bool]) {
     every flag in is_shouting { flag }
   }
 
-  if is_all_capitals(voices) or is_loud_heading(voices) { return mark(edit is_shouting) }
+  if is_all_capitals(voices) or is_loud_heading(voices) { return flag_all(edit is_shouting) }
 
   var heading_end = 0
   if voices.find(:colon) is some(colon) and is_loud_heading(voices[..colon]) {
-    mark(edit is_shouting[..colon])
+    flag_all(edit is_shouting[..colon])
     heading_end = colon
   }
 
@@ -175,7 +175,10 @@ fn mark_sentence(voices: [Voice], edit is_shouting: [Bool]) {
     invariant if sounds_ordinary(voices) { is_shouting == old is_shouting and heading_end == 0 }
 
     if end < voices.size and voices[end] != :ordinary_word { continue }
-    if has_loud_row(voices[start..end], heading_end - start) { mark(edit is_shouting[start..end]) }
+    if has_loud_row(voices[start..end], heading_end - start) {
+      flag_all(edit is_shouting[start..end])
+    }
+
     start = end + 1
   }
 }
@@ -229,7 +232,7 @@ fn is_loud_row(voices: [Voice]) -> Bool {
 fn words_in_row(voices: [Voice]) -> Int { voices.count(voice => voice.counts_in_row) }
 fn capital_words(voices: [Voice]) -> Int { voices.count(voice => voice.is_capital_word) }
 
-fn mark(edit is_shouting: [Bool]) {
+fn flag_all(edit is_shouting: [Bool]) {
   for edit flag in is_shouting { flag = true }
 }
 

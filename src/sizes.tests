@@ -16,7 +16,7 @@ test "both sizes around a slash are kept, and aren't listed" {
 // What may stand before a number and its M, and whether it makes the M a size.
 table Before   | text: Str       | names_size: Bool {
   other_word   | "MANKEN "       | false
-  label        | "BEDEN "        | true
+  beden        | "BEDEN "        | true
   colon        | "BEDEN: "       | true
   tight_colon  | "BEDEN:"        | true
   spaced_colon | "BEDEN\u{a0}: " | true
@@ -33,7 +33,7 @@ table Before   | text: Str       | names_size: Bool {
 
 table After  | text: Str    | names_size: Bool {
   other_word | " OLAN"      | false
-  label      | " BEDEN"     | true
+  beden      | " BEDEN"     | true
   suffixed   | "  BEDENDİR" | true
   small      | " Beden"     | true
   colon      | ": BEDEN"    | false

@@ -121,13 +121,13 @@ fn Prose.add_tokens(self, edit tokens: List<Token>, from: Size) {
   proved require are_apart(tokens, from) and from <= @chars.size
   claim are_apart(tokens, @chars.size)
 
-  var start = run_end(@chars, from, is_gap), joined_end: Size = 0
+  var start = run_end(@chars, from, is_gap), chain_end: Size = 0
   while start < @chars.size {
     invariant are_apart(tokens, start) and start <= @chars.size
 
-    token = @token_at(start, tokens, :as_typed, edit joined_end)
+    token = @token_at(start, tokens, :as_typed, edit chain_end)
     text = token.text(@chars)
-    if token.kind is :code and token.end == joined_end and text.any(unicode.is_lower) {
+    if token.kind is :code and token.end == chain_end and text.any(unicode.is_lower) {
       start = @add_pieces(edit tokens, token)
     } else {
       start = run_end(@chars, token.end, is_gap)
@@ -136,15 +136,15 @@ fn Prose.add_tokens(self, edit tokens: List<Token>, from: Size) {
   }
 }
 
-// Reads a code again, as what a fix may have made of joined words. Returns where to go on from.
+// Reads a code again, as what a fix may have made of linked words. Returns where to go on from.
 fn Prose.add_pieces(self, edit tokens: List<Token>, code: Token) -> Size {
   proved require are_apart(tokens, code.start) and code.end <= @chars.size
   claim are_apart(tokens, result) and result <= @chars.size
 
   first = tokens.size
-  var start = code.start, joined_end: Size = 0
+  var start = code.start, chain_end: Size = 0
   while start < code.end {
-    piece = @token_at(start, tokens, :as_calmed, edit joined_end)
+    piece = @token_at(start, tokens, :as_calmed, edit chain_end)
     start = run_end(@chars, piece.end, is_gap)
     tokens.push(piece)
   }
@@ -153,25 +153,28 @@ fn Prose.add_pieces(self, edit tokens: List<Token>, code: Token) -> Size {
   start
 }
 
-// Remembering `joined_end` saves reading a long hyphenated chain again from each of its words.
+// Remembering `chain_end` saves reading a long hyphenated chain again from each of its words.
 fn Prose.token_at(
   self,
   start: Size,
   earlier: [Token],
   reading: Reading,
-  edit joined_end: Size,
+  edit chain_end: Size,
 ) -> Token {
   claim result.start == start and result.end <= @chars.size
 
-  if is_word_char(@chars[start]) { return @term_at(start, earlier, reading, edit joined_end) }
-  @mark_at(start, earlier.last() is some(last) and last.end == start and not last.is_punctuation())
+  if is_word_char(@chars[start]) { return @term_at(start, earlier, reading, edit chain_end) }
+  @punctuation_at(
+    start,
+    earlier.last() is some(last) and last.end == start and not last.is_punctuation(),
+  )
 }
 
-fn Prose.mark_at(self, start: Size, follows_word: Bool) -> Token {
+fn Prose.punctuation_at(self, start: Size, follows_word: Bool) -> Token {
   claim result.start == start and result.end <= @chars.size
 
-  mark = @chars[start]
-  if follows_word and is_apostrophe(mark) and is_at(@chars, start + 1, is_letter) {
+  symbol = @chars[start]
+  if follows_word and is_apostrophe(symbol) and is_at(@chars, start + 1, is_letter) {
     return Token { kind: :suffix, start, end: run_end(@chars, start + 1, is_letter) }
   }
 
@@ -182,9 +185,9 @@ fn Prose.mark_at(self, start: Size, follows_word: Bool) -> Token {
     return listed_token(term, start)
   }
 
-  kind: Kind = if mark == glyphs.line_break {
+  kind: Kind = if symbol == glyphs.line_break {
     :line_break
-  } else if mark == glyphs.block_break {
+  } else if symbol == glyphs.block_break {
     :block_break
   } else {
     :symbol
@@ -199,7 +202,7 @@ fn Prose.term_at(
   start: Size,
   earlier: [Token],
   reading: Reading,
-  edit joined_end: Size,
+  edit chain_end: Size,
 ) -> Token {
   claim result.start == start and result.end <= @chars.size
 
@@ -224,14 +227,14 @@ fn Prose.term_at(
   token = candidates.min_by(candidate => -candidate.end) else @word_at(start)
   is_in_rate = divisor is not none or divisor_after(@chars, token, @units) is not none
   starts_item = codes.may_start_item(@chars, start, @terms) and not @non_items.has(start)
-  if start < joined_end or is_in_rate or starts_item { return token }
+  if start < chain_end or is_in_rate or starts_item { return token }
 
-  joined_end = codes.joined_end(@chars, start, @terms, reading, is_counted)
-  joined = @chars[start..joined_end]
-  is_longest = candidates.is_empty() or joined_end > token.end
-  if is_counted or not is_longest or not codes.is_code(joined) { return token }
+  chain_end = codes.chain_end(@chars, start, @terms, reading, is_counted)
+  chain = @chars[start..chain_end]
+  is_longest = candidates.is_empty() or chain_end > token.end
+  if is_counted or not is_longest or not codes.is_code(chain) { return token }
 
-  Token { kind: :code, start, end: joined_end, doubt: doubt_if(codes.holds_word(joined), :code) }
+  Token { kind: :code, start, end: chain_end, doubt: doubt_if(codes.holds_word(chain), :code) }
 }
 
 // The slash is a token, and so is a ² before it.
@@ -271,7 +274,7 @@ fn Prose.word_at(self, start: Size) -> Token {
 
   is_in_code = words.may_be_code_part(word)
     and not @terms.is_dotted_word(word)
-    and (precedes_model or @follows_model_number(start) or @is_joined_to_acronym(start, end))
+    and (precedes_model or @follows_model_number(start) or @is_linked_to_acronym(start, end))
   if is_in_code or words.looks_like_acronym(word, language) {
     return Token { kind: :code, start, end, doubt: :acronym }
   }
@@ -284,8 +287,8 @@ fn Prose.follows_model_number(self, start: Size) -> Bool {
   @is_model_number(run_start(@chars, run_start(@chars, start, is_gap), c => c.is_digit()))
 }
 
-// Whether a hyphen joins the word to an acronym or a consonant, as in AF-S.
-fn Prose.is_joined_to_acronym(self, start: Size, end: Size) -> Bool {
+// Whether a hyphen links the word to an acronym or a consonant, as in AF-S.
+fn Prose.is_linked_to_acronym(self, start: Size, end: Size) -> Bool {
   var parts = List<[Char]>()
   if @chars.get(start - 1) == '-' {
     parts.push(@chars[run_start(@chars, start - 1, is_letter)..start - 1])
@@ -308,7 +311,8 @@ fn Prose.is_model_number(self, start: Size) -> Bool {
     and not is_percentage_or_count(@chars, start)
 }
 
-// A letter by itself is usually a label, as in V YAKA and C VİTAMİNİ, or an initial, as in T.C.
+// A letter by itself usually names a type, as in V YAKA and C VİTAMİNİ, or is an initial, as in
+// T.C.
 fn Prose.letter_at(self, start: Size, language: Language) -> Token {
   var initials_end = start
   while is_at(@chars, initials_end, is_letter) and @chars.get(initials_end + 1) == '.' {

@@ -39,7 +39,7 @@ test "a short word beside a model's number may be part of its code" {
   expect shown("ML 2160 (ML)") == "code(ML)? quantity(2160) ( unit(ml) )"
 }
 
-test "a letter by itself is a label, unless it's a word" {
+test "a letter by itself is a code, unless it's a word" {
   expect shown("V YAKA T.C. O E-POSTA") == "code(V) YAKA code(T.C.) O E - POSTA"
   expect shown("<i lang=en>I AM A</i> A") == "code(I) AM A? code(A)"
 }
