@@ -3,6 +3,7 @@
 import unicode
 import ./letters { is_letter, is_word_char, key }
 import ./lexicon { Lexicon }
+import ./numbers { is_small_number, is_whole_percentage }
 import ./punctuation { links_chain }
 import ./scanning { is_at, run_end }
 import ./shouting { is_in_capitals }
@@ -116,15 +117,6 @@ pub fn may_start_item(chars: [Char], start: Size, terms: Lexicon) -> Bool {
   // A fix makes 2-KİL into 2-Kil.
   is_turkish = next.any(is_turkish_letter) or (has_i(next) and not is_in_capitals(next))
   terms.match_at(chars, end + 1)?.role == :name or (next.all(is_letter) and is_turkish)
-}
-
-// Whether it could be the number of an item in a list.
-pub fn is_small_number(part: [Char]) -> Bool { part.size <= 2 and part.all(c => c.is_digit()) }
-
-// Whether `start..end` is the 100 of %100, or the like. Before a dash, it's read as a small
-// number is, so that %100-PAMUK comes out as %95-PAMUK does.
-pub fn is_whole_percentage(chars: [Char], start: Size, end: Size) -> Bool {
-  chars.get(start - 1) == '%' and chars[start..end].all(c => c.is_digit())
 }
 
 pub fn is_code(chain: [Char]) -> Bool { chain.any(is_letter) and chain.any(c => c.is_digit()) }

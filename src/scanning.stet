@@ -30,3 +30,5 @@ pub fn is_inside_word(chars: [Char], at: Size) -> Bool {
 
 // Whether `c` is white space within a line.
 pub fn is_gap(c: Char) -> Bool { c.is_space() and c != line_break and c != block_break }
+
+pub fn is_digit_at(chars: [Char], at: Int) -> Bool { is_at(chars, at, c => c.is_digit()) }

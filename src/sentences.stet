@@ -1,7 +1,7 @@
 // Finds where sentences start. That never depends on case, since shouting has none to go by.
 import unicode
-import ./codes { is_small_number, is_whole_percentage }
 import ./letters { is_letter, key_of, key_set, text_of }
+import ./numbers { is_small_number, is_whole_percentage }
 import ./tokens { Token }
 
 // Where a token is in its sentence.

@@ -3,18 +3,18 @@ import unicode
 import ./addresses { find_addresses }
 import ./codes { Reading }
 import ./doubts { Doubt }
-import ./glyphs { Glyph }
+import ./glyphs { Glyph, block_break, line_break }
 import ./joins { Join, join_at_dots }
 import ./letters { Language, is_letter, is_word_char, key, key_of, key_set }
 import ./lexicon { Lexicon, Match, Role }
+import ./numbers { is_percentage_or_count }
 import ./pieces { keep_as_typed }
 import ./punctuation { is_apostrophe }
-import ./quantities {
-  find_sizes, has_unit, is_percentage_or_count, quantity_at, starts_counted_word,
-}
+import ./quantities { has_unit, quantity_at, starts_counted_word }
 import ./rates { divisor_after }
 import ./scanning { is_at, is_gap, run_end, run_start }
 import ./sentences { find_places }
+import ./sizes { find_sizes }
 import ./words
 
 pub type Kind =
