@@ -30,9 +30,10 @@ pub fn Lexicon.built_in() -> Lexicon {
   lexicon
 }
 
-pub fn Lexicon.of_units() -> Lexicon {
+// The terms are separated by commas.
+pub fn Lexicon.of(list: Str, role: Role) -> Lexicon {
   var lexicon = Lexicon {}
-  for term in terms_in(vocabulary.units) { lexicon.add(term, :unit) }
+  for term in terms_in(list) { lexicon.add(term, role) }
   lexicon
 }
 

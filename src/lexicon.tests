@@ -31,9 +31,4 @@ test "no built-in term hides another" {
       expect lexicon.match_at(term.char_list(), 0)?.form == term.char_list()
     }
   }
-
-  units = Lexicon.of_units()
-  for term in terms_in(vocabulary.units) {
-    expect units.match_at(term.char_list(), 0)?.form == term.char_list()
-  }
 }

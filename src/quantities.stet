@@ -1,11 +1,11 @@
 // Reads a number with its unit, or several that are linked, as in 1,5 LT, 10-15CM and 30 X 40 CM.
-import unicode
 import ./codes { Reading, looks_turkish }
-import ./letters { is_letter, key, key_of, key_set }
+import ./letters { is_letter, key_of, key_set }
 import ./lexicon { Lexicon }
 import ./networks { may_be_network, may_end_code }
-import ./numbers { end_of_amount, next_word, separator_at }
+import ./numbers { separator_at }
 import ./scanning { is_at, is_gap, is_inside_word, run_end }
+import ./units { unit_at }
 
 // `form` has the proper form of each character that was read.
 pub data Quantity { form: List<Char>, is_doubtful: Bool }
@@ -13,11 +13,6 @@ pub data Quantity { form: List<Char>, is_doubtful: Bool }
 // Sellers run these into the number before them, as in 2ADET and 6LI.
 const counted_words = key_set("""
   adet ay beden derece gram kat litre metre numara paket pamuk tane volt watt yıl li lu lü lik luk lük
-  """)
-
-// These are recased as words are.
-const spelled_units = key_set("""
-  amper derece gram kilo kilogram lira litre metre mililitre milimetre santim santimetre volt watt
   """)
 
 pub fn starts_counted_word(chars: [Char], at: Size, terms: Lexicon, reading: Reading) -> Bool {
@@ -28,13 +23,7 @@ pub fn starts_counted_word(chars: [Char], at: Size, terms: Lexicon, reading: Rea
     and (counted_words.has(key_of(word)) or looks_turkish(word, terms.form_at(chars, at), reading))
 }
 
-pub fn quantity_at(
-  chars: [Char],
-  start: Size,
-  units: Lexicon,
-  terms: Lexicon,
-  sizes: Set<Size>,
-) -> Quantity? {
+pub fn quantity_at(chars: [Char], start: Size, terms: Lexicon, sizes: Set<Size>) -> Quantity? {
   claim if result is some(quantity) { start + quantity.form.size <= chars.size }
 
   var form = List<Char>(), whole_size = 0, is_doubtful = false, has_code = false
@@ -46,7 +35,7 @@ pub fn quantity_at(
     form.extend(chars[start + form.size..number_end])
     if is_at(chars, unit_start, c => c is 'M' | 'm') and sizes.has(unit_start) {
       form.extend(chars[number_end..unit_start + 1])
-    } else if unit_at(chars, unit_start, units) is some(unit) {
+    } else if unit_at(chars, unit_start) is some(unit) {
       // 38 M may be a size, but 2X3 M can only be a length.
       is_attached = unit_start == number_end
       may_be_code = if is_attached {
@@ -74,31 +63,3 @@ pub fn quantity_at(
   form.truncate(whole_size)
   Quantity { form, is_doubtful }
 }
-
-pub fn unit_at(chars: [Char], start: Size, units: Lexicon) -> List<Char>? {
-  // In 30CMX40CM, the first unit ends at the X.
-  letters_end = run_end(chars, start, is_letter)
-  ends_at_times =
-    key(chars[letters_end - 1]) == 'x' and is_at(chars, letters_end, c => c.is_digit())
-  unit = try units.match_at(if ends_at_times { chars[..letters_end - 1] } else { chars }, start)
-
-  // Case tells bits from bytes, so a seller who took the trouble to type Gb is believed.
-  typed = chars[start..start + unit.form.size]
-  if typed.any(c => key(c) == 'b') and typed.any(unicode.is_lower) { copy typed } else { unit.form }
-}
-
-// Whether the digit at `at` is in a measure or a price, such as 300X250 CM or 1.250,50 TL.
-pub fn has_unit(chars: [Char], at: Size, units: Lexicon) -> Bool {
-  end = end_of_amount(chars, at)
-  next = run_end(chars, end, is_gap)
-  units.match_at(chars, next) is not none
-    or spelled_units.has(next_word(chars, end))
-    or is_at(chars, next, is_currency_sign)
-}
-
-// Whether it's a unit that has no listed form, such as LİTRE or ₺.
-pub fn is_spelled_unit(text: [Char]) -> Bool {
-  spelled_units.has(key_of(text)) or text.all(is_currency_sign)
-}
-
-fn is_currency_sign(c: Char) -> Bool { unicode.category(c) == :currency_symbol }

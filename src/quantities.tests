@@ -1,6 +1,6 @@
 // Returns the proper form of the quantity that the text starts with, and a ? if it's doubtful.
 fn proper(text: Str) -> Text? {
-  quantity = try quantity_at(text.char_list(), 0, Lexicon.of_units(), Lexicon.built_in(), Set())
+  quantity = try quantity_at(text.char_list(), 0, Lexicon.built_in(), Set())
   letters.text_of(quantity.form) + if quantity.is_doubtful { "?" } else { "" }
 }
 

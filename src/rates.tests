@@ -2,6 +2,7 @@
 import ./fixer { Fixed }
 import ./helpers { fix_with, fixed, outcome }
 import ./review { Uncertain }
+import ./units { listed_units }
 import ./vocabulary
 
 test "a unit after a unit and a slash takes its form" {
@@ -26,7 +27,7 @@ const measures = [
 ]
 
 test "every built-in unit takes its form after a unit and a slash, unless it's one letter" {
-  for unit in vocabulary.terms_in(vocabulary.units) + ["m²", "m³"] {
+  for unit in vocabulary.terms_in(listed_units) + ["m²", "m³"] {
     if unit.has('.') or unit is "µm" | "Ω" { continue }
 
     shouted = unit.upper_ascii().replace("ç", "Ç")

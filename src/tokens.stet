@@ -5,16 +5,17 @@ import ./codes { Reading }
 import ./doubts { Doubt }
 import ./glyphs { Glyph, block_break, line_break }
 import ./joins { Join, join_at_dots }
-import ./letters { Language, is_letter, is_word_char, key, key_of, key_set }
+import ./letters { Language, is_letter, is_word_char, key }
 import ./lexicon { Lexicon, Match, Role }
 import ./numbers { is_percentage_or_count }
 import ./pieces { keep_as_typed }
 import ./punctuation { is_apostrophe }
-import ./quantities { has_unit, quantity_at, starts_counted_word }
+import ./quantities { quantity_at, starts_counted_word }
 import ./rates { divisor_after }
 import ./scanning { is_at, is_gap, run_end, run_start }
 import ./sentences { find_places }
 import ./sizes { find_sizes }
+import ./units { bare_unit_at, has_unit, looks_like_unit }
 import ./words
 
 pub type Kind =
@@ -40,9 +41,6 @@ pub fn Token.text(self, chars: [Char]) -> [Char] {
 
 pub fn Token.glyphs(self, visible: [Glyph]) -> [Glyph] { visible[@start..@end] }
 pub fn Token.is_punctuation(self) -> Bool { @kind is :symbol | :line_break | :block_break }
-
-// These are units even with no number before them, as in BOY (CM).
-pub const bare_units = key_set("mm cm km gr kg ml lt mah hz mhz ghz kw kwh mb gb tb tl")
 
 // Whether the tokens follow each other without overlapping, and all end by `limit`.
 pub spec fn are_apart(tokens: [Token], limit: Int) -> Bool {
@@ -87,19 +85,18 @@ fn find_non_items(chars: [Char], tokens: [Token], terms: Lexicon) -> Set<Size> {
 fn split(chars: [Char], visible: [Glyph], terms: Lexicon, non_items: Set<Size>) -> List<Token> {
   claim are_apart(result, chars.size)
 
-  units = Lexicon.of_units()
   var tokens = List<Token>(), done: Size = 0
   for address in find_addresses(chars) {
     before = chars[..address.start]
     sizes = find_sizes(before, done)
-    Prose { chars: before, visible, terms, units, sizes, non_items }.add_tokens(edit tokens, done)
+    Prose { chars: before, visible, terms, sizes, non_items }.add_tokens(edit tokens, done)
     doubt = doubt_if(not address.is_certain, :address)
     tokens.push(Token { kind: :address, start: address.start, end: address.end, doubt })
     done = address.end
   }
 
   sizes = find_sizes(chars, done)
-  Prose { chars, visible, terms, units, sizes, non_items }.add_tokens(edit tokens, done)
+  Prose { chars, visible, terms, sizes, non_items }.add_tokens(edit tokens, done)
   tokens
 }
 
@@ -112,7 +109,6 @@ type Prose {
   chars: [Char],
   visible: [Glyph],
   terms: read Lexicon,
-  units: read Lexicon,
   sizes: Set<Size>,
   non_items: read Set<Size>,
 }
@@ -213,7 +209,7 @@ fn Prose.term_at(
   if divisor is some(unit) { candidates.push(unit) }
 
   var is_counted = false
-  if quantity_at(@chars, start, @units, @terms, @sizes) is some(quantity) {
+  if quantity_at(@chars, start, @terms, @sizes) is some(quantity) {
     end = start + quantity.form.size
     is_counted = starts_counted_word(@chars, end, @terms, reading)
     candidates.push(Token {
@@ -225,7 +221,7 @@ fn Prose.term_at(
   }
 
   token = candidates.min_by(candidate => -candidate.end) else @word_at(start)
-  is_in_rate = divisor is not none or divisor_after(@chars, token, @units) is not none
+  is_in_rate = divisor is not none or divisor_after(@chars, token) is not none
   starts_item = codes.may_start_item(@chars, start, @terms) and not @non_items.has(start)
   if start < chain_end or is_in_rate or starts_item { return token }
 
@@ -243,7 +239,7 @@ fn Prose.divisor_at(self, start: Size, earlier: [Token]) -> Token? {
 
   if @chars.get(start - 1) != '/' { return none }
   for token in earlier.last_items(3) {
-    if divisor_after(@chars, token, @units) is some(unit) and unit.start == start { return unit }
+    if divisor_after(@chars, token) is some(unit) and unit.start == start { return unit }
   }
 
   none
@@ -259,16 +255,12 @@ fn Prose.word_at(self, start: Size) -> Token {
   end = run_end(@chars, start, is_word_char)
   word = @chars[start..end]
   language = @visible[start].language
-  if not word.all(is_letter) or words.looks_like_unit(word) {
-    return Token { kind: :code, start, end }
-  }
+  if not word.all(is_letter) or looks_like_unit(word) { return Token { kind: :code, start, end } }
 
   if word.size == 1 { return @letter_at(start, language) }
 
   precedes_model = @is_model_number(run_end(@chars, end, is_gap))
-  if not precedes_model
-      and bare_units.has(key_of(word))
-      and @units.match_at(@chars, start) is some(unit) {
+  if not precedes_model and bare_unit_at(@chars, start, end) is some(unit) {
     return listed_token(unit, start)
   }
 
@@ -307,7 +299,7 @@ fn Prose.is_model_number(self, start: Size) -> Bool {
   var end = run_end(@chars, start, c => c.is_digit())
   if end > start and @chars.get(end) == '.' { end = run_end(@chars, end + 1, c => c.is_digit()) }
   @chars[start..end].count(c => c.is_digit()) >= 3
-    and not has_unit(@chars, start, @units)
+    and not has_unit(@chars, start)
     and not is_percentage_or_count(@chars, start)
 }
 

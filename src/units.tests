@@ -1,5 +1,5 @@
-// Tries the units that are known only by their shape.
 import ./helpers { fixed, outcome }
+import ./vocabulary { terms_in }
 
 test "a unit with a Greek letter isn't a word" {
   expect fixed("DİRENÇ 1 MΩ") == "Direnç 1 MΩ"
@@ -29,4 +29,10 @@ test "a unit of bytes with a small i isn't a word in capitals" {
   unit = each("KiB", "MiB", "GiB", "TiB", "MiB/s")
   amount = each("8 {unit}", "512 {unit}", "8{unit}", "({unit})")
   expect outcome("BELLEK {amount} GiBi") == "Bellek {amount} gibi"
+}
+
+test "no listed unit hides another" {
+  for term in terms_in(listed_units) {
+    expect unit_lexicon.match_at(term.char_list(), 0)?.form == term.char_list()
+  }
 }

@@ -1,5 +1,5 @@
-// The built-in lists of terms, each in its proper form. A term that's also an everyday Turkish
-// word, such as the brand Mavi, doesn't belong here.
+// The built-in names and abbreviations, each in its proper form. A term that's also an everyday
+// Turkish word, such as the brand Mavi, doesn't belong here.
 
 pub const names = """
   Adidas, AirPods, Android, Apple, Arçelik, Asus, Beko, Bluetooth, Bosch, Braun, Canon, Casio,
@@ -32,15 +32,6 @@ pub const leading_abbreviations = """
 // These may be the last word of a sentence.
 pub const abbreviations = """
   ad., Apt., A.Ş., Ltd., max., min., pk., Sok., Şti., tel., vb., v.b., vd., vs., v.s., yy.,
-  """
-
-// A unit is also listed with a dot if Turkish often writes one in the middle of a sentence.
-pub const units = """
-  µm, mm, cm, m, mt, mt., km, km/h, km/s, m/s, mm2, cm2, m2, cm3, m3, inç,
-  mg, g, gr, gr., kg, oz, ml, cl, cc, L, lt, lt., kcal,
-  ms, sn, sn., dk, dk., Hz, kHz, MHz, GHz, rpm, fps,
-  V, kV, A, mA, Ah, mAh, W, kW, Wh, kWh, kVA, Ω, kΩ, K, lm, dB, Pa, kPa, bar, psi, BTU,
-  KB, MB, GB, TB, MB/s, GB/s, Mbps, Gbps, MP, px, TL,
   """
 
 pub fn terms_in(list: Str) -> List<Str> {

@@ -55,16 +55,6 @@ pub fn looks_like_acronym(word: [Char], language: Language) -> Bool {
     and (has_two_in_a_row(word, is_vowel) or has_two_in_a_row(word, is_consonant))
 }
 
-// Whether it's a unit such as GiB, or mixes µ or Ω with Latin letters, as µF and MΩ do. No word
-// does.
-pub fn looks_like_unit(word: [Char]) -> Bool {
-  if word is ['K' | 'M' | 'G' | 'T', 'i', 'B'] { return true }
-  word.any(is_unit_sign) and word.all(c => is_unit_sign(c) or c is 'A'..='Z' | 'a'..='z')
-}
-
-// Each has two code points.
-fn is_unit_sign(c: Char) -> Bool { c is '\u{b5}' | '\u{3bc}' | '\u{3a9}' | '\u{2126}' }
-
 fn has_two_in_a_row(word: [Char], passes: fn(Char) -> Bool) -> Bool {
   for at in 1..word.size {
     if passes(word[at - 1]) and passes(word[at]) { return true }
