@@ -6,8 +6,7 @@ import ./lexicon { Lexicon }
 import ./numbers { is_small_number, is_whole_percentage }
 import ./punctuation { links_chain }
 import ./scanning { is_at, run_end }
-import ./shouting { is_in_capitals }
-import ./words { has_i, is_turkish_letter, looks_like_long_word, looks_like_word }
+import ./words { has_i, is_in_capitals, is_turkish_letter, looks_like_long_word, looks_like_word }
 
 // An İ or an ı shows that a part is a word, but a fix may leave only an i or an I there. To read a
 // text as calmed is to allow for that.

@@ -9,10 +9,9 @@ import ./lexicon { Lexicon }
 import ./recasing { covers, is_due, may_change, recase }
 import ./review { Uncertain, list_uncertain }
 import ./sentences { Place, find_places }
-import ./shouting {
-  find_shouting, is_capital_sentence, is_ordinary_sentence, is_ordinary_word, is_sentence, typed,
-}
+import ./shouting { find_shouting, is_capital_sentence, is_ordinary_sentence, is_sentence, typed }
 import ./tokens { Token, tokenize }
+import ./voices { is_ordinary_word }
 import ./word_list { WordList }
 
 pub data Fixed is Json { description: Text, uncertain: List<Uncertain> }

@@ -1,8 +1,9 @@
 // Finds the dots that may be inside a name, as in SETUP.EXE and TS.EN.ISO.
 import ./letters { is_letter }
 import ./lexicon { Lexicon }
-import ./shouting { is_capital_word, is_in_capitals, is_ordinary }
 import ./tokens { Token, are_apart }
+import ./voices { is_capital_word, is_ordinary }
+import ./words { is_in_capitals }
 
 // What a dot with no space joins a token to. Only words and names in capitals are joined.
 pub type Join =

@@ -2,8 +2,8 @@
 // pieces that the fix found, which gives the same sentences again, but it still stays as typed.
 import unicode
 import ./codes { holds_word }
-import ./shouting { is_in_capitals }
 import ./tokens { Kind, Token }
+import ./words { is_in_capitals }
 
 // Keeps the pieces of a code that ends at `end` from being recased. The last may run on past it.
 pub fn keep_as_typed(chars: [Char], edit pieces: [Token], end: Size) {

@@ -6,8 +6,8 @@ import ./draft { Draft }
 import ./glyphs { Glyph }
 import ./letters { key, text_of }
 import ./sentences { Place }
-import ./shouting { is_capital_word }
 import ./tokens { Token }
+import ./voices { is_capital_word }
 import ./words { has_unlikely_dotless_i }
 
 // `line` and `column` count from 1, in the characters of the source as it was given.

@@ -1,4 +1,5 @@
 // Guesses what a run of letters is from its shape, since there's no dictionary to look it up in.
+import unicode
 import ./letters { Language, is_letter, key, key_of, key_set }
 
 // Words of up to three letters are too short to tell from acronyms by their shape.
@@ -86,4 +87,28 @@ fn suits_dotless_i(before: [Char], after: [Char]) -> Bool {
   if before.last_items(1).any(is_vowel) or after.first_items(1).any(is_vowel) { return false }
   if before.last_where(is_vowel) is some(vowel) { return vowel is 'a' | 'A' | 'â' | 'ı' | 'I' }
   before.count(is_consonant) < 2 and (after.first_where(is_vowel) else 'ı') is 'a' | 'ı' | 'o'
+}
+
+// Software that only knows ASCII leaves some letters small, as in GüZEL, and sellers type i for İ.
+pub fn is_in_capitals(text: [Char]) -> Bool {
+  claim result == (has_capital(text) and not looks_small(text))
+
+  if not text.any(unicode.is_lower) { return text.any(unicode.is_upper) }
+  text[1..].any(unicode.is_upper)
+    and text.all(c => not unicode.is_lower(c) or c is 'ç' | 'ğ' | 'ı' | 'i' | 'ö' | 'ş' | 'ü' | 'ß')
+}
+
+pub spec fn has_capital(text: [Char]) -> Bool {
+  any c in text { unicode.is_upper(c) }
+}
+
+pub spec fn has_small(text: [Char]) -> Bool {
+  any c in text { unicode.is_lower(c) }
+}
+
+// Güzel, güzel and McQueen do, and GüZEL and SiYAH don't.
+pub spec fn looks_small(text: [Char]) -> Bool {
+  (has_small(text) and not has_capital(text[1..])) or any c in text {
+    unicode.is_lower(c) and c is not 'ç' | 'ğ' | 'ı' | 'i' | 'ö' | 'ş' | 'ü' | 'ß'
+  }
 }

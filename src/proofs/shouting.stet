@@ -18,15 +18,6 @@ spec fn has_small_term(voices: [Voice]) -> Bool {
   voices.has(:small_term) or voices.has(:small_acronym)
 }
 
-spec fn is_voice_of(voice: Voice, token: Token, text: [Char]) -> Bool {
-  (voice == :ordinary_word) == is_ordinary_word(token, text)
-    and (voice is :ordinary_word | :small_term | :small_acronym) == parts_row(token, text)
-    and voice.is_capital_word == is_loud_word(token, text)
-    and voice.counts_in_row == (is_loud_word(token, text) and token.join != :to_word)
-    and (not voice.has_small_letters or is_small_word(token, text))
-    and (voice != :colon or text == [':'])
-}
-
 spec fn are_voices_of(voices: [Voice], chars: [Char], stretch: [Token]) -> Bool {
   voices.size == stretch.size and every at in 0..voices.size {
     is_voice_of(voices[at], stretch[at], typed(stretch[at], chars))
