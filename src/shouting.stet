@@ -74,7 +74,7 @@ fn flag_sentence(voices: [Voice], edit is_shouting: [Bool]) {
   }
 
   // A sentence with a word in capitals and no small letters is shouting from end to end.
-  claim if capital_words(voices) > 0 and not voices.any(voice => voice.has_small_letters) {
+  claim if capital_words(voices) > 0 and not voices.any(voice => voice.has_small_letters()) {
     every flag in is_shouting { flag }
   }
 
@@ -106,7 +106,7 @@ fn flag_sentence(voices: [Voice], edit is_shouting: [Bool]) {
 }
 
 fn is_all_capitals(voices: [Voice]) -> Bool {
-  not voices.any(voice => voice.has_small_letters)
+  not voices.any(voice => voice.has_small_letters())
     and (capital_words(voices) > 0 or voices.has(:capital_term))
 }
 
@@ -148,11 +148,11 @@ fn has_loud_row(voices: [Voice], heading_end: Int) -> Bool {
 // A row of short words may be a list of acronyms.
 fn is_loud_row(voices: [Voice]) -> Bool {
   words_in_row(voices) >= min_stretch_words
-    and voices.any(voice => voice is :long_capital_word | :long_joined_word)
+    and voices.any(voice => voice is :capital_word(word) and word.is_long)
 }
 
-fn words_in_row(voices: [Voice]) -> Int { voices.count(voice => voice.counts_in_row) }
-fn capital_words(voices: [Voice]) -> Int { voices.count(voice => voice.is_capital_word) }
+fn words_in_row(voices: [Voice]) -> Int { voices.count(voice => voice.counts_in_row()) }
+fn capital_words(voices: [Voice]) -> Int { voices.count(voice => voice.is_capital_word()) }
 
 fn flag_all(edit is_shouting: [Bool]) {
   for edit flag in is_shouting { flag = true }

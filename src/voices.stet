@@ -7,21 +7,26 @@ import ./words { has_capital, has_small, is_in_capitals, looks_like_long_word, l
 // Turkish spelling keeps these small even in a heading.
 const connectives = key_set("ve ile veya ya da de")
 
-// What a token's case says about its sentence. A dot joins a joined word to an earlier capital one.
-// A capital term is a name, a unit, a suffix or a doubtful code, and a small one is a name, an
-// abbreviation or a connective. A small acronym is a term such as usb, whose form is in capitals.
-pub table Voice      | is_capital_word: Bool | has_small_letters: Bool | counts_in_row: Bool {
-  long_capital_word  | true                  | false                   | true
-  short_capital_word | true                  | false                   | true
-  long_joined_word   | true                  | false                   | false
-  short_joined_word  | true                  | false                   | false
-  capital_term       | false                 | false                   | false
-  small_term         | false                 | true                    | false
-  small_acronym      | false                 | true                    | false
-  small_suffix       | false                 | true                    | false
-  ordinary_word      | false                 | true                    | false
-  colon              | false                 | false                   | false
-  silent             | false                 | false                   | false
+pub type Voice =
+  | capital_word(CapitalWord)
+  | capital_term   // a name, a unit, a suffix or a doubtful code, in capitals
+  | ordinary_word  // a plain word that isn't in capitals, such as güzel or Güzel
+  | small_term     // a name, an abbreviation or a connective that isn't in capitals
+  | small_acronym  // such a term whose proper form is in capitals, as that of usb is
+  | small_suffix
+  | colon   // it may end a heading
+  | silent  // its case tells nothing
+
+pub data CapitalWord {
+  is_long: Bool,    // it's too long to be taken for an acronym
+  is_joined: Bool,  // a dot joins it to an earlier capital word, as in SETUP.EXE
+}
+
+pub fn Voice.is_capital_word(self) -> Bool { self is :capital_word(_) }
+pub fn Voice.counts_in_row(self) -> Bool { self is :capital_word(word) and not word.is_joined }
+
+pub fn Voice.has_small_letters(self) -> Bool {
+  self is :ordinary_word | :small_term | :small_acronym | :small_suffix
 }
 
 pub fn voice_of(token: Token, text: [Char]) -> Voice {
@@ -29,11 +34,7 @@ pub fn voice_of(token: Token, text: [Char]) -> Voice {
 
   if is_capital_word(token, text) {
     is_long = looks_like_long_word(text)
-    if token.join == :to_word {
-      return if is_long { :long_joined_word } else { :short_joined_word }
-    }
-
-    return if is_long { :long_capital_word } else { :short_capital_word }
+    return :capital_word(CapitalWord { is_long, is_joined: token.join == :to_word })
   }
 
   has_small_letters = text.any(unicode.is_lower)
@@ -96,8 +97,8 @@ pub spec fn parts_row(token: Token, text: [Char]) -> Bool {
 pub spec fn is_voice_of(voice: Voice, token: Token, text: [Char]) -> Bool {
   (voice == :ordinary_word) == is_ordinary_word(token, text)
     and (voice is :ordinary_word | :small_term | :small_acronym) == parts_row(token, text)
-    and voice.is_capital_word == is_loud_word(token, text)
-    and voice.counts_in_row == (is_loud_word(token, text) and token.join != :to_word)
-    and (not voice.has_small_letters or is_small_word(token, text))
+    and voice.is_capital_word() == is_loud_word(token, text)
+    and voice.counts_in_row() == (is_loud_word(token, text) and token.join != :to_word)
+    and (not voice.has_small_letters() or is_small_word(token, text))
     and (voice != :colon or text == [':'])
 }
