@@ -62,12 +62,7 @@ pub fn find_shouting(chars: [Char], all_tokens: [Token], places: [Place]) -> Lis
 fn flag_sentence(voices: [Voice], edit is_shouting: [Bool]) {
   require voices.size == is_shouting.size
 
-  // An ordinary word and at most one word in capitals: no part of that sentence is shouting.
-  claim if voices.has(:ordinary_word) and capital_words(voices) <= 1 {
-    is_shouting == old is_shouting
-  }
-
-  // Nor is any part of a longer one, in which the capital words are only emphasis.
+  // No part of a sentence is shouting if its capital words are only emphasis.
   claim if sounds_ordinary(voices) { is_shouting == old is_shouting }
   claim every at in 0..voices.size {
     if voices[at] == :ordinary_word { is_shouting[at] == (old is_shouting)[at] }
@@ -80,7 +75,7 @@ fn flag_sentence(voices: [Voice], edit is_shouting: [Bool]) {
 
   if is_all_capitals(voices) or is_loud_heading(voices) { return flag_all(edit is_shouting) }
 
-  var heading_end = 0
+  var heading_end: Size = 0
   if voices.find(:colon) is some(colon) and is_loud_heading(voices[..colon]) {
     flag_all(edit is_shouting[..colon])
     heading_end = colon
@@ -97,9 +92,10 @@ fn flag_sentence(voices: [Voice], edit is_shouting: [Bool]) {
     invariant if sounds_ordinary(voices) { is_shouting == old is_shouting and heading_end == 0 }
 
     if end < voices.size and voices[end] != :ordinary_word { continue }
-    if has_loud_row(voices[start..end], heading_end - start) {
-      flag_all(edit is_shouting[start..end])
-    }
+
+    // A loud heading has no ordinary word, so all of it is in the first stretch.
+    heading_size = if start == 0 { heading_end } else { 0 }
+    if has_loud_row(voices[start..end], heading_size) { flag_all(edit is_shouting[start..end]) }
 
     start = end + 1
   }
@@ -115,10 +111,11 @@ fn is_loud_heading(voices: [Voice]) -> Bool {
 }
 
 // A small term parts a row, as in ZARA, MANGO ve KOTON, but doesn't end a stretch that has one. An
-// acronym doesn't part it before `heading_end`, since a second fix would find that in capitals.
-fn has_loud_row(voices: [Voice], heading_end: Int) -> Bool {
+// acronym doesn't part it in a loud heading, since a second fix would find that in capitals. The
+// first `heading_size` voices are in such a heading.
+fn has_loud_row(voices: [Voice], heading_size: Size) -> Bool {
   claim if result { capital_words(voices) >= 3 }
-  claim if result and heading_end <= 0 {
+  claim if result and heading_size == 0 {
     any end in 0..=voices.size {
       any start in 0..=end {
         not has_small_term(voices[start..end]) and words_in_row(voices[start..end]) >= 3
@@ -128,13 +125,13 @@ fn has_loud_row(voices: [Voice], heading_end: Int) -> Bool {
 
   var start = 0
   for end in 0..=voices.size {
-    invariant if heading_end <= 0 {
+    invariant if heading_size == 0 {
       every at in start..min(end, voices.size) { voices[at] is not :small_term | :small_acronym }
     }
 
     ends_row = end == voices.size
       or voices[end] == :small_term
-      or (voices[end] == :small_acronym and end >= heading_end)
+      or (voices[end] == :small_acronym and end >= heading_size)
     if not ends_row { continue }
 
     proof only_capital_words_count(voices[start..end])
