@@ -17,7 +17,7 @@ type Part { start: Size, end: Size, form: List<Char> }
 
 // Returns the end of the chain that begins at `start`, which `is_code` can then judge. If it
 // begins with a count, as 2ADET-KALEM-38 does, it holds no code.
-pub fn chain_end(
+pub fn end_of_chain(
   chars: [Char],
   start: Size,
   terms: Lexicon,
@@ -111,7 +111,7 @@ pub fn may_start_item(chars: [Char], start: Size, terms: Lexicon) -> Bool {
   if not is_numbered or not is_at(chars, end + 1, is_letter) { return false }
 
   next = chars[end + 1..run_end(chars, end + 1, is_word_char)]
-  if looks_like_word(next) { return false }  // `chain_end` parts these anywhere.
+  if looks_like_word(next) { return false }  // `end_of_chain` parts these anywhere.
 
   // A fix makes 2-KİL into 2-Kil.
   is_turkish = next.any(is_turkish_letter) or (has_i(next) and not is_in_capitals(next))

@@ -3,7 +3,7 @@ import ./scraps { jumble, text_scraps }
 
 fn first_code(text: Str) -> Text? {
   chars = text.char_list()
-  chain = chars[..chain_end(chars, 0, Lexicon.built_in())]
+  chain = chars[..end_of_chain(chars, 0, Lexicon.built_in())]
   if is_code(chain) { letters.text_of(chain) } else { none }
 }
 

@@ -11,3 +11,7 @@ pub table Doubt  | explanation: Str {
   emphasis       | "it's in a mixed-case sentence, and may be emphasis or a name"
   markup         | "a letter kept its case, since a browser would have read the other as markup"
 }
+
+pub fn doubt_if(is_doubtful: Bool, doubt: Doubt) -> Doubt? {
+  if is_doubtful { doubt } else { none }
+}

@@ -10,7 +10,8 @@ import ./recasing { covers, is_due, may_change, recase }
 import ./review { Uncertain, list_uncertain }
 import ./sentences { Place, find_places }
 import ./shouting { find_shouting, is_capital_sentence, is_ordinary_sentence, is_sentence, typed }
-import ./tokens { Token, tokenize }
+import ./tokenizer { tokenize }
+import ./tokens { Token }
 import ./voices { is_ordinary_word }
 import ./word_list { WordList }
 

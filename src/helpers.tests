@@ -4,7 +4,8 @@ import ./glyphs { Glyph, read_glyphs }
 import ./letters { in_case, text_of }
 import ./lexicon { Lexicon }
 import ./sentences { Place, find_places }
-import ./tokens { Token, tokenize }
+import ./tokenizer { tokenize }
+import ./tokens { Token }
 import ./word_list { WordList }
 
 pub const built_in = Lexicon.built_in()

@@ -1,15 +1,9 @@
 // Finds the dots that may be inside a name, as in SETUP.EXE and TS.EN.ISO.
 import ./letters { is_letter }
 import ./lexicon { Lexicon }
-import ./tokens { Token, are_apart }
+import ./tokens { Join, Token, are_apart }
 import ./voices { is_capital_word, is_ordinary }
 import ./words { is_in_capitals }
-
-// What a dot with no space joins a token to. Only words and names in capitals are joined.
-pub type Join =
-  | apart
-  | to_names  // none of those before it counts as a capital word
-  | to_word
 
 pub fn join_at_dots(chars: [Char], edit all_tokens: [Token], terms: Lexicon) {
   proved require are_apart(all_tokens, chars.size)

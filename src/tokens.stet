@@ -1,22 +1,7 @@
-// Splits the visible text into words, and the things that aren't recased as words are.
-import unicode
-import ./addresses { find_addresses }
-import ./codes { Reading }
+// What the visible text is split into: words, and the things that aren't recased as words are.
 import ./doubts { Doubt }
-import ./glyphs { Glyph, block_break, line_break }
-import ./joins { Join, join_at_dots }
-import ./letters { Language, is_letter, is_word_char, key }
-import ./lexicon { Lexicon, Match, Role }
-import ./numbers { is_percentage_or_count }
-import ./pieces { keep_as_typed }
-import ./punctuation { is_apostrophe }
-import ./quantities { quantity_at, starts_counted_word }
-import ./rates { divisor_after }
-import ./scanning { is_at, is_gap, run_end, run_start }
-import ./sentences { find_places }
-import ./sizes { find_sizes }
-import ./units { bare_unit_at, has_unit, looks_like_unit }
-import ./words
+import ./glyphs { Glyph }
+import ./lexicon { Role }
 
 pub type Kind =
   | word
@@ -28,6 +13,12 @@ pub type Kind =
   | symbol
   | line_break
   | block_break
+
+// What a dot with no space joins a token to. Only words and names in capitals are joined.
+pub type Join =
+  | apart
+  | to_names  // none of those before it counts as a capital word
+  | to_word
 
 // The glyphs at `start..end`. The gaps between tokens are white space.
 pub data Token { kind: Kind, start: Size, end: Size, doubt: Doubt? = none, join: Join = :apart }
@@ -46,278 +37,5 @@ pub fn Token.is_punctuation(self) -> Bool { @kind is :symbol | :line_break | :bl
 pub spec fn are_apart(tokens: [Token], limit: Int) -> Bool {
   (every token in tokens { token.end <= limit }) and every later in 0..tokens.size {
     every earlier in 0..later { tokens[earlier].end <= tokens[later].start }
-  }
-}
-
-pub fn tokenize(visible: [Glyph], terms: Lexicon) -> List<Token> {
-  claim are_apart(result, visible.size)
-
-  // Only the sentences show whether the 2 of 2-ÜTÜ is a list's, so it's first taken for one.
-  chars = visible.map(glyph => glyph.char)
-  var tokens = split(chars, visible, terms, non_items: Set())
-  non_items = find_non_items(chars, tokens, terms)
-  if not non_items.is_empty() {
-    tokens = []  // so that only one list is in memory
-    tokens = split(chars, visible, terms, non_items)
-  }
-
-  join_at_dots(chars, edit tokens, terms)
-  tokens
-}
-
-// Returns where a number was taken for a list's, but starts no item.
-fn find_non_items(chars: [Char], tokens: [Token], terms: Lexicon) -> Set<Size> {
-  var non_items = Set<Size>()
-  has_guess = tokens.any(token => {
-    token.kind is :quantity(_) and codes.may_start_item(chars, token.start, terms)
-  })
-
-  if not has_guess { return non_items }
-
-  for at, place in find_places(chars, tokens) {
-    start = tokens[at].start
-    if place != :start and codes.may_start_item(chars, start, terms) { non_items.add(start) }
-  }
-
-  non_items
-}
-
-fn split(chars: [Char], visible: [Glyph], terms: Lexicon, non_items: Set<Size>) -> List<Token> {
-  claim are_apart(result, chars.size)
-
-  var tokens = List<Token>(), done: Size = 0
-  for address in find_addresses(chars) {
-    before = chars[..address.start]
-    sizes = find_sizes(before, done)
-    Prose { chars: before, visible, terms, sizes, non_items }.add_tokens(edit tokens, done)
-    doubt = doubt_if(not address.is_certain, :address)
-    tokens.push(Token { kind: :address, start: address.start, end: address.end, doubt })
-    done = address.end
-  }
-
-  sizes = find_sizes(chars, done)
-  Prose { chars, visible, terms, sizes, non_items }.add_tokens(edit tokens, done)
-  tokens
-}
-
-fn doubt_if(is_doubtful: Bool, doubt: Doubt) -> Doubt? {
-  if is_doubtful { doubt } else { none }
-}
-
-// The text up to the next address, so that no other token can reach into one.
-type Prose {
-  chars: [Char],
-  visible: [Glyph],
-  terms: read Lexicon,
-  sizes: Set<Size>,
-  non_items: read Set<Size>,
-}
-
-fn Prose.add_tokens(self, edit tokens: List<Token>, from: Size) {
-  proved require are_apart(tokens, from) and from <= @chars.size
-  claim are_apart(tokens, @chars.size)
-
-  var start = run_end(@chars, from, is_gap), chain_end: Size = 0
-  while start < @chars.size {
-    invariant are_apart(tokens, start) and start <= @chars.size
-
-    token = @token_at(start, tokens, :as_typed, edit chain_end)
-    text = token.text(@chars)
-    if token.kind is :code and token.end == chain_end and text.any(unicode.is_lower) {
-      start = @add_pieces(edit tokens, token)
-    } else {
-      start = run_end(@chars, token.end, is_gap)
-      tokens.push(token)
-    }
-  }
-}
-
-// Reads a code again, as what a fix may have made of linked words. Returns where to go on from.
-fn Prose.add_pieces(self, edit tokens: List<Token>, code: Token) -> Size {
-  proved require are_apart(tokens, code.start) and code.end <= @chars.size
-  claim are_apart(tokens, result) and result <= @chars.size
-
-  first = tokens.size
-  var start = code.start, chain_end: Size = 0
-  while start < code.end {
-    piece = @token_at(start, tokens, :as_calmed, edit chain_end)
-    start = run_end(@chars, piece.end, is_gap)
-    tokens.push(piece)
-  }
-
-  keep_as_typed(@chars, edit tokens[first..], code.end)
-  start
-}
-
-// Remembering `chain_end` saves reading a long hyphenated chain again from each of its words.
-fn Prose.token_at(
-  self,
-  start: Size,
-  earlier: [Token],
-  reading: Reading,
-  edit chain_end: Size,
-) -> Token {
-  claim result.start == start and result.end <= @chars.size
-
-  if is_word_char(@chars[start]) { return @term_at(start, earlier, reading, edit chain_end) }
-  @punctuation_at(
-    start,
-    earlier.last() is some(last) and last.end == start and not last.is_punctuation(),
-  )
-}
-
-fn Prose.punctuation_at(self, start: Size, follows_word: Bool) -> Token {
-  claim result.start == start and result.end <= @chars.size
-
-  symbol = @chars[start]
-  if follows_word and is_apostrophe(symbol) and is_at(@chars, start + 1, is_letter) {
-    return Token { kind: :suffix, start, end: run_end(@chars, start + 1, is_letter) }
-  }
-
-  // A listed name may start with punctuation, as .NET does, but a row of dashes isn't a name.
-  if not follows_word
-      and @terms.match_at(@chars, start) is some(term)
-      and term.form.any(is_letter) {
-    return listed_token(term, start)
-  }
-
-  kind: Kind = if symbol == glyphs.line_break {
-    :line_break
-  } else if symbol == glyphs.block_break {
-    :block_break
-  } else {
-    :symbol
-  }
-
-  Token { kind, start, end: start + 1 }
-}
-
-// The longest candidate wins. In a tie, a listed term beats a quantity, which beats a code.
-fn Prose.term_at(
-  self,
-  start: Size,
-  earlier: [Token],
-  reading: Reading,
-  edit chain_end: Size,
-) -> Token {
-  claim result.start == start and result.end <= @chars.size
-
-  var candidates = List<Token>()
-  if @terms.match_at(@chars, start) is some(term) { candidates.push(listed_token(term, start)) }
-
-  divisor = @divisor_at(start, earlier)
-  if divisor is some(unit) { candidates.push(unit) }
-
-  var is_counted = false
-  if quantity_at(@chars, start, @terms, @sizes) is some(quantity) {
-    end = start + quantity.form.size
-    is_counted = starts_counted_word(@chars, end, @terms, reading)
-    candidates.push(Token {
-      kind: :quantity(quantity.form),
-      start,
-      end,
-      doubt: doubt_if(quantity.is_doubtful, :unit),
-    })
-  }
-
-  token = candidates.min_by(candidate => -candidate.end) else @word_at(start)
-  is_in_rate = divisor is not none or divisor_after(@chars, token) is not none
-  starts_item = codes.may_start_item(@chars, start, @terms) and not @non_items.has(start)
-  if start < chain_end or is_in_rate or starts_item { return token }
-
-  chain_end = codes.chain_end(@chars, start, @terms, reading, is_counted)
-  chain = @chars[start..chain_end]
-  is_longest = candidates.is_empty() or chain_end > token.end
-  if is_counted or not is_longest or not codes.is_code(chain) { return token }
-
-  Token { kind: :code, start, end: chain_end, doubt: doubt_if(codes.holds_word(chain), :code) }
-}
-
-// The slash is a token, and so is a ² before it.
-fn Prose.divisor_at(self, start: Size, earlier: [Token]) -> Token? {
-  claim if result is some(unit) { unit.start == start and unit.end <= @chars.size }
-
-  if @chars.get(start - 1) != '/' { return none }
-  for token in earlier.last_items(3) {
-    if divisor_after(@chars, token) is some(unit) and unit.start == start { return unit }
-  }
-
-  none
-}
-
-fn listed_token(term: Match, start: Size) -> Token {
-  Token { kind: :listed(term.role, term.form), start, end: start + term.form.size }
-}
-
-fn Prose.word_at(self, start: Size) -> Token {
-  claim result.start == start and result.end <= @chars.size
-
-  end = run_end(@chars, start, is_word_char)
-  word = @chars[start..end]
-  language = @visible[start].language
-  if not word.all(is_letter) or looks_like_unit(word) { return Token { kind: :code, start, end } }
-
-  if word.size == 1 { return @letter_at(start, language) }
-
-  precedes_model = @is_model_number(run_end(@chars, end, is_gap))
-  if not precedes_model and bare_unit_at(@chars, start, end) is some(unit) {
-    return listed_token(unit, start)
-  }
-
-  is_in_code = words.may_be_code_part(word)
-    and not @terms.is_dotted_word(word)
-    and (precedes_model or @follows_model_number(start) or @is_linked_to_acronym(start, end))
-  if is_in_code or words.looks_like_acronym(word, language) {
-    return Token { kind: :code, start, end, doubt: :acronym }
-  }
-
-  may_be_series = precedes_model and words.may_be_series(word)
-  Token { kind: :word, start, end, doubt: doubt_if(may_be_series, :acronym) }
-}
-
-fn Prose.follows_model_number(self, start: Size) -> Bool {
-  @is_model_number(run_start(@chars, run_start(@chars, start, is_gap), c => c.is_digit()))
-}
-
-// Whether a hyphen links the word to an acronym or a consonant, as in AF-S.
-fn Prose.is_linked_to_acronym(self, start: Size, end: Size) -> Bool {
-  var parts = List<[Char]>()
-  if @chars.get(start - 1) == '-' {
-    parts.push(@chars[run_start(@chars, start - 1, is_letter)..start - 1])
-  }
-
-  if @chars.get(end) == '-' {
-    parts.push(@chars[end + 1..run_end(@chars, end + 1, is_letter)])
-  }
-
-  parts.any(part => not part.is_empty() and words.looks_like_acronym(part, :turkish))
-}
-
-// A model's number has at least three digits, which may have a dot among them, and no unit.
-// It's never a percentage or a count.
-fn Prose.is_model_number(self, start: Size) -> Bool {
-  var end = run_end(@chars, start, c => c.is_digit())
-  if end > start and @chars.get(end) == '.' { end = run_end(@chars, end + 1, c => c.is_digit()) }
-  @chars[start..end].count(c => c.is_digit()) >= 3
-    and not has_unit(@chars, start)
-    and not is_percentage_or_count(@chars, start)
-}
-
-// A letter by itself usually names a type, as in V YAKA and C VİTAMİNİ, or is an initial, as in
-// T.C.
-fn Prose.letter_at(self, start: Size, language: Language) -> Token {
-  var initials_end = start
-  while is_at(@chars, initials_end, is_letter) and @chars.get(initials_end + 1) == '.' {
-    initials_end += 2
-  }
-
-  if initials_end > start + 2 { return Token { kind: :code, start, end: initials_end } }
-
-  end = start + 1
-  match (key(@chars[start]), language) {
-    ('o', :turkish) => Token { kind: :word, start, end }
-    ('e', _) if @chars.get(end) == '-' => Token { kind: :word, start, end }
-    ('a', :foreign) => Token { kind: :word, start, end, doubt: :acronym }
-    else => Token { kind: :code, start, end }
   }
 }

@@ -1,3 +1,5 @@
+import ./letters
+
 // Shows each token that isn't a plain word or a symbol as kind(text), with a ? if it's doubtful.
 fn shown(source: Str) -> Text {
   visible = glyphs.read_glyphs(source)
