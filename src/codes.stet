@@ -3,7 +3,6 @@
 import unicode
 import ./letters { is_letter, is_word_char, key }
 import ./lexicon { Lexicon }
-import ./numbers { is_small_number, is_whole_percentage }
 import ./punctuation { links_chain }
 import ./scanning { is_at, run_end }
 import ./words { has_i, is_in_capitals, is_turkish_letter, looks_like_long_word, looks_like_word }
@@ -32,14 +31,11 @@ pub fn end_of_chain(
 
   while is_link_at(chars, left.end) {
     right = left.next(chars, terms)
-    (text, next) = (left.text(chars), right.text(chars))
-    is_list_item = left.start == start
-      and (is_small_number(text) or is_whole_percentage(chars, start, left.end))
-      and (looks_like_word(next) or terms.is_dotted_word(next))
+    text = left.text(chars)
 
     // Its I may become ı, and then a second fix would stop here.
     ends_count = is_counted and has_i(text) and looks_like_word(text)
-    if is_list_item or ends_count or not are_linked(chars, left, right, reading) { break }
+    if ends_count or not are_linked(chars, left, right, reading) { break }
 
     left = right
   }
@@ -47,7 +43,7 @@ pub fn end_of_chain(
   left.end
 }
 
-fn is_link_at(chars: [Char], at: Size) -> Bool {
+pub fn is_link_at(chars: [Char], at: Size) -> Bool {
   is_at(chars, at, links_chain) and is_at(chars, at + 1, is_word_char)
 }
 
@@ -98,24 +94,6 @@ pub fn looks_turkish(part: [Char], form: [Char], reading: Reading) -> Bool {
   may_be_calmed =
     part.any(unicode.is_lower) and (not is_in_capitals(part) or is_in_capitals(proper))
   part.any(is_turkish_letter) or (reading == :as_calmed and may_be_calmed and has_i(part))
-}
-
-// Whether a number that could be a list's has a hyphen next, and then a short name or Turkish word,
-// as in 2-ÜTÜ and 3-ÇİN. If it's no list's, they make a code.
-pub fn may_start_item(chars: [Char], start: Size, terms: Lexicon) -> Bool {
-  end = run_end(chars, start, c => c.is_digit())
-  is_numbered = start < end
-    and chars.get(end) == '-'
-    and is_small_number(chars[start..end])
-    and not is_whole_percentage(chars, start, end)
-  if not is_numbered or not is_at(chars, end + 1, is_letter) { return false }
-
-  next = chars[end + 1..run_end(chars, end + 1, is_word_char)]
-  if looks_like_word(next) { return false }  // `end_of_chain` parts these anywhere.
-
-  // A fix makes 2-KİL into 2-Kil.
-  is_turkish = next.any(is_turkish_letter) or (has_i(next) and not is_in_capitals(next))
-  terms.match_at(chars, end + 1)?.role == :name or (next.all(is_letter) and is_turkish)
 }
 
 pub fn is_code(chain: [Char]) -> Bool { chain.any(is_letter) and chain.any(c => c.is_digit()) }

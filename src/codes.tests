@@ -1,9 +1,12 @@
-import ./helpers { fixed }
+import ./helpers { built_in, fixed }
+import ./items { starts_item }
 import ./scraps { jumble, text_scraps }
 
 fn first_code(text: Str) -> Text? {
   chars = text.char_list()
-  chain = chars[..end_of_chain(chars, 0, Lexicon.built_in())]
+  if starts_item(chars, 0, built_in, non_items: Set()) { return none }
+
+  chain = chars[..end_of_chain(chars, 0, built_in)]
   if is_code(chain) { letters.text_of(chain) } else { none }
 }
 

@@ -1,4 +1,3 @@
-// Tells a list's number and its item, as in 2-ÜTÜ, from a code.
 import ./helpers { expect_fixed, fixed, in_capitals, outcome }
 import ./scraps { listing_words, shouted_names }
 

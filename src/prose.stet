@@ -1,7 +1,8 @@
 // Reads the one token that starts at a position, in text that has no address.
-import ./codes { Reading, end_of_chain, holds_word, is_code, may_start_item }
+import ./codes { Reading, end_of_chain, holds_word, is_code }
 import ./doubts { doubt_if }
 import ./glyphs { Glyph, block_break, line_break }
+import ./items { starts_item }
 import ./letters { Language, is_letter, is_word_char, key }
 import ./lexicon { Lexicon, Match }
 import ./numbers { is_percentage_or_count }
@@ -95,8 +96,9 @@ fn Prose.term_at(
 
   token = candidates.min_by(candidate => -candidate.end) else @word_at(start)
   is_in_rate = divisor is not none or divisor_after(@chars, token) is not none
-  starts_item = may_start_item(@chars, start, @terms) and not @non_items.has(start)
-  if start < chain_end or is_in_rate or starts_item { return token }
+  if start < chain_end or is_in_rate or starts_item(@chars, start, @terms, @non_items) {
+    return token
+  }
 
   chain_end = end_of_chain(@chars, start, @terms, reading, is_counted)
   chain = @chars[start..chain_end]

@@ -1,15 +1,14 @@
 // Splits the visible text into tokens. `tokenize` has the steps, in order.
 import unicode
 import ./addresses { find_addresses }
-import ./codes { may_start_item }
 import ./doubts { doubt_if }
 import ./glyphs { Glyph }
+import ./items { find_non_items }
 import ./joins { join_at_dots }
 import ./lexicon { Lexicon }
 import ./pieces { keep_as_typed }
 import ./prose { Prose }
 import ./scanning { is_gap, run_end }
-import ./sentences { find_places }
 import ./sizes { find_sizes }
 import ./tokens { Token, are_apart }
 
@@ -27,23 +26,6 @@ pub fn tokenize(visible: [Glyph], terms: Lexicon) -> List<Token> {
 
   join_at_dots(chars, edit tokens, terms)
   tokens
-}
-
-// Returns where a number was taken for a list's, but starts no item.
-fn find_non_items(chars: [Char], tokens: [Token], terms: Lexicon) -> Set<Size> {
-  var non_items = Set<Size>()
-  has_guess = tokens.any(token => {
-    token.kind is :quantity(_) and may_start_item(chars, token.start, terms)
-  })
-
-  if not has_guess { return non_items }
-
-  for at, place in find_places(chars, tokens) {
-    start = tokens[at].start
-    if place != :start and may_start_item(chars, start, terms) { non_items.add(start) }
-  }
-
-  non_items
 }
 
 fn split(chars: [Char], visible: [Glyph], terms: Lexicon, non_items: Set<Size>) -> List<Token> {
