@@ -1,15 +1,11 @@
 // Finds model codes, which have both letters and digits, and may be a chain: several parts
 // that are linked by punctuation, as in SM-A525F/DS.
-import unicode
-import ./letters { is_letter, is_word_char, key }
+import ./letters { is_letter, is_word_char }
 import ./lexicon { Lexicon }
+import ./pieces { Reading, looks_turkish }
 import ./punctuation { links_chain }
 import ./scanning { is_at, run_end }
-import ./words { has_i, is_in_capitals, is_turkish_letter, looks_like_long_word, looks_like_word }
-
-// An İ or an ı shows that a part is a word, but a fix may leave only an i or an I there. To read a
-// text as calmed is to allow for that.
-pub type Reading = as_typed | as_calmed
+import ./words { has_i, looks_like_word }
 
 // A run of letters and digits. If it's in a listed term, `form` has that term's from here on.
 type Part { start: Size, end: Size, form: List<Char> }
@@ -80,25 +76,4 @@ fn are_linked(chars: [Char], left: Part, right: Part, reading: Reading) -> Bool 
   }
 }
 
-// Whether it's a word with a letter that no maker would put in a code. `form` starts with its
-// listed form, if it has one. What passes as typed has to pass as calmed, however it's then
-// recased.
-pub fn looks_turkish(part: [Char], form: [Char], reading: Reading) -> Bool {
-  if not looks_like_word(part) { return false }
-  if part.any(c => is_turkish_letter(c) and key(c) != 'i') { return true }
-
-  // A name such as IBAN would keep no trace of an ı.
-  proper = form.first_items(part.size)
-  if not proper.is_empty() and not proper.any(unicode.is_lower) { return false }
-
-  may_be_calmed =
-    part.any(unicode.is_lower) and (not is_in_capitals(part) or is_in_capitals(proper))
-  part.any(is_turkish_letter) or (reading == :as_calmed and may_be_calmed and has_i(part))
-}
-
 pub fn is_code(chain: [Char]) -> Bool { chain.any(is_letter) and chain.any(c => c.is_digit()) }
-
-// Whether a code may really be a word and a number, as BEDEN-38 is.
-pub fn holds_word(code: [Char]) -> Bool {
-  code.split_where(c => not is_letter(c)).any(part => looks_like_long_word(part))
-}

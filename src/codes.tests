@@ -28,8 +28,6 @@ test "words, numbers and list items aren't codes" {
   expect first_code(each("KIRMIZI-BEYAZ", "S/M/L", "10-15", "1-SU", "2.EL", "GRİ-42")) is none
 }
 
-expect holds_word("BEDEN-38".char_list()) and not holds_word("MGN63TU/A".char_list())
-
 test "codes and addresses stay, and units take their form" {
   expect fixed("SM-G991B'NİN 4000MAH PİLİ, 128 GB, V YAKA 2XL, 6LI, BOY (CM)")
     == "SM-G991B'nin 4000mAh pili, 128 GB, V yaka 2XL, 6lı, boy (cm)"

@@ -1,6 +1,5 @@
-// Tries the codes that are read a second time.
 import ./fixer { Fixed }
-import ./helpers { fix_with, fixed }
+import ./helpers { fix_with, fixed, parse }
 import ./review { Uncertain }
 
 test "a code that a fix could have made stays as typed, and its one small word isn't ordinary" {
@@ -22,5 +21,11 @@ test "only a piece of such a code is listed, and a full stop after its number is
       Uncertain { typed: "iPhone", fixed: "iPhone", line: 2, column: 6, reasons: [:code] },
       Uncertain { typed: "HEMEN", fixed: "Hemen", line: 2, column: 17, reasons: [:sentence_start] },
     ],
+  }
+}
+
+test "a decimal number before a calmed word ends where it did" {
+  for source in ["1,5KİLO", "1,5kilo"] {
+    expect parse(source).tokens.map(token => token.end) == [3, 7]
   }
 }

@@ -1,18 +1,19 @@
 // Reads the one token that starts at a position, in text that has no address.
-import ./codes { Reading, end_of_chain, holds_word, is_code }
+import ./codes { end_of_chain, is_code }
 import ./doubts { doubt_if }
 import ./glyphs { Glyph, block_break, line_break }
 import ./items { starts_item }
 import ./letters { Language, is_letter, is_word_char, key }
 import ./lexicon { Lexicon, Match }
 import ./numbers { is_percentage_or_count }
+import ./pieces { Reading }
 import ./punctuation { is_apostrophe }
 import ./quantities { quantity_at, starts_counted_word }
 import ./rates { divisor_after }
 import ./scanning { is_at, is_gap, run_end, run_start }
 import ./tokens { Kind, Token }
 import ./units { bare_unit_at, has_unit, looks_like_unit }
-import ./words { looks_like_acronym, may_be_code_part, may_be_series }
+import ./words { holds_word, looks_like_acronym, may_be_code_part, may_be_series }
 
 // The text up to the next address, so that no other token can reach into one.
 pub data Prose {

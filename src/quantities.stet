@@ -1,9 +1,9 @@
 // Reads a number with its unit, or several that are linked, as in 1,5 LT, 10-15CM and 30 X 40 CM.
-import ./codes { Reading, looks_turkish }
 import ./letters { is_letter, key_of, key_set }
 import ./lexicon { Lexicon }
 import ./networks { may_be_network, may_end_code }
 import ./numbers { separator_at }
+import ./pieces { Reading, looks_turkish }
 import ./scanning { is_at, is_digit_at, is_gap, is_inside_word, run_end }
 import ./units { unit_at }
 

@@ -1,12 +1,11 @@
 // Splits the visible text into tokens. `tokenize` has the steps, in order.
-import unicode
 import ./addresses { find_addresses }
 import ./doubts { doubt_if }
 import ./glyphs { Glyph }
 import ./items { find_non_items }
 import ./joins { join_at_dots }
 import ./lexicon { Lexicon }
-import ./pieces { keep_as_typed }
+import ./pieces { keep_as_typed, needs_second_reading }
 import ./prose { Prose }
 import ./scanning { is_gap, run_end }
 import ./sizes { find_sizes }
@@ -55,8 +54,7 @@ fn add_tokens(edit tokens: List<Token>, prose: Prose, from: Size) {
     invariant are_apart(tokens, start) and start <= prose.chars.size
 
     token = prose.token_at(start, tokens, :as_typed, edit chain_end)
-    text = token.text(prose.chars)
-    if token.kind is :code and token.end == chain_end and text.any(unicode.is_lower) {
+    if needs_second_reading(prose.chars, token, chain_end) {
       start = add_pieces(edit tokens, prose, token)
     } else {
       start = run_end(prose.chars, token.end, is_gap)
@@ -65,7 +63,7 @@ fn add_tokens(edit tokens: List<Token>, prose: Prose, from: Size) {
   }
 }
 
-// Reads a code again, as what a fix may have made of linked words. Returns where to go on from.
+// Reads a code a second time, as pieces.stet explains. Returns where to go on from.
 fn add_pieces(edit tokens: List<Token>, prose: Prose, code: Token) -> Size {
   proved require are_apart(tokens, code.start) and code.end <= prose.chars.size
   claim are_apart(tokens, result) and result <= prose.chars.size

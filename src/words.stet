@@ -112,3 +112,8 @@ pub spec fn looks_small(text: [Char]) -> Bool {
     unicode.is_lower(c) and c is not 'ç' | 'ğ' | 'ı' | 'i' | 'ö' | 'ş' | 'ü' | 'ß'
   }
 }
+
+// Whether a code may really be a word and a number, as BEDEN-38 is.
+pub fn holds_word(code: [Char]) -> Bool {
+  code.split_where(c => not is_letter(c)).any(part => looks_like_long_word(part))
+}

@@ -17,3 +17,5 @@ test "an unlikely dotless ı is noticed" {
     expect not has_unlikely_dotless_i(word.char_list())
   }
 }
+
+expect holds_word("BEDEN-38".char_list()) and not holds_word("MGN63TU/A".char_list())
