@@ -17,7 +17,7 @@ pub fn end_of_chain(
   start: Size,
   terms: Lexicon,
   reading: Reading = :as_typed,
-  is_counted: Bool = false,
+  is_count: Bool = false,
 ) -> Size {
   first_end = run_end(chars, start, is_word_char)
   if not is_link_at(chars, first_end) { return first_end }
@@ -30,7 +30,7 @@ pub fn end_of_chain(
     text = left.text(chars)
 
     // Its I may become ı, and then a second fix would stop here.
-    ends_count = is_counted and has_i(text) and looks_like_word(text)
+    ends_count = is_count and has_i(text) and looks_like_word(text)
     if ends_count or not are_linked(chars, left, right, reading) { break }
 
     left = right

@@ -9,7 +9,7 @@ import ./numbers { is_percentage_or_count }
 import ./pieces { Reading }
 import ./punctuation { is_apostrophe }
 import ./quantities { quantity_at, starts_counted_word }
-import ./rates { divisor_after }
+import ./rates { divisor_after, divisor_at }
 import ./scanning { is_at, is_gap, run_end, run_start }
 import ./tokens { Kind, Token }
 import ./units { bare_unit_at, has_unit, looks_like_unit }
@@ -24,7 +24,8 @@ pub data Prose {
   non_items: read Set<Size>,
 }
 
-// Remembering `chain_end` saves reading a long hyphenated chain again from each of its words.
+// `earlier` has the tokens so far, and `chain_end` is the end of the latest chain. Remembering that
+// saves reading a long chain again from each of its words.
 pub fn Prose.token_at(
   self,
   start: Size,
@@ -34,11 +35,12 @@ pub fn Prose.token_at(
 ) -> Token {
   claim result.start == start and result.end <= @chars.size
 
-  if is_word_char(@chars[start]) { return @term_at(start, earlier, reading, edit chain_end) }
-  @punctuation_at(
-    start,
-    earlier.last() is some(last) and last.end == start and not last.is_punctuation(),
-  )
+  if is_word_char(@chars[start]) {
+    return @word_or_code_at(start, earlier, reading, edit chain_end)
+  }
+
+  follows_word = earlier.last() is some(last) and last.end == start and not last.is_punctuation()
+  @punctuation_at(start, follows_word)
 }
 
 fn Prose.punctuation_at(self, start: Size, follows_word: Bool) -> Token {
@@ -67,8 +69,8 @@ fn Prose.punctuation_at(self, start: Size, follows_word: Bool) -> Token {
   Token { kind, start, end: start + 1 }
 }
 
-// The longest candidate wins. In a tie, a listed term beats a quantity, which beats a code.
-fn Prose.term_at(
+// Reads a token that starts with a letter or a digit.
+fn Prose.word_or_code_at(
   self,
   start: Size,
   earlier: [Token],
@@ -77,48 +79,48 @@ fn Prose.term_at(
 ) -> Token {
   claim result.start == start and result.end <= @chars.size
 
-  var candidates = List<Token>()
-  if @terms.match_at(@chars, start) is some(term) { candidates.push(listed_token(term, start)) }
+  // 1. Read it by itself. It's the longest of the things that have a known form, or else a word.
+  divisor = divisor_at(@chars, start, earlier)
+  amount = @amount_at(start)
+  is_divisor = divisor is not none
+  is_count = amount is some(number) and starts_counted_word(@chars, number.end, @terms, reading)
+  known = longer(longer(@term_at(start), divisor), amount)
+  known_end = known?.end else start
+  token = known else @word_at(start)
 
-  divisor = @divisor_at(start, earlier)
-  if divisor is some(unit) { candidates.push(unit) }
+  // 2. No chain starts inside another, at either unit of a rate, or at the number of a list's item.
+  stands_alone = start < chain_end
+    or is_divisor
+    or divisor_after(@chars, token) is not none
+    or starts_item(@chars, start, @terms, @non_items)
+  if stands_alone { return token }
 
-  var is_counted = false
-  if quantity_at(@chars, start, @terms, @sizes) is some(quantity) {
-    end = start + quantity.form.size
-    is_counted = starts_counted_word(@chars, end, @terms, reading)
-    candidates.push(Token {
-      kind: :quantity(quantity.form),
-      start,
-      end,
-      doubt: doubt_if(quantity.is_doubtful, :unit),
-    })
-  }
-
-  token = candidates.min_by(candidate => -candidate.end) else @word_at(start)
-  is_in_rate = divisor is not none or divisor_after(@chars, token) is not none
-  if start < chain_end or is_in_rate or starts_item(@chars, start, @terms, @non_items) {
-    return token
-  }
-
-  chain_end = end_of_chain(@chars, start, @terms, reading, is_counted)
+  // 3. Read the chain. If it's a code, and is longer than what's known, it's the token instead.
+  chain_end = end_of_chain(@chars, start, @terms, reading, is_count)
   chain = @chars[start..chain_end]
-  is_longest = candidates.is_empty() or chain_end > token.end
-  if is_counted or not is_longest or not is_code(chain) { return token }
+  if is_count or chain_end <= known_end or not is_code(chain) { return token }
 
   Token { kind: :code, start, end: chain_end, doubt: doubt_if(holds_word(chain), :code) }
 }
 
-// The slash is a token, and so is a ² before it.
-fn Prose.divisor_at(self, start: Size, earlier: [Token]) -> Token? {
-  claim if result is some(unit) { unit.start == start and unit.end <= @chars.size }
+// The first wins a tie.
+fn longer(take first: Token?, take second: Token?) -> Token? {
+  if (second?.end else 0) > (first?.end else 0) { second } else { first }
+}
 
-  if @chars.get(start - 1) != '/' { return none }
-  for token in earlier.last_items(3) {
-    if divisor_after(@chars, token) is some(unit) and unit.start == start { return unit }
-  }
+fn Prose.term_at(self, start: Size) -> Token? {
+  claim if result is some(token) { token.start == start and token.end <= @chars.size }
 
-  none
+  listed_token(try @terms.match_at(@chars, start), start)
+}
+
+fn Prose.amount_at(self, start: Size) -> Token? {
+  claim if result is some(token) { token.start == start and token.end <= @chars.size }
+
+  quantity = try quantity_at(@chars, start, @terms, @sizes)
+  end = quantity.end()
+  doubt = doubt_if(quantity.is_doubtful, :unit)
+  Token { kind: :quantity(quantity.form), start, end, doubt }
 }
 
 fn listed_token(term: Match, start: Size) -> Token {

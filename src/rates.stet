@@ -5,6 +5,20 @@ import ./scanning { is_at, is_inside_word, run_end }
 import ./tokens { Token }
 import ./units { ends_in_unit, has_unit, is_spelled_unit, unit_after_slash }
 
+// Returns the second unit of a rate, if one starts at `start`. `earlier` has the tokens before it.
+pub fn divisor_at(chars: [Char], start: Size, earlier: [Token]) -> Token? {
+  claim if result is some(unit) { unit.start == start and unit.end <= chars.size }
+
+  slash = start - 1
+  if chars.get(slash) != '/' { return none }
+
+  // The ² of 5 M²/SN is a token by itself, between the first unit and the slash.
+  dividend =
+    try earlier.last_where(token => token.end <= slash and not is_power(chars[token.start]))
+  divisor = try divisor_after(chars, dividend)
+  if divisor.start == start { divisor } else { none }
+}
+
 // Returns the unit of two or more characters that `token` is divided by.
 pub fn divisor_after(chars: [Char], token: Token) -> Token? {
   claim if result is some(divisor) { divisor.end <= chars.size }

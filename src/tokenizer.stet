@@ -14,19 +14,23 @@ import ./tokens { Token, are_apart }
 pub fn tokenize(visible: [Glyph], terms: Lexicon) -> List<Token> {
   claim are_apart(result, visible.size)
 
-  // Only the sentences show whether the 2 of 2-ÜTÜ is a list's, so it's first taken for one.
+  // 1. Split the text, taking each number that may start a list's item for one, as in 2-ÜTÜ.
   chars = visible.map(glyph => glyph.char)
   var tokens = split(chars, visible, terms, non_items: Set())
+
+  // 2. Only the sentences show which of those start a code instead. If any does, split it again.
   non_items = find_non_items(chars, tokens, terms)
   if not non_items.is_empty() {
     tokens = []  // so that only one list is in memory
     tokens = split(chars, visible, terms, non_items)
   }
 
+  // 3. Note the dots that may be inside a name.
   join_at_dots(chars, edit tokens, terms)
   tokens
 }
 
+// Finds the addresses, and reads the prose around them.
 fn split(chars: [Char], visible: [Glyph], terms: Lexicon, non_items: Set<Size>) -> List<Token> {
   claim are_apart(result, chars.size)
 
