@@ -68,7 +68,7 @@ spec fn is_due_capital(
     return has_capital == place.is_start
   }
 
-  if continues_word(chars, token.start) or small_words.has(key_of(token.text(chars))) {
+  if continues_word(chars, token.start) or small_words.has(key_of(chars[token.start..token.end])) {
     return not has_capital
   }
 
