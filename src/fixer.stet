@@ -1,4 +1,4 @@
-// The whole job, from a description's source to the fixed one.
+// The whole job, from a description's source to the fixed one. `calm` ends with the main steps.
 import json { Json }
 import ./capitals { are_due_capitals, find_capitals }
 import ./dotting { Verdict, add_dots, is_in_match, only_gained_dots }

@@ -81,10 +81,10 @@ fn Prose.word_or_code_at(
 
   // 1. Read it by itself. It's the longest of the things that have a known form, or else a word.
   divisor = divisor_at(@chars, start, earlier)
-  amount = @amount_at(start)
+  quantity = @quantity_token_at(start)
   is_divisor = divisor is not none
-  is_count = amount is some(number) and starts_counted_word(@chars, number.end, @terms, reading)
-  known = longer(longer(@term_at(start), divisor), amount)
+  is_count = quantity is some(number) and starts_counted_word(@chars, number.end, @terms, reading)
+  known = longer(longer(@term_at(start), divisor), quantity)
   known_end = known?.end else start
   token = known else @word_at(start)
 
@@ -114,7 +114,7 @@ fn Prose.term_at(self, start: Size) -> Token? {
   listed_token(try @terms.match_at(@chars, start), start)
 }
 
-fn Prose.amount_at(self, start: Size) -> Token? {
+fn Prose.quantity_token_at(self, start: Size) -> Token? {
   claim if result is some(token) { token.start == start and token.end <= @chars.size }
 
   quantity = try quantity_at(@chars, start, @terms, @sizes)

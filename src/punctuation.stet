@@ -9,7 +9,7 @@
 //   links_range          yes  yes             yes
 //
 // The differences show in answers. BEDEN-38 is kept as a code, but with U+2010 or an en dash it's a
-// word and a number.
+// word and a number. Addresses, bullets and lists name their own punctuation.
 import ./letters { key }
 
 // The keyboard's hyphen, or the non-breaking one that an editor puts in its place.

@@ -75,6 +75,7 @@ fn flag_sentence(voices: [Voice], edit is_shouting: [Bool]) {
 
   if is_all_capitals(voices) or is_loud_heading(voices) { return flag_all(edit is_shouting) }
 
+  // In a mixed-case sentence, a heading may shout, and so may each stretch between ordinary words.
   var heading_end: Size = 0
   if voices.find(:colon) is some(colon) and is_loud_heading(voices[..colon]) {
     flag_all(edit is_shouting[..colon])
@@ -96,7 +97,6 @@ fn flag_sentence(voices: [Voice], edit is_shouting: [Bool]) {
     // A loud heading has no ordinary word, so all of it is in the first stretch.
     heading_size = if start == 0 { heading_end } else { 0 }
     if has_loud_row(voices[start..end], heading_size) { flag_all(edit is_shouting[start..end]) }
-
     start = end + 1
   }
 }

@@ -13,9 +13,9 @@ pub type Voice =
   | ordinary_word  // a plain word that isn't in capitals, such as güzel or Güzel
   | small_term     // a name, an abbreviation or a connective that isn't in capitals
   | small_acronym  // such a term whose proper form is in capitals, as that of usb is
-  | small_suffix
-  | colon   // it may end a heading
-  | silent  // its case tells nothing
+  | small_suffix   // it makes its sentence mixed-case, but doesn't part a row
+  | colon          // it may end a heading
+  | silent         // its case tells nothing
 
 pub data CapitalWord {
   is_long: Bool,    // it's too long to be taken for an acronym
